@@ -1,0 +1,81 @@
+// One shape of one chain, and how it's picked out of a file's atoms.
+import ./geometry { Point }
+
+// The number that a file gives a residue, and its insertion code if it has one, as in 52A.
+pub data Label { number: i32, insertion: Char = ' ' }
+
+pub Label is Ordered
+
+pub Label is Shown {
+  fn text(self) -> Text {
+    if @insertion == ' ' { "{@number}" } else { "{@number}{@insertion}" }
+  }
+}
+
+pub fn Label.parse(number: Str, insertion: Str) -> Label? {
+  whole = try i32.of(try number.to_int())
+  match insertion.char_list() {
+    [] => Label { number: whole }
+    [code] if code is 'A'..='Z' | 'a'..='z' => Label { number: whole, insertion: code }
+    else => none
+  }
+}
+
+// `name` is a code such as GLY, and `position` is that of the alpha carbon.
+pub data Residue { name: Text, position: Point }
+
+pub type Chain = Map<Label, Residue>
+
+// An alpha carbon as a file lists it. `alternate` is empty unless the file has several places for
+// it.
+pub data Atom {
+  line: Int,
+  model: Int,
+  chain: Text,
+  label: Label,
+  alternate: Text,
+  occupancy: F64,
+  residue: Residue,
+}
+
+pub table Problem | message: LogLine {
+  bad_label       | "the residue's number or insertion code isn't valid"
+  bad_coordinates | "expected three coordinates within 100,000 Å of the origin"
+  bad_occupancy   | "the occupancy isn't a number"
+  bad_model       | "the model's number isn't a whole number"
+  repeated_label  | "an earlier residue of this chain has the same label"
+}
+
+pub data BadLine { line: Int, problem: Problem }
+
+pub BadLine is Shown {
+  fn text(self) -> LogLine { "line {@line}: {@problem.message}" }
+}
+
+pub fn parse_position(x: Str, y: Str, z: Str) -> Point? {
+  Point.at(try x.to_float(), try y.to_float(), try z.to_float())
+}
+
+// A file that gives none means that the atom is always there.
+pub fn parse_occupancy(text: Str) -> F64? {
+  if text.is_empty() { 1.0 } else { text.to_float() }
+}
+
+// Of a residue's alternate places, this takes the most occupied, and the first if they tie.
+pub fn select(atoms: [Atom], model: Int, chain_id: Str) -> Chain {
+  var best = Map<Label, Atom>(), seen = Set<(Label, Text)>()
+  for atom in atoms {
+    if atom.model != model or atom.chain != chain_id { continue }
+
+    // Matching by label would have to guess which of the two was meant.
+    if seen.has((atom.label, atom.alternate)) {
+      fail BadLine { line: atom.line, problem: :repeated_label }
+    }
+
+    seen.add((atom.label, atom.alternate))
+    if best.get(atom.label) is some(other) and other.occupancy >= atom.occupancy { continue }
+    best[atom.label] = atom
+  }
+
+  Map.of(best.values(), atom => (atom.label, atom.residue))
+}
