@@ -43,6 +43,7 @@ pub table Problem | message: LogLine {
   bad_coordinates | "expected three coordinates within 100,000 Å of the origin"
   bad_occupancy   | "the occupancy isn't a number"
   bad_model       | "the model's number isn't a whole number"
+  short_row       | "the table of atoms ends in the middle of a row"
   repeated_label  | "an earlier residue of this chain has the same label"
 }
 

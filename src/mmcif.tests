@@ -1,0 +1,65 @@
+const sample = """
+  # A comment may come first.
+  data_SAMPLE
+  _struct.title
+  ;A text field can hold anything, even
+  _atom_site.id
+  ;
+  loop_
+  _atom_site.group_PDB
+  _atom_site.label_atom_id
+  _atom_site.label_alt_id
+  _atom_site.label_comp_id
+  _atom_site.label_asym_id
+  _atom_site.label_seq_id
+  _atom_site.pdbx_PDB_ins_code
+  _atom_site.Cartn_x
+  _atom_site.Cartn_y
+  _atom_site.Cartn_z
+  _atom_site.occupancy
+  _atom_site.auth_seq_id
+  _atom_site.auth_asym_id
+  _atom_site.pdbx_PDB_model_num
+  ATOM   N     . GLY A 1 ? 0.000 0.000 0.000 1.00 -1  H 1
+  ATOM   CA    . GLY A 1 ? 1.500 2.500 3.500 1.00 -1  H 1
+  HETATM "CA"  . MSE A 2 ? 1.000 0.000 0.000
+    1.00 52 H 1
+  ATOM   CA    A SER A 3 A 2.000 0.000 0.000 0.30 52  H 1
+  ATOM   CA    B SER A 3 A 3.000 0.000 0.000 0.70 52  H 1
+  HETATM CA    . CA  B . ? 4.000 0.000 0.000 1.00 301 H 1
+  HETATM CA    . GLU C . ? 5.000 0.000 0.000 1.00 302 H 1
+  ATOM   CA    . GLY A 1 ? 6.000 0.000 0.000 1.00 -1  H 2
+  #
+  loop_
+  _atom_site_anisotrop.id
+  1
+  """
+
+fn listed(text: Str, model: Int) -> Text {
+  residues = chain.select(alpha_carbons(text), model, "H")
+  residues.map((label, residue) => "{residue.name} {label}").join(", ")
+}
+
+test "residues have the author's labels, and ions and ligands are left out" {
+  text = sample.replace("\n", each("\n", "\r\n"))
+  expect listed(text, 1) == "GLY -1, MSE 52, SER 52A"
+  expect listed(text, 2) == "GLY -1"
+  expect alpha_carbons(text)[0].residue.position == geometry.Point.at(1.5, 2.5, 3.5)
+}
+
+test "the format is known by its first line" {
+  expect is_mmcif(sample) and not is_mmcif("HEADER\ndata_") and not is_mmcif("")
+}
+
+test "a value may be quoted" {
+  expect split_values(`a  "b c" 'O5'' C1' # note`).join("|") == "a|b c|O5'|C1'"
+}
+
+test "a damaged table is refused" {
+  (cut_short, _) = sample.cut_text("3.500")
+  expect alpha_carbons(cut_short) fails BadLine { line: 23, problem: :short_row }
+  expect alpha_carbons(sample.replace("3.500", "?")) fails BadLine {
+    line: 23,
+    problem: :bad_coordinates,
+  }
+}
