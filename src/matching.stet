@@ -1,0 +1,58 @@
+// Matches the residues of two shapes by label. The list of sites is both axes of the map.
+import ./chain { Chain, Label, Residue }
+import ./geometry { Angstroms, Point }
+
+// A label, and the residue that each shape has for it.
+pub data Site { label: Label, first: Residue?, second: Residue? }
+
+// Numbers that neither shape has get sites too, so that a gap shows on the map. Only this many of
+// them do, since a fused protein's numbers may jump by thousands.
+const widest_gap = 20
+
+pub fn match_by_label(first: Chain, second: Chain) -> List<Site> {
+  claim every site in result {
+    site.first == first.get(site.label) and site.second == second.get(site.label)
+  }
+
+  labels = axis(first.keys() + second.keys())
+  labels.map(label => Site { label, first: first.get(label), second: second.get(label) })
+}
+
+// Puts the labels in order, once each, and fills the gaps between them.
+fn axis(given: [Label]) -> List<Label> {
+  var labels = List<Label>()
+  for label in given.sorted() {
+    if labels.last() is some(previous) {
+      if previous == label { continue }
+      gap_start = Int(previous.number) + 1
+      for number in gap_start..min(Int(label.number), gap_start + widest_gap) {
+        // Most files go straight from -1 to 1.
+        if number != 0 { labels.push(Label { number: i32(number) }) }
+      }
+    }
+
+    labels.push(label)
+  }
+
+  labels
+}
+
+pub fn Site.is_matched(self) -> Bool { @first is not none and @second is not none }
+
+// Either a mutation, or a sign that the files are numbered differently.
+pub fn Site.names_differ(self) -> Bool { @is_matched() and @first?.name != @second?.name }
+
+// How far apart two sites are in each shape that has both of them.
+pub data Distances { first: Angstroms?, second: Angstroms? }
+
+pub fn distances(a: Site, b: Site) -> Distances {
+  Distances {
+    first: between(a.first?.position, b.first?.position),
+    second: between(a.second?.position, b.second?.position),
+  }
+}
+
+fn between(a: Point?, b: Point?) -> Angstroms? { geometry.distance(try a, try b) }
+
+// How much farther apart the pair is in the second shape.
+pub fn Distances.shift(self) -> Angstroms? { (try @second) - (try @first) }

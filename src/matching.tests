@@ -1,0 +1,31 @@
+import ./shapes { chain_of, straight }
+
+fn listed(labels: [Label]) -> Text { labels.map(label => "{label}").join(" ") }
+
+test "a missing stretch doesn't shift the numbering" {
+  sites = match_by_label(chain_of(straight(7), [1, 4]), chain_of(straight(7), [3, 4, 5]))
+  expect listed(sites.map(site => site.label)) == "1 2 3 4 5 6 7"
+  expect listed(sites.filter(site => site.is_matched()).map(site => site.label)) == "2 6 7"
+  expect distances(sites[1], sites[6]) == Distances { first: 19.0, second: 19.0 }
+  expect distances(sites[1], sites[2]) == Distances { first: 3.8, second: none }
+}
+
+test "insertions follow their number, and no residue 0 is made up" {
+  given = [
+    Label { number: 2 },
+    Label { number: 1, insertion: 'A' },
+    Label { number: -1 },
+    Label { number: 1 },
+  ]
+  expect listed(axis(given)) == "-1 1 1A 2"
+}
+
+test "a huge jump in the numbers takes little room" {
+  expect axis([Label { number: 1 }, Label { number: 2_147_483_647 }]).size == 22
+}
+
+test "every label is on the axis once, in order" (given: List<Label>) {
+  labels = axis(given)
+  expect labels.is_sorted() and Set.of(labels).size == labels.size
+  expect given.all(label => labels.has(label))
+}
