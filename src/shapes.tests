@@ -1,6 +1,8 @@
 // Small shapes for the other tests.
+import random
 import ./chain { Chain, Label, Residue }
 import ./geometry { Point }
+import ./matching { Site }
 
 pub type Place = (F64, F64, F64)
 
@@ -18,3 +20,45 @@ pub fn chain_of(places: [Place], missing: [Int] = []) -> Chain {
 
 // Residues are 3.8 Å apart, as in a real chain.
 pub fn straight(count: Size) -> List<Place> { List.filled_by(count, i => (3.8 * F64(i), 0.0, 0.0)) }
+
+// A straight chain that turns back after residue `turn`, and runs 5 Å from its first part.
+pub fn hairpin(count: Size, turn: Size) -> List<Place> {
+  List.filled_by(count, i => if i < turn {
+    (3.8 * F64(i), 0.0, 0.0)
+  } else {
+    (3.8 * F64(2 * turn - 1 - i), 5.0, 0.0)
+  })
+}
+
+// Turns the places about the z axis and then the x axis, by angles in radians, and moves them.
+pub fn rotated(places: [Place], yaw: F64, roll: F64) -> List<Place> {
+  places.map(((x, y, z)) => {
+    (across, up) = (x * yaw.cos() - y * yaw.sin(), x * yaw.sin() + y * yaw.cos())
+    (across + 12.0, up * roll.cos() - z * roll.sin() - 345.0, up * roll.sin() + z * roll.cos())
+  })
+}
+
+pub fn sites_of(first: [Place], second: [Place]) -> List<Site> {
+  matching.match_by_label(chain_of(first), chain_of(second))
+}
+
+// A random walk of up to 60 residues, and a copy that's bent in places. Each lacks a few residues.
+pub fn random_sites(seed: u64) -> List<Site> {
+  var rng = random.new(seed)
+  count = 1 + rng.below(60)
+  var first: List<Place> = [(0.0, 0.0, 0.0)], second: List<Place> = [(0.0, 0.0, 0.0)]
+  for at in 1..count {
+    step = random_step(edit rng)
+    first.push(moved(first[at - 1], step))
+    second.push(moved(second[at - 1], if rng.below(8) == 0 { random_step(edit rng) } else { step }))
+  }
+
+  missing = List.filled_by(4, _ => 2 + rng.below(80))
+  matching.match_by_label(chain_of(first, missing[..2]), chain_of(second, missing[1..]))
+}
+
+fn random_step(edit rng: random.Rng) -> Place {
+  (6.0 * rng.float() - 3.0, 6.0 * rng.float() - 3.0, 6.0 * rng.float() - 3.0)
+}
+
+fn moved(from: Place, step: Place) -> Place { (from.0 + step.0, from.1 + step.1, from.2 + step.2) }
