@@ -1,0 +1,70 @@
+// Finds the runs of the chain that move as rigid pieces.
+import ./geometry { Angstroms }
+import ./matching { Site }
+
+// The sites from `start` up to `end`, without `end`.
+pub data Span { start: Size, end: Size }
+
+pub fn Span.length(self) -> Int { @end - @start }
+
+pub fn Span.has(self, site: Int) -> Bool { @start <= site < @end }
+
+// The spec's rule, for every pair of the span, and not just for its neighbors or its ends.
+pub spec fn is_rigid(sites: [Site], span: Span, tolerance: Angstroms) -> Bool {
+  span.end <= sites.size and every later in span.start..span.end {
+    every earlier in span.start..later + 1 { stays_within(sites[later], sites[earlier], tolerance) }
+  }
+}
+
+spec fn stays_within(a: Site, b: Site, tolerance: Angstroms) -> Bool {
+  (some(a1), some(b1), some(a2), some(b2)) =
+    (a.first, b.first, a.second, b.second) else return false
+  before = geometry.distance(a1.position, b1.position).units
+  after = geometry.distance(a2.position, b2.position).units
+  before - tolerance.units <= after <= before + tolerance.units
+}
+
+fn keeps_distance(a: Site, b: Site, tolerance: Angstroms) -> Bool {
+  claim result == stays_within(a, b, tolerance)
+
+  matching.distances(a, b).shift() is some(shift) and shift.abs() <= tolerance
+}
+
+// Rigid spans overlap around a hinge, so this takes the longest, then the longest of what's left,
+// and so on. They're returned in that order.
+pub fn find_runs(sites: [Site], tolerance: Angstroms, min_length: Size) -> List<Span> {
+  require min_length > 0
+  claim every run in result { is_rigid(sites, run, tolerance) }
+
+  var runs = List<Span>(), candidates = longest_spans(sites, tolerance)
+  while candidates.min_by(span => -span.length()) is some(longest)
+      and longest.length() >= min_length {
+    runs.push(longest)
+    candidates = candidates.map(span => span.outside(longest))
+  }
+
+  runs
+}
+
+// Returns the longest rigid span that ends at each site. At a missing site, that's empty.
+fn longest_spans(sites: [Site], tolerance: Angstroms) -> List<Span> {
+  claim every span in result { is_rigid(sites, span, tolerance) }
+
+  var spans = List<Span>(), start: Size = 0
+  for last, site in sites {
+    if sites[start..last + 1].find_last_where(other => not keeps_distance(site, other, tolerance))
+        is some(offset) {
+      start += offset + 1
+    }
+
+    spans.push(Span { start, end: last + 1 })
+  }
+
+  spans
+}
+
+// `taken` is at least as long as this span, so it can't leave a part on both sides.
+fn Span.outside(self, taken: Span) -> Span {
+  if @start < taken.start { return Span { start: @start, end: min(@end, taken.start) } }
+  Span { start: min(max(@start, taken.end), @end), end: @end }
+}
