@@ -68,3 +68,39 @@ fn Span.outside(self, taken: Span) -> Span {
   if @start < taken.start { return Span { start: @start, end: min(@end, taken.start) } }
   Span { start: min(max(@start, taken.end), @end), end: @end }
 }
+
+// Runs with the same `piece` move together, as the parts of a domain do on each side of a gap or of
+// another domain. So a hinge lies between runs of different pieces.
+pub data Run { span: Span, piece: Size }
+
+// Each run joins the first piece to which all its distances stay within tolerance. Returns the runs
+// in the chain's order.
+pub fn group_into_pieces(sites: [Site], spans: [Span], tolerance: Angstroms) -> List<Run> {
+  claim every run in result { spans.has(run.span) }
+
+  var runs = List<Run>()
+  for span in spans {
+    var piece: Size = 0
+    while runs.any(
+      run => run.piece == piece and not move_together(sites, run.span, span, tolerance)
+    ) {
+      piece += 1
+    }
+
+    runs.push(Run { span, piece })
+  }
+
+  runs.sorted_by(run => run.span.start)
+}
+
+fn move_together(sites: [Site], one: Span, other: Span, tolerance: Angstroms) -> Bool {
+  sites[one.start..one.end].all(
+    a => sites[other.start..other.end].all(b => keeps_distance(a, b, tolerance))
+  )
+}
+
+// Pieces are named a to z, and then aa, ab and so on, since a number would look like a residue's.
+pub fn piece_name(piece: Size) -> Text {
+  letter = Char('a' + u8(piece % 26))
+  if piece < 26 { "{letter}" } else { "{piece_name(piece / 26 - 1)}{letter}" }
+}
