@@ -1,0 +1,52 @@
+// All that the viewer knows about two shapes, for one choice of thresholds.
+import ./contacts { Contact }
+import ./geometry { Angstroms }
+import ./matching { Site }
+import ./patches { Patch }
+import ./rigid { Run }
+
+pub type Cutoff = Angstroms where it > 0, "has to be more than 0"
+pub type Tolerance = Angstroms where it >= 0, "can't be negative"
+pub type RunLength = Size where it >= 2, "has to be at least 2"
+
+pub data Thresholds { cutoff: Cutoff, tolerance: Tolerance, min_run: RunLength }
+
+pub const defaults = Thresholds { cutoff: 8.0, tolerance: 1.0, min_run: 8 }
+
+pub type Comparison {
+  pub readonly sites: List<Site>,
+  pub readonly thresholds: Thresholds,
+  pub readonly contacts: List<Contact>,
+  pub readonly patches: List<Patch>,
+  pub readonly runs: List<Run>,
+}
+  claim every run in @runs { rigid.is_rigid(@sites, run.span, @thresholds.tolerance) }
+
+pub fn Comparison.new(take sites: List<Site>, thresholds: Thresholds) -> Comparison {
+  claim every contact in result.contacts {
+    result.sites[contact.pair.row].is_matched() and result.sites[contact.pair.column].is_matched()
+  }
+
+  touching = contacts.find(sites, thresholds.cutoff)
+  spans = rigid.find_runs(sites, thresholds.tolerance, thresholds.min_run)
+  runs = rigid.group_into_pieces(sites, spans, thresholds.tolerance)
+  Comparison { sites, thresholds, patches: patches.group(touching), contacts: touching, runs }
+}
+
+pub fn Comparison.piece_at(self, site: Int) -> Size? {
+  @runs.first_where(run => run.span.has(site))?.piece
+}
+
+// The chain bends between the last site of one piece and the first of the next.
+pub data Hinge { first: Size, last: Size }
+
+pub fn Comparison.hinge_before(self, run: Size) -> Hinge? {
+  previous = try @runs.get(run - 1)
+  if previous.piece == @runs[run].piece { return none }
+  Hinge { first: previous.span.end - 1, last: @runs[run].span.start }
+}
+
+// Names the sites from `first` to `last` by their labels.
+pub fn Comparison.range_text(self, first: Size, last: Size) -> Text {
+  if first == last { "{@sites[first].label}" } else { "{@sites[first].label}–{@sites[last].label}" }
+}
