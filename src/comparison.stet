@@ -7,7 +7,7 @@ import ./rigid { Run }
 
 pub type Cutoff = Angstroms where it > 0, "has to be more than 0"
 pub type Tolerance = Angstroms where it >= 0, "can't be negative"
-pub type RunLength = Size where it >= 2, "has to be at least 2"
+pub type RunLength = Int where it >= 2
 
 pub data Thresholds { cutoff: Cutoff, tolerance: Tolerance, min_run: RunLength }
 

@@ -1,24 +1,72 @@
-// contactmap
+// contactmap FIRST SECOND
 //
-// Shows a screen on the terminal until the user quits.
+// Loads two shapes of a protein, and shows their contact map until the user quits.
 import cli
 import io
 import screen_io { ScreenIo }
 import terminal
 import extra/term_ui as ui
+import ./app { App }
+import ./comparison { Comparison, Cutoff, RunLength, Thresholds, Tolerance, defaults }
+import ./matching
+import ./structure { ChainChoice, Shape }
 import ./view
 
-// Shows which contacts change between two shapes of a protein.
-data Options is cli.Cli {}
+// Shows which contacts change between two shapes of a protein, each in a PDB or mmCIF file.
+data Options {
+  first: cli.File,
+  second: cli.File,
+  chain: Text?,                               // the chain to read (default: the first)
+  second_chain: Text?,                        // that chain's name in SECOND, if it differs
+  model: Int?,                                // the model to read from FIRST (default: the first)
+  second_model: Int?,                         // the model to read from SECOND (default: the first)
+  cutoff: Cutoff = defaults.cutoff,           // alpha carbons within this many Å touch
+  tolerance: Tolerance = defaults.tolerance,  // how many Å a distance in a rigid run may change
+  min_run: RunLength = defaults.min_run,      // the fewest residues in a rigid run
+}
+
+Options is cli.Cli { first as "FIRST", second as "SECOND" }
+
+type Failure { message: LogLine }
 
 // How long the program has to finish after a signal such as SIGTERM.
 const time_to_stop = 5s
 
+fn load_shape(file: cli.File, choice: ChainChoice, model: Int?) -> Shape {
+  contents = io.read(file.path()) catch e { fail Failure { message: "{e}" } }
+  structure.read(contents, choice, model) catch e { fail Failure { message: "{file}: {e}" } }
+}
+
+fn load(options: Options) -> App {
+  first = load_shape(
+    options.first,
+    if options.chain is some(id) { :named(id) } else { :first },
+    options.model,
+  )
+  second = load_shape(
+    options.second,
+    if options.second_chain is some(id) { :named(id) } else { :named_or_only(first.chain_id) },
+    options.second_model,
+  )
+
+  sites = matching.match_by_label(first.residues, second.residues)
+  if not sites.any(site => site.is_matched()) {
+    fail Failure { message: "the two shapes have no residue label in common" }
+  }
+
+  titles = (first.title(options.first.text()), second.title(options.second.text()))
+  Options { cutoff, tolerance, min_run, .. } = options
+  App(titles, Comparison(sites, Thresholds { cutoff, tolerance, min_run }))
+}
+
 // Takes over the terminal, runs the view until it ends, and then puts the terminal back.
-fn run_on_screen() -> ui.Ending {
-  var state = Options {}
+fn run_on_screen(edit app: App) -> ui.Ending {
   (ending, received) = terminal.full_screen(time_to_stop, screen => with ScreenIo = screen.io() {
-    ui.run(edit state, (edit _draft, edit provider) => with ui.View = edit provider { view.show() })
+    // With the mouse left to the terminal, residue numbers can be selected and copied.
+    options = ui.Options { uses_mouse: false, uses_alt: false }
+    ui.run(edit app, options, (edit draft, edit provider) => with ui.View = edit provider {
+      view.show(edit draft)
+    })
   })
 
   // If a signal stopped the program, it exits by that signal once main has returned.
@@ -27,8 +75,9 @@ fn run_on_screen() -> ui.Ending {
 }
 
 fn main() -> u8 {
-  _ = cli.read<Options>("contactmap") catch e { return cli.report(e) }
-  ending = run_on_screen() catch e {
+  options = cli.read<Options>("contactmap") catch e { return cli.report(e) }
+  var app = load(options) catch failure { return io.report(1, "contactmap: {failure.message}") }
+  ending = run_on_screen(edit app) catch e {
     return io.report(1, "contactmap: can't use the terminal: {e}")
   }
 

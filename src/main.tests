@@ -1,9 +1,20 @@
 // These tests run the real main on a fake terminal. Time is simulated, so waiting takes no time.
 import sockets { FakeSignals }
-import system { FakeEnv, FakeLog, FakeStdin, FakeStdout }
+import system { FakeDisk, FakeEnv, FakeLog, FakeStdin, FakeStdout }
 import unix { FakeTerminal }
 
-with Env = FakeEnv.new(),
+const closed: [u8] = embed "../samples/closed.pdb"
+const open: [u8] = embed "../samples/open.pdb"
+
+fn disk_with_samples() -> FakeDisk {
+  var disk = FakeDisk.new()
+  disk.files["closed.pdb"] = closed
+  disk.files["open.pdb"] = open
+  disk
+}
+
+with Env = FakeEnv { arguments: ["closed.pdb", "open.pdb"] },
+  Fs, Disk, FileInfo, FileControl = disk_with_samples(),
   Log = FakeLog.new(),
   Signals = FakeSignals.new(),
   Stdin = FakeStdin { input: [], stays_open: true },
@@ -15,7 +26,7 @@ test "q quits, and the terminal is put back" {
   run_as_written()
   Stdin.after(2s, "q")
   expect main() == 0 and Terminal.mode is :normal
-  expect Stdout.out.contains("Contact")
+  expect Stdout.out.contains("closed.pdb:A")
 }
 
 test "Ctrl-C isn't a success" {
@@ -34,4 +45,24 @@ test "the terminal is put back after SIGTERM" {
 test "it says so if there's no terminal" {
   Terminal.attached = false
   expect main() == 1 and Log.lines.any(line => line.contains("can't use the terminal"))
+}
+
+test "a missing file is named" {
+  Env.arguments = ["closed.pdb", "gone.pdb"]
+  expect main() == 1 and Log.lines.any(line => line.contains("gone.pdb"))
+}
+
+test "a damaged file is refused, with its line" {
+  Fs.files["open.pdb"] = concat(["REMARK\nATOM      1  CA  GLY A 900       0.000"])
+  expect main() == 1 and Log.lines.any(line => line.contains("line 2: expected three coordinates"))
+}
+
+test "shapes with no label in common are refused" {
+  Fs.files["open.pdb"] = concat(["ATOM      1  CA  GLY A 900       0.000   0.000   0.000"])
+  expect main() == 1 and Log.lines.any(line => line.contains("no residue label in common"))
+}
+
+test "a senseless threshold is refused" {
+  Env.arguments = ["closed.pdb", "open.pdb", each("--cutoff=0", "--tolerance=-1", "--min-run=1")]
+  expect main() == 2
 }

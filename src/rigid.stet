@@ -32,7 +32,7 @@ fn keeps_distance(a: Site, b: Site, tolerance: Angstroms) -> Bool {
 
 // Rigid spans overlap around a hinge, so this takes the longest, then the longest of what's left,
 // and so on. They're returned in that order.
-pub fn find_runs(sites: [Site], tolerance: Angstroms, min_length: Size) -> List<Span> {
+pub fn find_runs(sites: [Site], tolerance: Angstroms, min_length: Int) -> List<Span> {
   require min_length > 0
   claim every run in result { is_rigid(sites, run, tolerance) }
 

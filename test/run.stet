@@ -2,10 +2,14 @@
 //
 // Keep this to starting, a key or two and quitting. Test whole screens with a ui.Session.
 import exec
+import io
 import net
 import settings
 import tasks
 import extra/tui
+
+const closed: [u8] = embed "../samples/closed.pdb"
+const open: [u8] = embed "../samples/open.pdb"
 
 // Plays the program's output on `screen`, which is a terminal emulator, until that shows `text`.
 fn wait_for(terminal: net.Conn, edit screen: tui.Pane, text: Str) {
@@ -25,11 +29,13 @@ fn main() {
     input_permit: exec.any_input(),
   }
 
-  // To pass arguments, write "{program} ARG" in place of `program`.
-  :started(child) = exec.start(program, options) else panic("it didn't start")
+  io.save("closed.pdb", closed)
+  io.save("open.pdb", open)
+  :started(child) =
+    exec.start("{program} closed.pdb open.pdb", options) else panic("it didn't start")
   terminal = Exec.stream(child, :input) else panic("it has no terminal")
   var screen = tui.Pane.new(80, 24, 0)
-  wait_for(terminal, edit screen, "Contact map")
+  wait_for(terminal, edit screen, "170 matched")
   terminal.add("q".bytes)
 
   // Read to the end, since it can't end while the terminal's buffer is full.
