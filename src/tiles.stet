@@ -1,0 +1,98 @@
+// What each tile in view shows.
+import ./comparison { Comparison }
+import ./contacts { Change }
+import ./geometry { Angstroms }
+import ./matching { Site }
+import ./rigid { Span }
+import ./viewport { Viewport }
+
+// What's plotted behind the gained and lost contacts.
+pub table Shading | title: Str {
+  first           | "distance in the first shape"
+  second          | "distance in the second shape"
+  movement        | "change in distance"
+}
+
+pub type Shade = Int where 0 <= it <= 11
+pub type Strength = Int where 0 <= it <= 2
+
+pub type Tile =
+  | outside
+  | missing
+  | gained
+  | lost
+  | mixed  // It has both gained and lost contacts.
+  | kept
+  | apart(Shade)  // The higher, the farther apart.
+  | steady
+  | closer(Strength)
+  | farther(Strength)
+
+// Returns the rows of tiles. A tile of many pairs is shaded by one near its middle, but shows a
+// contact in any of them, so that zooming out never hides a change.
+pub fn in_view(compared: Comparison, view: Viewport, shading: Shading) -> List<List<Tile>> {
+  across =
+    List.filled_by(view.columns(), at => sample(compared.sites, view.sites_in(view.left + at)))
+  down = List.filled_by(view.rows(), at => sample(compared.sites, view.sites_in(view.top + at)))
+  var grid = List.filled_by(down.size, y => List.filled_by(across.size, x => {
+    if view.left + x > view.top + y { return Tile.outside }
+    background(compared, down[y], across[x], shading) else Tile.missing
+  }))
+
+  for contact in compared.contacts {
+    if contact.change is :kept and shading is :movement { continue }
+    (x, y) =
+      (view.tile_of(contact.pair.column) - view.left, view.tile_of(contact.pair.row) - view.top)
+    if 0 <= x < across.size and 0 <= y < down.size {
+      grid[y][x] = grid[y][x].adding(contact.change)
+    }
+  }
+
+  grid
+}
+
+// The matched site that's nearest to the middle of the span.
+pub fn sample(sites: [Site], span: Span) -> Size? {
+  middle = (span.start + span.end) / 2
+  matched =
+    List.filled_by(span.length(), at => span.start + at).filter(at => sites[at].is_matched())
+  try matched.min_by(at => (at - middle).abs())
+}
+
+fn background(compared: Comparison, row: Size?, column: Size?, shading: Shading) -> Tile? {
+  distances = matching.distances(compared.sites[try row], compared.sites[try column])
+  match shading {
+    :first => by_distance(try distances.first, compared.thresholds.cutoff)
+    :second => by_distance(try distances.second, compared.thresholds.cutoff)
+    :movement => by_shift(try distances.shift(), compared.thresholds.tolerance)
+  }
+}
+
+pub const shade_step: Angstroms = 2.5
+const strength_step: Angstroms = 4.0
+
+fn by_distance(distance: Angstroms, cutoff: Angstroms) -> Tile {
+  if distance <= cutoff { return :kept }
+  :apart(min((distance - cutoff).units / shade_step.units, 11))
+}
+
+fn by_shift(shift: Angstroms, tolerance: Angstroms) -> Tile {
+  if shift.abs() <= tolerance { return :steady }
+  strength = min((shift.abs() - tolerance).units / strength_step.units, 2)
+  if shift < 0 { :closer(strength) } else { :farther(strength) }
+}
+
+pub fn Tile.shows_gain(self) -> Bool { self is :gained | :mixed }
+pub fn Tile.shows_loss(self) -> Bool { self is :lost | :mixed }
+
+fn Tile.adding(self, change: Change) -> Tile {
+  claim result.shows_gain() == (@shows_gain() or change is :gained)
+  claim result.shows_loss() == (@shows_loss() or change is :lost)
+
+  match change {
+    :gained => if @shows_loss() { :mixed } else { :gained }
+    :lost => if @shows_gain() { :mixed } else { :lost }
+    :kept => if @shows_gain() or @shows_loss() { self } else { :kept }
+    :apart | :unknown => self
+  }
+}
