@@ -1,12 +1,26 @@
-// What the screen shows, and what each key does.
+// Lays out the screen.
 import extra/term_ui as ui
 import extra/tui { Style }
 import ./app { App }
+import ./keys
+import ./map_view
+import ./readout
 
 pub fn show(edit app: App) {
   header(app)
-  if ui.is_pressed(:char('q'), help: "quit") { ui.quit() }
-  ui.key_help()
+  map_area(edit app)
+  ui.styled_text(readout.cursor_line(app), wraps: false)
+  ui.styled_text(readout.legend(app), wraps: false)
+  ui.label(keys.hint, style: Style { dim: true })
+  keys.handle(edit app)
+}
+
+fn map_area(edit app: App) {
+  ui.with_size((columns, rows) => {
+    // This runs in every pass, and changes nothing unless the size has.
+    app.view.resize(max(columns, 1), max(2 * rows, 1))
+    ui.canvas((edit frame) => frame.put_frame(0, 0, map_view.draw(app)))
+  })
 }
 
 fn header(app: App) {

@@ -55,6 +55,13 @@ pub fn Viewport.sites_in(self, tile: Size) -> Span {
   Span { start: tile * @zoom.sites, end: min((tile + 1) * @zoom.sites, @site_count) }
 }
 
+// The cell at which a site's tiles begin, counted from the view's corner.
+pub fn Viewport.cell_column(self, site: Size) -> Int { (@tile_of(site) - @left) * @zoom.pixels }
+
+pub fn Viewport.cell_row(self, site: Size) -> Int {
+  ((@tile_of(site) - @top) * @zoom.pixels).floor_div(2)
+}
+
 pub fn Viewport.resize(edit self, width: Positive, height: Positive) {
   (@width, @height) = (width, height)
   if @is_fitted { @fit() } else { @scroll_to(@left, @top) }

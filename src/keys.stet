@@ -1,0 +1,28 @@
+// What each key does.
+import extra/term_ui as ui
+import extra/tui { Key }
+import ./app { App }
+
+pub const hint = "arrows move  + - zoom  v shading  q quit"
+
+table Direction | arrow: Key | step_key: Char | pan_key: Char | x: Int | y: Int {
+  left          | :left      | 'h'            | 'H'           | -1     | 0
+  down          | :down      | 'j'            | 'J'           | 0      | 1
+  up            | :up        | 'k'            | 'K'           | 0      | -1
+  right         | :right     | 'l'            | 'L'           | 1      | 0
+}
+
+fn typed(char: Char) -> Bool { ui.is_pressed(:char(char)) }
+
+pub fn handle(edit app: App) {
+  for way in Direction.all {
+    if ui.is_pressed(way.arrow) or typed(way.step_key) { app.view.step(way.x, way.y) }
+    if ui.is_pressed(way.arrow, mods: :shift) or typed(way.pan_key) { app.view.pan(way.x, way.y) }
+  }
+
+  if typed('+') or typed('=') { app.view.zoom_in() }
+  if typed('-') { app.view.zoom_out() }
+  if typed('0') { app.view.fit() }
+  if typed('v') { app.next_shading() }
+  if typed('q') { ui.quit() }
+}

@@ -1,0 +1,39 @@
+// The map's colors. Gained and lost are blue and orange, which color-blind readers can tell apart.
+import extra/tui { Color }
+import ./contacts { Change }
+import ./tiles { Tile }
+
+pub const ink: Color = :numbered(16)
+pub const cursor: Color = :numbered(226)
+
+const blues: [u8; 3] = [17, 18, 25]
+const reds: [u8; 3] = [52, 88, 124]
+
+pub fn color(tile: Tile) -> Color {
+  match tile {
+    :outside => :usual
+    :missing => :numbered(58)
+    :gained => :numbered(45)
+    :lost => :numbered(208)
+    :mixed => :numbered(207)
+    :kept => :numbered(251)
+    :apart(shade) => :numbered(u8(244 - shade))
+    :steady => :numbered(236)
+    :closer(strength) => :numbered(blues[strength])
+    :farther(strength) => :numbered(reds[strength])
+  }
+}
+
+// A color that can be read on the tile's.
+pub fn text_color(tile: Tile) -> Color {
+  if tile is :gained | :lost | :mixed | :kept { ink } else { :numbered(254) }
+}
+
+// For words about a change.
+pub fn change_style(change: Change) -> tui.Style {
+  match change {
+    :gained => tui.Style { color: :numbered(39) }
+    :lost => tui.Style { color: color(:lost) }
+    :kept | :apart | :unknown => tui.Style {}
+  }
+}

@@ -1,0 +1,62 @@
+// The lines below the map: the pair under the cursor, and what the colors mean.
+import extra/tui { Run, Style }
+import ./app { App }
+import ./contacts { Change }
+import ./geometry { Angstroms }
+import ./matching { Site }
+import ./palette
+import ./tiles { Tile }
+
+// As in "GLY 52A", or "GLY/ALA 52A" if the shapes disagree.
+pub fn site_name(site: Site) -> Text {
+  match (site.first, site.second) {
+    (some(first), some(second)) if site.names_differ() => "{first.name}/{second.name} {site.label}"
+    (some(residue), _) | (none, some(residue)) => "{residue.name} {site.label}"
+    (none, none) => "{site.label}"
+  }
+}
+
+table verdict(change: Change) -> Str {
+  :unknown => "not compared"
+  :apart   => "no contact"
+  :kept    => "contact kept"
+  :gained  => "contact gained"
+  :lost    => "contact lost"
+}
+
+fn measure(distance: Angstroms?) -> Text {
+  if distance is some(known) { "{known} Å" } else { "missing" }
+}
+
+pub fn cursor_line(app: App) -> List<Run> {
+  (a, b) = (app.compared.sites[app.view.cursor.column], app.compared.sites[app.view.cursor.row])
+  bold = Style { bold: true }
+  if a.label == b.label { return [Run { text: site_name(a), style: bold }] }
+
+  distances = matching.distances(a, b)
+  change = contacts.change_between(a, b, app.compared.thresholds.cutoff)
+  [
+    Run { text: "{site_name(a)} × {site_name(b)}", style: bold },
+    Run { text: "  {measure(distances.first)} → {measure(distances.second)}  " },
+    Run { text: verdict(change), style: palette.change_style(change) },
+  ]
+}
+
+pub fn legend(app: App) -> List<Run> {
+  var runs = entry([:gained], "gained") + entry([:lost], "lost")
+  if app.view.zoom.sites > 1 { runs += entry([:mixed], "both") }
+  if app.shading is :movement {
+    runs += entry([:closer(2), :closer(0)], "closer") + entry([:steady], "steady")
+    runs += entry([:farther(0), :farther(2)], "farther")
+  } else {
+    runs += entry([:kept], "kept")
+      + entry([:apart(0), :apart(3), :apart(7), :apart(11)], "near to far")
+  }
+
+  runs + entry([:missing], "missing")
+}
+
+fn entry(swatches: [Tile], meaning: Str) -> List<Run> {
+  swatches.map(tile => Run { text: "  ", style: Style { background: palette.color(tile) } })
+    + [Run { text: " {meaning}  " }]
+}

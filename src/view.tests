@@ -1,0 +1,48 @@
+// These type at the view with no terminal, on the sample protein.
+import ./comparison { Comparison }
+import ./matching
+import ./palette
+import ./structure
+
+const closed: [u8] = embed "../samples/closed.pdb"
+const open: [u8] = embed "../samples/open.pdb"
+
+fn sample_app() -> App {
+  (first, second) = (structure.read(closed, :first, none), structure.read(open, :first, none))
+  sites = matching.match_by_label(first.residues, second.residues)
+  App(("closed", "open"), Comparison(sites, comparison.defaults))
+}
+
+fn render(edit session: ui.Session, edit app: App) -> tui.Frame {
+  session.render((edit provider) => with ui.View = edit provider { show(edit app) })
+}
+
+fn frame_after(typed: Str, size: (Int, Int) = (100, 30)) -> tui.Frame {
+  var app = sample_app(), session = ui.Session.new(size)
+  _ = render(edit session, edit app)
+  session.send_keys(typed, uses_alt: false)
+  render(edit session, edit app)
+}
+
+fn screen_after(typed: Str) -> Text { frame_after(typed).text() }
+
+// Zooms in until a step is one residue, and walks to the pair.
+fn walk_to(column: Int, row: Int) -> Text { "++" + "j".repeat(row - 1) + "l".repeat(column - 1) }
+
+test "the map has colors for gained, lost and missing, and a cursor" {
+  styles = frame_after("").runs()[..26].flat_map(line => line.map(run => run.style))
+  color =
+    each(palette.color(:gained), palette.color(:lost), palette.color(:missing), palette.cursor)
+  expect styles.any(style => style.color == color or style.background == color)
+}
+
+test "the cursor reads off labels and distances, past the missing stretches" {
+  expect screen_after(walk_to(101, 137))
+    .contains("ALA 101 × GLU 137  7.104 Å → 23.139 Å  contact lost")
+  expect screen_after(walk_to(78, 82)).contains("→ missing  not compared")
+}
+
+test "the closest zoom has both distances in each tile" {
+  screen = screen_after(walk_to(101, 137) + "++")
+  expect screen.contains(">7.1") and screen.contains("> 23")
+}
