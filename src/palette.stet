@@ -37,3 +37,9 @@ pub fn change_style(change: Change) -> tui.Style {
     :kept | :apart | :unknown => tui.Style {}
   }
 }
+
+const piece_colors: [u8; 6] = [108, 140, 180, 73, 174, 111]
+
+pub fn piece_style(piece: Size) -> tui.Style {
+  tui.Style { color: ink, background: :numbered(piece_colors[piece % piece_colors.size]) }
+}

@@ -2,6 +2,7 @@
 import extra/term_ui as ui
 import extra/tui { Style }
 import ./app { App }
+import ./axes
 import ./keys
 import ./map_view
 import ./readout
@@ -17,9 +18,12 @@ pub fn show(edit app: App) {
 
 fn map_area(edit app: App) {
   ui.with_size((columns, rows) => {
+    // There's a margin on the right too, so that the last column's label is never cut short.
+    width = columns - 2 * axes.width(app) + 1
+
     // This runs in every pass, and changes nothing unless the size has.
-    app.view.resize(max(columns, 1), max(2 * rows, 1))
-    ui.canvas((edit frame) => frame.put_frame(0, 0, map_view.draw(app)))
+    app.view.resize(max(width, 1), max(2 * (rows - axes.height), 1))
+    ui.canvas((edit frame) => axes.draw_around(edit frame, app, map_view.draw(app)))
   })
 }
 

@@ -46,3 +46,17 @@ test "the closest zoom has both distances in each tile" {
   screen = screen_after(walk_to(101, 137) + "++")
   expect screen.contains(">7.1") and screen.contains("> 23")
 }
+
+test "the axes label the cursor's row and column" {
+  lines = screen_after(walk_to(101, 137) + each("+", "++")).lines().map(line => line.char_list())
+  row = lines.find_where(line => line.has('>')) else panic("there's a cursor")
+  column = lines[row].find('>') else panic("there's a cursor")
+  ruler = lines.first_where(line => line.has('└')) else panic("there's a ruler")
+  expect lines[row][..3] == ['1', '3', '7'] and ruler[column..column + 4] == ['└', '1', '0', '1']
+}
+
+test "rigid runs are marked on the axes and named along the diagonal" {
+  screen = screen_after("")
+  expect screen.contains("aaaaaaaa") and screen.contains("bbbbb")
+  expect screen.contains("a 3–")
+}
