@@ -3,7 +3,7 @@ import ./contacts { Contact }
 import ./geometry { Angstroms }
 import ./matching { Site }
 import ./patches { Patch }
-import ./rigid { Run }
+import ./rigid { Hinge, Run }
 
 pub type Cutoff = Angstroms where it > 0, "has to be more than 0"
 pub type Tolerance = Angstroms where it >= 0, "can't be negative"
@@ -19,6 +19,7 @@ pub type Comparison {
   pub readonly contacts: List<Contact>,
   pub readonly patches: List<Patch>,
   pub readonly runs: List<Run>,
+  pub readonly hinges: List<Hinge>,
 }
   claim every run in @runs { rigid.is_rigid(@sites, run.span, @thresholds.tolerance) }
 
@@ -30,20 +31,19 @@ pub fn Comparison.new(take sites: List<Site>, thresholds: Thresholds) -> Compari
   touching = contacts.find(sites, thresholds.cutoff)
   spans = rigid.find_runs(sites, thresholds.tolerance, thresholds.min_run)
   runs = rigid.group_into_pieces(sites, spans, thresholds.tolerance)
-  Comparison { sites, thresholds, patches: patches.group(touching), contacts: touching, runs }
+  hinges = rigid.find_hinges(sites, runs, thresholds.tolerance)
+  Comparison {
+    sites,
+    thresholds,
+    patches: patches.group(touching),
+    contacts: touching,
+    runs,
+    hinges,
+  }
 }
 
 pub fn Comparison.piece_at(self, site: Int) -> Size? {
   @runs.first_where(run => run.span.has(site))?.piece
-}
-
-// The chain bends between the last site of one piece and the first of the next.
-pub data Hinge { first: Size, last: Size }
-
-pub fn Comparison.hinge_before(self, run: Size) -> Hinge? {
-  previous = try @runs.get(run - 1)
-  if previous.piece == @runs[run].piece { return none }
-  Hinge { first: previous.span.end - 1, last: @runs[run].span.start }
 }
 
 // Names the sites from `first` to `last` by their labels.

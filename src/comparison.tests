@@ -4,9 +4,15 @@ test "a hinge is between two pieces, and a gap isn't one" {
   sites = matching.match_by_label(chain_of(hairpin(40, 25), [12]), chain_of(straight(40)))
   compared = Comparison(sites, defaults)
   expect compared.runs.size == 3 and compared.piece_at(11) is none
-  expect compared.hinge_before(0) is none and compared.hinge_before(1) is none
-  expect compared.hinge_before(2) is some(hinge)
-    and compared.range_text(hinge.first, hinge.last) == "25–26"
+  [hinge] = compared.hinges else panic("expected one hinge")
+  expect compared.range_text(hinge.first, hinge.last) == "25–26"
+  expect hinge.swing == 93.503  // Residues 13 and 40 go from 9.097 Å to 102.6 Å.
+}
+
+test "runs that barely move against each other have no hinge" {
+  stretched = straight(20).map(((x, y, z)) => (x / 3.8 * 3.9, y, z))
+  compared = Comparison(sites_of(straight(20), stretched), defaults)
+  expect compared.runs.map(run => run.piece) == [0, 1] and compared.hinges.is_empty()
 }
 
 test "rotating either shape changes no contact, patch or run" (yaw: u16, roll: u16) {

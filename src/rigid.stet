@@ -70,7 +70,7 @@ fn Span.outside(self, taken: Span) -> Span {
 }
 
 // Runs with the same `piece` move together, as the parts of a domain do on each side of a gap or of
-// another domain. So a hinge lies between runs of different pieces.
+// another domain.
 pub data Run { span: Span, piece: Size }
 
 // Each run joins the first piece to which all its distances stay within tolerance. Returns the runs
@@ -81,9 +81,7 @@ pub fn group_into_pieces(sites: [Site], spans: [Span], tolerance: Angstroms) -> 
   var runs = List<Run>()
   for span in spans {
     var piece: Size = 0
-    while runs.any(
-      run => run.piece == piece and not move_together(sites, run.span, span, tolerance)
-    ) {
+    while runs.any(run => run.piece == piece and largest_shift(sites, run.span, span) > tolerance) {
       piece += 1
     }
 
@@ -93,14 +91,39 @@ pub fn group_into_pieces(sites: [Site], spans: [Span], tolerance: Angstroms) -> 
   runs.sorted_by(run => run.span.start)
 }
 
-fn move_together(sites: [Site], one: Span, other: Span, tolerance: Angstroms) -> Bool {
-  sites[one.start..one.end].all(
-    a => sites[other.start..other.end].all(b => keeps_distance(a, b, tolerance))
-  )
+fn largest_shift(sites: [Site], one: Span, other: Span) -> Angstroms {
+  var largest: Angstroms = 0.0
+  for a in sites[one.start..one.end] {
+    for b in sites[other.start..other.end] {
+      shift = matching.distances(a, b).shift() else panic("a run has no missing residue")
+      largest = max(largest, shift.abs())
+    }
+  }
+
+  largest
 }
 
 // Pieces are named a to z, and then aa, ab and so on, since a number would look like a residue's.
 pub fn piece_name(piece: Size) -> Text {
   letter = Char('a' + u8(piece % 26))
   if piece < 26 { "{letter}" } else { "{piece_name(piece / 26 - 1)}{letter}" }
+}
+
+// The chain bends between `first`, which ends one run, and `last`, which begins the next. `swing`
+// is the most that a distance between the two runs changes.
+pub data Hinge { first: Size, last: Size, swing: Angstroms }
+
+// Each run grows until it has used up the tolerance, so two runs of one domain can be a little over
+// it together. A hinge has to swing by more than both runs' tolerance. The widest comes first.
+pub fn find_hinges(sites: [Site], runs: [Run], tolerance: Angstroms) -> List<Hinge> {
+  var hinges = List<Hinge>()
+  for at in 1..runs.size {
+    (before, after) = (runs[at - 1].span, runs[at].span)
+    swing = largest_shift(sites, before, after)
+    if swing - tolerance > tolerance {
+      hinges.push(Hinge { first: before.end - 1, last: after.start, swing })
+    }
+  }
+
+  hinges.sorted_by(hinge => -hinge.swing.units)
 }
