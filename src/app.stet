@@ -1,5 +1,6 @@
 // The viewer's state, and what the user can do to it. Nothing here knows about the terminal.
 import ./comparison { Comparison }
+import ./contacts { Pair }
 import ./tiles { Shading }
 import ./viewport { Viewport }
 
@@ -9,12 +10,61 @@ pub type App {
   pub readonly compared: Frozen<Comparison>,
   pub view: Viewport,
   pub readonly shading: Shading = :first,
+  // The patch and the hinge that were last jumped to.
+  pub readonly patch: Size? = none,
+  pub readonly hinge: Size? = none,
 }
 
 pub fn App.new(take titles: (Text, Text), take compared: Comparison) -> App {
-  App { titles, view: Viewport(compared.sites.size), compared: Frozen.of(compared) }
+  var app = App { titles, view: Viewport(compared.sites.size), compared: Frozen.of(compared) }
+  app.jump_to_patch(:next)
+  app
 }
 
 pub fn App.next_shading(edit self) {
   @shading = Shading.all[(Int(@shading) + 1) % Shading.all.size]
+}
+
+pub type Way = next | previous
+
+// Goes around a list. Returns none if it's empty.
+fn neighbor(current: Size?, count: Size, way: Way) -> Size? {
+  if count == 0 { return none }
+  match way {
+    :next => if current is some(at) { (at + 1) % count } else { 0 }
+    :previous => ((current else 0) + count - 1) % count
+  }
+}
+
+pub fn App.jump_to_patch(edit self, way: Way) {
+  @patch = neighbor(@patch, @compared.patches.size, way)
+  if @patch is some(at) { @view.jump_to(@compared.patches[at].heart()) }
+}
+
+pub fn App.zoom_to_nearest_patch(edit self) {
+  cursor = @view.cursor
+  nearest = @compared.patches.find_min_by(patch => patch.steps_from(cursor)) else return
+  @patch = nearest
+  @view.jump_to(@compared.patches[nearest].heart())
+  (low, high) = @compared.patches[nearest].corners()
+  @view.frame_box(low, high)
+}
+
+pub fn App.jump_to_hinge(edit self, way: Way) {
+  @hinge = neighbor(@hinge, @compared.hinges.size, way)
+  at = @hinge else return
+  @view.jump_to(Pair { row: @compared.hinges[at].last, column: @compared.hinges[at].first })
+}
+
+// Goes along the diagonal from the cursor's row, to the start of a run.
+pub fn App.jump_to_run(edit self, way: Way) {
+  row = @view.cursor.row
+  starts = @compared.runs.map(run => run.span.start)
+  if starts.is_empty() { return }
+  start = match way {
+    :next => starts.first_where(site => site > row) else starts[0]
+    :previous => starts.last_where(site => site < row) else starts[starts.size - 1]
+  }
+
+  @view.jump_to(Pair { row: start, column: start })
 }

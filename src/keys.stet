@@ -3,7 +3,7 @@ import extra/term_ui as ui
 import extra/tui { Key }
 import ./app { App }
 
-pub const hint = "arrows move  + - zoom  v shading  q quit"
+pub const hint = "arrows move  + - zoom  n p patches  Enter close-up  b hinges  v shading  q quit"
 
 table Direction | arrow: Key | step_key: Char | pan_key: Char | x: Int | y: Int {
   left          | :left      | 'h'            | 'H'           | -1     | 0
@@ -23,6 +23,13 @@ pub fn handle(edit app: App) {
   if typed('+') or typed('=') { app.view.zoom_in() }
   if typed('-') { app.view.zoom_out() }
   if typed('0') { app.view.fit() }
+  if typed('n') { app.jump_to_patch(:next) }
+  if typed('p') or typed('N') { app.jump_to_patch(:previous) }
+  if ui.is_pressed(:enter) { app.zoom_to_nearest_patch() }
+  if typed('b') { app.jump_to_hinge(:next) }
+  if typed('B') { app.jump_to_hinge(:previous) }
+  if typed('r') { app.jump_to_run(:next) }
+  if typed('R') { app.jump_to_run(:previous) }
   if typed('v') { app.next_shading() }
   if typed('q') { ui.quit() }
 }

@@ -4,6 +4,7 @@ import ./app { App }
 import ./geometry { Angstroms }
 import ./matching
 import ./palette
+import ./readout
 import ./tiles { Tile }
 import ./viewport
 
@@ -59,7 +60,7 @@ fn draw_distances(edit frame: Frame, app: App, grid: [List<Tile>]) {
 // At most three characters.
 fn brief(distance: Angstroms?) -> Text {
   known = distance else return "?"
-  if known < 9.95 { return (F64(known.units) / 1000.0).to_fixed(1) }
+  if known < 9.95 { return readout.tenths(known) }
   if known < 999.5 { "{known.to_int(:half_up)}" } else { "far" }
 }
 

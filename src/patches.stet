@@ -42,6 +42,12 @@ pub fn Patch.corners(self) -> (Pair, Pair) {
   (low, high)
 }
 
+// How far it is on the map from `from` to the patch's nearest pair.
+pub fn Patch.steps_from(self, from: Pair) -> Int {
+  steps = @pairs.map(pair => (pair.row - from.row).abs() + (pair.column - from.column).abs())
+  steps.min() else panic("a patch has a pair")
+}
+
 // How many of the patch's pairs each site is in.
 fn Patch.counts(self) -> Map<Size, Int> {
   var counts = Map<Size, Int>()

@@ -24,6 +24,13 @@ table verdict(change: Change) -> Str {
   :lost    => "contact lost"
 }
 
+pub fn tenths(length: Angstroms) -> Text {
+  require length >= 0
+
+  rounded = (length.units + 50) / 100
+  "{rounded / 10}.{rounded % 10}"
+}
+
 fn measure(distance: Angstroms?) -> Text {
   if distance is some(known) { "{known} Å" } else { "missing" }
 }

@@ -6,10 +6,15 @@ import ./axes
 import ./keys
 import ./map_view
 import ./readout
+import ./sidebar
 
 pub fn show(edit app: App) {
   header(app)
-  map_area(edit app)
+  ui.with_size((columns, rows) => ui.row(height: :fill, () => {
+    map_area(edit app)
+    if columns >= 2 * sidebar.width { sidebar.show(app, rows) }
+  }))
+
   ui.styled_text(readout.cursor_line(app), wraps: false)
   ui.styled_text(readout.legend(app), wraps: false)
   ui.label(keys.hint, style: Style { dim: true })

@@ -26,8 +26,10 @@ fn frame_after(typed: Str, size: (Int, Int) = (100, 30)) -> tui.Frame {
 
 fn screen_after(typed: Str) -> Text { frame_after(typed).text() }
 
-// Zooms in until a step is one residue, and walks to the pair.
-fn walk_to(column: Int, row: Int) -> Text { "++" + "j".repeat(row - 1) + "l".repeat(column - 1) }
+// Goes to the top, zooms in until a step is one residue, and walks to the pair.
+fn walk_to(column: Int, row: Int) -> Text {
+  "KKKK++" + "j".repeat(row - 1) + "l".repeat(column - 1)
+}
 
 test "the map has colors for gained, lost and missing, and a cursor" {
   styles = frame_after("").runs()[..26].flat_map(line => line.map(run => run.style))
@@ -59,4 +61,35 @@ test "rigid runs are marked on the axes and named along the diagonal" {
   screen = screen_after("")
   expect screen.contains("aaaaaaaa") and screen.contains("bbbbb")
   expect screen.contains("a 3–")
+}
+
+test "n visits every patch, and lands on one of its changes" {
+  var app = sample_app(), session = ui.Session.new((100, 30)), gained = 0, lost = 0
+  for at in 0..app.compared.patches.size {
+    screen = render(edit session, edit app).text()
+    patch = app.compared.patches[at]
+    expect patch.pairs.has(app.view.cursor) and screen.contains("contact {patch.change}")
+    expect screen.contains("▸{patch.pairs.size} {patch.change}")
+    if patch.change is :gained { gained += patch.pairs.size } else { lost += patch.pairs.size }
+    session.send_keys("n")
+  }
+
+  // These were counted from the sample files by a separate script.
+  expect gained == 46 and lost == 46
+}
+
+test "jumps go back, and around the ends of their lists" {
+  expect screen_after(each("np", "pn")) == screen_after("")
+  expect screen_after("bBb") == screen_after("b") and screen_after("rrR") == screen_after("r")
+}
+
+test "Enter zooms to the patch that's nearest to the cursor" {
+  screen = screen_after(walk_to(95, 140) + "\r")
+  expect screen.contains("▸21 lost 101–117 × 122–140") and screen.contains("LYS 116 (4)")
+}
+
+test "b and r go to a hinge and to a rigid run" {
+  expect screen_after("b").contains("PRO 118 × GLY 120")
+  expect screen_after("bb").contains("▸43–45 swings")
+  expect screen_after("KKKKrr").contains("▸ c  45–79")
 }

@@ -1,0 +1,101 @@
+// The lists beside the map: patches, the residues worth labeling, hinges and rigid runs.
+import extra/term_ui as ui
+import extra/tui { Style }
+import ./app { App }
+import ./geometry { Angstroms }
+import ./palette
+import ./readout
+import ./rigid
+
+pub const width = 32
+
+const heading = Style { bold: true }
+
+pub fn show(app: App, rows: Int) {
+  // The headings and the gaps take seven rows, and the lists share the rest.
+  share = max((rows - 7) / 4, 1)
+  ui.column(width: :fixed(width), gap: 1, () => {
+    ui.column(() => patch_list(app, max(rows - 7 - 3 * share, 1)))
+    if app.patch is some(patch) { ui.column(() => residue_list(app, patch, share)) }
+    ui.column(() => hinge_list(app, share))
+    ui.column(() => run_list(app, share))
+  })
+}
+
+fn patch_list(app: App, room: Int) {
+  compared = app.compared
+  ui.label(
+    "Patches: {compared.patches.size}, cutoff {short(compared.thresholds.cutoff)}",
+    style: heading,
+  )
+  each_in_window(compared.patches.size, app.patch else 0, room, at => {
+    patch = compared.patches[at]
+    (low, high) = patch.corners()
+    ranges =
+      "{compared.range_text(low.column, high.column)} × {compared.range_text(low.row, high.row)}"
+    item(
+      "{patch.pairs.size} {patch.change} {ranges}",
+      app.patch == at,
+      palette.change_style(patch.change),
+    )
+  })
+}
+
+fn residue_list(app: App, patch: Size, room: Int) {
+  chosen = app.compared.patches[patch]
+  ui.label("Worth labeling (contacts {chosen.change})", style: heading)
+  entries = chosen.busiest_sites().first_items(2 * room).map(((site, count)) => {
+    "{readout.site_name(app.compared.sites[site])} ({count})".pad_end(width / 2 - 1)
+  })
+
+  for line in entries.chunks(2) { ui.label(" {line.join(" ")}") }
+}
+
+fn hinge_list(app: App, room: Int) {
+  hinges = app.compared.hinges
+  ui.label("Hinges: {hinges.size}", style: heading)
+  each_in_window(hinges.size, app.hinge else 0, room, at => {
+    rigid.Hinge { first, last, swing } = hinges[at]
+    item(
+      "{app.compared.range_text(first, last)} swings {readout.tenths(swing)} Å",
+      app.hinge == at,
+      Style {},
+    )
+  })
+}
+
+fn run_list(app: App, room: Int) {
+  runs = app.compared.runs
+  row = app.view.cursor.row
+  ui.label(
+    "Rigid runs: {runs.size}, within {short(app.compared.thresholds.tolerance)}",
+    style: heading,
+  )
+  each_in_window(runs.size, runs.count(run => run.span.end <= row), room, at => {
+    rigid.Run { span, piece } = runs[at]
+    ui.styled_text(
+      [
+        tui.Run { text: pointer(span.has(row)) },
+        tui.Run { text: " {rigid.piece_name(piece)} ", style: palette.piece_style(piece) },
+        tui.Run { text: " {app.compared.range_text(span.start, span.end - 1)}" },
+      ],
+      wraps: false,
+    )
+  })
+}
+
+// Shows as many of a list's items as there's room for, around `current`.
+fn each_in_window(count: Int, current: Int, room: Int, show_item: fn(Size)) {
+  start = (current - room / 2).clamp(0, max(count - room, 0))
+  for at in start..min(start + room, count) { show_item(at) }
+}
+
+fn item(text: Str, is_current: Bool, style: Style) {
+  ui.label("{pointer(is_current)}{text}", style: Style { ..style, bold: is_current })
+}
+
+fn pointer(is_current: Bool) -> Str {
+  if is_current { "▸" } else { " " }
+}
+
+fn short(length: Angstroms) -> Text { "{length.text().without_trailing_zeros()} Å" }
