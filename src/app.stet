@@ -1,6 +1,7 @@
 // The viewer's state, and what the user can do to it. Nothing here knows about the terminal.
-import ./comparison { Comparison }
+import ./comparison { Comparison, Cutoff, Thresholds, Tolerance }
 import ./contacts { Pair }
+import ./geometry { Angstroms }
 import ./tiles { Shading }
 import ./viewport { Viewport }
 
@@ -41,9 +42,12 @@ pub fn App.jump_to_patch(edit self, way: Way) {
   if @patch is some(at) { @view.jump_to(@compared.patches[at].heart()) }
 }
 
+fn App.nearest_patch(self) -> Size? {
+  @compared.patches.find_min_by(patch => patch.steps_from(@view.cursor))
+}
+
 pub fn App.zoom_to_nearest_patch(edit self) {
-  cursor = @view.cursor
-  nearest = @compared.patches.find_min_by(patch => patch.steps_from(cursor)) else return
+  nearest = @nearest_patch() else return
   @patch = nearest
   @view.jump_to(@compared.patches[nearest].heart())
   (low, high) = @compared.patches[nearest].corners()
@@ -67,4 +71,23 @@ pub fn App.jump_to_run(edit self, way: Way) {
   }
 
   @view.jump_to(Pair { row: start, column: start })
+}
+
+// A step that would take a threshold out of its range does nothing.
+pub fn App.change_cutoff(edit self, step: Angstroms) {
+  sum = @compared.thresholds.cutoff.checked_add(step) else return
+  cutoff = Cutoff.of(sum) else return
+  @compare_again(Thresholds { ..@compared.thresholds, cutoff })
+  @patch = @nearest_patch()
+}
+
+pub fn App.change_tolerance(edit self, step: Angstroms) {
+  sum = @compared.thresholds.tolerance.checked_add(step) else return
+  tolerance = Tolerance.of(sum) else return
+  @compare_again(Thresholds { ..@compared.thresholds, tolerance })
+  @hinge = none
+}
+
+fn App.compare_again(edit self, thresholds: Thresholds) {
+  @compared = Frozen.of(Comparison(@compared.sites, thresholds))
 }

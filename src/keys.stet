@@ -2,6 +2,10 @@
 import extra/term_ui as ui
 import extra/tui { Key }
 import ./app { App }
+import ./geometry { Angstroms }
+
+const cutoff_step: Angstroms = 0.5
+const tolerance_step: Angstroms = 0.25
 
 pub const hint = "arrows move  + - zoom  n p patches  Enter close-up  b hinges  v shading  q quit"
 
@@ -30,6 +34,10 @@ pub fn handle(edit app: App) {
   if typed('B') { app.jump_to_hinge(:previous) }
   if typed('r') { app.jump_to_run(:next) }
   if typed('R') { app.jump_to_run(:previous) }
+  if typed('c') { app.change_cutoff(-cutoff_step) }
+  if typed('C') { app.change_cutoff(cutoff_step) }
+  if typed('t') { app.change_tolerance(-tolerance_step) }
+  if typed('T') { app.change_tolerance(tolerance_step) }
   if typed('v') { app.next_shading() }
   if typed('q') { ui.quit() }
 }

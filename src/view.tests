@@ -93,3 +93,10 @@ test "b and r go to a hinge and to a rigid run" {
   expect screen_after("bb").contains("▸43–45 swings")
   expect screen_after("KKKKrr").contains("▸ c  45–79")
 }
+
+test "the thresholds can be changed, but not past their limits" {
+  expect screen_after("C").contains("cutoff 8.5 Å")
+  expect screen_after("p" + "c".repeat(20) + "n\r").contains("Patches: 0, cutoff 0.5 Å")
+  expect screen_after("Bttttttbr").contains("Rigid runs: 0, within 0 Å")
+  expect screen_after("T").contains("within 1.25 Å")
+}
