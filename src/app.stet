@@ -11,6 +11,7 @@ pub type App {
   pub readonly compared: Frozen<Comparison>,
   pub view: Viewport,
   pub readonly shading: Shading = :first,
+  pub uses_symbols: Bool = false,  // for a terminal with too few colors
   // The patch and the hinge that were last jumped to.
   pub readonly patch: Size? = none,
   pub readonly hinge: Size? = none,

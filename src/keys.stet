@@ -39,5 +39,6 @@ pub fn handle(edit app: App) {
   if typed('t') { app.change_tolerance(-tolerance_step) }
   if typed('T') { app.change_tolerance(tolerance_step) }
   if typed('v') { app.next_shading() }
+  if typed('s') { app.uses_symbols = not app.uses_symbols }
   if typed('q') { ui.quit() }
 }

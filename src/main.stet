@@ -77,6 +77,7 @@ fn run_on_screen(edit app: App) -> ui.Ending {
 fn main() -> u8 {
   options = cli.read<Options>("contactmap") catch e { return cli.report(e) }
   var app = load(options) catch failure { return io.report(1, "contactmap: {failure.message}") }
+  app.uses_symbols = terminal.palette(:output) is not :ansi256 | :true_color
   ending = run_on_screen(edit app) catch e {
     return io.report(1, "contactmap: can't use the terminal: {e}")
   }

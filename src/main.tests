@@ -66,3 +66,12 @@ test "a senseless threshold is refused" {
   Env.arguments = ["closed.pdb", "open.pdb", each("--cutoff=0", "--tolerance=-1", "--min-run=1")]
   expect main() == 2
 }
+
+test "the map is drawn in symbols if there are no colors" {
+  run_as_written()
+  has_colors = each(false, true)
+  Env.vars["TERM"] = "xterm-256color"
+  if not has_colors { Env.vars["NO_COLOR"] = "1" }
+  Stdin.after(1s, "q")
+  expect main() == 0 and Stdout.out.contains("▀") == has_colors
+}

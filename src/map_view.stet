@@ -16,7 +16,12 @@ pub fn draw(app: App) -> Frame {
   for row in 0..frame.rows {
     for column in 0..frame.columns {
       (upper, lower) = tiles_in_cell(grid, side, column, row)
-      put_pixels(edit frame, column, row, palette.color(upper), palette.color(lower))
+      if app.uses_symbols {
+        tile = upper.merged_with(lower)
+        frame.put(column, row, palette.symbol(tile), palette.symbol_style(tile))
+      } else {
+        put_pixels(edit frame, column, row, palette.color(upper), palette.color(lower))
+      }
     }
   }
 
@@ -49,7 +54,8 @@ fn draw_distances(edit frame: Frame, app: App, grid: [List<Tile>]) {
     for x, tile in line {
       if view.left + x >= view.top + y { break }
       distances = matching.distances(sites[view.top + y], sites[view.left + x])
-      style = Style { color: palette.text_color(tile), background: palette.color(tile) }
+      colored = Style { color: palette.text_color(tile), background: palette.color(tile) }
+      style = if app.uses_symbols { palette.symbol_style(tile) } else { colored }
       (column, row) = (view.cell_column(view.left + x) + 1, view.cell_row(view.top + y))
       frame.put(column, row, brief(distances.first).pad_start(3), style)
       frame.put(column, row + 1, brief(distances.second).pad_start(3), style)
@@ -68,9 +74,9 @@ fn draw_cursor(edit frame: Frame, app: App, grid: [List<Tile>]) {
   view = app.view
   (column, row) = (view.cell_column(view.cursor.column), view.cell_row(view.cursor.row))
   (upper, lower) = tiles_in_cell(grid, view.zoom.pixels, column, row)
-  if view.zoom.pixels > 1 {
-    style = Style { color: palette.ink, background: palette.cursor, bold: true }
-    for line in 0..view.zoom.pixels / 2 { frame.put(column, row + line, ">", style) }
+  if view.zoom.pixels > 1 or app.uses_symbols {
+    style = Style { color: palette.cursor, background: palette.ink, reverse: true, bold: true }
+    for line in 0..view.zoom.pixels.ceil_div(2) { frame.put(column, row + line, ">", style) }
   } else if (view.tile_of(view.cursor.row) - view.top) % 2 == 0 {
     put_pixels(edit frame, column, row, palette.cursor, palette.color(lower))
   } else {

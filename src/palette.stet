@@ -24,6 +24,27 @@ pub fn color(tile: Tile) -> Color {
   }
 }
 
+// What stands for a tile where there are no colors.
+pub table symbol(tile: Tile) -> Str {
+  :outside      => " "
+  :missing      => "?"
+  :gained       => "+"
+  :lost         => "-"
+  :mixed        => "*"
+  :kept         => "#"
+  :apart(0..=1) => ":"
+  :apart(2..=5) => "."
+  :apart(_)     => " "
+  :steady       => "."
+  :closer(_)    => "c"
+  :farther(_)   => "f"
+}
+
+pub fn symbol_style(tile: Tile) -> tui.Style {
+  is_change = tile.shows_gain() or tile.shows_loss()
+  tui.Style { reverse: is_change, dim: not is_change }
+}
+
 // A color that can be read on the tile's.
 pub fn text_color(tile: Tile) -> Color {
   if tile is :gained | :lost | :mixed | :kept { ink } else { :numbered(254) }

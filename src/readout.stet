@@ -50,20 +50,35 @@ pub fn cursor_line(app: App) -> List<Run> {
 }
 
 pub fn legend(app: App) -> List<Run> {
-  var runs = entry([:gained], "gained") + entry([:lost], "lost")
-  if app.view.zoom.sites > 1 { runs += entry([:mixed], "both") }
-  if app.shading is :movement {
-    runs += entry([:closer(2), :closer(0)], "closer") + entry([:steady], "steady")
-    runs += entry([:farther(0), :farther(2)], "farther")
-  } else {
-    runs += entry([:kept], "kept")
-      + entry([:apart(0), :apart(3), :apart(7), :apart(11)], "near to far")
+  var runs = List<Run>()
+  for (swatches, meaning) in legend_entries(app) {
+    runs += swatches.map(tile => swatch(tile, app.uses_symbols))
+    runs.push(Run { text: " {meaning}  " })
   }
 
-  runs + entry([:missing], "missing")
+  runs
 }
 
-fn entry(swatches: [Tile], meaning: Str) -> List<Run> {
-  swatches.map(tile => Run { text: "  ", style: Style { background: palette.color(tile) } })
-    + [Run { text: " {meaning}  " }]
+fn legend_entries(app: App) -> List<(List<Tile>, Text)> {
+  var entries: List<(List<Tile>, Text)> = [([:gained], "gained"), ([:lost], "lost")]
+  if app.view.zoom.sites > 1 or app.uses_symbols { entries.push(([:mixed], "both")) }
+  if app.shading is :movement {
+    entries.push(([:closer(2), :closer(0)], "closer"))
+    entries.push(([:steady], "steady"))
+    entries.push(([:farther(0), :farther(2)], "farther"))
+  } else {
+    entries.push(([:kept], "kept"))
+    entries.push(([:apart(0), :apart(3), :apart(7), :apart(11)], "near to far"))
+  }
+
+  entries.push(([:missing], "missing"))
+  entries
+}
+
+fn swatch(tile: Tile, uses_symbols: Bool) -> Run {
+  if uses_symbols {
+    return Run { text: palette.symbol(tile), style: palette.symbol_style(tile) }
+  }
+
+  Run { text: "  ", style: Style { background: palette.color(tile) } }
 }

@@ -96,3 +96,17 @@ fn Tile.adding(self, change: Change) -> Tile {
     :apart | :unknown => self
   }
 }
+
+// The one tile to show for two that share a symbol.
+pub fn Tile.merged_with(self, other: Tile) -> Tile {
+  claim result.shows_gain() == (@shows_gain() or other.shows_gain())
+  claim result.shows_loss() == (@shows_loss() or other.shows_loss())
+
+  match other {
+    :gained => @adding(:gained)
+    :lost => @adding(:lost)
+    :kept => @adding(:kept)
+    :mixed => other
+    else => if self is :outside { other } else { self }
+  }
+}

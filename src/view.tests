@@ -100,3 +100,9 @@ test "the thresholds can be changed, but not past their limits" {
   expect screen_after("Bttttttbr").contains("Rigid runs: 0, within 0 Å")
   expect screen_after("T").contains("within 1.25 Å")
 }
+
+test "symbols can stand in for the colors" {
+  map = screen_after("s").lines()[1..24].join("\n")
+  expect map.contains(each("+", "-", "#", ">"))
+  expect screen_after("ss") == screen_after("")
+}
