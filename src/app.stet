@@ -12,6 +12,8 @@ pub type App {
   pub view: Viewport,
   pub readonly shading: Shading = :first,
   pub uses_symbols: Bool = false,  // for a terminal with too few colors
+  // Sites that the user wants to label, in order.
+  pub readonly marks: List<Size> = [],
   // The patch and the hinge that were last jumped to.
   pub readonly patch: Size? = none,
   pub readonly hinge: Size? = none,
@@ -91,4 +93,15 @@ pub fn App.change_tolerance(edit self, step: Angstroms) {
 
 fn App.compare_again(edit self, thresholds: Thresholds) {
   @compared = Frozen.of(Comparison(@compared.sites, thresholds))
+}
+
+// Marks both residues of the cursor's pair, or unmarks them if they're both marked already.
+pub fn App.toggle_marks(edit self) {
+  both = [@view.cursor.column, @view.cursor.row]
+  if both.all(site => @marks.has(site)) {
+    @marks.retain(site => not both.has(site))
+  } else {
+    for site in both { _ = @marks.push_unique(site) }
+    @marks.sort()
+  }
 }

@@ -38,6 +38,7 @@ pub fn handle(edit app: App) {
   if typed('C') { app.change_cutoff(cutoff_step) }
   if typed('t') { app.change_tolerance(-tolerance_step) }
   if typed('T') { app.change_tolerance(tolerance_step) }
+  if typed(' ') { app.toggle_marks() }
   if typed('v') { app.next_shading() }
   if typed('s') { app.uses_symbols = not app.uses_symbols }
   if typed('q') { ui.quit() }

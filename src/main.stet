@@ -3,12 +3,14 @@
 // Loads two shapes of a protein, and shows their contact map until the user quits.
 import cli
 import io
+import printf
 import screen_io { ScreenIo }
 import terminal
 import extra/term_ui as ui
 import ./app { App }
 import ./comparison { Comparison, Cutoff, RunLength, Thresholds, Tolerance, defaults }
 import ./matching
+import ./readout
 import ./structure { ChainChoice, Shape }
 import ./view
 
@@ -81,6 +83,9 @@ fn main() -> u8 {
   ending = run_on_screen(edit app) catch e {
     return io.report(1, "contactmap: can't use the terminal: {e}")
   }
+
+  // The screen is gone by now, so this is how the user keeps what she chose.
+  for name in readout.marked_names(app) { Console.print(printf.replace_control_chars(name)) }
 
   match ending {
     :quit => 0

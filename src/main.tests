@@ -75,3 +75,11 @@ test "the map is drawn in symbols if there are no colors" {
   Stdin.after(1s, "q")
   expect main() == 0 and Stdout.out.contains("▀") == has_colors
 }
+
+test "marked residues are printed however the viewer ends" {
+  run_as_written()
+  Stdin.after(1s, " ")
+  Stdin.after(2s, each("q", "\x03"))
+  _ = main()
+  expect Stdout.out.ends_with("LEU 24\nALA 57\n")
+}

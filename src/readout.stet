@@ -16,6 +16,10 @@ pub fn site_name(site: Site) -> Text {
   }
 }
 
+pub fn marked_names(app: App) -> List<Text> {
+  app.marks.map(site => site_name(app.compared.sites[site]))
+}
+
 table verdict(change: Change) -> Str {
   :unknown => "not compared"
   :apart   => "no contact"

@@ -16,6 +16,10 @@ pub fn show(edit app: App) {
   }))
 
   ui.styled_text(readout.cursor_line(app), wraps: false)
+  if not app.marks.is_empty() {
+    ui.label("Marked {app.marks.size}: {readout.marked_names(app).join(", ")}")
+  }
+
   ui.styled_text(readout.legend(app), wraps: false)
   ui.label(keys.hint, style: Style { dim: true })
   keys.handle(edit app)

@@ -106,3 +106,8 @@ test "symbols can stand in for the colors" {
   expect map.contains(each("+", "-", "#", ">"))
   expect screen_after("ss") == screen_after("")
 }
+
+test "Space marks a pair's residues, and unmarks them" {
+  expect screen_after("b pn ").contains("Marked 4: LEU 24, ALA 57, PRO 118, GLY 120")
+  expect not screen_after("  ").contains("Marked")
+}
