@@ -5,6 +5,8 @@ import ./geometry { Angstroms }
 import ./tiles { Shading }
 import ./viewport { Viewport }
 
+pub type Dialog = closed | help | go_to(typed: Text, is_refused: Bool)
+
 pub type App {
   pub readonly titles: (Text, Text),
   // The event loop copies the App at each key, so this is shared.
@@ -12,6 +14,7 @@ pub type App {
   pub view: Viewport,
   pub readonly shading: Shading = :first,
   pub uses_symbols: Bool = false,  // for a terminal with too few colors
+  pub dialog: Dialog = :closed,
   // Sites that the user wants to label, in order.
   pub readonly marks: List<Size> = [],
   // The patch and the hinge that were last jumped to.
@@ -104,4 +107,16 @@ pub fn App.toggle_marks(edit self) {
     for site in both { _ = @marks.push_unique(site) }
     @marks.sort()
   }
+}
+
+// Takes one label or two. Returns false, and stays put, unless they're on the map.
+pub fn App.go_to(edit self, typed: Str) -> Bool {
+  found = typed.words().map(word => @compared.sites.find_where(site => "{site.label}" == word))
+  match found {
+    [some(site)] => @view.jump_to(Pair { row: site, column: site })
+    [some(a), some(b)] => @view.jump_to(Pair { row: max(a, b), column: min(a, b) })
+    else => return false
+  }
+
+  true
 }

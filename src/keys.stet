@@ -7,7 +7,24 @@ import ./geometry { Angstroms }
 const cutoff_step: Angstroms = 0.5
 const tolerance_step: Angstroms = 0.25
 
-pub const hint = "arrows move  + - zoom  n p patches  Enter close-up  b hinges  v shading  q quit"
+pub const hint = "arrows move  + - zoom  n p patches  Enter close-up  b hinges  ? keys  q quit"
+
+pub const help: List<(Text, Text)> = [
+  ("arrows or h j k l", "move the cursor"),
+  ("the same with Shift", "pan by half a window"),
+  ("+ -  0", "zoom in, zoom out, show the whole map"),
+  ("n p", "next or previous patch, largest first"),
+  ("Enter", "zoom to the patch nearest the cursor"),
+  ("b B", "next or previous hinge, widest first"),
+  ("r R", "next or previous rigid run"),
+  ("g", "go to a residue or a pair by label"),
+  ("Space", "mark the pair's residues, to print at the end"),
+  ("v", "shade by first shape, second shape or change"),
+  ("c C", "lower or raise the contact cutoff"),
+  ("t T", "lower or raise the rigid tolerance"),
+  ("s", "draw with symbols or with colors"),
+  ("q", "quit"),
+]
 
 table Direction | arrow: Key | step_key: Char | pan_key: Char | x: Int | y: Int {
   left          | :left      | 'h'            | 'H'           | -1     | 0
@@ -41,5 +58,7 @@ pub fn handle(edit app: App) {
   if typed(' ') { app.toggle_marks() }
   if typed('v') { app.next_shading() }
   if typed('s') { app.uses_symbols = not app.uses_symbols }
+  if typed('g') { app.dialog = :go_to("", false) }
+  if typed('?') { app.dialog = :help }
   if typed('q') { ui.quit() }
 }

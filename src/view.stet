@@ -3,6 +3,7 @@ import extra/term_ui as ui
 import extra/tui { Style }
 import ./app { App }
 import ./axes
+import ./dialogs
 import ./keys
 import ./map_view
 import ./readout
@@ -23,6 +24,7 @@ pub fn show(edit app: App) {
   ui.styled_text(readout.legend(app), wraps: false)
   ui.label(keys.hint, style: Style { dim: true })
   keys.handle(edit app)
+  dialogs.show(edit app)
 }
 
 fn map_area(edit app: App) {

@@ -2,6 +2,7 @@
 import ./comparison { Comparison }
 import ./matching
 import ./palette
+import ./shapes
 import ./structure
 
 const closed: [u8] = embed "../samples/closed.pdb"
@@ -110,4 +111,33 @@ test "symbols can stand in for the colors" {
 test "Space marks a pair's residues, and unmarks them" {
   expect screen_after("b pn ").contains("Marked 4: LEU 24, ALA 57, PRO 118, GLY 120")
   expect not screen_after("  ").contains("Marked")
+}
+
+test "g goes to a pair by its labels, in either order" {
+  expect screen_after(each("g101 137\r", "g137 101\r")).contains("7.104 Å → 23.139 Å")
+  expect screen_after("g116\r").lines().any(line => line.trim() == "LYS 116")
+}
+
+test "g refuses a label that isn't there" {
+  typed = each("g999\r", "g\r", "g1 2 3\r", "g5 q\r")
+  expect screen_after(typed).contains("labels that are on the map")
+  expect screen_after(typed + "\x1b") == screen_after("")
+}
+
+test "? lists every key, even on a small screen" {
+  screen = frame_after("?", (80, 24)).text()
+  expect keys.help.all(((_, action)) => screen.contains(action))
+  expect screen_after("??") == screen_after("")
+}
+
+test "any keys work at any size of window" (steps: List<(u8, u8, u8)>) {
+  choices = "hjklHJKL++-0npbBrRcCtTvs g?7\r\x1b".char_list()
+  var app = App(("a", "b"), Comparison(shapes.random_sites(u64(steps.size)), comparison.defaults))
+  var session = ui.Session.new((80, 24))
+  for (choice, columns, rows) in steps {
+    session.send_keys("{choices[Int(choice) % choices.size]}", uses_alt: false)
+    session.resize((Int(columns) % 130, Int(rows) % 50))
+    _ = render(edit session, edit app)
+    expect app.view.cursor.column <= app.view.cursor.row < app.compared.sites.size
+  }
 }
