@@ -95,7 +95,7 @@ pub fn App.change_tolerance(edit self, step: Angstroms) {
 }
 
 fn App.compare_again(edit self, thresholds: Thresholds) {
-  @compared = Frozen.of(Comparison(@compared.sites, thresholds))
+  @compared = Frozen.of(Comparison(copy @compared.sites, thresholds))
 }
 
 // Marks both residues of the cursor's pair, or unmarks them if they're both marked already.

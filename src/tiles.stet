@@ -8,9 +8,9 @@ import ./viewport { Viewport }
 
 // What's plotted behind the gained and lost contacts.
 pub table Shading | title: Str {
-  first           | "distance in the first shape"
-  second          | "distance in the second shape"
-  movement        | "change in distance"
+  first           | "shading: first"
+  second          | "shading: second"
+  movement        | "shading: change"
 }
 
 pub type Shade = Int where 0 <= it <= 11
@@ -52,7 +52,7 @@ pub fn in_view(compared: Comparison, view: Viewport, shading: Shading) -> List<L
 }
 
 // The matched site that's nearest to the middle of the span.
-pub fn sample(sites: [Site], span: Span) -> Size? {
+fn sample(sites: [Site], span: Span) -> Size? {
   middle = (span.start + span.end) / 2
   matched =
     List.filled_by(span.length(), at => span.start + at).filter(at => sites[at].is_matched())
@@ -68,7 +68,7 @@ fn background(compared: Comparison, row: Size?, column: Size?, shading: Shading)
   }
 }
 
-pub const shade_step: Angstroms = 2.5
+const shade_step: Angstroms = 2.5
 const strength_step: Angstroms = 4.0
 
 fn by_distance(distance: Angstroms, cutoff: Angstroms) -> Tile {

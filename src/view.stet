@@ -48,5 +48,6 @@ fn header(app: App) {
     }
 
     ui.label("{sites.count(site => site.is_matched())} matched")
+    ui.label(app.shading.title, style: Style { dim: true })
   })
 }

@@ -141,3 +141,15 @@ test "any keys work at any size of window" (steps: List<(u8, u8, u8)>) {
     expect app.view.cursor.column <= app.view.cursor.row < app.compared.sites.size
   }
 }
+
+test "the header says what's shaded, and warns of residues whose names differ" {
+  expect screen_after("").contains("shading: first")
+    and screen_after("vv").contains("shading: change")
+
+  var sites = shapes.sites_of(shapes.straight(9), shapes.straight(9))
+  if edit sites[0].second is some(residue) { residue.name = "GLY" }
+  var app = App(("a", "b"), Comparison(sites, comparison.defaults))
+  var session = ui.Session.new((80, 24))
+  screen = render(edit session, edit app).text()
+  expect screen.contains("1 name differs") and screen.contains("ALA/GLY 1")
+}
