@@ -24,6 +24,7 @@ pub type Comparison {
   claim every run in @runs { rigid.is_rigid(@sites, run.span, @thresholds.tolerance) }
 
 pub fn Comparison.new(take sites: List<Site>, thresholds: Thresholds) -> Comparison {
+  claim result.sites == sites and result.thresholds == thresholds
   claim every contact in result.contacts {
     result.sites[contact.pair.row].is_matched() and result.sites[contact.pair.column].is_matched()
   }

@@ -8,8 +8,10 @@ import ./structure
 const closed: [u8] = embed "../samples/closed.pdb"
 const open: [u8] = embed "../samples/open.pdb"
 
-fn sample_app() -> App {
-  (first, second) = (structure.read(closed, :first, none), structure.read(open, :first, none))
+fn sample_app() -> App { app_of(closed, open) }
+
+fn app_of(one: [u8], other: [u8]) -> App {
+  (first, second) = (structure.read(one, :first, none), structure.read(other, :first, none))
   sites = matching.match_by_label(first.residues, second.residues)
   App(("closed", "open"), Comparison(sites, comparison.defaults))
 }
@@ -152,4 +154,28 @@ test "the header says what's shaded, and warns of residues whose names differ" {
   var session = ui.Session.new((80, 24))
   screen = render(edit session, edit app).text()
   expect screen.contains("1 name differs") and screen.contains("ALA/GLY 1")
+}
+
+test "the arrows move and pan as the letters do" {
+  expect screen_after("++\x1b[B\x1b[C\x1b[1;2B") == screen_after("++jlJ")
+}
+
+// Turns a PDB file's shape by 120° about the line x = y = z, which needs no rounding.
+fn turned(file: [u8]) -> List<u8> {
+  file.split('\n').list().flat_map(line => {
+    if not line.starts_with("ATOM") { return [] }
+    concat([line[..30], line[38..54], line[30..38], "\n"])
+  })
+}
+
+test "rotating either shape leaves every cell of the screen the same" {
+  typed = each("", "v\r", "vv++++")
+  apps = [sample_app(), app_of(turned(closed), open), app_of(closed, turned(open))]
+  frames = apps.map(start => {
+    var app = copy start, session = ui.Session.new((100, 30))
+    session.send_keys(typed)
+    render(edit session, edit app).runs()
+  })
+
+  expect frames[1] == frames[0] and frames[2] == frames[0]
 }

@@ -1,6 +1,4 @@
 // Types into the built program, PROGRAM, on a terminal of its own, and checks what it draws.
-//
-// Keep this to starting, a key or two and quitting. Test whole screens with a ui.Session.
 import exec
 import io
 import net
@@ -14,12 +12,13 @@ const open: [u8] = embed "../samples/open.pdb"
 // Plays the program's output on `screen`, which is a terminal emulator, until that shows `text`.
 fn wait_for(terminal: net.Conn, edit screen: tui.Pane, text: Str) {
   while not screen.frame(0).text().contains(text) {
-    output = tasks.limit_waits(10s, () => terminal.next()) catch _ { none }
+    output = tasks.limit_waits(60s, () => terminal.next()) catch _ { none }
     _ = screen.push(output else panic("it didn't show {text}, but {screen.frame(0).text()}"))
   }
 }
 
-fn main() {
+// Each step has keys to type, and text that has to appear after them.
+fn drive(first: [u8], second: [u8], steps: [(Str, Str)]) {
   program = settings.program("PROGRAM") else panic("PROGRAM isn't set")
   options = exec.Start {
     input: :terminal,
@@ -29,16 +28,47 @@ fn main() {
     input_permit: exec.any_input(),
   }
 
-  io.save("closed.pdb", closed)
-  io.save("open.pdb", open)
-  :started(child) =
-    exec.start("{program} closed.pdb open.pdb", options) else panic("it didn't start")
+  io.save("first", first)
+  io.save("second", second)
+  :started(child) = exec.start("{program} first second", options) else panic("it didn't start")
   terminal = Exec.stream(child, :input) else panic("it has no terminal")
   var screen = tui.Pane.new(80, 24, 0)
-  wait_for(terminal, edit screen, "170 matched")
+  for (keys, text) in steps {
+    terminal.add(keys.bytes)
+    wait_for(terminal, edit screen, text)
+  }
+
   terminal.add("q".bytes)
 
   // Read to the end, since it can't end while the terminal's buffer is full.
   while tasks.limit_waits(10s, () => terminal.next()) is not none {}
   if not exec.wait_for_end(child) is :exited(0) { panic("it didn't end cleanly") }
+}
+
+// An mmCIF file of 5,000 residues, about as many as the longest chains that have been solved. Those
+// after `pivot` are turned about the y axis.
+fn long_chain(pivot: Int) -> Text {
+  var text = "data_long\nloop_\n"
+  for name in ["label_atom_id", "label_comp_id", "label_seq_id", "Cartn_x", "Cartn_y", "Cartn_z"] {
+    text.add("_atom_site.{name}\n")
+  }
+
+  for at in 0..5000 {
+    // A lattice of 4 Å puts thousands of pairs right at the cutoff.
+    (x, y, z) = (F64(at % 20 * 4 + 40), F64(at / 20 % 25 * 4), F64(at / 500 * 4))
+    angle = if at < pivot { 0.0 } else { 0.7 }
+    text.add(
+      "CA ALA {at + 1} {x * angle.cos() - z * angle.sin()} {y} {x * angle.sin() + z * angle.cos()}\n"
+    )
+  }
+
+  text
+}
+
+fn main() {
+  drive(closed, open, [("", "LEU 24 × ALA 57"), ("n\r", "LYS 116 × ALA 126")])
+
+  still = long_chain(5000)
+  drive(still, long_chain(2500), [("", "5000 matched"), ("b", "ALA 2500 × ALA 2501")])
+  drive(still, long_chain(0), [("", "Patches: 0,"), ("r", "a  1–5000")])
 }
