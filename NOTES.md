@@ -11,3 +11,18 @@
 4. A run is called rigid only if all its internal distances stay within tolerance.
 5. Every contact that's gained or lost is colored at any zoom, and I can jump to its patch.
 6. The residue numbers that I read off belong to the pair under the cursor.
+
+## Other rules
+- A label is the author's residue number and insertion code. The axes are in label order, whatever the file's order.
+- One chain of each file is compared. The second file's is the one with the same name, or its only one, unless `--second-chain` says otherwise.
+- Residues with one label but different names are still matched, as a mutation would be. The header counts them.
+- Of a residue's alternate places, the most occupied is used. Modified residues inside a chain count, but ions and ligands don't.
+- The program exits with 1 for a damaged alpha carbon record, a label that's used twice, a coordinate beyond 100,000 Å, or shapes with no label in common.
+- Numbers that neither shape has show as a missing stretch, at most 20 wide. A jump from -1 to 1 isn't a gap.
+- A pair exactly at the cutoff touches. Neighbors along the chain count like any other pair.
+- A patch is all gained or all lost, and each of its pairs is within 3 residues of another on both axes.
+- Runs don't overlap. The longest is taken first, and one needs 8 residues unless `--min-run` says otherwise.
+- Runs share a letter only if all the distances between them stay within tolerance too. So two halves of a domain can have different letters until the tolerance is raised.
+- A hinge lies between consecutive runs if some distance between them changes by more than twice the tolerance.
+- When a tile covers several pairs, it shows a contact in any of them, and is shaded by one near its middle. It's drawn as missing only if all of them are. The axes describe its first residue, and the cursor is still on one exact pair.
+- The map starts in symbols if the terminal has fewer than 256 colors. The lists beside it need 64 columns.
