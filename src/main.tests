@@ -2,6 +2,7 @@
 import sockets { FakeSignals }
 import system { FakeDisk, FakeEnv, FakeLog, FakeStdin, FakeStdout }
 import unix { FakeTerminal }
+import extra/tui
 
 const closed: [u8] = embed "../samples/closed.pdb"
 const open: [u8] = embed "../samples/open.pdb"
@@ -82,4 +83,96 @@ test "marked residues are printed however the viewer ends" {
   Stdin.after(2s, each("q", "\x03"))
   _ = main()
   expect Stdout.out.ends_with("LEU 24\nALA 57\n")
+}
+
+// A PDB file with models 1 to 3, each with chains A to C of 12 residues in a line. A residue's name
+// says where it's from, so FB2 is in chain B of model 2 of the file whose letter is F.
+fn ensemble(letter: Char, spacing: F64) -> List<u8> {
+  var text = ""
+  for model in 1..=3 {
+    text.add("MODEL        {model}\n")
+    for id in "ABC".chars {
+      for number in 1..=12 {
+        (label, x) = ("{number}".pad_start(4), (spacing * F64(number)).to_fixed(3).pad_start(8))
+        text.add("ATOM      1  CA  {letter}{id}{model} {id}{label}    {x}   0.000   0.000\n")
+      }
+    }
+  }
+
+  text.into_bytes()
+}
+
+// Each link of the chain is 0.3 Å longer in the second file.
+fn give_ensembles(options: Str) {
+  Fs.files["f.pdb"] = ensemble('F', 3.8)
+  Fs.files["s.pdb"] = ensemble('S', 4.1)
+  Env.arguments = "f.pdb s.pdb {options}".words().map(word => copy word)
+}
+
+// What the terminal shows just before the program leaves it.
+fn screen_with(options: Str) -> Text {
+  run_as_written()
+  give_ensembles(options)
+  Stdin.after(1s, "q")
+  expect main() == 0
+
+  (drawn, _) = Stdout.out.cut_bytes("\x1b[?1049l")
+  var pane = tui.Pane.new(80, 24, 0)
+  _ = pane.push(drawn)
+  pane.frame(0).text()
+}
+
+test "each chain and model option chooses from its own file" {
+  (options, titles, residue) = each(
+    ("", "f.pdb:A#1 → s.pdb:A#1", "FA1/SA1"),
+    ("--chain B", "f.pdb:B#1 → s.pdb:B#1", "FB1/SB1"),
+    ("--second-chain B", "f.pdb:A#1 → s.pdb:B#1", "FA1/SB1"),
+    ("--model 2", "f.pdb:A#2 → s.pdb:A#1", "FA2/SA1"),
+    ("--second-model 2", "f.pdb:A#1 → s.pdb:A#2", "FA1/SA2"),
+    ("--chain B --second-chain C --model 3 --second-model 2", "f.pdb:B#3 → s.pdb:C#2", "FB3/SC2"),
+  )
+  screen = screen_with(options)
+  expect screen.starts_with(titles) and screen.contains("× {residue} ")
+}
+
+test "a chain or a model that isn't there is refused, with the file that lacks it" {
+  (options, message) = each(
+    ("--chain D", "f.pdb: there's no chain D"),
+    ("--second-chain D", "s.pdb: there's no chain D"),
+    ("--model 4", "f.pdb: there's no model 4"),
+    ("--second-model 4", "s.pdb: there's no model 4"),
+  )
+  give_ensembles(options)
+  expect main() == 1 and Log.lines.any(line => line.contains(message))
+}
+
+test "a file's only chain doesn't stand in for one that's asked for by name" {
+  Env.arguments = ["closed.pdb", "open.pdb", each("--chain=B", "--second-chain=B")]
+  expect main() == 1 and Log.lines.any(line => line.contains("there's no chain B, only A"))
+}
+
+// Residues two apart go from 7.6 Å to 8.2 Å, and those three apart from 11.4 Å to 12.3 Å.
+test "--cutoff decides which contacts are lost" {
+  (options, heading, finding) = each(
+    ("", "Patches: 1, cutoff 8 Å", "10 lost 1–10 × 3–12"),
+    ("--cutoff 8.2", "Patches: 0, cutoff 8.2 Å", "\nFA1/SA1 1\n"),
+    ("--cutoff 11.4", "Patches: 1, cutoff 11.4 Å", "9 lost 1–9 × 4–12"),
+  )
+  screen = screen_with(options)
+  expect screen.contains(heading) and screen.contains(finding)
+  expect screen.contains("Rigid runs: 0, within 1 Å")
+}
+
+// A run of four residues stretches by 0.9 Å, one of six by 1.5 Å, and one of eight by 2.1 Å.
+test "--tolerance and --min-run decide which runs are rigid" {
+  (options, heading, runs) = each(
+    ("--tolerance 2.099", "Rigid runs: 0, within 2.099 Å", ""),
+    ("--tolerance 2.1", "Rigid runs: 1, within 2.1 Å", "1–8"),
+    ("--min-run 5", "Rigid runs: 0, within 1 Å", ""),
+    ("--min-run 4", "Rigid runs: 3, within 1 Å", "1–4 5–8 9–12"),
+    ("--tolerance 1.5 --min-run 6", "Rigid runs: 2, within 1.5 Å", "1–6 7–12"),
+  )
+  screen = screen_with(options)
+  expect screen.contains(heading) and runs.words().all(run => screen.contains("  {run}\n"))
+  expect screen.contains("Patches: 1, cutoff 8 Å")
 }
