@@ -81,6 +81,10 @@ pub fn App.jump_to_run(edit self, way: Way) {
 
 // A step that would take a threshold out of its range does nothing.
 pub fn App.change_cutoff(edit self, step: Angstroms) {
+  spec before = old @compared.thresholds
+  claim @compared.sites == old @compared.sites
+  claim @compared.thresholds == Thresholds { ..before, cutoff: @compared.thresholds.cutoff }
+
   sum = @compared.thresholds.cutoff.checked_add(step) else return
   cutoff = Cutoff.of(sum) else return
   @compare_again(Thresholds { ..@compared.thresholds, cutoff })
@@ -88,6 +92,10 @@ pub fn App.change_cutoff(edit self, step: Angstroms) {
 }
 
 pub fn App.change_tolerance(edit self, step: Angstroms) {
+  spec before = old @compared.thresholds
+  claim @compared.sites == old @compared.sites
+  claim @compared.thresholds == Thresholds { ..before, tolerance: @compared.thresholds.tolerance }
+
   sum = @compared.thresholds.tolerance.checked_add(step) else return
   tolerance = Tolerance.of(sum) else return
   @compare_again(Thresholds { ..@compared.thresholds, tolerance })

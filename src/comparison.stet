@@ -21,13 +21,18 @@ pub type Comparison {
   pub readonly runs: List<Run>,
   pub readonly hinges: List<Hinge>,
 }
+  // The contacts are all of those at this cutoff, each once, and no others.
+  claim contacts.has_all(@contacts, @sites, @thresholds.cutoff)
+  claim every contact in @contacts { contacts.is_real(contact, @sites, @thresholds.cutoff) }
+  claim contacts.is_in_order(@contacts)
+  claim every contact in @contacts {
+    @sites[contact.pair.row].is_matched() and @sites[contact.pair.column].is_matched()
+  }
+
   claim every run in @runs { rigid.is_rigid(@sites, run.span, @thresholds.tolerance) }
 
 pub fn Comparison.new(take sites: List<Site>, thresholds: Thresholds) -> Comparison {
   claim result.sites == sites and result.thresholds == thresholds
-  claim every contact in result.contacts {
-    result.sites[contact.pair.row].is_matched() and result.sites[contact.pair.column].is_matched()
-  }
 
   touching = contacts.find(sites, thresholds.cutoff)
   spans = rigid.find_runs(sites, thresholds.tolerance, thresholds.min_run)

@@ -15,16 +15,20 @@ pub data Contact { pair: Pair, change: Change }
 
 pub fn change_between(a: Site, b: Site, cutoff: Angstroms) -> Change {
   claim (result is :unknown) == [a.first, a.second, b.first, b.second].any(found => found is none)
+  claim follows_from(result, matching.distances(a, b), cutoff)
 
   classify(matching.distances(a, b), cutoff)
 }
 
+spec fn follows_from(change: Change, distances: Distances, cutoff: Angstroms) -> Bool {
+  Distances { first: some(before), second: some(after) } = distances else return change is :unknown
+  (change is :lost) == (before <= cutoff < after and after.units - before.units > 4)
+    and (change is :gained) == (after <= cutoff < before and before.units - after.units > 4)
+    and (change is :apart) == (before > cutoff and after > cutoff)
+}
+
 fn classify(distances: Distances, cutoff: Angstroms) -> Change {
-  claim if distances is Distances { first: some(before), second: some(after) } {
-    (result is :lost) == (before <= cutoff < after and after - before > 0.004)
-      and (result is :gained) == (after <= cutoff < before and before - after > 0.004)
-      and (result is :apart) == (before > cutoff and after > cutoff)
-  }
+  claim follows_from(result, distances, cutoff)
 
   Distances { first: some(first), second: some(second) } = distances else return :unknown
   if min(first, second) > cutoff { return :apart }
@@ -35,11 +39,22 @@ fn classify(distances: Distances, cutoff: Angstroms) -> Change {
 // Lists the pairs that both shapes have, and that touch in at least one, row by row.
 pub fn find(sites: [Site], cutoff: Angstroms) -> List<Contact> {
   claim every contact in result { is_real(contact, sites, cutoff) }
-  claim every row in 0..sites.size { has_row(result, sites, cutoff, row, row) }
+  claim has_all(result, sites, cutoff)
+  claim is_in_order(result)
 
   var found = List<Contact>()
   for row in 0..sites.size {
+    invariant every contact in found { is_real(contact, sites, cutoff) and contact.pair.row < row }
+    invariant every done in 0..row { has_row(found, sites, cutoff, done, done) }
+    invariant is_in_order(found)
+
     for column in 0..row {
+      invariant every contact in found { is_real(contact, sites, cutoff) }
+      invariant every contact in found { is_before(contact.pair, row, column) }
+      invariant every done in 0..row { has_row(found, sites, cutoff, done, done) }
+      invariant has_row(found, sites, cutoff, row, column)
+      invariant is_in_order(found)
+
       change = change_between(sites[row], sites[column], cutoff)
       if change is :kept | :gained | :lost {
         found.push(Contact { pair: Pair { row, column }, change })
@@ -50,9 +65,15 @@ pub fn find(sites: [Site], cutoff: Angstroms) -> List<Contact> {
   found
 }
 
-spec fn is_real(contact: Contact, sites: [Site], cutoff: Angstroms) -> Bool {
+pub spec fn is_real(contact: Contact, sites: [Site], cutoff: Angstroms) -> Bool {
   Pair { row, column } = contact.pair
-  column < row < sites.size and contact.change == change_between(sites[row], sites[column], cutoff)
+  column < row < sites.size
+    and contact.change == change_between(sites[row], sites[column], cutoff)
+    and contact.change is :kept | :gained | :lost
+}
+
+pub spec fn has_all(found: [Contact], sites: [Site], cutoff: Angstroms) -> Bool {
+  every row in 0..sites.size { has_row(found, sites, cutoff, row, row) }
 }
 
 spec fn has_row(found: [Contact], sites: [Site], cutoff: Angstroms, row: Int, end: Int) -> Bool {
@@ -60,4 +81,16 @@ spec fn has_row(found: [Contact], sites: [Site], cutoff: Angstroms, row: Int, en
     change_between(sites[row], sites[column], cutoff) is :unknown | :apart
       or any contact in found { contact.pair.row == row and contact.pair.column == column }
   }
+}
+
+// The order is strict, so no pair is listed twice.
+pub spec fn is_in_order(found: [Contact]) -> Bool {
+  every later in 0..found.size {
+    Pair { row, column } = found[later].pair
+    every earlier in 0..later { is_before(found[earlier].pair, row, column) }
+  }
+}
+
+spec fn is_before(pair: Pair, row: Int, column: Int) -> Bool {
+  pair.row < row or (pair.row == row and pair.column < column)
 }

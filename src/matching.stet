@@ -46,10 +46,17 @@ pub fn Site.names_differ(self) -> Bool { @is_matched() and @first?.name != @seco
 pub data Distances { first: Angstroms?, second: Angstroms? }
 
 pub fn distances(a: Site, b: Site) -> Distances {
+  claim measures(result.first, a.first, b.first) and measures(result.second, a.second, b.second)
+
   Distances {
     first: between(a.first?.position, b.first?.position),
     second: between(a.second?.position, b.second?.position),
   }
+}
+
+spec fn measures(distance: Angstroms?, a: Residue?, b: Residue?) -> Bool {
+  (some(one), some(other)) = (a, b) else return distance is none
+  distance == geometry.distance(one.position, other.position)
 }
 
 fn between(a: Point?, b: Point?) -> Angstroms? { geometry.distance(try a, try b) }
