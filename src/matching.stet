@@ -14,18 +14,65 @@ pub fn match_by_label(first: Chain, second: Chain) -> List<Site> {
     site.first == first.get(site.label) and site.second == second.get(site.label)
   }
 
+  // A label that was dropped would hide its contacts.
+  claim every label, _ in first {
+    any site in result { site.label == label }
+  }
+
+  claim every label, _ in second {
+    any site in result { site.label == label }
+  }
+
+  claim is_ascending(result.map(site => site.label))
+
+  // Otherwise a rigid run could cross a stretch that both shapes lack.
+  claim every at in 1..result.size {
+    if result[at - 1].first is not none or result[at - 1].second is not none {
+      skips_no_number(result[at - 1].label.number, result[at].label.number)
+    }
+  }
+
   labels = axis(first.keys() + second.keys())
   labels.map(label => Site { label, first: first.get(label), second: second.get(label) })
 }
 
+// The order is strict, so no label comes twice.
+spec fn is_ascending(labels: [Label]) -> Bool {
+  every later in 0..labels.size {
+    every earlier in 0..later { precedes(labels[earlier], labels[later]) }
+  }
+}
+
+spec fn precedes(a: Label, b: Label) -> Bool {
+  a.number < b.number or (a.number == b.number and a.insertion < b.insertion)
+}
+
+spec fn skips_no_number(number: Int, next: Int) -> Bool {
+  next <= number + 1 or (number == -1 and next == 1)
+}
+
 // Puts the labels in order, once each, and fills the gaps between them.
 fn axis(given: [Label]) -> List<Label> {
+  claim every label in given { result.has(label) }
+  claim is_ascending(result) and shows_gaps(result, given)
+
   var labels = List<Label>()
-  for label in given.sorted() {
+  sorted = given.sorted()
+  for at, label in sorted {
+    invariant labels.last() == sorted[..at].last()
+    invariant every done in sorted[..at] { labels.has(done) }
+    invariant is_ascending(labels) and shows_gaps(labels, given)
+
     if labels.last() is some(previous) {
       if previous == label { continue }
       gap_start = Int(previous.number) + 1
       for number in gap_start..min(Int(label.number), gap_start + widest_gap) {
+        invariant labels.last() is some(last)
+          and last.number < number
+          and skips_no_number(last.number, number)
+        invariant every done in sorted[..at] { labels.has(done) }
+        invariant is_ascending(labels) and shows_gaps(labels, given)
+
         // Most files go straight from -1 to 1.
         if number != 0 { labels.push(Label { number: i32(number) }) }
       }
@@ -35,6 +82,12 @@ fn axis(given: [Label]) -> List<Label> {
   }
 
   labels
+}
+
+spec fn shows_gaps(labels: [Label], given: [Label]) -> Bool {
+  every at in 1..labels.size {
+    if given.has(labels[at - 1]) { skips_no_number(labels[at - 1].number, labels[at].number) }
+  }
 }
 
 pub fn Site.is_matched(self) -> Bool { @first is not none and @second is not none }

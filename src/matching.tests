@@ -24,6 +24,12 @@ test "a huge jump in the numbers takes little room" {
   expect axis([Label { number: 1 }, Label { number: 2_147_483_647 }]).size == 22
 }
 
+test "a gap has a site for each of its first 20 numbers" {
+  (next, last_filled) = each((21, 20), (22, 21), (23, 21))
+  numbers = axis([Label { number: 1 }, Label { number: i32(next) }]).map(label => Int(label.number))
+  expect numbers == List.filled_by(last_filled, at => at + 1) + [next]
+}
+
 test "every label is on the axis once, in order" (given: List<Label>) {
   labels = axis(given)
   expect labels.is_sorted() and Set.of(labels).size == labels.size
