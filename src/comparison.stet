@@ -30,6 +30,8 @@ pub type Comparison {
   }
 
   claim every run in @runs { rigid.is_rigid(@sites, run.span, @thresholds.tolerance) }
+  claim rigid.pieces_are_rigid(@sites, @runs, @thresholds.tolerance)
+  claim rigid.pieces_are_needed(@sites, @runs, @thresholds.tolerance)
 
 pub fn Comparison.new(take sites: List<Site>, thresholds: Thresholds) -> Comparison {
   claim result.sites == sites and result.thresholds == thresholds

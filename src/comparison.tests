@@ -1,4 +1,4 @@
-import ./shapes { chain_of, hairpin, rotated, sites_of, straight }
+import ./shapes { chain_of, hairpin, rotated, sites_of, sliding_runs, straight }
 
 test "a hinge is between two pieces, and a gap isn't one" {
   sites = matching.match_by_label(chain_of(hairpin(40, 25), [12]), chain_of(straight(40)))
@@ -13,6 +13,19 @@ test "runs that barely move against each other have no hinge" {
   stretched = straight(20).map(((x, y, z)) => (x / 3.8 * 3.9, y, z))
   compared = Comparison(sites_of(straight(20), stretched), defaults)
   expect compared.runs.map(run => run.piece) == [0, 1] and compared.hinges.is_empty()
+}
+
+fn letters(slides: [F64]) -> Text {
+  Comparison(sliding_runs(slides), defaults).runs.map(run => rigid.piece_name(run.piece)).join(" ")
+}
+
+test "runs share a letter up to exactly the tolerance" {
+  expect letters([0.0, each(1.0, -1.0)]) == "a a"
+  expect letters([0.0, each(1.001, -1.001)]) == "a b"
+}
+
+test "a run has to move with every run of its piece, and not just one" {
+  expect letters([0.0, 0.8, each(1.6, -0.8)]) == "a a b"
 }
 
 test "rotating either shape changes no contact, patch or run" (yaw: u16, roll: u16) {

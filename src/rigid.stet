@@ -12,20 +12,23 @@ pub fn Span.has(self, site: Int) -> Bool { @start <= site < @end }
 // The spec's rule, for every pair of the span, and not just for its neighbors or its ends.
 pub spec fn is_rigid(sites: [Site], span: Span, tolerance: Angstroms) -> Bool {
   span.end <= sites.size and every later in span.start..span.end {
-    every earlier in span.start..later + 1 { stays_within(sites[later], sites[earlier], tolerance) }
+    every earlier in span.start..later + 1 {
+      stays_within(sites[later], sites[earlier], tolerance.units)
+    }
   }
 }
 
-spec fn stays_within(a: Site, b: Site, tolerance: Angstroms) -> Bool {
+// `limit` is in thousandths of an ångström.
+spec fn stays_within(a: Site, b: Site, limit: Int) -> Bool {
   (some(a1), some(b1), some(a2), some(b2)) =
     (a.first, b.first, a.second, b.second) else return false
   before = geometry.distance(a1.position, b1.position).units
   after = geometry.distance(a2.position, b2.position).units
-  before - tolerance.units <= after <= before + tolerance.units
+  before - limit <= after <= before + limit
 }
 
 fn keeps_distance(a: Site, b: Site, tolerance: Angstroms) -> Bool {
-  claim result == stays_within(a, b, tolerance)
+  claim result == stays_within(a, b, tolerance.units)
 
   matching.distances(a, b).shift() is some(shift) and shift.abs() <= tolerance
 }
@@ -73,15 +76,63 @@ fn Span.outside(self, taken: Span) -> Span {
 // another domain.
 pub data Run { span: Span, piece: Size }
 
+// Any two sites with the same piece keep their distance, in one run or in two.
+pub spec fn pieces_are_rigid(sites: [Site], runs: [Run], tolerance: Angstroms) -> Bool {
+  every one in runs {
+    every other in runs {
+      if one.piece == other.piece { move_together(sites, one.span, other.span, tolerance.units) }
+    }
+  }
+}
+
+// Each piece before a run's own has a run that it moves against. Without this, a letter for every
+// run would do.
+pub spec fn pieces_are_needed(sites: [Site], runs: [Run], tolerance: Angstroms) -> Bool {
+  every run in runs {
+    every piece in 0..run.piece { moves_against(sites, runs, piece, run.span, tolerance) }
+  }
+}
+
+spec fn moves_against(
+  sites: [Site],
+  runs: [Run],
+  piece: Int,
+  span: Span,
+  tolerance: Angstroms,
+) -> Bool {
+  any run in runs {
+    run.piece == piece and not move_together(sites, run.span, span, tolerance.units)
+  }
+}
+
+spec fn move_together(sites: [Site], one: Span, other: Span, limit: Int) -> Bool {
+  every a in one.start..one.end {
+    every b in other.start..other.end {
+      a < sites.size and b < sites.size and stays_within(sites[a], sites[b], limit)
+    }
+  }
+}
+
 // Each run joins the first piece to which all its distances stay within tolerance. Returns the runs
 // in the chain's order.
 pub fn group_into_pieces(sites: [Site], spans: [Span], tolerance: Angstroms) -> List<Run> {
+  require tolerance >= 0
+  proved require every span in spans { is_rigid(sites, span, tolerance) }
   claim every run in result { spans.has(run.span) }
+  claim is_permutation(result.map(run => run.span), spans)
+  claim pieces_are_rigid(sites, result, tolerance)
+  claim pieces_are_needed(sites, result, tolerance)
 
   var runs = List<Run>()
-  for span in spans {
+  for at, span in spans {
+    invariant runs.map(run => run.span) == spans[..at]
+    invariant pieces_are_rigid(sites, runs, tolerance)
+    invariant pieces_are_needed(sites, runs, tolerance)
+
     var piece: Size = 0
     while runs.any(run => run.piece == piece and largest_shift(sites, run.span, span) > tolerance) {
+      invariant every earlier in 0..piece { moves_against(sites, runs, earlier, span, tolerance) }
+
       piece += 1
     }
 
@@ -91,7 +142,15 @@ pub fn group_into_pieces(sites: [Site], spans: [Span], tolerance: Angstroms) -> 
   runs.sorted_by(run => run.span.start)
 }
 
+spec fn is_largest_shift(shift: Angstroms, sites: [Site], one: Span, other: Span) -> Bool {
+  shift >= 0
+    and move_together(sites, one, other, shift.units)
+    and (shift == 0 or not move_together(sites, one, other, shift.units - 1))
+}
+
 fn largest_shift(sites: [Site], one: Span, other: Span) -> Angstroms {
+  claim is_largest_shift(result, sites, one, other)
+
   var largest: Angstroms = 0.0
   for a in sites[one.start..one.end] {
     for b in sites[other.start..other.end] {

@@ -42,6 +42,15 @@ pub fn sites_of(first: [Place], second: [Place]) -> List<Site> {
   matching.match_by_label(chain_of(first), chain_of(second))
 }
 
+// Runs of eight residues along a line, with one missing after each. In the second shape, each run
+// has slid along the line by its own amount.
+pub fn sliding_runs(slides: [F64]) -> List<Site> {
+  before = straight(9 * slides.size)
+  after = List.filled_by(before.size, at => (before[at].0 + slides[at / 9], 0.0, 0.0))
+  missing = List.filled_by(slides.size, run => 9 * run + 9)
+  matching.match_by_label(chain_of(before, missing), chain_of(after, missing))
+}
+
 // A random walk of up to 60 residues, and a copy that's bent in places. Each lacks a few residues.
 pub fn random_sites(seed: u64) -> List<Site> {
   var rng = random.new(seed)
