@@ -62,7 +62,7 @@ fn draw_bottom(edit frame: Frame, app: App, margin: Int, map: Frame) {
 fn put_band(edit frame: Frame, column: Int, row: Int, app: App, tile: Size) {
   site = app.view.sites_in(tile).start
   if app.compared.piece_at(site) is some(piece) {
-    frame.put(column, row, rigid.piece_name(piece).last_bytes(1), palette.piece_style(piece))
+    frame.put(column, row, "{rigid.piece_mark(piece)}", palette.piece_style(piece))
   } else {
     frame.put(column, row, if app.compared.sites[site].is_matched() { "·" } else { "?" }, Style {})
   }

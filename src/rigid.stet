@@ -168,6 +168,16 @@ pub fn piece_name(piece: Size) -> Text {
   if piece < 26 { "{letter}" } else { "{piece_name(piece / 26 - 1)}{letter}" }
 }
 
+// For a place with room for one character. A part of a longer name would be another piece's name.
+pub fn piece_mark(piece: Size) -> Char {
+  if piece < 26 { Char('a' + u8(piece)) } else { '=' }
+}
+
+pub proof fn pieces_share_no_letter(one: Size, other: Size) {
+  require one != other
+  claim piece_mark(one) != piece_mark(other) or piece_mark(one) is not 'a'..='z'
+}
+
 // The chain bends between `first`, which ends one run, and `last`, which begins the next. `swing`
 // is the most that a distance between the two runs changes.
 pub data Hinge { first: Size, last: Size, swing: Angstroms }

@@ -57,3 +57,7 @@ test "the runs on each side of a moving lid are one piece" {
 }
 
 expect [0, 25, 26, 52].map(piece => piece_name(piece)).join(" ") == "a z aa ba"
+
+test "no two pieces have the same name" {
+  expect Set.of(List.filled_by(1000, piece => piece_name(piece))).size == 1000
+}

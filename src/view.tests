@@ -179,3 +179,14 @@ test "rotating either shape leaves every cell of the screen the same" {
 
   expect frames[1] == frames[0] and frames[2] == frames[0]
 }
+
+test "runs that move apart never share a letter on the axes, even once the letters run out" {
+  sites = shapes.sliding_runs(List.filled_by(28, run => 5.0 * F64(run)))
+  var app = App(("a", "b"), Comparison(sites, comparison.defaults))
+  var session = ui.Session.new((130, 50))
+  lines = render(edit session, edit app).text().lines().map(line => copy line)
+  ruler = lines.find_where(line => line.contains("└")) else panic("there's a ruler")
+  var band = lines[ruler - 1].char_list().filter(char => char is not ' ' | '?')
+  band.dedup()
+  expect band == "abcdefghijklmnopqrstuvwxyz=".char_list()
+}
