@@ -30,6 +30,17 @@ pub type Comparison {
   }
 
   claim every run in @runs { rigid.is_rigid(@sites, run.span, @thresholds.tolerance) }
+  claim every run in @runs { run.span.length() >= @thresholds.min_run }
+  claim rigid.is_in_order(@runs)
+
+  // No stretch outside the runs could have been one.
+  claim every span: rigid.Span {
+    if span.length() >= @thresholds.min_run
+        and rigid.is_rigid(@sites, span, @thresholds.tolerance) {
+      any run in @runs { rigid.overlap(run.span, span) }
+    }
+  }
+
   claim rigid.pieces_are_rigid(@sites, @runs, @thresholds.tolerance)
   claim rigid.pieces_are_needed(@sites, @runs, @thresholds.tolerance)
 

@@ -38,10 +38,34 @@ fn keeps_distance(a: Site, b: Site, tolerance: Angstroms) -> Bool {
 pub fn find_runs(sites: [Site], tolerance: Angstroms, min_length: Int) -> List<Span> {
   require min_length > 0
   claim every run in result { is_rigid(sites, run, tolerance) }
+  claim every run in result { run.length() >= min_length }
+  claim are_apart(result)
+  claim every span: Span {
+    if span.length() >= min_length and is_rigid(sites, span, tolerance) {
+      any run in result { overlap(run, span) }
+    }
+  }
 
   var runs = List<Span>(), candidates = longest_spans(sites, tolerance)
   while candidates.min_by(span => -span.length()) is some(longest)
       and longest.length() >= min_length {
+    invariant every span in candidates { is_rigid(sites, span, tolerance) }
+    invariant every run in runs {
+      is_rigid(sites, run, tolerance) and run.length() >= min_length
+    }
+
+    invariant every run in runs {
+      every span in candidates { not overlap(run, span) }
+    }
+
+    invariant are_apart(runs)
+    invariant candidates.size == sites.size
+    invariant every span: Span {
+      if span.length() > 0 and is_rigid(sites, span, tolerance) {
+        covers(candidates[span.end - 1], span) or any run in runs { overlap(run, span) }
+      }
+    }
+
     runs.push(longest)
     candidates = candidates.map(span => span.outside(longest))
   }
@@ -49,12 +73,39 @@ pub fn find_runs(sites: [Site], tolerance: Angstroms, min_length: Int) -> List<S
   runs
 }
 
+spec fn are_apart(spans: [Span]) -> Bool {
+  every later in 0..spans.size {
+    every earlier in 0..later { not overlap(spans[earlier], spans[later]) }
+  }
+}
+
+spec fn covers(outer: Span, inner: Span) -> Bool {
+  outer.start <= inner.start and outer.end == inner.end
+}
+
+pub spec fn overlap(one: Span, other: Span) -> Bool {
+  max(one.start, other.start) < min(one.end, other.end)
+}
+
 // Returns the longest rigid span that ends at each site. At a missing site, that's empty.
 fn longest_spans(sites: [Site], tolerance: Angstroms) -> List<Span> {
   claim every span in result { is_rigid(sites, span, tolerance) }
+  claim result.size == sites.size
+  claim every span: Span {
+    if span.length() > 0 and is_rigid(sites, span, tolerance) { covers(result[span.end - 1], span) }
+  }
 
   var spans = List<Span>(), start: Size = 0
   for last, site in sites {
+    invariant spans.size == last and start <= last
+    invariant is_rigid(sites, Span { start, end: last }, tolerance)
+    invariant every span in spans { is_rigid(sites, span, tolerance) }
+    invariant every span: Span {
+      if span.length() > 0 and is_rigid(sites, span, tolerance) {
+        if span.end <= last { covers(spans[span.end - 1], span) } else { start <= span.start }
+      }
+    }
+
     if sites[start..last + 1].find_last_where(other => not keeps_distance(site, other, tolerance))
         is some(offset) {
       start += offset + 1
@@ -75,6 +126,11 @@ fn Span.outside(self, taken: Span) -> Span {
 // Runs with the same `piece` move together, as the parts of a domain do on each side of a gap or of
 // another domain.
 pub data Run { span: Span, piece: Size }
+
+// Each run ends before the next begins.
+pub spec fn is_in_order(runs: [Run]) -> Bool {
+  every at in 1..runs.size { runs[at - 1].span.end <= runs[at].span.start }
+}
 
 // Any two sites with the same piece keep their distance, in one run or in two.
 pub spec fn pieces_are_rigid(sites: [Site], runs: [Run], tolerance: Angstroms) -> Bool {
@@ -106,6 +162,8 @@ spec fn moves_against(
 }
 
 spec fn move_together(sites: [Site], one: Span, other: Span, limit: Int) -> Bool {
+  opaque
+
   every a in one.start..one.end {
     every b in other.start..other.end {
       a < sites.size and b < sites.size and stays_within(sites[a], sites[b], limit)
@@ -117,9 +175,11 @@ spec fn move_together(sites: [Site], one: Span, other: Span, limit: Int) -> Bool
 // in the chain's order.
 pub fn group_into_pieces(sites: [Site], spans: [Span], tolerance: Angstroms) -> List<Run> {
   require tolerance >= 0
-  proved require every span in spans { is_rigid(sites, span, tolerance) }
+  proved require every span in spans { span.length() > 0 and is_rigid(sites, span, tolerance) }
+  proved require are_apart(spans)
   claim every run in result { spans.has(run.span) }
   claim is_permutation(result.map(run => run.span), spans)
+  claim is_in_order(result)
   claim pieces_are_rigid(sites, result, tolerance)
   claim pieces_are_needed(sites, result, tolerance)
 
@@ -136,10 +196,27 @@ pub fn group_into_pieces(sites: [Site], spans: [Span], tolerance: Angstroms) -> 
       piece += 1
     }
 
+    // The loop didn't compare the new run with itself, or with the others the other way around.
+    proof moves_with_itself(sites, span, tolerance)
+    prove every run in runs {
+      if run.piece == piece { move_together(sites, span, run.span, tolerance.units) }
+    } by {
+      moving_together_is_mutual(sites, run.span, span, tolerance.units)
+    }
+
     runs.push(Run { span, piece })
   }
 
   runs.sorted_by(run => run.span.start)
+}
+
+proof fn moves_with_itself(sites: [Site], span: Span, tolerance: Angstroms) {
+  require is_rigid(sites, span, tolerance)
+  claim move_together(sites, span, span, tolerance.units)
+}
+
+proof fn moving_together_is_mutual(sites: [Site], one: Span, other: Span, limit: Int) {
+  claim move_together(sites, one, other, limit) == move_together(sites, other, one, limit)
 }
 
 spec fn is_largest_shift(shift: Angstroms, sites: [Site], one: Span, other: Span) -> Bool {
