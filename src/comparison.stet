@@ -44,6 +44,9 @@ pub type Comparison {
   claim rigid.pieces_are_rigid(@sites, @runs, @thresholds.tolerance)
   claim rigid.pieces_are_needed(@sites, @runs, @thresholds.tolerance)
 
+  claim rigid.has_all_hinges(@hinges, @sites, @runs, @thresholds.tolerance)
+  claim every hinge in @hinges { rigid.is_hinge(hinge, @sites, @runs, @thresholds.tolerance) }
+
 pub fn Comparison.new(take sites: List<Site>, thresholds: Thresholds) -> Comparison {
   claim result.sites == sites and result.thresholds == thresholds
 
@@ -68,4 +71,15 @@ pub fn Comparison.piece_at(self, site: Int) -> Size? {
 // Names the sites from `first` to `last` by their labels.
 pub fn Comparison.range_text(self, first: Size, last: Size) -> Text {
   if first == last { "{@sites[first].label}" } else { "{@sites[first].label}–{@sites[last].label}" }
+}
+
+// A figure mustn't show a movement that isn't there, whatever either file lacks.
+pub proof fn no_movement_shows_no_change(compared: Comparison) {
+  require every site in compared.sites {
+    if site.is_matched() { site.first?.position == site.second?.position }
+  }
+
+  claim every contact in compared.contacts { contact.change is :kept }
+  claim every run in compared.runs { run.piece == 0 }
+  claim compared.hinges.is_empty()
 }

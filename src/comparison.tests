@@ -28,6 +28,27 @@ test "a run has to move with every run of its piece, and not just one" {
   expect letters([0.0, 0.8, each(1.6, -0.8)]) == "a a b"
 }
 
+fn hinges_listed(slides: [F64], tolerance: Tolerance) -> Text {
+  compared = Comparison(sliding_runs(slides), Thresholds { ..defaults, tolerance })
+  compared.hinges
+    .map(hinge => "{compared.range_text(hinge.first, hinge.last)} by {hinge.swing}")
+    .join(", ")
+}
+
+// A swing of exactly twice the tolerance isn't a hinge, and only consecutive runs count.
+test hinges_listed {
+  [0.0, 2.0], 1.0           => ""
+  [0.0, -2.0], 1.0          => ""
+  [0.0, 2.001], 1.0         => "8–10 by 2.001"
+  [0.0, -2.001], 1.0        => "8–10 by 2.001"
+  [0.0, 0.5], 0.25          => ""
+  [0.0, 0.501], 0.25        => "8–10 by 0.501"
+  [0.0, 0.0], 0.0           => ""
+  [0.0, 0.001], 0.0         => "8–10 by 0.001"
+  [0.0, 1.5, 3.0], 1.0      => ""
+  [0.0, 3.0, 3.0, 8.0], 1.0 => "26–28 by 5.000, 8–10 by 3.000"
+}
+
 test "rotating either shape changes no contact, patch or run" (yaw: u16, roll: u16) {
   (closed, open) = (hairpin(30, 12), straight(30))
   before = Comparison(sites_of(closed, open), defaults)

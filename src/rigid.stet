@@ -262,8 +262,16 @@ pub data Hinge { first: Size, last: Size, swing: Angstroms }
 // Each run grows until it has used up the tolerance, so two runs of one domain can be a little over
 // it together. A hinge has to swing by more than both runs' tolerance. The widest comes first.
 pub fn find_hinges(sites: [Site], runs: [Run], tolerance: Angstroms) -> List<Hinge> {
+  require tolerance >= 0
+  claim has_all_hinges(result, sites, runs, tolerance)
+  claim every hinge in result { is_hinge(hinge, sites, runs, tolerance) }
+  claim every at in 1..result.size { result[at - 1].swing >= result[at].swing }
+
   var hinges = List<Hinge>()
   for at in 1..runs.size {
+    invariant every hinge in hinges { is_hinge(hinge, sites, runs, tolerance) }
+    invariant has_all_hinges(hinges, sites, runs.first_items(at), tolerance)
+
     (before, after) = (runs[at - 1].span, runs[at].span)
     swing = largest_shift(sites, before, after)
     if swing - tolerance > tolerance {
@@ -272,4 +280,30 @@ pub fn find_hinges(sites: [Site], runs: [Run], tolerance: Angstroms) -> List<Hin
   }
 
   hinges.sorted_by(hinge => -hinge.swing.units)
+}
+
+pub spec fn has_all_hinges(
+  hinges: [Hinge],
+  sites: [Site],
+  runs: [Run],
+  tolerance: Angstroms,
+) -> Bool {
+  every at in 1..runs.size {
+    (before, after) = (runs[at - 1].span, runs[at].span)
+    move_together(sites, before, after, 2 * tolerance.units)
+      or any hinge in hinges { lies_between(hinge, before, after) }
+  }
+}
+
+pub spec fn is_hinge(hinge: Hinge, sites: [Site], runs: [Run], tolerance: Angstroms) -> Bool {
+  any at in 1..runs.size {
+    (before, after) = (runs[at - 1].span, runs[at].span)
+    lies_between(hinge, before, after)
+      and not move_together(sites, before, after, 2 * tolerance.units)
+      and is_largest_shift(hinge.swing, sites, before, after)
+  }
+}
+
+spec fn lies_between(hinge: Hinge, before: Span, after: Span) -> Bool {
+  hinge.first + 1 == before.end and hinge.last == after.start
 }
