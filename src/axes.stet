@@ -34,7 +34,7 @@ fn draw_left(edit frame: Frame, app: App, margin: Int, rows: Int) {
     if not is_cursor and row % 2 == 1 { continue }
     site = if is_cursor { view.cursor.row } else { view.sites_in(tile).start }
     label = "{app.compared.sites[site].label}".pad_start(margin - 2)
-    frame.put(0, row, label, if is_cursor { cursor_style } else { Style { dim: true } })
+    put_label(edit frame, 0, row, label, if is_cursor { cursor_style } else { Style { dim: true } })
   }
 }
 
@@ -43,7 +43,7 @@ fn draw_bottom(edit frame: Frame, app: App, margin: Int, map: Frame) {
   view = app.view
   cursor_label = "└{app.compared.sites[view.cursor.column].label}"
   cursor_column = view.cell_column(view.cursor.column)
-  frame.put(margin + cursor_column, map.rows + 1, cursor_label, cursor_style)
+  put_label(edit frame, margin + cursor_column, map.rows + 1, cursor_label, cursor_style)
 
   for column in 0..map.columns {
     tile = view.left + column / view.zoom.pixels
@@ -53,9 +53,14 @@ fn draw_bottom(edit frame: Frame, app: App, margin: Int, map: Frame) {
     is_clear = column + margin <= cursor_column or column >= cursor_column + margin
     if column % margin.round_up(8) == 0 and is_clear {
       label = "└{app.compared.sites[view.sites_in(tile).start].label}"
-      frame.put(margin + column, map.rows + 1, label, Style { dim: true })
+      put_label(edit frame, margin + column, map.rows + 1, label, Style { dim: true })
     }
   }
+}
+
+// A label that the window's edge cuts short would read as another number, so it's left out.
+fn put_label(edit frame: Frame, column: Int, row: Int, label: Str, style: Style) {
+  if column + label.char_count() <= frame.columns { frame.put(column, row, label, style) }
 }
 
 // The band has a run's piece, a dot where the chain flexes, and a question mark where it's missing.

@@ -1,24 +1,13 @@
 // These type at the view with no terminal, on the sample protein.
 import ./comparison { Comparison }
-import ./matching
 import ./palette
+import ./screens { app_of, render }
 import ./shapes
-import ./structure
 
 const closed: [u8] = embed "../samples/closed.pdb"
 const open: [u8] = embed "../samples/open.pdb"
 
 fn sample_app() -> App { app_of(closed, open) }
-
-fn app_of(one: [u8], other: [u8]) -> App {
-  (first, second) = (structure.read(one, :first, none), structure.read(other, :first, none))
-  sites = matching.match_by_label(first.residues, second.residues)
-  App(("closed", "open"), Comparison(sites, comparison.defaults))
-}
-
-fn render(edit session: ui.Session, edit app: App) -> tui.Frame {
-  session.render((edit provider) => with ui.View = edit provider { show(edit app) })
-}
 
 fn frame_after(typed: Str, size: (Int, Int) = (100, 30)) -> tui.Frame {
   var app = sample_app(), session = ui.Session.new(size)

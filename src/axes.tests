@@ -1,0 +1,231 @@
+// These read numbers off the screen as a user would, for a chain with awkward labels.
+import extra/term_ui as ui
+import ./screens { app_of, render }
+import ./shapes { Place, hairpin }
+import ./viewport
+
+fn numbers(first: Int, last: Int) -> List<Text> {
+  List.filled_by(last - first + 1, at => "{first + at}")
+}
+
+// Each shape has a place, or none, for each of the labels that belong on the axes.
+data Protein { labels: List<Text>, first: List<Place?>, second: List<Place?> }
+
+// It has negative numbers, insertion codes, and a jump from 25 to `resume`.
+fn awkward_protein(resume: Int = 1001) -> Protein {
+  gap = numbers(26, 45)
+  labels = numbers(-12, -1)
+    + numbers(1, 12)
+    + ["12A", "12B", "12C"]
+    + numbers(13, 25)
+    + gap
+    + numbers(resume, resume + 19)
+    + ["{resume + 19}A"]
+  Protein {
+    first: folded(labels, 21, gap + ["-5"]),
+    second: folded(labels, 44, gap + ["12B"]),
+    labels,
+  }
+}
+
+fn folded(labels: [Text], turn: Size, missing: [Text]) -> List<Place?> {
+  places = hairpin(labels.size, turn)
+  List.filled_by(labels.size, at => if missing.has(labels[at]) { none } else { some(places[at]) })
+}
+
+// The file lists its residues backward.
+fn mmcif_of(labels: [Text], places: [Place?]) -> Text {
+  var text = "data_awkward\nloop_\n"
+  for name in "auth_atom_id auth_comp_id auth_seq_id pdbx_PDB_ins_code Cartn_x Cartn_y Cartn_z".words() {
+    text.add("_atom_site.{name}\n")
+  }
+
+  for at, label in reverse labels {
+    (x, y, z) = places[at] else continue
+    number = label.trim_chars(ascii_set("ABC"))
+    text.add("CA ALA {number} {label[number.size..].pad_end(1, '?')} {x} {y} {z}\n")
+  }
+
+  text
+}
+
+data Cell { char: Char = ' ', style: Style = Style {} }
+
+// `cells` is the part of the screen that's below the header and left of the lists.
+data Screen { app: App, text: Text, cells: List<List<Cell>> }
+
+fn Protein.screen_after(self, typed: Str, size: (Int, Int) = (100, 30)) -> Screen {
+  var app = app_of(mmcif_of(@labels, @first), mmcif_of(@labels, @second))
+  var session = ui.Session.new(size)
+  _ = render(edit session, edit app)
+  session.send_keys(typed, uses_alt: false)
+  frame = render(edit session, edit app)
+
+  columns = if size.0 >= 64 { size.0 - 32 } else { size.0 }
+  cells = frame.runs()[1..].map(runs => {
+    var line =
+      runs.flat_map(run => run.text.char_list().map(char => Cell { char, style: run.style }))
+    line.grow_to(columns, Cell {})
+    line.truncate(columns)
+    line
+  })
+
+  Screen { app, text: frame.text(), cells }
+}
+
+fn text_of(cells: [Cell]) -> Text { cells.map(cell => "{cell.char}").join("").trim() }
+
+fn Screen.ruler_row(self) -> Size {
+  @cells.find_where(line => line.any(cell => cell.char == '└')) else panic("there's a ruler")
+}
+
+// The labels along the bottom, each with the column of its tick.
+fn Screen.ticks(self) -> List<(Int, Text)> {
+  ruler = @cells[@ruler_row()]
+  var ticks = List<(Int, Text)>()
+  for column, cell in ruler {
+    if cell.char == '└' {
+      ticks.push((column, text_of(ruler[column + 1..]).cut(' ').0))
+    }
+  }
+
+  // What's left of a label that another has covered would read as a number too.
+  expect text_of(ruler).words().count() == ticks.size
+  ticks
+}
+
+// The labels down the left, each with its row. The map begins at column `margin`.
+fn Screen.row_labels(self, margin: Int) -> List<(Int, Text)> {
+  List
+    .filled_by(@ruler_row() - 1, row => (Int(row), text_of(@cells[row][..margin - 1])))
+    .filter(((_, label)) => not label.is_empty())
+}
+
+fn Protein.margin(self) -> Int { @labels[@labels.size - 1].size + 2 }
+
+// Each cell has two pixels, one above the other.
+fn Screen.pixel(self, x: Int, y: Int) -> tui.Color {
+  Cell { char, style } = @cells[y / 2][x]
+  is_inked = char == if y % 2 == 0 { '▀' } else { '▄' }
+  if is_inked != style.reverse { style.color } else { style.background }
+}
+
+fn Screen.cursor_pixel(self) -> (Int, Int) {
+  for y in 0..2 * @cells.size {
+    for x in 0..@cells[0].size {
+      if @pixel(x, y) == palette.cursor { return (x, y) }
+    }
+  }
+
+  panic("there's a cursor")
+}
+
+// One direction of the map. It counts from where the cursor is drawn, and not from the view's
+// corner as the code does.
+data Scale { cursor_pixel: Int, cursor_site: Int, zoom: viewport.Zoom }
+
+fn Scale.first_site_at(self, pixel: Int) -> Int {
+  (@cursor_site / @zoom.sites + (pixel - @cursor_pixel).floor_div(@zoom.pixels)) * @zoom.sites
+}
+
+fn Screen.scales(self) -> (Scale, Scale) {
+  ((x, y), view) = (@cursor_pixel(), @app.view)
+  (
+    Scale { cursor_pixel: x, cursor_site: view.cursor.column, zoom: view.zoom },
+    Scale { cursor_pixel: y, cursor_site: view.cursor.row, zoom: view.zoom },
+  )
+}
+
+type Columns = Int where 30 <= it <= 130
+type Rows = Int where 10 <= it <= 50
+type Choices = List<u8> where it.size <= 8
+
+data Visit { has_long_labels: Bool, columns: Columns, rows: Rows, zooms: u8, moves: Choices }
+
+fn Visit.make(self) -> (Protein, Screen) {
+  protein = awkward_protein(if @has_long_labels { 1_000_001 } else { 1001 })
+  keys = "hjklHJKLnpbr-\r".char_list()
+  typed = "+".repeat(@zooms % 6) + @moves.map(choice => "{keys[Int(choice) % keys.size]}").join("")
+  (protein, protein.screen_after(typed, (@columns, @rows)))
+}
+
+test "every number on the axes is that of the residue drawn there" (visit: Visit) {
+  (protein, screen) = visit.make()
+  (across, down) = screen.scales()
+  (ticks, row_labels) = (screen.ticks(), screen.row_labels(protein.margin()))
+  for (column, label) in ticks {
+    if column == across.cursor_pixel { continue }
+    expect label == protein.labels[across.first_site_at(column)]
+  }
+
+  for (row, label) in row_labels {
+    if row == down.cursor_pixel / 2 { continue }
+    expect label == protein.labels[down.first_site_at(2 * row)]
+  }
+
+  (one, other) = (protein.labels[across.cursor_site], protein.labels[down.cursor_site])
+  expect ticks.has((across.cursor_pixel, one)) and row_labels.has((down.cursor_pixel / 2, other))
+
+  (readout, _) = screen.text.lines().last_items(3)[0].cut_text("  ")
+  expect readout.replace("ALA ", "") == if one == other { one } else { "{one} × {other}" }
+}
+
+// As a tile prints it.
+fn distance_text(a: Place?, b: Place?) -> Text {
+  (some(one), some(other)) = (a, b) else return "?"
+  distance = ((one.0 - other.0).powi(2) + (one.1 - other.1).powi(2)).sqrt()
+  distance.to_fixed(if distance < 9.95 { 1 } else { 0 })
+}
+
+test "the distances where a row's label meets a tick are those of the two residues" {
+  protein = awkward_protein()
+  screen = protein.screen_after("++++g{each("-5 12B", "-1 19", "12A 1001", "25 1020A")}\r")
+  (ticks, row_labels) = (screen.ticks(), screen.row_labels(protein.margin()))
+  expect ticks.size >= 6 and row_labels.size == 12
+  for (column, tick) in ticks {
+    for (row, label) in row_labels {
+      a = protein.labels.find(tick) else panic("{tick} isn't a label")
+      b = protein.labels.find(label) else panic("{label} isn't a label")
+      for line, places in [protein.first, protein.second] {
+        printed = text_of(screen.cells[row + line][column + 1..column + 4])
+        expect printed == distance_text(places[a], places[b])
+      }
+    }
+  }
+}
+
+test "g and Space take a label whole, with its sign and its insertion code" {
+  (typed, marked) = each(
+    ("12 -12", "ALA -12, ALA 12"),
+    ("12A 12", "ALA 12, ALA 12A"),
+    ("1001 25", "ALA 25, ALA 1001"),
+    ("45 1020A", "45, ALA 1020A"),
+  )
+  expect awkward_protein().screen_after("g{typed}\r ").text.contains("\nMarked 2: {marked}\n")
+}
+
+test "g doesn't settle for a label that's nearly right" {
+  screen = awkward_protein().screen_after("g{each("0", "-13", "12D", "46", "1000")}\r")
+  expect screen.text.contains("labels that are on the map")
+}
+
+test "runs, hinges and patches are named by their labels, on each side of the jump" {
+  text = awkward_protein().screen_after("", (130, 50)).text
+
+  // Each run is in the list, and beside the diagonal.
+  for run in ["-4–9", "12C–25", "1001–1020A"] { expect text.contains("  {run}\n") }
+  for caption in [" c -4–9 ", " b 12C–25 ", " a 1001–1020A\n"] { expect text.contains(caption) }
+  expect text.contains(" 9–12C swings") and text.contains(" 25–1001 swings")
+  expect text.contains("gained -6–14 × 1001–1020A\n") and text.contains("lost -11–8 × 11–25\n")
+}
+
+test "a window that's too narrow for a label doesn't show a part of it" {
+  columns = each(1..16)
+  screen = awkward_protein().screen_after("+++++" + "L".repeat(90), (columns, 12))
+  highlighted = screen.cells.map(line => text_of(line.filter(cell => cell.style == cursor_style)))
+  expect highlighted.join("") == match columns {
+    1..=4 => ""
+    5..=12 => "1020A"
+    else => "1020A└1020A"
+  }
+}

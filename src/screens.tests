@@ -1,0 +1,18 @@
+// Draws the viewer with no terminal, for the other tests.
+import extra/term_ui as ui
+import extra/tui
+import ./app { App }
+import ./comparison { Comparison }
+import ./matching
+import ./structure
+import ./view
+
+pub fn app_of(one: [u8], other: [u8]) -> App {
+  (first, second) = (structure.read(one, :first, none), structure.read(other, :first, none))
+  sites = matching.match_by_label(first.residues, second.residues)
+  App(("closed", "open"), Comparison(sites, comparison.defaults))
+}
+
+pub fn render(edit session: ui.Session, edit app: App) -> tui.Frame {
+  session.render((edit provider) => with ui.View = edit provider { view.show(edit app) })
+}
