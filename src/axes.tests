@@ -2,6 +2,7 @@
 import extra/term_ui as ui
 import ./screens { app_of, render }
 import ./shapes { Place, hairpin }
+import ./tiles { Tile }
 import ./viewport
 
 fn numbers(first: Int, last: Int) -> List<Text> {
@@ -136,17 +137,23 @@ fn Screen.scales(self) -> (Scale, Scale) {
   )
 }
 
+// In pixels.
+fn Screen.map_size(self) -> (Int, Int) {
+  view = @app.view
+  (view.columns() * view.zoom.pixels, view.rows() * view.zoom.pixels)
+}
+
 type Columns = Int where 30 <= it <= 130
 type Rows = Int where 10 <= it <= 50
 type Choices = List<u8> where it.size <= 8
 
 data Visit { has_long_labels: Bool, columns: Columns, rows: Rows, zooms: u8, moves: Choices }
 
-fn Visit.make(self) -> (Protein, Screen) {
+fn Visit.make(self, last_keys: Str = "") -> (Protein, Screen) {
   protein = awkward_protein(if @has_long_labels { 1_000_001 } else { 1001 })
   keys = "hjklHJKLnpbr-\r".char_list()
   typed = "+".repeat(@zooms % 6) + @moves.map(choice => "{keys[Int(choice) % keys.size]}").join("")
-  (protein, protein.screen_after(typed, (@columns, @rows)))
+  (protein, protein.screen_after(typed + last_keys, (@columns, @rows)))
 }
 
 test "every number on the axes is that of the residue drawn there" (visit: Visit) {
@@ -170,10 +177,93 @@ test "every number on the axes is that of the residue drawn there" (visit: Visit
   expect readout.replace("ALA ", "") == if one == other { one } else { "{one} × {other}" }
 }
 
+fn Protein.band_at(self, site: Int) -> Char {
+  if @first[site] is none or @second[site] is none { return '?' }
+  match site {
+    8..=20 => 'c'   // -4 to 9
+    26..=39 => 'b'  // 12C to 25
+    60..=80 => 'a'  // all that's after the jump
+    else => '·'
+  }
+}
+
+test "the bands mark each run beside its own residues" (visit: Visit) {
+  (protein, screen) = visit.make()
+  (across, down) = screen.scales()
+  (map_width, map_height) = screen.map_size()
+  for x in protein.margin()..protein.margin() + map_width {
+    expect screen.cells[map_height.ceil_div(2)][x].char == protein.band_at(across.first_site_at(x))
+  }
+
+  for y in 0..map_height by 2 {
+    expect screen.cells[y / 2][protein.margin() - 1].char == protein.band_at(down.first_site_at(y))
+  }
+}
+
+// The shapes are flat.
+fn plain_distance(a: Place?, b: Place?) -> F64? {
+  (one, other) = (try a, try b)
+  ((one.0 - other.0).powi(2) + (one.1 - other.1).powi(2)).sqrt()
+}
+
+// What the tile that begins at this pair has to show, or none if no contact in it changes.
+fn Protein.change_in_tile(self, top: Int, left: Int, side: Int) -> Tile? {
+  var has_gain = false, has_loss = false
+  for row in top..min(top + side, @labels.size) {
+    for column in left..min(left + side, row) {
+      before = plain_distance(@first[row], @first[column]) else continue
+      after = plain_distance(@second[row], @second[column]) else continue
+      if after <= 8.0 < before { has_gain = true }
+      if before <= 8.0 < after { has_loss = true }
+    }
+  }
+
+  match (has_gain, has_loss) {
+    (true, true) => :mixed
+    (true, false) => :gained
+    (false, true) => :lost
+    (false, false) => none
+  }
+}
+
+const changed_tiles: List<Tile> = [:gained, :lost, :mixed]
+
+test "each change is drawn where the axes put its pair, in colors and in symbols" (visit: Visit) {
+  ((protein, screen), (_, in_symbols)) = (visit.make(), visit.make("s"))
+  (across, down) = screen.scales()
+  (map_width, map_height) = screen.map_size()
+  for x in protein.margin()..protein.margin() + map_width {
+    for row in 0..map_height.ceil_div(2) {
+      var in_cell = List<Tile>()
+      for y in 2 * row..min(2 * row + 2, map_height) {
+        change =
+          protein.change_in_tile(down.first_site_at(y), across.first_site_at(x), down.zoom.sites)
+        if change is some(tile) { _ = in_cell.push_unique(tile) }
+        color = screen.pixel(x, y)
+        if color == palette.cursor { continue }
+        expect changed_tiles.first_where(tile => palette.color(tile) == color) == change
+      }
+
+      // At the closest zoom, a tile's distances come after its symbol.
+      if down.zoom == viewport.closest and (x - protein.margin()) % 4 > 0 { continue }
+
+      // A run's caption is above the diagonal, and may have a minus sign.
+      symbol = in_symbols.cells[row][x]
+      is_caption = in_cell.is_empty() and symbol.style.color == palette.ink
+      if symbol.char == '>' or is_caption { continue }
+      match in_cell {
+        [] => expect symbol.char is not '+' | '-' | '*'
+        [:gained] => expect symbol.char == '+'
+        [:lost] => expect symbol.char == '-'
+        else => expect symbol.char == '*'
+      }
+    }
+  }
+}
+
 // As a tile prints it.
 fn distance_text(a: Place?, b: Place?) -> Text {
-  (some(one), some(other)) = (a, b) else return "?"
-  distance = ((one.0 - other.0).powi(2) + (one.1 - other.1).powi(2)).sqrt()
+  distance = plain_distance(a, b) else return "?"
   distance.to_fixed(if distance < 9.95 { 1 } else { 0 })
 }
 

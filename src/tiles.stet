@@ -1,6 +1,6 @@
 // What each tile in view shows.
 import ./comparison { Comparison }
-import ./contacts { Change }
+import ./contacts { Change, Contact }
 import ./geometry { Angstroms }
 import ./matching { Site }
 import ./rigid { Span }
@@ -31,6 +31,8 @@ pub type Tile =
 // Returns the rows of tiles. A tile of many pairs is shaded by one near its middle, but shows a
 // contact in any of them, so that zooming out never hides a change.
 pub fn in_view(compared: Comparison, view: Viewport, shading: Shading) -> List<List<Tile>> {
+  claim shows_changes(result, compared.contacts, view)
+
   across =
     List.filled_by(view.columns(), at => sample(compared.sites, view.sites_in(view.left + at)))
   down = List.filled_by(view.rows(), at => sample(compared.sites, view.sites_in(view.top + at)))
@@ -39,7 +41,9 @@ pub fn in_view(compared: Comparison, view: Viewport, shading: Shading) -> List<L
     background(compared, down[y], across[x], shading) else Tile.missing
   }))
 
-  for contact in compared.contacts {
+  for at, contact in compared.contacts {
+    invariant shows_changes(grid, compared.contacts[..at], view)
+
     if contact.change is :kept and shading is :movement { continue }
     (x, y) =
       (view.tile_of(contact.pair.column) - view.left, view.tile_of(contact.pair.row) - view.top)
@@ -49,6 +53,31 @@ pub fn in_view(compared: Comparison, view: Viewport, shading: Shading) -> List<L
   }
 
   grid
+}
+
+// There's a tile for each place in view, which shows a gain or a loss just if one of its pairs has
+// one.
+spec fn shows_changes(grid: [List<Tile>], all_contacts: [Contact], view: Viewport) -> Bool {
+  grid.size == view.rows() and every y, line in grid {
+    line.size == view.columns() and every x, tile in line {
+      tile.shows_gain() == has_change(all_contacts, :gained, view, x, y)
+        and tile.shows_loss() == has_change(all_contacts, :lost, view, x, y)
+    }
+  }
+}
+
+spec fn has_change(
+  all_contacts: [Contact],
+  change: Change,
+  view: Viewport,
+  x: Int,
+  y: Int,
+) -> Bool {
+  any contact in all_contacts {
+    contact.change == change
+      and view.tile_of(contact.pair.column) == view.left + x
+      and view.tile_of(contact.pair.row) == view.top + y
+  }
 }
 
 // The matched site that's nearest to the middle of the span.
