@@ -13,7 +13,7 @@ fn numbers(first: Int, last: Int) -> List<Text> {
 data Protein { labels: List<Text>, first: List<Place?>, second: List<Place?> }
 
 // It has negative numbers, insertion codes, and a jump from 25 to `resume`.
-fn awkward_protein(resume: Int = 1001) -> Protein {
+fn awkward_protein(resume: Int = 1001, second_turn: Size = 44) -> Protein {
   gap = numbers(26, 45)
   labels = numbers(-12, -1)
     + numbers(1, 12)
@@ -24,7 +24,7 @@ fn awkward_protein(resume: Int = 1001) -> Protein {
     + ["{resume + 19}A"]
   Protein {
     first: folded(labels, 21, gap + ["-5"]),
-    second: folded(labels, 44, gap + ["12B"]),
+    second: folded(labels, second_turn, gap + ["12B"]),
     labels,
   }
 }
@@ -147,10 +147,21 @@ type Columns = Int where 30 <= it <= 130
 type Rows = Int where 10 <= it <= 50
 type Choices = List<u8> where it.size <= 8
 
-data Visit { has_long_labels: Bool, columns: Columns, rows: Rows, zooms: u8, moves: Choices }
+// If the shapes turn back near each other, a tile can have both gains and losses.
+data Visit {
+  has_long_labels: Bool,
+  has_near_turns: Bool,
+  columns: Columns,
+  rows: Rows,
+  zooms: u8,
+  moves: Choices,
+}
 
 fn Visit.make(self, last_keys: Str = "") -> (Protein, Screen) {
-  protein = awkward_protein(if @has_long_labels { 1_000_001 } else { 1001 })
+  protein = awkward_protein(
+    if @has_long_labels { 1_000_001 } else { 1001 },
+    if @has_near_turns { 23 } else { 44 },
+  )
   keys = "hjklHJKLnpbr-\r".char_list()
   typed = "+".repeat(@zooms % 6) + @moves.map(choice => "{keys[Int(choice) % keys.size]}").join("")
   (protein, protein.screen_after(typed + last_keys, (@columns, @rows)))
@@ -177,6 +188,7 @@ test "every number on the axes is that of the residue drawn there" (visit: Visit
   expect readout.replace("ALA ", "") == if one == other { one } else { "{one} × {other}" }
 }
 
+// For the usual turns.
 fn Protein.band_at(self, site: Int) -> Char {
   if @first[site] is none or @second[site] is none { return '?' }
   match site {
@@ -188,7 +200,7 @@ fn Protein.band_at(self, site: Int) -> Char {
 }
 
 test "the bands mark each run beside its own residues" (visit: Visit) {
-  (protein, screen) = visit.make()
+  (protein, screen) = Visit { ..visit, has_near_turns: false }.make()
   (across, down) = screen.scales()
   (map_width, map_height) = screen.map_size()
   for x in protein.margin()..protein.margin() + map_width {
