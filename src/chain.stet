@@ -64,8 +64,25 @@ pub fn parse_occupancy(text: Str) -> F64? {
 
 // Of a residue's alternate places, this takes the most occupied, and the first if they tie.
 pub fn select(atoms: [Atom], model: Int, chain_id: Str) -> Chain {
+  // Each residue is under its own label, and none is dropped or taken from another chain or model.
+  claim if succeeds {
+    every label, residue in result { is_listed(atoms, model, chain_id, label, residue) }
+  }
+
+  claim if succeeds {
+    every atom in atoms { not is_from(atom, model, chain_id) or result.has(atom.label) }
+  }
+
   var best = Map<Label, Atom>(), seen = Set<(Label, Text)>()
-  for atom in atoms {
+  for at, atom in atoms {
+    invariant every label, chosen in best {
+      chosen.label == label and is_listed(atoms, model, chain_id, label, chosen.residue)
+    }
+
+    invariant every done in atoms[..at] {
+      if is_from(done, model, chain_id) { best.has(done.label) }
+    }
+
     if atom.model != model or atom.chain != chain_id { continue }
 
     // Matching by label would have to guess which of the two was meant.
@@ -79,4 +96,14 @@ pub fn select(atoms: [Atom], model: Int, chain_id: Str) -> Chain {
   }
 
   Map.of(best.values(), atom => (atom.label, atom.residue))
+}
+
+spec fn is_from(atom: Atom, model: Int, chain_id: Str) -> Bool {
+  atom.model == model and atom.chain == chain_id
+}
+
+spec fn is_listed(atoms: [Atom], model: Int, id: Str, label: Label, residue: Residue) -> Bool {
+  any atom in atoms {
+    is_from(atom, model, id) and atom.label == label and atom.residue == residue
+  }
 }

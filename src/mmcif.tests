@@ -63,3 +63,13 @@ test "a damaged table is refused" {
     problem: :bad_coordinates,
   }
 }
+
+test "a row with a damaged label, occupancy or model is refused, and not taken for a missing residue" {
+  (good, bad, problem) = each(
+    ("0.30 52", "0.30 5x", chain.Problem.bad_label),
+    ("3 A 2.000", "3 7 2.000", :bad_label),
+    ("0.30", "some", :bad_occupancy),
+    ("0.30 52  H 1", "0.30 52  H one", :bad_model),
+  )
+  expect alpha_carbons(sample.replace(good, bad)) fails BadLine { line: 26, problem }
+}

@@ -41,6 +41,12 @@ test "the most occupied alternate is used" {
   expect residues.get(Label { number: 52, insertion: 'A' })?.position == Point.at(3.0, 0.0, 0.0)
 }
 
+test "a later alternate isn't used if it's less occupied, or ties" {
+  text = sample.replace("0.70", each("0.29", "0.30"))
+  residues = chain.select(alpha_carbons(text), 1, "A")
+  expect residues.get(Label { number: 52, insertion: 'A' })?.position == Point.at(2.0, 0.0, 0.0)
+}
+
 test "a chain goes on after a TER that only marks a break" {
   modified = glycine.replace("ATOM  ", "HETATM").replace("GLY A   7", "MSE A  21")
   text = "{glycine}TER\n{glycine.replace("A   7", "A  20")}{modified}"
