@@ -29,6 +29,9 @@ pub type Comparison {
     @sites[contact.pair.row].is_matched() and @sites[contact.pair.column].is_matched()
   }
 
+  claim patches.has_every_change(@patches, @contacts)
+  claim patches.has_only_changes(@patches, @contacts)
+
   claim every run in @runs { rigid.is_rigid(@sites, run.span, @thresholds.tolerance) }
   claim every run in @runs { run.span.length() >= @thresholds.min_run }
   claim rigid.is_in_order(@runs)

@@ -10,6 +10,9 @@ pub data Patch { change: Change, pairs: List<Pair> } where not pairs.is_empty()
 
 // The largest patch comes first. Ties stay in the chain's order.
 pub fn group(all_contacts: [Contact]) -> List<Patch> {
+  claim has_every_change(result, all_contacts)
+  claim has_only_changes(result, all_contacts)
+
   changed = all_contacts.filter(contact => contact.change is :gained | :lost)
   var sets = graph.UnionFind.new(), earlier = Map<(Int, Int, Change), Size>()
   for index, Contact { pair, change } in changed {
@@ -24,11 +27,37 @@ pub fn group(all_contacts: [Contact]) -> List<Patch> {
 
   var by_root = Map<Size, List<Pair>>()
   for index, contact in changed {
+    invariant every done in changed[..index] {
+      any _, pairs in by_root { pairs.has(done.pair) }
+    }
+
+    invariant every _, pairs in by_root {
+      every pair in pairs {
+        any done in changed { done.pair == pair }
+      }
+    }
+
     by_root.get_or_insert(sets.find(index), []).push(contact.pair)
   }
 
   found = by_root.map((root, pairs) => Patch { change: changed[root].change, pairs })
   found.sorted_by(patch => -patch.pairs.size)
+}
+
+pub spec fn has_every_change(found: [Patch], all_contacts: [Contact]) -> Bool {
+  every contact in all_contacts {
+    if contact.change is :gained | :lost {
+      any patch in found { patch.pairs.has(contact.pair) }
+    }
+  }
+}
+
+pub spec fn has_only_changes(found: [Patch], all_contacts: [Contact]) -> Bool {
+  every patch in found {
+    every pair in patch.pairs {
+      any contact in all_contacts { contact.pair == pair and contact.change is :gained | :lost }
+    }
+  }
 }
 
 // Returns the top left and bottom right corners of the box around the patch.
@@ -66,6 +95,8 @@ pub fn Patch.busiest_sites(self) -> List<(Size, Int)> {
 
 // The pair whose sites are busiest, which is where a jump to the patch lands.
 pub fn Patch.heart(self) -> Pair {
+  claim @pairs.has(result)
+
   counts = @counts()
   @pairs.min_by(pair => -(counts[pair.row] + counts[pair.column])) else panic("a patch has a pair")
 }

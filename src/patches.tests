@@ -28,3 +28,9 @@ test "each changed contact is in exactly one patch, and nothing else is" (seed: 
   expect grouped.sorted_by(contact => (contact.pair.row, contact.pair.column))
     == all_contacts.filter(contact => contact.change != :kept)
 }
+
+test "two pairs are in one patch if they're within 3 on both axes" {
+  (down, across) = (each(1, 3, 4), each(-4, -3, 0, 3, 4))
+  found = group([contact_at(30, 10, :lost), contact_at(30 + down, 10 + across, :lost)])
+  expect found.size == if down <= 3 and across.abs() <= 3 { 1 } else { 2 }
+}
