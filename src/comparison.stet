@@ -1,6 +1,6 @@
 // All that the viewer knows about two shapes, for one choice of thresholds.
 import ./contacts { Contact }
-import ./geometry { Angstroms }
+import ./geometry { Angstroms, Motion }
 import ./matching { Site }
 import ./patches { Patch }
 import ./rigid { Hinge, Run }
@@ -85,4 +85,51 @@ pub proof fn no_movement_shows_no_change(compared: Comparison) {
   claim every contact in compared.contacts { contact.change is :kept }
   claim every run in compared.runs { run.piece == 0 }
   claim compared.hinges.is_empty()
+}
+
+pub proof fn rotation_keeps_contacts_and_rigidity(
+  first: Motion,
+  second: Motion,
+  before: Comparison,
+  after: Comparison,
+) {
+  require geometry.is_rotation(first), geometry.is_rotation(second)
+  require after.thresholds == before.thresholds, after.sites.size == before.sites.size
+  require every at, site in before.sites { matching.moves(first, second, site, after.sites[at]) }
+  claim every contact in before.contacts { after.contacts.has(contact) }
+  claim every contact in after.contacts { before.contacts.has(contact) }
+  claim every span: rigid.Span {
+    rigid.is_rigid(before.sites, span, before.thresholds.tolerance)
+      == rigid.is_rigid(after.sites, span, after.thresholds.tolerance)
+  }
+
+  (from, to) = (before.sites, after.sites)
+  prove every a in 0..from.size {
+    every b in 0..from.size {
+      matching.distances(from[a], from[b]) == matching.distances(to[a], to[b])
+    }
+  } by {
+    matching.rotation_keeps_distances(first, second, from[a], from[b], to[a], to[b])
+  }
+
+  contacts_follow_distances(before, after)
+  contacts_follow_distances(after, before)
+}
+
+spec fn have_same_distances(one: [Site], other: [Site]) -> Bool {
+  one.size == other.size and every a in 0..one.size {
+    every b in 0..one.size {
+      matching.distances(one[a], one[b]) == matching.distances(other[a], other[b])
+    }
+  }
+}
+
+proof fn contacts_follow_distances(one: Comparison, other: Comparison) {
+  require one.thresholds == other.thresholds, have_same_distances(one.sites, other.sites)
+  claim every contact in one.contacts { other.contacts.has(contact) } by {
+    (row, column) = (contact.pair.row, contact.pair.column)
+    prove contact.change
+      == contacts.change_between(other.sites[row], other.sites[column], other.thresholds.cutoff)
+    prove any found in other.contacts { found.pair == contact.pair }
+  }
 }

@@ -1,6 +1,6 @@
 // Matches the residues of two shapes by label. The list of sites is both axes of the map.
 import ./chain { Chain, Label, Residue }
-import ./geometry { Angstroms, Point }
+import ./geometry { Angstroms, Motion, Point }
 
 // A label, and the residue that each shape has for it.
 pub data Site { label: Label, first: Residue?, second: Residue? }
@@ -116,3 +116,37 @@ fn between(a: Point?, b: Point?) -> Angstroms? { geometry.distance(try a, try b)
 
 // How much farther apart the pair is in the second shape.
 pub fn Distances.shift(self) -> Angstroms? { (try @second) - (try @first) }
+
+// Each shape has its own motion.
+pub spec fn moves(first: Motion, second: Motion, from: Site, to: Site) -> Bool {
+  opaque
+
+  moves_residue(first, from.first, to.first) and moves_residue(second, from.second, to.second)
+}
+
+spec fn moves_residue(motion: Motion, from: Residue?, to: Residue?) -> Bool {
+  (some(before), some(after)) = (from, to) else return from is none and to is none
+  geometry.moves(motion, before.position, after.position)
+}
+
+pub proof fn rotation_keeps_distances(
+  first: Motion,
+  second: Motion,
+  a: Site,
+  b: Site,
+  new_a: Site,
+  new_b: Site,
+) {
+  require geometry.is_rotation(first), geometry.is_rotation(second)
+  require moves(first, second, a, new_a), moves(first, second, b, new_b)
+  claim distances(new_a, new_b) == distances(a, b)
+
+  if (a.first, b.first, new_a.first, new_b.first) is (some(p), some(q), some(new_p), some(new_q)) {
+    geometry.rotation_keeps_distance(first, p.position, q.position, new_p.position, new_q.position)
+  }
+
+  if (a.second, b.second, new_a.second, new_b.second)
+      is (some(p), some(q), some(new_p), some(new_q)) {
+    geometry.rotation_keeps_distance(second, p.position, q.position, new_p.position, new_q.position)
+  }
+}
