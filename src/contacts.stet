@@ -44,16 +44,10 @@ pub fn find(sites: [Site], cutoff: Angstroms) -> List<Contact> {
 
   var found = List<Contact>()
   for row in 0..sites.size {
-    invariant every contact in found { is_real(contact, sites, cutoff) and contact.pair.row < row }
-    invariant every done in 0..row { has_row(found, sites, cutoff, done, done) }
-    invariant is_in_order(found)
-
     for column in 0..row {
-      invariant every contact in found { is_real(contact, sites, cutoff) }
       invariant every contact in found { is_before(contact.pair, row, column) }
       invariant every done in 0..row { has_row(found, sites, cutoff, done, done) }
       invariant has_row(found, sites, cutoff, row, column)
-      invariant is_in_order(found)
 
       change = change_between(sites[row], sites[column], cutoff)
       if change is :kept | :gained | :lost {

@@ -60,8 +60,6 @@ fn axis(given: [Label]) -> List<Label> {
   sorted = given.sorted()
   for at, label in sorted {
     invariant labels.last() == sorted[..at].last()
-    invariant every done in sorted[..at] { labels.has(done) }
-    invariant is_ascending(labels) and shows_gaps(labels, given)
 
     if labels.last() is some(previous) {
       if previous == label { continue }
@@ -145,6 +143,7 @@ pub proof fn rotation_keeps_distances(
     geometry.rotation_keeps_distance(first, p.position, q.position, new_p.position, new_q.position)
   }
 
+  // The second shape goes the same way, by its own motion.
   if (a.second, b.second, new_a.second, new_b.second)
       is (some(p), some(q), some(new_p), some(new_q)) {
     geometry.rotation_keeps_distance(second, p.position, q.position, new_p.position, new_q.position)

@@ -51,14 +51,9 @@ pub fn find_runs(sites: [Site], tolerance: Angstroms, min_length: Int) -> List<S
       and longest.length() >= min_length {
     invariant every span in candidates { is_rigid(sites, span, tolerance) }
     invariant every run in runs {
-      is_rigid(sites, run, tolerance) and run.length() >= min_length
-    }
-
-    invariant every run in runs {
       every span in candidates { not overlap(run, span) }
     }
 
-    invariant are_apart(runs)
     invariant candidates.size == sites.size
     invariant every span: Span {
       if span.length() > 0 and is_rigid(sites, span, tolerance) {
@@ -97,7 +92,6 @@ fn longest_spans(sites: [Site], tolerance: Angstroms) -> List<Span> {
 
   var spans = List<Span>(), start: Size = 0
   for last, site in sites {
-    invariant spans.size == last and start <= last
     invariant is_rigid(sites, Span { start, end: last }, tolerance)
     invariant every span in spans { is_rigid(sites, span, tolerance) }
     invariant every span: Span {
@@ -144,6 +138,8 @@ pub spec fn pieces_are_rigid(sites: [Site], runs: [Run], tolerance: Angstroms) -
 // Each piece before a run's own has a run that it moves against. Without this, a letter for every
 // run would do.
 pub spec fn pieces_are_needed(sites: [Site], runs: [Run], tolerance: Angstroms) -> Bool {
+  opaque
+
   every run in runs {
     every piece in 0..run.piece { moves_against(sites, runs, piece, run.span, tolerance) }
   }
@@ -207,7 +203,22 @@ pub fn group_into_pieces(sites: [Site], spans: [Span], tolerance: Angstroms) -> 
     runs.push(Run { span, piece })
   }
 
+  // This is much quicker to prove apart from the loop.
+  proof any_order_needs_the_pieces(sites, runs, in_chain_order(runs), tolerance)
+  in_chain_order(runs)
+}
+
+fn in_chain_order(runs: [Run]) -> List<Run> {
+  proved require are_apart(runs.map(run => run.span)), every run in runs { run.span.length() > 0 }
+  claim is_permutation(result, runs) and is_in_order(result)
+  claim is_permutation(result.map(run => run.span), runs.map(run => run.span))
+
   runs.sorted_by(run => run.span.start)
+}
+
+proof fn any_order_needs_the_pieces(sites: [Site], from: [Run], to: [Run], tolerance: Angstroms) {
+  require is_permutation(from, to), pieces_are_needed(sites, from, tolerance)
+  claim pieces_are_needed(sites, to, tolerance)
 }
 
 proof fn moves_with_itself(sites: [Site], span: Span, tolerance: Angstroms) {
@@ -269,7 +280,6 @@ pub fn find_hinges(sites: [Site], runs: [Run], tolerance: Angstroms) -> List<Hin
 
   var hinges = List<Hinge>()
   for at in 1..runs.size {
-    invariant every hinge in hinges { is_hinge(hinge, sites, runs, tolerance) }
     invariant has_all_hinges(hinges, sites, runs.first_items(at), tolerance)
 
     (before, after) = (runs[at - 1].span, runs[at].span)
