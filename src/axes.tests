@@ -188,6 +188,13 @@ test "every number on the axes is that of the residue drawn there" (visit: Visit
   expect readout.replace("ALA ", "") == if one == other { one } else { "{one} × {other}" }
 }
 
+test "no tick's label runs into another, wherever the cursor is" {
+  protein = awkward_protein(each(1001, 10_000_001))
+  label = protein.labels[each(0..81)]
+  ticks = protein.screen_after("++g{label}\r").ticks().map(((_, text)) => text)
+  expect ticks.has(label) and ticks.all(text => protein.labels.has(text))
+}
+
 // For the usual turns.
 fn Protein.band_at(self, site: Int) -> Char {
   if @first[site] is none or @second[site] is none { return '?' }

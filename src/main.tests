@@ -143,11 +143,13 @@ test "a chain or a model that isn't there is refused, with the file that lacks i
     ("--second-model 4", "s.pdb: there's no model 4"),
   )
   give_ensembles(options)
+  Stdin.after(1s, "q")  // in case it starts anyway
   expect main() == 1 and Log.lines.any(line => line.contains(message))
 }
 
 test "a file's only chain doesn't stand in for one that's asked for by name" {
   Env.arguments = ["closed.pdb", "open.pdb", each("--chain=B", "--second-chain=B")]
+  Stdin.after(1s, "q")  // in case it starts anyway
   expect main() == 1 and Log.lines.any(line => line.contains("there's no chain B, only A"))
 }
 
