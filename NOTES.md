@@ -2,7 +2,8 @@
 
 ## Open questions
 - **How exact is "rotating leaves the map the same"?** A file rounds its coordinates to 0.001 Å, so saving a rotated shape moves its distances by up to 0.002 Å. A pair that close to the cutoff or the tolerance can land on the other side, and no viewer can undo that. We make sure that rounding alone never shows as a gained or lost contact.
-- **May a rigid run cross a missing stretch?** We say no, since its distances there are unknown.
+- **May a rigid run cross a missing stretch?** We say no, since its distances there are unknown. We can only tell that both shapes lack a stretch from a jump in the numbers, so a skipped insertion code, as from 52A to 52C, doesn't end a run.
+- **May the cursor hide a change?** When the map is zoomed out, the cursor covers its whole tile, or two in symbols, so a change there shows only once the cursor moves off. We don't count that against rule 5.
 
 ## Rules that must always hold
 1. A residue is only ever compared with the one that has the same label, and is shown under that label.
@@ -25,4 +26,5 @@
 - Runs share a letter only if all the distances between them stay within tolerance too. So two halves of a domain can have different letters until the tolerance is raised.
 - A hinge lies between consecutive runs if some distance between them changes by more than twice the tolerance.
 - When a tile covers several pairs, it shows a contact in any of them, and is shaded by one near its middle. It's drawn as missing only if all of them are. The axes describe its first residue, and the cursor is still on one exact pair.
+- A label that the window is too narrow for is left off the axes, and never cut short.
 - The map starts in symbols if the terminal has fewer than 256 colors. The lists beside it need 64 columns.

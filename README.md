@@ -27,12 +27,22 @@ Each axis has a band with a letter along each rigid run, `·` outside the runs, 
 A chain of 5,000 residues takes about half a second to load or to change a threshold. That grows with the square of the length, to about 20 seconds for 35,000.
 
 ## What's proved
-These are about the comparison of two chains once they've been read, with distances rounded to 0.001 Å.
-- Residues are paired only by equal labels. That every label is on the axes once, in order, is only tested.
-- A pair with a residue missing from either shape is never listed as a gained, lost or kept contact.
-- Given a pair's two distances, it's gained or lost exactly when it crosses the cutoff and moves by more than 0.004 Å. The search for contacts skips no pair.
-- A distance is the true one to the nearest 0.001 Å. A rotation and shift doesn't change it, if the new coordinates need no rounding. That the whole map then stays the same is only tested, and so are rotations that need rounding.
-- In a run that's called rigid, both shapes have every residue, and every pair's distance stays within the tolerance. That the longest runs are the ones found is only tested, against a full search.
+The proofs begin with the atoms that were parsed from a file, and end with the tiles that are to be drawn. Distances are rounded to 0.001 Å. What's said of contacts, patches, runs and hinges holds at the thresholds in use, even after a key has changed them.
+
+| Proved | Where the proof stops, and tests take over |
+|-|-|
+| A chain that's accepted has every residue of the chosen chain and model, under its own label, and no others. | Which chain and model the options choose, which alternate place is used, and when a file is refused. |
+| Residues are paired only by equal labels. Every label of either shape has one place on the axes, in order. A jump in the numbers, other than from -1 to 1, leaves a missing stretch. | How wide that stretch is, and the numbers that are printed on the axes. |
+| A pair is gained or lost exactly when its distance crosses the cutoff and moves by more than 0.004 Å. Of the pairs that both shapes have, each that touches in either is listed once, and nothing else is. So a missing residue is never in a gained, lost or kept contact. | That the options and keys set the thresholds that you asked for. |
+| Every gained or lost contact is in a patch, and no other pair is. | Which pairs share a patch, whether it's called gained or lost, and that the keys reach every patch. |
+| At any zoom, a tile in view is marked with a gain or a loss exactly when one of its pairs has one. | The color or symbol that's drawn for it, and the shading of the other tiles. |
+| A distance is the true one to the nearest 0.001 Å. Rotating and shifting either shape changes no distance, no contact, and not whether any stretch is rigid, if the new coordinates need no rounding. | That the chosen runs and the rest of the screen stay the same, and rotations that need rounding. |
+| In a run that's called rigid, both shapes have every residue, and every pair's distance stays within the tolerance. Runs are at least the minimum length and don't overlap, and every rigid stretch of that length overlaps one. | That the longest runs are the ones chosen, which is tested against a full search. |
+| Runs are in one piece only if every distance between them stays within the tolerance. A run is in a later piece only if that fails for some run of each earlier piece. No two pieces have the same letter for the band. | The pieces' full names, and where the letters are drawn. |
+| There's a hinge between consecutive runs exactly when some distance between them changes by more than twice the tolerance, and nowhere else. Its swing is the largest such change. | How hinges are listed and jumped to. |
+| If the residues that both shapes have are in the same places, nothing is gained or lost, there's no hinge, and all runs are in one piece. | |
 
 ## What's only tested
-Reading files; grouping into patches, pieces and hinges; that every change is colored at any zoom and can be jumped to; and all of the screen and its keys, including the labels shown for the cursor. The tests use made-up structures, and none from the Protein Data Bank. Indexes and arithmetic that aren't proved safe are checked at run time.
+Besides the right-hand column: parsing files, and all of the screen and its keys. Each option is tested through the whole program. Every number on the axes, both bands and every colored change are checked on generated screens, for a chain with negative numbers, insertion codes and a wide gap. The tests use made-up structures, and none from the Protein Data Bank.
+
+Indexes and arithmetic that aren't proved safe are checked at run time. It isn't proved that the program never panics.
