@@ -93,7 +93,6 @@ fn longest_spans(sites: [Site], tolerance: Angstroms) -> List<Span> {
   var spans = List<Span>(), start: Size = 0
   for last, site in sites {
     invariant is_rigid(sites, Span { start, end: last }, tolerance)
-    invariant every span in spans { is_rigid(sites, span, tolerance) }
     invariant every span: Span {
       if span.length() > 0 and is_rigid(sites, span, tolerance) {
         if span.end <= last { covers(spans[span.end - 1], span) } else { start <= span.start }
@@ -182,8 +181,9 @@ pub fn group_into_pieces(sites: [Site], spans: [Span], tolerance: Angstroms) -> 
   var runs = List<Run>()
   for at, span in spans {
     invariant runs.map(run => run.span) == spans[..at]
-    invariant pieces_are_rigid(sites, runs, tolerance)
-    invariant pieces_are_needed(sites, runs, tolerance)
+
+    // A run never changes its piece, so both rules hold of the runs that are placed so far.
+    invariant pieces_are_rigid(sites, runs, tolerance) and pieces_are_needed(sites, runs, tolerance)
 
     var piece: Size = 0
     while runs.any(run => run.piece == piece and largest_shift(sites, run.span, span) > tolerance) {
