@@ -179,3 +179,14 @@ test "runs that move apart never share a letter on the axes, even once the lette
   band.dedup()
   expect band == "abcdefghijklmnopqrstuvwxyz=".char_list()
 }
+
+test "a patch that fits under the cursor still shows" {
+  var bent = shapes.straight(600)
+  bent[599] = (380.0, 5.0, 0.0)
+  sites = shapes.sites_of(bent, shapes.straight(600))
+  var app = App(("a", "b"), Comparison(sites, comparison.defaults))
+  app.uses_symbols = each(false, true)
+  var session = ui.Session.new((80, 24))
+  screen = render(edit session, edit app).text()
+  expect screen.contains("▸3 lost 100–102 × 600") and screen.contains("⊖")
+}
