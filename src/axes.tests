@@ -114,7 +114,12 @@ fn Screen.pixel(self, x: Int, y: Int) -> tui.Color {
 fn Screen.cursor_pixel(self) -> (Int, Int) {
   for y in 0..2 * @cells.size {
     for x in 0..@cells[0].size {
-      if @pixel(x, y) == palette.cursor { return (x, y) }
+      if @pixel(x, y) != palette.cursor { continue }
+
+      // A ring fills both pixels of its cell, so only the view knows which is the cursor's.
+      view = @app.view
+      is_ring = @cells[y / 2][x].char is '⊕' | '⊖' | '⊛'
+      return (x, if is_ring { y + (view.tile_of(view.cursor.row) - view.top) % 2 } else { y })
     }
   }
 
@@ -269,7 +274,7 @@ test "each change is drawn where the axes put its pair, in colors and in symbols
       // A run's caption is above the diagonal, and may have a minus sign.
       symbol = in_symbols.cells[row][x]
       is_caption = in_cell.is_empty() and symbol.style.color == palette.ink
-      if symbol.char == '>' or is_caption { continue }
+      if symbol.style.color == palette.cursor or is_caption { continue }
       match in_cell {
         [] => expect symbol.char is not '+' | '-' | '*'
         [:gained] => expect symbol.char == '+'
@@ -278,6 +283,31 @@ test "each change is drawn where the axes put its pair, in colors and in symbols
       }
     }
   }
+}
+
+test "the cursor has the sign of any change that it covers" (visit: Visit) {
+  ((protein, screen), (_, in_symbols)) = (visit.make(), visit.make("s"))
+  (across, down) = screen.scales()
+  (x, row) = (across.cursor_pixel, down.cursor_pixel / 2)
+  var in_cell = List<Tile>(), is_color_covered = false
+  for y in 2 * row..min(2 * row + 2, screen.map_size().1) {
+    change = protein.change_in_tile(down.first_site_at(y), across.first_site_at(x), down.zoom.sites)
+      else continue
+    _ = in_cell.push_unique(change)
+    if screen.pixel(x + down.zoom.pixels - 1, y) != palette.color(change) {
+      is_color_covered = true
+    }
+  }
+
+  sign = match in_cell {
+    [] => ">"
+    [:gained] => "⊕"
+    [:lost] => "⊖"
+    else => "⊛"
+  }
+
+  expect "{in_symbols.cells[row][x].char}" == sign
+  if is_color_covered { expect "{screen.cells[row][x].char}" == sign }
 }
 
 // As a tile prints it.
