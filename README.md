@@ -22,6 +22,8 @@ Each file is PDB or mmCIF, and `--help` lists the options. The samples are a mad
 | `s` | Switch between colors and symbols |
 | `?`, `q` | List the keys, quit |
 
+Where the cursor would hide a change, it's drawn as `⊕` for a gain, `⊖` for a loss or `⊛` for both.
+
 Each axis has a band with a letter along each rigid run, `·` outside the runs, and `?` where a shape lacks the residue. Runs with the same letter move together. Pieces after `z` have longer names, such as `aa`, which are in the list of runs, and the band shows `=` for all of them.
 
 A chain of 5,000 residues takes about half a second to load or to change a threshold. That grows with the square of the length, to about 20 seconds for 35,000.

@@ -74,10 +74,14 @@ fn draw_cursor(edit frame: Frame, app: App, grid: [List<Tile>]) {
   view = app.view
   (column, row) = (view.cell_column(view.cursor.column), view.cell_row(view.cursor.row))
   (upper, lower) = tiles_in_cell(grid, view.zoom.pixels, column, row)
-  if view.zoom.pixels > 1 or app.uses_symbols {
+  is_upper = (view.tile_of(view.cursor.row) - view.top) % 2 == 0
+  covered = if is_upper { upper } else { lower }
+  if view.zoom.pixels > 1 or app.uses_symbols or covered.shows_change() {
+    has_color_beside = view.zoom.pixels > 1 and not app.uses_symbols
+    sign = if has_color_beside { ">" } else { palette.cursor_symbol(upper.merged_with(lower)) }
     style = Style { color: palette.cursor, background: palette.ink, reverse: true, bold: true }
-    for line in 0..view.zoom.pixels.ceil_div(2) { frame.put(column, row + line, ">", style) }
-  } else if (view.tile_of(view.cursor.row) - view.top) % 2 == 0 {
+    for line in 0..view.zoom.pixels.ceil_div(2) { frame.put(column, row + line, sign, style) }
+  } else if is_upper {
     put_pixels(edit frame, column, row, palette.cursor, palette.color(lower))
   } else {
     put_pixels(edit frame, column, row, palette.color(upper), palette.cursor)

@@ -40,9 +40,16 @@ pub table symbol(tile: Tile) -> Str {
   :farther(_)   => "f"
 }
 
+// The cursor, where it covers all of a tile.
+pub table cursor_symbol(tile: Tile) -> Str {
+  :gained => "⊕"
+  :lost   => "⊖"
+  :mixed  => "⊛"
+  else    => ">"
+}
+
 pub fn symbol_style(tile: Tile) -> tui.Style {
-  is_change = tile.shows_gain() or tile.shows_loss()
-  tui.Style { reverse: is_change, dim: not is_change }
+  tui.Style { reverse: tile.shows_change(), dim: not tile.shows_change() }
 }
 
 // A color that can be read on the tile's.

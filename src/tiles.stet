@@ -113,6 +113,7 @@ fn by_shift(shift: Angstroms, tolerance: Angstroms) -> Tile {
 
 pub fn Tile.shows_gain(self) -> Bool { self is :gained | :mixed }
 pub fn Tile.shows_loss(self) -> Bool { self is :lost | :mixed }
+pub fn Tile.shows_change(self) -> Bool { @shows_gain() or @shows_loss() }
 
 fn Tile.adding(self, change: Change) -> Tile {
   claim result.shows_gain() == (@shows_gain() or change is :gained)

@@ -95,7 +95,7 @@ test "the thresholds can be changed, but not past their limits" {
 
 test "symbols can stand in for the colors" {
   map = screen_after("s").lines()[1..24].join("\n")
-  expect map.contains(each("+", "-", "#", ">"))
+  expect map.contains(each("+", "-", "#", "⊖"))
   expect screen_after("ss") == screen_after("")
 }
 
