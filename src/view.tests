@@ -190,3 +190,13 @@ test "a patch that fits under the cursor still shows" {
   screen = render(edit session, edit app).text()
   expect screen.contains("▸3 lost 100–102 × 600") and screen.contains("⊖")
 }
+
+test "the cursor's label isn't beside a run's letter if its residue moves" {
+  var bent = shapes.straight(600)
+  bent[500].1 = 30.0
+  sites = shapes.sites_of(bent, shapes.straight(600))
+  var app = App(("a", "b"), Comparison(sites, comparison.defaults))
+  var session = ui.Session.new((80, 24))
+  expect app.go_to("501")
+  expect render(edit session, edit app).text().contains("\n501 ·")
+}
