@@ -134,6 +134,12 @@ fn Scale.first_site_at(self, pixel: Int) -> Int {
   (@cursor_site / @zoom.sites + (pixel - @cursor_pixel).floor_div(@zoom.pixels)) * @zoom.sites
 }
 
+// The site whose label belongs at a cell of the axis.
+fn Scale.site_named(self, cell: Int, pixels_in_cell: Int) -> Int {
+  if cell == @cursor_pixel / pixels_in_cell { return @cursor_site }
+  @first_site_at(cell * pixels_in_cell)
+}
+
 fn Screen.scales(self) -> (Scale, Scale) {
   ((x, y), view) = (@cursor_pixel(), @app.view)
   (
@@ -176,15 +182,9 @@ test "every number on the axes is that of the residue drawn there" (visit: Visit
   (protein, screen) = visit.make()
   (across, down) = screen.scales()
   (ticks, row_labels) = (screen.ticks(), screen.row_labels(protein.margin()))
-  for (column, label) in ticks {
-    if column == across.cursor_pixel { continue }
-    expect label == protein.labels[across.first_site_at(column)]
-  }
+  for (column, label) in ticks { expect label == protein.labels[across.site_named(column, 1)] }
 
-  for (row, label) in row_labels {
-    if row == down.cursor_pixel / 2 { continue }
-    expect label == protein.labels[down.first_site_at(2 * row)]
-  }
+  for (row, label) in row_labels { expect label == protein.labels[down.site_named(row, 2)] }
 
   (one, other) = (protein.labels[across.cursor_site], protein.labels[down.cursor_site])
   expect ticks.has((across.cursor_pixel, one)) and row_labels.has((down.cursor_pixel / 2, other))
@@ -216,12 +216,20 @@ test "the bands mark each run beside its own residues" (visit: Visit) {
   (across, down) = screen.scales()
   (map_width, map_height) = screen.map_size()
   for x in protein.margin()..protein.margin() + map_width {
-    expect screen.cells[map_height.ceil_div(2)][x].char == protein.band_at(across.first_site_at(x))
+    expect screen.cells[map_height.ceil_div(2)][x].char == protein.band_at(across.site_named(x, 1))
   }
 
-  for y in 0..map_height by 2 {
-    expect screen.cells[y / 2][protein.margin() - 1].char == protein.band_at(down.first_site_at(y))
+  for row in 0..map_height.ceil_div(2) {
+    expect screen.cells[row][protein.margin() - 1].char == protein.band_at(down.site_named(row, 2))
   }
+}
+
+test "the bands at the cursor mark its own residue, wherever it is" {
+  (protein, site) = (awkward_protein(), each(0..81))
+  screen = protein.screen_after("g{protein.labels[site]}\r", (60, 16))
+  (x, y) = screen.cursor_pixel()
+  expect screen.cells[y / 2][protein.margin() - 1].char == protein.band_at(site)
+  expect screen.cells[screen.ruler_row() - 1][x].char == protein.band_at(site)
 }
 
 // The shapes are flat.
