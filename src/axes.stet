@@ -28,11 +28,11 @@ fn draw_left(edit frame: Frame, app: App, margin: Int, rows: Int) {
   view = app.view
   for row in 0..rows {
     tile = view.top + 2 * row / view.zoom.pixels
-    put_band(edit frame, margin - 1, row, app, tile)
-
     is_cursor = row == view.cell_row(view.cursor.row)
-    if not is_cursor and row % 2 == 1 { continue }
     site = if is_cursor { view.cursor.row } else { view.sites_in(tile).start }
+    put_band(edit frame, margin - 1, row, app, site)
+
+    if not is_cursor and row % 2 == 1 { continue }
     label = "{app.compared.sites[site].label}".pad_start(margin - 2)
     put_label(edit frame, 0, row, label, if is_cursor { cursor_style } else { Style { dim: true } })
   }
@@ -47,12 +47,13 @@ fn draw_bottom(edit frame: Frame, app: App, margin: Int, map: Frame) {
 
   for column in 0..map.columns {
     tile = view.left + column / view.zoom.pixels
-    put_band(edit frame, margin + column, map.rows, app, tile)
+    site = if column == cursor_column { view.cursor.column } else { view.sites_in(tile).start }
+    put_band(edit frame, margin + column, map.rows, app, site)
 
     // A label that's partly covered would read as another number.
     is_clear = column + margin <= cursor_column or column >= cursor_column + margin
     if column % margin.round_up(8) == 0 and is_clear {
-      label = "└{app.compared.sites[view.sites_in(tile).start].label}"
+      label = "└{app.compared.sites[site].label}"
       put_label(edit frame, margin + column, map.rows + 1, label, Style { dim: true })
     }
   }
@@ -64,8 +65,7 @@ fn put_label(edit frame: Frame, column: Int, row: Int, label: Str, style: Style)
 }
 
 // The band has a run's piece, a dot where the chain flexes, and a question mark where it's missing.
-fn put_band(edit frame: Frame, column: Int, row: Int, app: App, tile: Size) {
-  site = app.view.sites_in(tile).start
+fn put_band(edit frame: Frame, column: Int, row: Int, app: App, site: Size) {
   if app.compared.piece_at(site) is some(piece) {
     frame.put(column, row, "{rigid.piece_mark(piece)}", palette.piece_style(piece))
   } else {
