@@ -200,3 +200,21 @@ test "the cursor's label isn't beside a run's letter if its residue moves" {
   expect app.go_to("501")
   expect render(edit session, edit app).text().contains("\n501 ·")
 }
+
+// A hairpin that closes, numbered from `first_number`, in which every residue is mutated.
+fn closing_hairpin(first_number: Int) -> App {
+  var sites = shapes.sites_of(shapes.straight(100), shapes.hairpin(100, 50))
+  for at, edit site in sites {
+    site.label.number = i32(first_number + at)
+    if edit site.second is some(residue) { residue.name = "GLY" }
+  }
+
+  App(("a", "b"), Comparison(sites, comparison.defaults))
+}
+
+test "the lists have room for labels of four digits" {
+  var app = closing_hairpin(1001), session = ui.Session.new((130, 30))
+  screen = render(edit session, edit app).text()
+  expect screen.contains("145 gained 1001–1049 × 1052–1100\n")
+  expect screen.contains("ALA/GLY 1003 (3)\n")
+}
