@@ -218,3 +218,10 @@ test "the lists have room for labels of four digits" {
   expect screen.contains("145 gained 1001–1049 × 1052–1100\n")
   expect screen.contains("ALA/GLY 1003 (3)\n")
 }
+
+test "nothing in the lists is cut short, whatever the labels' length and the window's width" {
+  var app = closing_hairpin(each(1, -1) * 10.pow(each(0..10)))
+  var session = ui.Session.new((each(64, 70, 80, 130), 30))
+  lines = render(edit session, edit app).text().lines().map(line => copy line)
+  expect not lines[1..27].any(line => line.contains("…"))
+}
