@@ -26,4 +26,4 @@
 - A hinge lies between consecutive runs if some distance between them changes by more than twice the tolerance.
 - When a tile covers several pairs, it shows a contact in any of them, and is shaded by one near its middle. It's drawn as missing only if all of them are. The cursor is still on one exact pair, which the axes describe at its row and column. Elsewhere they describe a tile's first residue.
 - A label that the window is too narrow for is left off the axes, and never cut short.
-- The map starts in symbols if the terminal has fewer than 256 colors. The lists beside it need 64 columns.
+- The map starts in symbols if the terminal has fewer than 256 colors. The lists beside it need 64 columns, or more if they have to widen for long labels.

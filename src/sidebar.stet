@@ -2,21 +2,31 @@
 import extra/term_ui as ui
 import extra/tui { Style }
 import ./app { App }
+import ./comparison { Comparison }
 import ./geometry { Angstroms }
 import ./palette
+import ./patches { Patch }
 import ./readout
 import ./rigid
 
-pub const width = 32
+const usual_width = 32
 
 const heading = Style { bold: true }
 
-pub fn show(app: App, rows: Int) {
+// The lists widen for long labels, since one that's cut short can't be read off.
+pub fn width(compared: Comparison) -> Int {
+  lines = compared.patches.map(patch => patch_text(compared, patch))
+    + compared.hinges.map(hinge => hinge_text(compared, hinge))
+  longest = lines.map(line => line.char_count()).max() else 0
+  max(usual_width, longest + 1)  // The pointer takes a column.
+}
+
+pub fn show(app: App, columns: Int, rows: Int) {
   // The headings and the gaps take seven rows, and the lists share the rest.
   share = max((rows - 7) / 4, 1)
-  ui.column(width: :fixed(width), gap: 1, () => {
+  ui.column(width: :fixed(columns), gap: 1, () => {
     ui.column(() => patch_list(app, max(rows - 7 - 3 * share, 1)))
-    if app.patch is some(patch) { ui.column(() => residue_list(app, patch, share)) }
+    if app.patch is some(patch) { ui.column(() => residue_list(app, patch, columns, share)) }
     ui.column(() => hinge_list(app, share))
     ui.column(() => run_list(app, share))
   })
@@ -30,38 +40,38 @@ fn patch_list(app: App, room: Int) {
   )
   each_in_window(compared.patches.size, app.patch else 0, room, at => {
     patch = compared.patches[at]
-    (low, high) = patch.corners()
-    ranges =
-      "{compared.range_text(low.column, high.column)} × {compared.range_text(low.row, high.row)}"
-    item(
-      "{patch.pairs.size} {patch.change} {ranges}",
-      app.patch == at,
-      palette.change_style(patch.change),
-    )
+    item(patch_text(compared.value, patch), app.patch == at, palette.change_style(patch.change))
   })
 }
 
-fn residue_list(app: App, patch: Size, room: Int) {
+fn patch_text(compared: Comparison, patch: Patch) -> Text {
+  (low, high) = patch.corners()
+  ranges =
+    "{compared.range_text(low.column, high.column)} × {compared.range_text(low.row, high.row)}"
+  "{patch.pairs.size} {patch.change} {ranges}"
+}
+
+fn residue_list(app: App, patch: Size, columns: Int, room: Int) {
   chosen = app.compared.patches[patch]
   ui.label("Worth labeling (contacts {chosen.change})", style: heading)
   entries = chosen.busiest_sites().first_items(2 * room).map(((site, count)) => {
-    "{readout.site_name(app.compared.sites[site])} ({count})".pad_end(width / 2 - 1)
+    " {readout.site_name(app.compared.sites[site])} ({count})".pad_end(columns / 2)
   })
 
-  for line in entries.chunks(2) { ui.label(" {line.join(" ")}") }
+  per_line = if entries.all(entry => 2 * entry.char_count() <= columns) { 2 } else { 1 }
+  for line in entries.first_items(per_line * room).chunks(per_line) { ui.label(line.join("")) }
 }
 
 fn hinge_list(app: App, room: Int) {
   hinges = app.compared.hinges
   ui.label("Hinges: {hinges.size}", style: heading)
   each_in_window(hinges.size, app.hinge else 0, room, at => {
-    rigid.Hinge { first, last, swing } = hinges[at]
-    item(
-      "{app.compared.range_text(first, last)} swings {readout.tenths(swing)} Å",
-      app.hinge == at,
-      Style {},
-    )
+    item(hinge_text(app.compared.value, hinges[at]), app.hinge == at, Style {})
   })
+}
+
+fn hinge_text(compared: Comparison, hinge: rigid.Hinge) -> Text {
+  "{compared.range_text(hinge.first, hinge.last)} swings {readout.tenths(hinge.swing)} Å"
 }
 
 fn run_list(app: App, room: Int) {

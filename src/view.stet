@@ -9,11 +9,15 @@ import ./map_view
 import ./readout
 import ./sidebar
 
+// The lists are left out if the map would have fewer columns than this.
+const narrowest_map = 32
+
 pub fn show(edit app: App) {
   header(app)
   ui.with_size((columns, rows) => ui.row(height: :fill, () => {
     map_area(edit app)
-    if columns >= 2 * sidebar.width { sidebar.show(app, rows) }
+    lists_width = sidebar.width(app.compared.value)
+    if columns - lists_width >= narrowest_map { sidebar.show(app, lists_width, rows) }
   }))
 
   ui.styled_text(readout.cursor_line(app), wraps: false)
