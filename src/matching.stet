@@ -32,6 +32,12 @@ pub fn match_by_label(first: Chain, second: Chain) -> List<Site> {
     }
   }
 
+  claim every at in 1..result.size {
+    if result[at].first is not none or result[at].second is not none {
+      skips_no_code(result[at - 1].label, result[at].label)
+    }
+  }
+
   labels = axis(first.keys() + second.keys())
   labels.map(label => Site { label, first: first.get(label), second: second.get(label) })
 }
@@ -49,6 +55,16 @@ spec fn precedes(a: Label, b: Label) -> Bool {
 
 spec fn skips_no_number(number: Int, next: Int) -> Bool {
   next <= number + 1 or (number == -1 and next == 1)
+}
+
+// Insertions begin at A, right after their plain number, and go on through the alphabet.
+spec fn skips_no_code(label: Label, next: Label) -> Bool {
+  match next.insertion {
+    'A' | 'a' => label.number == next.number
+    'B'..='Z' | 'b'..='z' =>
+      label.number == next.number and Int(label.insertion) + 1 == Int(next.insertion)
+    else => true
+  }
 }
 
 // Puts the labels in order, once each, and fills the gaps between them.
