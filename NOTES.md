@@ -2,7 +2,7 @@
 
 ## Open questions
 - **How exact is "rotating leaves the map the same"?** A file rounds its coordinates to 0.001 Å, so saving a rotated shape moves its distances by up to 0.002 Å. A pair that close to the cutoff or the tolerance can land on the other side, and no viewer can undo that. We make sure that rounding alone never shows as a gained or lost contact.
-- **May a rigid run cross a missing stretch?** We say no, since its distances there are unknown. We can only tell that both shapes lack a stretch from a jump in the numbers, so a skipped insertion code, as from 52A to 52C, doesn't end a run.
+- **May a rigid run cross a missing stretch?** We say no, since its distances there are unknown. We tell that both shapes lack a stretch by a jump in the numbers or the insertion codes. So a numbering that skips by convention, as antibodies' does, ends a run too, and a missing residue 0 or last insertion (52B in 52A, 53) goes unnoticed. The alternative is to go by whether the neighbors are close enough to be bonded.
 
 ## Rules that must always hold
 1. A residue is only ever compared with the one that has the same label, and is shown under that label.
@@ -18,7 +18,7 @@
 - Residues with one label but different names are still matched, as a mutation would be. The header counts them.
 - Of a residue's alternate places, the most occupied is used. Modified residues inside a chain count, but ions and ligands don't.
 - The program exits with 1 for a damaged alpha carbon record, a label that's used twice, a coordinate beyond 100,000 Å, or shapes with no label in common.
-- Numbers that neither shape has show as a missing stretch, at most 20 wide. A jump from -1 to 1 isn't a gap.
+- Numbers that neither shape has show as a missing stretch, at most 20 wide, and skipped insertion codes as one missing place. A jump from -1 to 1 isn't a gap.
 - A pair exactly at the cutoff touches. Neighbors along the chain count like any other pair.
 - A patch is all gained or all lost, and each of its pairs is within 3 residues of another on both axes.
 - Runs don't overlap. The longest is taken first, and one needs 8 residues unless `--min-run` says otherwise.

@@ -34,7 +34,7 @@ The proofs begin with the atoms that were parsed from a file, and end with the t
 | Proved | Where the proof stops, and tests take over |
 |-|-|
 | A chain that's accepted has every residue of the chosen chain and model, under its own label, and no others. | Which chain and model the options choose, which alternate place is used, and when a file is refused. |
-| Residues are paired only by equal labels. Every label of either shape has one place on the axes, in order. A jump in the numbers, other than from -1 to 1, leaves a missing stretch. | How wide that stretch is, and the numbers that are printed on the axes. |
+| Residues are paired only by equal labels. Every label of either shape has one place on the axes, in order. A jump in the numbers, other than from -1 to 1, leaves a missing stretch, and so does a skipped insertion code, as from 52A to 52C. | How wide that stretch is, and the numbers that are printed on the axes. |
 | A pair is gained or lost exactly when its distance crosses the cutoff and moves by more than 0.004 Å. Of the pairs that both shapes have, each that touches in either is listed once, and nothing else is. So a missing residue is never in a gained, lost or kept contact. | That the options and keys set the thresholds that you asked for. |
 | Every gained or lost contact is in a patch, and no other pair is. | Which pairs share a patch, whether it's called gained or lost, and that the keys reach every patch. |
 | At any zoom, a tile in view is marked with a gain or a loss exactly when one of its pairs has one. | The color or symbol that's drawn for it, and the shading of the other tiles. |

@@ -90,6 +90,8 @@ fn axis(given: [Label]) -> List<Label> {
         // Most files go straight from -1 to 1.
         if number != 0 { labels.push(Label { number: i32(number) }) }
       }
+
+      if inserted_after(label) is some(skipped) and previous < skipped { labels.push(skipped) }
     }
 
     labels.push(label)
@@ -98,9 +100,20 @@ fn axis(given: [Label]) -> List<Label> {
   labels
 }
 
+// 52C comes after 52B, and 52A after 52.
+fn inserted_after(label: Label) -> Label? {
+  match label.insertion {
+    'A' | 'a' => Label { number: label.number }
+    'B'..='Z' | 'b'..='z' => Label { ..label, insertion: Char(u8(Int(label.insertion) - 1)) }
+    else => none
+  }
+}
+
 spec fn shows_gaps(labels: [Label], given: [Label]) -> Bool {
   every at in 1..labels.size {
-    if given.has(labels[at - 1]) { skips_no_number(labels[at - 1].number, labels[at].number) }
+    (label, next) = (labels[at - 1], labels[at])
+    (not given.has(label) or skips_no_number(label.number, next.number))
+      and (not given.has(next) or skips_no_code(label, next))
   }
 }
 

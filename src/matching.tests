@@ -20,6 +20,20 @@ test "insertions follow their number, and no residue 0 is made up" {
   expect listed(axis(given)) == "-1 1 1A 2"
 }
 
+fn axis_between(number: i32, insertion: Char, next: i32, next_insertion: Char) -> Text {
+  listed(axis([Label { number, insertion }, Label { number: next, insertion: next_insertion }]))
+}
+
+// Skipped insertion codes leave one missing place.
+test axis_between {
+  52, 'A', 52, 'B' => "52A 52B"
+  52, 'A', 52, 'E' => "52A 52D 52E"
+  52, ' ', 52, 'a' => "52 52a"
+  52, ' ', 52, 'b' => "52 52a 52b"
+  50, ' ', 52, 'A' => "50 51 52 52A"
+  52, 'C', 53, ' ' => "52C 53"
+}
+
 test "a huge jump in the numbers takes little room" {
   expect axis([Label { number: 1 }, Label { number: 2_147_483_647 }]).size == 22
 }
