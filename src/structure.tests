@@ -30,3 +30,26 @@ test "a chain or a model that isn't there is never replaced by another" {
   expect read(ensemble, :first, 3) fails NotFound.no_model(3, _)
   expect read("not a structure", :first, none) fails NotFound.no_residues
 }
+
+fn listed(file: [u8]) -> Text {
+  read(file, :first, none).residues.keys().sorted().map(label => "{label}").join(" ")
+}
+
+test "a ligand isn't a residue, even if it comes before the chain's TER" {
+  file = """
+    ATOM      1  CA  GLY A   1       0.000   0.000   0.000
+    HETATM    2  CA  SAH A 301       0.000   6.000   0.000
+    TER
+    """
+  expect listed(file) == "1"
+}
+
+test "a modified residue counts, even if it comes just after a TER that marks a break" {
+  file = """
+    ATOM      1  CA  GLY A   1       0.000   0.000   0.000
+    TER
+    HETATM    2  CA  MSE A   5      10.000   0.000   0.000
+    ATOM      3  CA  GLY A   6      13.800   0.000   0.000
+    """
+  expect listed(file) == "1 5 6"
+}
