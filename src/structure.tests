@@ -1,3 +1,5 @@
+import random
+
 const ensemble = """
   MODEL        1
   ATOM      1  CA  GLY H   1       0.000   0.000   0.000
@@ -52,4 +54,73 @@ test "a modified residue counts, even if it comes just after a TER that marks a 
     ATOM      3  CA  GLY A   6      13.800   0.000   0.000
     """
   expect listed(file) == "1 5 6"
+}
+
+// An alpha carbon on the x axis.
+data Record { kind: Text, number: Int, x: F64 }
+
+type Link = plain | modified | modified_around_gap
+type Links = List<Link> where it.size <= 30
+
+// Each stretch between the gaps has a plain residue.
+fn records_of(links: Links) -> List<Record> {
+  kinds = links.map(link => match link {
+    :plain => "ATOM"
+    :modified => "HETATM"
+    :modified_around_gap => "ATOM HETATM gap HETATM ATOM"
+  })
+
+  var records = List<Record>()
+  for at, kind in "{kinds.join(" ")} ATOM HETATM".words().list() {
+    if kind != "gap" {
+      records.push(Record { kind, number: at + 1, x: 3.8 * F64(at) })
+    }
+  }
+
+  records
+}
+
+// Programs disagree about where TER goes, so it may follow any record.
+fn pdb_of(records: [Record], edit rng: random.Rng) -> Text {
+  var text = ""
+  for Record { kind, number, x } in records {
+    (label, place) = ("{number}".pad_start(4), x.to_fixed(3).pad_start(8))
+    text.add("{kind.pad_end(6)}    1  CA  UNK A{label}    {place}   0.000   0.000\n")
+    if rng.below(2) == 0 { text.add("TER\n") }
+  }
+
+  text
+}
+
+// They disagree about which HETATMs have a label_seq_id, too.
+fn mmcif_of(records: [Record], edit rng: random.Rng) -> Text {
+  var text = "data_made\nloop_\n"
+  for name in "group_PDB label_atom_id label_seq_id auth_seq_id Cartn_x Cartn_y Cartn_z".words() {
+    text.add("_atom_site.{name}\n")
+  }
+
+  for at, Record { kind, number, x } in records {
+    serial = if kind == "HETATM" and rng.below(2) == 0 { "." } else { "{at + 501}" }
+    text.add("{kind} CA {serial} {number} {x} 0 0\n")
+  }
+
+  text
+}
+
+test "a chain has its modified residues and no ligand, however the file sets them apart" (
+  links: Links,
+  is_shuffled: Bool,
+  seed: u64,
+) {
+  residues = records_of(links)
+
+  // One amino acid, and a dipeptide.
+  ligands = [(301, -5.0), (302, -20.0), (303, -23.8)]
+  var records = residues + ligands.map(((number, x)) => Record { kind: "HETATM", number, x })
+  var rng = random.new(seed)
+  if is_shuffled { rng.shuffle(edit records) }
+
+  expected = residues.map(record => "{record.number}").join(" ")
+  expect listed(mmcif_of(records, edit rng)) == expected
+  expect listed(pdb_of(records, edit rng)) == expected
 }
