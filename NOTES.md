@@ -16,7 +16,8 @@
 - A label is the author's residue number and insertion code. The axes are in label order, whatever the file's order.
 - One chain of each file is compared. The second file's is the one with the same name, or its only one, unless `--second-chain` says otherwise.
 - Residues with one label but different names are still matched, as a mutation would be. The header counts them.
-- Of a residue's alternate places, the most occupied is used. Modified residues inside a chain count, but ions and ligands don't.
+- Of a residue's alternate places, the most occupied is used.
+- Modified residues count, but ions and ligands don't, wherever TER is. A HETATM is a residue if its stretch of alpha carbons, each within 4.3 Å of the next by label, has an ATOM or at least three residues. So a modified residue with a gap on both sides is left out.
 - The program exits with 1 for a damaged alpha carbon record, a label that's used twice, a coordinate beyond 100,000 Å, or shapes with no label in common.
 - Numbers that neither shape has show as a missing stretch, at most 20 wide, and skipped insertion codes as one missing place. A jump from -1 to 1 isn't a gap.
 - A pair exactly at the cutoff touches. Neighbors along the chain count like any other pair.

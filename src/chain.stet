@@ -33,6 +33,7 @@ pub data Atom {
   model: Int,
   chain: Text,
   label: Label,
+  is_hetero: Bool,  // It's a HETATM, so either a modified residue or a ligand.
   alternate: Text,
   occupancy: F64,
   residue: Residue,

@@ -77,11 +77,13 @@ fn Row.get(self, name: Str) -> Text? {
 // The author's labels are those that papers and PDB files use.
 fn Row.given(self, name: Str) -> Text { @get("auth_{name}") else @get("label_{name}") else "" }
 
+fn Row.is_hetero(self) -> Bool { @get("group_pdb") == "HETATM" }
+
 fn Row.is_alpha_carbon(self) -> Bool {
   if @given("atom_id") != "CA" { return false }
   is_calcium = @given("comp_id") == "CA"
-  is_ligand = @get("group_pdb") == "HETATM" and @get("label_seq_id") is none
-  not is_calcium and not is_ligand
+  is_unnumbered_ligand = @is_hetero() and @given("seq_id").is_empty()
+  not is_calcium and not is_unnumbered_ligand
 }
 
 fn Row.to_atom(self) -> Atom {
@@ -98,6 +100,7 @@ fn Row.to_atom(self) -> Atom {
     model,
     chain: @given("asym_id"),
     label,
+    is_hetero: @is_hetero(),
     alternate: @get("label_alt_id") else "",
     occupancy,
     residue: Residue { name: @given("comp_id"), position },

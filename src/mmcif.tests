@@ -1,3 +1,5 @@
+import ./ligands
+
 const sample = """
   # A comment may come first.
   data_SAMPLE
@@ -27,7 +29,7 @@ const sample = """
   ATOM   CA    A SER A 3 A 2.000 0.000 0.000 0.30 52  H 1
   ATOM   CA    B SER A 3 A 3.000 0.000 0.000 0.70 52  H 1
   HETATM CA    . CA  B . ? 4.000 0.000 0.000 1.00 301 H 1
-  HETATM CA    . GLU C . ? 5.000 0.000 0.000 1.00 302 H 1
+  HETATM CA    . GLU C . ? 9.000 0.000 0.000 1.00 302 H 1
   ATOM   CA    . GLY A 1 ? 6.000 0.000 0.000 1.00 -1  H 2
   #
   loop_
@@ -36,7 +38,7 @@ const sample = """
   """
 
 fn listed(text: Str, model: Int) -> Text {
-  residues = chain.select(alpha_carbons(text), model, "H")
+  residues = chain.select(ligands.leave_out(alpha_carbons(text)), model, "H")
   residues.map((label, residue) => "{residue.name} {label}").join(", ")
 }
 
@@ -45,6 +47,10 @@ test "residues have the author's labels, and ions and ligands are left out" {
   expect listed(text, 1) == "GLY -1, MSE 52, SER 52A"
   expect listed(text, 2) == "GLY -1"
   expect alpha_carbons(text)[0].residue.position == geometry.Point.at(1.5, 2.5, 3.5)
+}
+
+test "a ligand needs no number" {
+  expect listed(sample.replace("302 H", "?   H"), 1) == "GLY -1, MSE 52, SER 52A"
 }
 
 test "the format is known by its first line" {

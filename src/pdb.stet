@@ -3,22 +3,12 @@ import ./chain { Atom, BadLine, Label, Residue }
 
 pub fn alpha_carbons(contents: [u8]) -> List<Atom> {
   var atoms = List<Atom>(), model = 1, line = 0
-  var ended_chains = Set<Text>()
   for record in contents.split('\n') {
     line += 1
     if record.strip_prefix("MODEL") is some(rest) {
       model = rest.words().first()?.to_int() else fail BadLine { line, problem: :bad_model }
-      ended_chains.clear()
-    } else if record.starts_with("TER") {
-      if atoms.last() is some(last) { ended_chains.add(last.chain) }
     } else if is_alpha_carbon(record) {
-      atom = parse_atom(record.trim_end(), line, model)
-
-      // Some programs write TER at each break, so an ATOM after it means that the chain goes on.
-      if record.starts_with("ATOM") { _ = ended_chains.swap_remove(atom.chain) }
-
-      // A HETATM inside a chain is a modified residue, and one after its end is a ligand.
-      if not ended_chains.has(atom.chain) { atoms.push(atom) }
+      atoms.push(parse_atom(record.trim_end(), line, model))
     }
   }
 
@@ -48,6 +38,7 @@ fn parse_atom(record: [u8], line: Int, model: Int) -> Atom {
     model,
     chain: columns(record, 22, 22),
     label,
+    is_hetero: record.starts_with("HETATM"),
     alternate: columns(record, 17, 17),
     occupancy,
     residue: Residue { name: columns(record, 18, 20), position },

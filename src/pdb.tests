@@ -1,4 +1,5 @@
 import ./geometry { Point }
+import ./ligands
 
 const sample = """
   HEADER    A SAMPLE WITH EVERY KIND OF RECORD THAT MATTERS
@@ -11,17 +12,18 @@ const sample = """
   TER       6      SER A  52A
   ATOM      7  CA  LYS B   1       4.000   0.000   0.000
   HETATM    8 CA    CA B 301       5.000   0.000   0.000  1.00 10.00          CA
-  HETATM    9  CA  GLU A 302       6.000   0.000   0.000  1.00 10.00           C
+  HETATM    9  CA  GLU A 302       9.000   0.000   0.000  1.00 10.00           C
   ENDMDL
   MODEL        2
   HETATM    1  CA  MSE A  52       7.000   0.000   0.000  1.00 10.00           C
+  ATOM      2  CA  SER A  52A     10.800   0.000   0.000  1.00 10.00           C
   ENDMDL
   """
 
 const glycine = "ATOM      2  CA  GLY A   7       1.000   2.000   3.125  1.00 10.00           C\n"
 
 fn listed(text: Str, model: Int, chain_id: Str) -> Text {
-  residues = chain.select(alpha_carbons(text), model, chain_id)
+  residues = chain.select(ligands.leave_out(alpha_carbons(text)), model, chain_id)
   residues.map((label, residue) => "{residue.name} {label}").join(", ")
 }
 
@@ -29,7 +31,7 @@ test "a chain has its residues under their own labels, and no ions or ligands" {
   text = sample.replace("\n", each("\n", "\r\n"))
   expect listed(text, 1, "A") == "GLY -1, MSE 52, SER 52A"
   expect listed(text, 1, "B") == "LYS 1"
-  expect listed(text, 2, "A") == "MSE 52"
+  expect listed(text, 2, "A") == "MSE 52, SER 52A"
 }
 
 test "coordinates that touch each other are read by their columns" {

@@ -1,5 +1,6 @@
 // Chooses the model and the chain to compare, from a file in either format.
 import ./chain { Chain }
+import ./ligands
 import ./mmcif
 import ./pdb
 
@@ -29,12 +30,13 @@ pub type ChainChoice =
   | named_or_only(Text)  // Programs often rename a lone chain.
 
 pub fn read(contents: [u8], choice: ChainChoice, wanted_model: Int?) -> Shape {
-  atoms = if mmcif.is_mmcif(contents) {
+  parsed = if mmcif.is_mmcif(contents) {
     mmcif.alpha_carbons(contents)
   } else {
     pdb.alpha_carbons(contents)
   }
 
+  atoms = ligands.leave_out(parsed)
   if atoms.is_empty() { fail NotFound.no_residues }
 
   models = Set.of(atoms.map(atom => atom.model)).keys()

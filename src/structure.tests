@@ -124,3 +124,28 @@ test "a chain has its modified residues and no ligand, however the file sets the
   expect listed(mmcif_of(records, edit rng)) == expected
   expect listed(pdb_of(records, edit rng)) == expected
 }
+
+test "HETATMs count if they're within 4.3 Å of a plain residue, or three are linked" {
+  (places, expected) = each(
+    ("4.3", "1 2"),
+    ("4.301", "1"),
+    ("4.3 8.6", "1 2 3"),
+    ("20 23.8", "1"),
+    ("20 23.8 27.6", "1 2 3 4"),
+  )
+  var records: List<Record> = [Record { kind: "ATOM", number: 1, x: 0.0 }], rng = random.new(0)
+  for place in places.words() {
+    x = place.to_float() else panic("it's a number")
+    records.push(Record { kind: "HETATM", number: records.size + 1, x })
+  }
+
+  expect listed(pdb_of(records, edit rng)) == expected
+}
+
+test "a ligand with a chain of its own isn't the file's first chain" {
+  file = """
+    HETATM    1  CA  GLU A   1       0.000   4.000   0.000
+    ATOM      2  CA  GLY B   7       0.000   0.000   0.000
+    """
+  expect listed(file) == "7"
+}
