@@ -149,3 +149,17 @@ test "a ligand with a chain of its own isn't the file's first chain" {
     """
   expect listed(file) == "7"
 }
+
+test "a byte order mark doesn't cost the first residue" {
+  file = """
+    ATOM      1  CA  GLY A   1       0.000   0.000   0.000
+    ATOM      2  CA  GLY A   2       3.800   0.000   0.000
+    """
+  expect listed("\u{feff}{file}") == "1 2"
+}
+
+test "a comment after a column's name doesn't renumber the chain" {
+  var rng = random.new(0)
+  file = mmcif_of(records_of([]), edit rng)
+  expect listed(file.replace("auth_seq_id", "auth_seq_id # as in the paper")) == "1 2"
+}
