@@ -163,3 +163,36 @@ test "a comment after a column's name doesn't renumber the chain" {
   file = mmcif_of(records_of([]), edit rng)
   expect listed(file.replace("auth_seq_id", "auth_seq_id # as in the paper")) == "1 2"
 }
+
+test "a file reads the same whichever way an editor saved it" {
+  var rng = random.new(0)
+  records = records_of([:modified_around_gap])
+  file = if each(false, true) { pdb_of(records, edit rng) } else { mmcif_of(records, edit rng) }
+  saved = each("", "\u{feff}") + file.replace("\n", each("\n", "\r\n", "\r", "  \n\n"))
+  expect read(saved, :first, none) == read(file, :first, none)
+}
+
+// Each pair is some text of an mmCIF file, and another way to write it.
+const respellings: List<(Text, Text)> = [
+  ("data_made\n", "data_made\n_revision.item '_atom_site.occupancy'\n"),
+  ("loop_\n", "loop_ "),
+  ("\n_atom_site.auth", " _atom_site.auth"),
+  ("Cartn_z\n", "Cartn_z\t"),
+  (" CA ", "\n'CA' "),
+  ("\n", " # a comment\n"),
+  ("\n", "\n  "),
+  ("data_", "DATA_"),
+  ("loop_", "LOOP_"),
+  ("_atom_site.auth", "_ATOM_SITE.AUTH"),
+]
+
+test "an mmCIF file reads the same however it's laid out" (choices: [Bool; 10]) {
+  var rng = random.new(0)
+  file = mmcif_of(records_of([:modified_around_gap]), edit rng) + "loop_\n_next.id\n1\n"
+  var respelled = copy file
+  for at, (plain, other) in respellings {
+    if choices[at] { respelled = respelled.replace(plain, other) }
+  }
+
+  expect read(respelled, :first, none) == read(file, :first, none)
+}
