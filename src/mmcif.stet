@@ -3,10 +3,11 @@ import ./chain { Atom, BadLine, Label, Residue }
 import ./geometry
 
 const blanks = ascii_set(" \t")
+const column_prefix = "_atom_site."
 
 pub fn is_mmcif(contents: [u8]) -> Bool {
   opening = contents.split('\n').first_where(line => not is_blank_or_comment(line.trim()))
-  opening is some(line) and line.trim().starts_with("data_")
+  opening is some(line) and line.trim().lower_ascii().starts_with("data_")
 }
 
 fn is_blank_or_comment(line: [u8]) -> Bool { line.is_empty() or line.starts_with("#") }
@@ -19,19 +20,26 @@ pub fn alpha_carbons(contents: [u8]) -> List<Atom> {
     text = whole_line.trim()
     if is_in_text_field or is_blank_or_comment(text) { continue }
 
-    if text.strip_prefix("_atom_site.") is some(name) {
-      row.names.push(name.lower_ascii())
-    } else if not row.names.is_empty() {
-      if ["_", "loop_", "data_"].any(start => text.starts_with(start)) { break }
+    lowered = text.lower_ascii()
+    is_head = lowered.trim_prefix("loop_").trim_start().starts_with(column_prefix)
+    if not is_head {
+      if row.names.is_empty() { continue }
+      if ["_", "loop_", "data_"].any(start => lowered.starts_with(start)) { break }
+    }
 
-      // A row may be spread over several lines.
-      row.line = index + 1
-      for value in split_values(text) {
-        row.values.push(value)
-        if row.values.size < row.names.size { continue }
-        if row.is_alpha_carbon() { atoms.push(row.to_atom()) }
-        row.values.clear()
+    // A line may have several names, and a row may be spread over several lines.
+    row.line = index + 1
+    for word in split_values(text) {
+      if is_head and word.equals_no_case_ascii("loop_") { continue }
+      if is_head and word.lower_ascii().starts_with(column_prefix) {
+        row.names.push(word[column_prefix.size..].lower_ascii())
+        continue
       }
+
+      row.values.push(word)
+      if row.values.size < row.names.size { continue }
+      if row.is_alpha_carbon() { atoms.push(row.to_atom()) }
+      row.values.clear()
     }
   }
 

@@ -29,7 +29,13 @@ pub type ChainChoice =
   | named(Text)
   | named_or_only(Text)  // Programs often rename a lone chain.
 
-pub fn read(contents: [u8], choice: ChainChoice, wanted_model: Int?) -> Shape {
+// Drops a byte order mark, and ends every line with LF.
+fn plain_lines(file: [u8]) -> List<u8> {
+  (file.strip_prefix("\u{feff}") else file).replace("\r\n", "\n").replace("\r", "\n")
+}
+
+pub fn read(file: [u8], choice: ChainChoice, wanted_model: Int?) -> Shape {
+  contents = plain_lines(file)
   parsed = if mmcif.is_mmcif(contents) {
     mmcif.alpha_carbons(contents)
   } else {
