@@ -79,3 +79,7 @@ test "a row with a damaged label, occupancy or model is refused, and not taken f
   )
   expect alpha_carbons(sample.replace(good, bad)) fails BadLine { line: 26, problem }
 }
+
+test "a residue whose author's number is unknown doesn't get its serial number instead" {
+  expect alpha_carbons(sample.replace("1.00 52 H", "1.00 ?  H")) fails BadLine { line: 25, .. }
+}
