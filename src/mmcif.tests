@@ -83,3 +83,22 @@ test "a row with a damaged label, occupancy or model is refused, and not taken f
 test "a residue whose author's number is unknown doesn't get its serial number instead" {
   expect alpha_carbons(sample.replace("1.00 52 H", "1.00 ?  H")) fails BadLine { line: 25, .. }
 }
+
+test "a chain has the author's numbers or the serial ones, and never some of each" {
+  is_known = [each(false, true), each(false, true), each(false, true)]
+  var text = "data_made\nloop_\n"
+  for name in "label_atom_id label_asym_id label_seq_id auth_seq_id Cartn_x Cartn_y Cartn_z".words() {
+    text.add("_atom_site.{name}\n")
+  }
+
+  text.add("CA L 1 7 0 0 0\n")
+  for at in 0..3 {
+    text.add("CA H {at + 1} {if is_known[at] { "{at + 11}" } else { "?" }} 0 0 0\n")
+  }
+
+  match is_known.count(known => known) {
+    3 => expect listed(text, 1) == " 11,  12,  13"
+    0 => expect listed(text, 1) == " 1,  2,  3"
+    else => expect listed(text, 1) fails BadLine { .. }
+  }
+}
