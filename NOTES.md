@@ -13,12 +13,12 @@
 6. The residue numbers that I read off belong to the pair under the cursor.
 
 ## Other rules
-- A label is the author's residue number and insertion code. The axes are in label order, whatever the file's order.
+- A label is the author's residue number and insertion code, or the serial number in an mmCIF chain that has none of the author's. The axes are in label order, whatever the file's order.
 - One chain of each file is compared. The second file's is the one with the same name, or its only one, unless `--second-chain` says otherwise.
 - Residues with one label but different names are still matched, as a mutation would be. The header counts them.
 - Of a residue's alternate places, the most occupied is used.
 - Modified residues count, but ions and ligands don't, wherever TER is. A HETATM is a residue if its stretch of alpha carbons, each within 4.3 Å of the next by label, has an ATOM or at least three residues. So a modified residue with a gap on both sides is left out.
-- The program exits with 1 for a damaged alpha carbon record, a label that's used twice, a coordinate beyond 100,000 Å, or shapes with no label in common.
+- The program exits with 1 for a damaged alpha carbon record, a label that's used twice, an mmCIF chain in which only some residues have the author's label, a coordinate beyond 100,000 Å, or shapes with no label in common.
 - Numbers that neither shape has show as a missing stretch, at most 20 wide, and skipped insertion codes as one missing place. A jump from -1 to 1 isn't a gap.
 - A pair exactly at the cutoff touches. Neighbors along the chain count like any other pair.
 - A patch is all gained or all lost, and each of its pairs is within 3 residues of another on both axes.

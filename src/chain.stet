@@ -46,6 +46,7 @@ pub table Problem | message: LogLine {
   bad_model       | "the model's number isn't a whole number"
   short_row       | "the table of atoms ends in the middle of a row"
   repeated_label  | "an earlier residue of this chain has the same label"
+  mixed_labels    | "only some residues of this chain have their author's label"
 }
 
 pub data BadLine { line: Int, problem: Problem }

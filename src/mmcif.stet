@@ -15,6 +15,7 @@ fn is_blank_or_comment(line: [u8]) -> Bool { line.is_empty() or line.starts_with
 pub fn alpha_carbons(contents: [u8]) -> List<Atom> {
   file = contents.utf8_lossy()
   var atoms = List<Atom>(), row = Row {}, is_in_text_field = false
+  var labelings = Map<Text, Labeling>()
   for index, whole_line in file.lines() {
     if whole_line.starts_with(";") { is_in_text_field = not is_in_text_field }
     text = whole_line.trim()
@@ -38,7 +39,11 @@ pub fn alpha_carbons(contents: [u8]) -> List<Atom> {
 
       row.values.push(word)
       if row.values.size < row.names.size { continue }
-      if row.is_alpha_carbon() { atoms.push(row.to_atom()) }
+      if row.is_alpha_carbon() {
+        row.check_labeling(edit labelings)
+        atoms.push(row.to_atom())
+      }
+
       row.values.clear()
     }
   }
@@ -84,6 +89,22 @@ fn Row.get(self, name: Str) -> Text? {
 
 // The author's labels are those that papers and PDB files use.
 fn Row.given(self, name: Str) -> Text { @get("auth_{name}") else @get("label_{name}") else "" }
+
+// Which parts of a residue's label are the author's.
+data Labeling { has_chain: Bool, has_number: Bool }
+
+// A residue that's labeled unlike the first of its chain would be taken for another one.
+fn Row.check_labeling(self, edit by_chain: Map<Text, Labeling>) {
+  labeling = Labeling {
+    has_chain: @get("auth_asym_id") is not none,
+    has_number: @get("auth_seq_id") is not none,
+  }
+
+  chain_id = @get("label_asym_id") else @given("asym_id")
+  if by_chain.get_or_insert(chain_id, labeling) != labeling {
+    fail BadLine { line: @line, problem: :mixed_labels }
+  }
+}
 
 fn Row.is_hetero(self) -> Bool { @get("group_pdb") == "HETATM" }
 

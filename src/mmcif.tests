@@ -102,3 +102,10 @@ test "a chain has the author's numbers or the serial ones, and never some of eac
     else => expect listed(text, 1) fails BadLine { .. }
   }
 }
+
+test "a residue whose author's chain is unknown doesn't move to another chain" {
+  expect alpha_carbons(sample.replace("1.00 52 H", "1.00 52 ?")) fails BadLine {
+    line: 25,
+    problem: :mixed_labels,
+  }
+}
