@@ -61,3 +61,10 @@ test "rotating either shape changes no contact, patch or run" (yaw: u16, roll: u
     expect after.runs == before.runs
   }
 }
+
+test "a lost contact that's right at the cutoff survives a rotation that's given in full" {
+  (closed, open) = (hairpin(30, 15), straight(30))
+  thresholds = Thresholds { ..defaults, cutoff: 5.0 }
+  compared = Comparison(sites_of(rotated(closed, 1.0, 2.0), open), thresholds)
+  expect compared.contacts.count(contact => contact.change is :lost) == 14
+}
