@@ -1,3 +1,5 @@
+import ./shapes
+
 fn point(x: F64, y: F64, z: F64) -> Point { Point.at(x, y, z) else panic("it's in range") }
 
 test "a distance is rounded to the nearest thousandth" {
@@ -15,4 +17,15 @@ test "the farthest points can be measured" {
 
 test "a coordinate that no molecule has is refused" {
   expect Point.at(0.0, each(100000.001, -1e300, F64.infinity(), F64.nan()), 0.0) is none
+}
+
+type Thousandths = Int where -30_000 <= it <= 30_000
+
+// Between points with three decimals, a distance this short is never within 2e-9 Å of a tie in its
+// rounding, so the answer is exact.
+test "a rotation by any angle keeps a distance" (offset: [Thousandths; 3], yaw: u16, roll: u16) {
+  (x, y, z) = (F64(offset[0]) / 1000.0, F64(offset[1]) / 1000.0, F64(offset[2]) / 1000.0)
+  places: List<shapes.Place> = [(1.0, 2.0, 3.0), (1.0 + x, 2.0 + y, 3.0 + z)]
+  turned = shapes.rotated(places, F64(yaw), F64(roll)).map(((a, b, c)) => point(a, b, c))
+  expect distance(turned[0], turned[1]) == distance(point(0.0, 0.0, 0.0), point(x, y, z))
 }
