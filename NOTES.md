@@ -1,7 +1,7 @@
 # Notes
 
 ## Open questions
-- **How exact is "rotating leaves the map the same"?** A file rounds its coordinates to 0.001 Å, so saving a rotated shape moves its distances by up to 0.002 Å. A pair that close to the cutoff or the tolerance can land on the other side, and no viewer can undo that. We make sure that rounding alone never shows as a gained or lost contact.
+- **How exact is "rotating leaves the map the same"?** Most files round their coordinates to 0.001 Å, so saving a rotated shape moves its distances by up to 0.002 Å. A pair that close to the cutoff or the tolerance can land on the other side, and no viewer can undo that. We keep up to nine decimals if a file has them, and make sure that a shape never gains or loses a contact against a rotated copy of itself.
 - **May a rigid run cross a missing stretch?** We say no, since its distances there are unknown. We tell that both shapes lack a stretch by a jump in the numbers or the insertion codes. So a numbering that skips by convention, as antibodies' does, ends a run too, and a missing residue 0 or last insertion (52B in 52A, 53) goes unnoticed. The alternative is to go by whether the neighbors are close enough to be bonded.
 
 ## Rules that must always hold

@@ -26,10 +26,10 @@ Where the cursor would hide a change, it's drawn as `⊕` for a gain, `⊖` for 
 
 Each axis has a band with a letter along each rigid run, `·` outside the runs, and `?` where a shape lacks the residue. Runs with the same letter move together. Pieces after `z` have longer names, such as `aa`, which are in the list of runs, and the band shows `=` for all of them.
 
-A chain of 5,000 residues takes about half a second to load or to change a threshold. That grows with the square of the length, to about 20 seconds for 35,000.
+A chain of 5,000 residues takes about half a second to load or to change a threshold. That grows with the square of the length, to about 25 seconds for 35,000.
 
 ## What's proved
-The proofs begin with the atoms that were parsed from a file, and end with the tiles that are to be drawn. Distances are rounded to 0.001 Å. What's said of contacts, patches, runs and hinges holds at the thresholds in use, even after a key has changed them.
+The proofs begin with the atoms that were parsed from a file, and end with the tiles that are to be drawn. Coordinates are rounded to nine decimals, and distances to 0.001 Å. What's said of contacts, patches, runs and hinges holds at the thresholds in use, even after a key has changed them.
 
 | Proved | Where the proof stops, and tests take over |
 |-|-|

@@ -5,9 +5,12 @@
 
 pub type Angstroms = Decimal(3)
 
-// In thousandths of an ångström, as structure files give them. The range is far beyond any
-// molecule, and keeps the square of a distance inside an Int.
-type Coordinate = Int where -100_000_000 <= it <= 100_000_000
+// In billionths of an ångström. If coordinates were rounded as coarsely as distances are, turning a
+// shape would change its distances. The range is far beyond any molecule.
+type Coordinate = Int where -100_000 * angstrom <= it <= 100_000 * angstrom
+
+const angstrom = 1_000_000_000
+const thousandth = angstrom / 1000
 
 pub type Point { x: Coordinate, y: Coordinate, z: Coordinate }
 
@@ -17,10 +20,10 @@ pub fn Point.at(x: F64, y: F64, z: F64) -> Point? {
 }
 
 fn coordinate(angstroms: F64) -> Coordinate? {
-  Coordinate.of(try (angstroms * 1000.0).round().to_int())
+  Coordinate.of(try (angstroms * F64(angstrom)).round().to_int())
 }
 
-fn squared_distance(a: Point, b: Point) -> Int {
+fn squared_distance(a: Point, b: Point) -> i128 {
   (dx, dy, dz) = (a.x - b.x, a.y - b.y, a.z - b.z)
   dx * dx + dy * dy + dz * dz
 }
@@ -29,14 +32,17 @@ fn squared_distance(a: Point, b: Point) -> Int {
 pub fn distance(a: Point, b: Point) -> Angstroms {
   claim is_nearest_root(result.units, square(a.x - b.x) + square(a.y - b.y) + square(a.z - b.z))
 
-  doubled = (4 * squared_distance(a, b)).isqrt()
+  doubled = Int(4 * squared_distance(a, b) / (thousandth * thousandth)).isqrt()
   Angstroms.units((doubled + 1) / 2)
 }
 
 spec fn square(n: Int) -> Int { n * n }
 
+// `root` is in thousandths.
 spec fn is_nearest_root(root: Int, n: Int) -> Bool {
-  root >= 0 and 4 * n < square(2 * root + 1) and (root == 0 or square(2 * root - 1) <= 4 * n)
+  root >= 0
+    and 4 * n < square(2 * root + 1) * square(thousandth)
+    and (root == 0 or square(2 * root - 1) * square(thousandth) <= 4 * n)
 }
 
 pub spec data Vector { x: Int, y: Int, z: Int }
