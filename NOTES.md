@@ -1,6 +1,8 @@
 # Notes
 
 ## Open questions
+- **Should the axes follow the labels, or the chain?** They follow the labels, which differs for a fusion numbered 1–20, 1001–1020, 21–40, or for insertions that count down, as 112B, 112A, 112. Contacts are right either way, but runs and hinges follow the axes, so a bend between 20 and 1001 is listed as the hinge 20–21. The alternative is the files' order, with a rule for when they disagree.
+- **Is a modified residue with a gap on both sides part of the chain?** We leave it out, since it looks just like a bound amino acid, whose contacts would be false. The alternative is to read the file's sequence records, where it has them.
 - **How exact is "rotating leaves the map the same"?** Most files round their coordinates to 0.001 Å, so saving a rotated shape moves its distances by up to 0.002 Å. A pair that close to the cutoff or the tolerance can land on the other side, and no viewer can undo that. We keep up to nine decimals if a file has them, and make sure that a shape never gains or loses a contact against a rotated copy of itself.
 - **May a rigid run cross a missing stretch?** We say no, since its distances there are unknown. We tell that both shapes lack a stretch by a jump in the numbers or the insertion codes. So a numbering that skips by convention, as antibodies' does, ends a run too, and a missing residue 0 or last insertion (52B in 52A, 53) goes unnoticed. The alternative is to go by whether the neighbors are close enough to be bonded.
 
@@ -17,7 +19,7 @@
 - One chain of each file is compared. The second file's is the one with the same name, or its only one, unless `--second-chain` says otherwise.
 - Residues with one label but different names are still matched, as a mutation would be. The header counts them.
 - Of a residue's alternate places, the most occupied is used.
-- Modified residues count, but ions and ligands don't, wherever TER is. A HETATM is a residue if its stretch of alpha carbons, each within 4.3 Å of the next by label, has an ATOM or at least three residues. So a modified residue with a gap on both sides is left out.
+- Modified residues count, but ions and ligands don't, wherever TER is. A HETATM is a residue if its stretch of alpha carbons, each within 4.3 Å of the next by label, has an ATOM or at least three residues.
 - The program exits with 1 for a damaged alpha carbon record, a label that's used twice, an mmCIF chain in which only some residues have the author's label, a coordinate beyond 100,000 Å, or shapes with no label in common.
 - Numbers that neither shape has show as a missing stretch, at most 20 wide, and skipped insertion codes as one missing place. A jump from -1 to 1 isn't a gap.
 - A pair exactly at the cutoff touches. Neighbors along the chain count like any other pair.

@@ -29,15 +29,15 @@ Each axis has a band with a letter along each rigid run, `·` outside the runs, 
 A chain of 5,000 residues takes about half a second to load or to change a threshold. That grows with the square of the length, to about 25 seconds for 35,000.
 
 ## What's proved
-The proofs begin with the atoms that were parsed from a file, and end with the tiles that are to be drawn. Coordinates are rounded to nine decimals, and distances to 0.001 Å. What's said of contacts, patches, runs and hinges holds at the thresholds in use, even after a key has changed them.
+The proofs begin with the atoms that were parsed from a file, once the ligands are left out, and end with the tiles that are to be drawn. Coordinates are rounded to nine decimals, and distances to 0.001 Å. What's said of contacts, patches, runs and hinges holds at the thresholds in use, even after a key has changed them.
 
 | Proved | Where the proof stops, and tests take over |
 |-|-|
-| A chain that's accepted has every residue of the chosen chain and model, under its own label, and no others. | Which chain and model the options choose, which alternate place is used, and when a file is refused. |
-| Residues are paired only by equal labels. Every label of either shape has one place on the axes, in order. A jump in the numbers, other than from -1 to 1, leaves a missing stretch, and so does a skipped insertion code, as from 52A to 52C. | How wide that stretch is, and the numbers that are printed on the axes. |
+| A chain that's accepted has every residue of the chosen chain and model, under its own label, and no others. | Which records are ligands, which chain and model the options choose, which alternate place is used, and when a file is refused. |
+| Residues are paired only by equal labels. Every label of either shape has one place on the axes, in order. A jump in the numbers, other than from -1 to 1, leaves a missing stretch, and so does a skipped insertion code, as from 52A to 52C. | How wide that stretch is, that there's none anywhere else, and the numbers that are printed on the axes. |
 | A pair is gained or lost exactly when its distance crosses the cutoff and moves by more than 0.004 Å. Of the pairs that both shapes have, each that touches in either is listed once, and nothing else is. So a missing residue is never in a gained, lost or kept contact. | That the options and keys set the thresholds that you asked for. |
 | Every gained or lost contact is in a patch, and no other pair is. | Which pairs share a patch, whether it's called gained or lost, and that the keys reach every patch. |
-| At any zoom, a tile in view is marked with a gain or a loss exactly when one of its pairs has one. | The color or symbol that's drawn for it, and the shading of the other tiles. |
+| At any zoom, a tile in view is marked with a gain or a loss exactly when one of its pairs has one. | Which tiles are in view, the color or symbol that's drawn for one, and the shading of the other tiles. |
 | A distance is the true one to the nearest 0.001 Å. Rotating and shifting either shape changes no distance, no contact, and not whether any stretch is rigid, if the new coordinates need no rounding. | That the chosen runs and the rest of the screen stay the same, and rotations that need rounding. |
 | In a run that's called rigid, both shapes have every residue, and every pair's distance stays within the tolerance. Runs are at least the minimum length and don't overlap, and every rigid stretch of that length overlaps one. | That the longest runs are the ones chosen, which is tested against a full search. |
 | Runs are in one piece only if every distance between them stays within the tolerance. A run is in a later piece only if that fails for some run of each earlier piece. No two pieces have the same letter for the band. | The pieces' full names, and where the letters are drawn. |
@@ -45,6 +45,6 @@ The proofs begin with the atoms that were parsed from a file, and end with the t
 | If the residues that both shapes have are in the same places, nothing is gained or lost, there's no hinge, and all runs are in one piece. | |
 
 ## What's only tested
-Besides the right-hand column: parsing files, and all of the screen and its keys. Each option is tested through the whole program. Every number on the axes, both bands and every colored change are checked on generated screens, for a chain with negative numbers, insertion codes and a wide gap. The tests use made-up structures, and none from the Protein Data Bank.
+Besides the right-hand column: parsing files, and all of the screen and its keys. Each option is tested through the whole program. Every number on the axes, both bands and every change, even under the cursor, are checked on generated screens, for a chain with negative numbers, insertion codes and a wide gap. The tests use made-up structures, and none from the Protein Data Bank.
 
 Indexes and arithmetic that aren't proved safe are checked at run time. It isn't proved that the program never panics.
