@@ -2,6 +2,7 @@
 import extra/term_ui as ui
 import ./screens { app_of, render }
 import ./shapes { Place, hairpin }
+import ./sidebar
 import ./tiles { Tile }
 import ./viewport
 
@@ -62,7 +63,8 @@ fn Protein.screen_after(self, typed: Str, size: (Int, Int) = (100, 30)) -> Scree
   session.send_keys(typed, uses_alt: false)
   frame = render(edit session, edit app)
 
-  columns = if size.0 >= 64 { size.0 - 32 } else { size.0 }
+  beside_lists = size.0 - sidebar.width(app.compared.value)
+  columns = if beside_lists >= 32 { beside_lists } else { size.0 }
   cells = frame.runs()[1..].map(runs => {
     var line =
       runs.flat_map(run => run.text.char_list().map(char => Cell { char, style: run.style }))

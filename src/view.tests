@@ -219,6 +219,13 @@ test "the lists have room for labels of four digits" {
   expect screen.contains("ALA/GLY 1003 (3)\n")
 }
 
+test "the lists show if they leave 32 columns for the map" {
+  (first_number, needed) = each((1, 64), (1001, 65))
+  columns = each(63..=65)
+  var app = closing_hairpin(first_number), session = ui.Session.new((columns, 30))
+  expect render(edit session, edit app).text().contains("Patches: 1") == (columns >= needed)
+}
+
 test "nothing in the lists is cut short, whatever the labels' length and the window's width" {
   var app = closing_hairpin(each(1, -1) * 10.pow(each(0..10)))
   var session = ui.Session.new((each(64, 70, 80, 130), 30))
