@@ -2,14 +2,11 @@
 
 ## Open questions
 - **Should the axes follow the labels, or the chain?** They follow the labels, which differs for a fusion numbered 1–20, 1001–1020, 21–40, or for insertions that count down, as 112B, 112A, 112. Contacts are right either way, but runs and hinges follow the axes, so a bend between 20 and 1001 is listed as the hinge 20–21. The alternative is the files' order, with a rule for when they disagree.
-- **Is a modified residue with a gap on both sides part of the chain?** We leave it out, since it looks just like a bound amino acid, whose contacts would be false. The alternative is to read the file's sequence records, where it has them.
-- **How exact is "rotating leaves the map the same"?** Most files round their coordinates to 0.001 Å, so saving a rotated shape moves its distances by up to 0.002 Å. A pair that close to the cutoff or the tolerance can land on the other side, and no viewer can undo that. We keep up to nine decimals if a file has them, and make sure that a shape never gains or loses a contact against a rotated copy of itself.
-- **May a rigid run cross a missing stretch?** We say no, since its distances there are unknown. We tell that both shapes lack a stretch by a jump in the numbers or the insertion codes. So a numbering that skips by convention, as antibodies' does, ends a run too, and a missing residue 0 or last insertion (52B in 52A, 53) goes unnoticed. The alternative is to go by whether the neighbors are close enough to be bonded.
 
 ## Rules that must always hold
 1. A residue is only ever compared with the one that has the same label, and is shown under that label.
 2. A missing residue never counts as a lost contact, or as a gained one.
-3. Rotating or moving either shape leaves the map the same.
+3. Rotating or moving either shape leaves the map the same, apart from what the file's own rounding does to a pair within 0.002 Å of a threshold. A shape never gains or loses a contact against a rotated copy of itself.
 4. A run is called rigid only if all its internal distances stay within tolerance.
 5. Every contact that's gained or lost shows at any zoom, even under the cursor, and I can jump to its patch.
 6. The residue numbers that I read off belong to the pair under the cursor.
@@ -19,9 +16,10 @@
 - One chain of each file is compared. The second file's is the one with the same name, or its only one, unless `--second-chain` says otherwise.
 - Residues with one label but different names are still matched, as a mutation would be. The header counts them.
 - Of a residue's alternate places, the most occupied is used.
-- Modified residues count, but ions and ligands don't, wherever TER is. A HETATM is a residue if its stretch of alpha carbons, each within 4.3 Å of the next by label, has an ATOM or at least three residues.
+- Modified residues count, but ions and ligands don't, wherever TER is. A HETATM is a residue if its stretch of alpha carbons, each within 4.3 Å of the next by label, has an ATOM or at least three residues. So one with a gap on both sides is left out.
 - The program exits with 1 for a damaged alpha carbon record, a label that's used twice, an mmCIF chain in which only some residues have the author's label, a coordinate beyond 100,000 Å, or shapes with no label in common.
 - Numbers that neither shape has show as a missing stretch, at most 20 wide, and skipped insertion codes as one missing place. A jump from -1 to 1 isn't a gap.
+- A run ends at a missing stretch. Gaps go by labels, and not by whether the neighbors are close enough to be bonded.
 - A pair exactly at the cutoff touches. Neighbors along the chain count like any other pair.
 - A patch is all gained or all lost, and each of its pairs is within 3 residues of another on both axes.
 - Runs don't overlap. The longest is taken first, and one needs 8 residues unless `--min-run` says otherwise.

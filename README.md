@@ -28,6 +28,11 @@ Each axis has a band with a letter along each rigid run, `·` outside the runs, 
 
 A chain of 5,000 residues takes about half a second to load or to change a threshold. That grows with the square of the length, to about 25 seconds for 35,000.
 
+## Limits
+- A modified residue with a gap on both sides is left out, since it looks just like a bound amino acid.
+- Gaps go by labels. A numbering that skips by convention, as antibodies' does, ends a run. A residue 0 or a last insertion (52B in 52A, 53) that both shapes lack goes unnoticed.
+- Saving a rotated shape with three decimals may tip a pair that is within 0.002 Å of a threshold.
+
 ## What's proved
 The proofs begin with the atoms that were parsed from a file, once the ligands are left out, and end with the tiles that are to be drawn. Coordinates are rounded to nine decimals, and distances to 0.001 Å. What's said of contacts, patches, runs and hinges holds at the thresholds in use, even after a key has changed them.
 
