@@ -30,6 +30,11 @@ pub fn hairpin(count: Size, turn: Size) -> List<Place> {
   })
 }
 
+// A straight chain that turns by a right angle at the residue `corner`, counting from 0.
+pub fn bent(count: Size, corner: Size) -> List<Place> {
+  List.filled_by(count, i => (3.8 * F64(min(i, corner)), 3.8 * F64(max(i - corner, 0)), 0.0))
+}
+
 // Turns the places about the z axis and then the x axis, by angles in radians, and moves them.
 pub fn rotated(places: [Place], yaw: F64, roll: F64) -> List<Place> {
   places.map(((x, y, z)) => {
