@@ -1,8 +1,11 @@
 // Runs and hinges follow the chain, even where its numbers don't. These go from the files to the
 // screen.
+import random
 import extra/term_ui as ui
 import ./chain { Label }
+import ./comparison { Comparison, Thresholds }
 import ./files { Record, mmcif_of, numbered, pdb_of, records_of }
+import ./geometry { Angstroms, Point }
 import ./screens { app_of, render }
 import ./shapes { Place, bent, straight }
 
@@ -79,4 +82,145 @@ test "insertion codes that count down don't end a run" {
   inserted = ['B', 'A', ' '].map(insertion => Label { number: 112, insertion })
   records = records_of(numbered(101, 111) + inserted + numbered(113, 120), straight(22))
   expect runs_and_hinges(records, records) == ("a  101–120", "")
+}
+
+// A residue of a drawn chain, as each shape has it. `serial` counts up with the labels, and skips
+// where they do.
+data Link { label: Label, serial: Int, first: Record?, second: Record? }
+
+// Up to six stretches of labels, in any order. Some have insertion codes, or follow a jump.
+fn draw_labels(edit rng: random.Rng) -> List<Link> {
+  var stretches = List<List<Link>>(), number = 0, serial = 0
+  for _ in 0..1 + rng.below(6) {
+    if rng.below(3) == 0 {
+      number += 900
+      serial += 1
+    }
+
+    var stretch = List<Link>()
+    for _ in 0..1 + rng.below(10) {
+      number += 1
+      for insertion in [' ', 'A', 'B'].first_items(if rng.below(12) == 0 { 3 } else { 1 }) {
+        serial += 1
+        label = Label { number: i32(number), insertion }
+        stretch.push(Link { label, serial, first: none, second: none })
+      }
+    }
+
+    stretches.push(stretch)
+  }
+
+  rng.shuffle(edit stretches)
+  stretches.flat_map(stretch => copy stretch)
+}
+
+// The chain is straight in the first shape, and turns corners in the second.
+fn draw_chain(edit rng: random.Rng) -> List<Link> {
+  var links = draw_labels(edit rng), place = [0.0; 3], heading = 0
+  for at in 0..links.size {
+    if rng.below(8) == 0 { heading = rng.below(3) }
+    place[heading] += 3.8
+
+    // No file says where a modified residue goes, unless it comes after the next lower label.
+    may_be_modified = at > 0
+      and links[at - 1].serial + 1 == links[at].serial
+      and links[at - 1].first?.is_modified == false
+      and links[at - 1].second?.is_modified == false
+    label = links[at].label
+    records = [(3.8 * F64(at), 0.0, 0.0), (place[0], place[1], place[2])].map(there => {
+      Record { label, place: there, is_modified: may_be_modified and rng.below(10) == 0 }
+    })
+
+    // Nor can a file show that both shapes lack a last insertion.
+    lacking = if at == 0 { none } else { some(rng.below(40)) }
+    both_lack = lacking == 2 and label.insertion != 'B'
+    if lacking != 0 and not both_lack { links[at].first = records[0] }
+    if lacking != 1 and not both_lack { links[at].second = records[1] }
+  }
+
+  links
+}
+
+// Programs list the modified residues elsewhere, or a number's insertion codes backward.
+fn draw_file(records: [Record], is_sorted: Bool, edit rng: random.Rng) -> Text {
+  var listing = if is_sorted { by_number(records) } else { copy records }
+  if rng.below(2) == 0 {
+    listing =
+      listing.chunks_by(record => record.label.number).list().flat_map(same => same.reversed())
+  }
+
+  match rng.below(3) {
+    0 => listing.sort_by(record => record.is_modified)
+    1 => listing.sort_by(record => not record.is_modified)
+    else => {}
+  }
+
+  if rng.below(2) == 0 { pdb_of(listing) } else { mmcif_of(listing) }
+}
+
+fn point(record: Record?) -> Point {
+  (x, y, z) = record?.place else panic("both shapes have it")
+  Point.at(x, y, z) else panic("it's in range")
+}
+
+fn plain_swing(some_links: [Link], others: [Link]) -> Angstroms {
+  shifts = some_links.flat_map(a => others.map(b => {
+    before = geometry.distance(point(a.first), point(b.first))
+    (geometry.distance(point(a.second), point(b.second)) - before).abs()
+  }))
+
+  shifts.max() else panic("neither is empty")
+}
+
+// Tries every stretch of the chain, from the longest down. Returns the runs in the chain's order.
+fn plain_runs(chain: [Link]) -> List<List<Link>> {
+  shared = chain.filter(link => link.first is not none and link.second is not none)
+  var runs = List<(Int, Int)>()
+  for length in reverse 3..shared.size + 1 {
+    for start in 0..=shared.size - length {
+      inside = shared[start..start + length]
+      if runs.any(((from, to)) => from < start + length and start < to) { continue }
+      if List.filled_by(length, at => inside[at].serial - at).any(n => n != inside[0].serial) {
+        continue
+      }
+
+      if plain_swing(inside, inside) <= 1.0 { runs.push((start, start + length)) }
+    }
+  }
+
+  runs.sorted().map(((from, to)) => copy shared[from..to])
+}
+
+fn plain_hinges(runs: [List<Link>]) -> List<Text> {
+  var hinges = List<(Angstroms, Text)>()
+  for at in 1..runs.size {
+    (before, after) = (runs[at - 1], runs[at])
+    swing = plain_swing(before, after)
+    if swing > 2.0 {
+      hinges.push((swing, "{before[before.size - 1].label}–{after[0].label}"))
+    }
+  }
+
+  hinges.sorted_by(((swing, _)) => -swing.units).map(((swing, ends)) => "{ends} by {swing}")
+}
+
+type Sorted = neither | first | second
+
+test "runs and hinges are those of the real chain, however it's numbered and listed" (
+  seed: u64,
+  sorted: Sorted,
+) {
+  var rng = random.new(seed)
+  links = draw_chain(edit rng)
+  first = draw_file(links.filter_map(link => link.first), sorted is :first, edit rng)
+  second = draw_file(links.filter_map(link => link.second), sorted is :second, edit rng)
+  sites = copy app_of(first, second).compared.sites
+  compared = Comparison(sites, Thresholds { ..comparison.defaults, min_run: 3 })
+
+  runs = plain_runs(links)
+  expect compared.runs.map(run => compared.range_text(run.span.start, run.span.end - 1))
+    == runs.sorted_by(run => run[0].label).map(run => "{run[0].label}–{run[run.size - 1].label}")
+  expect compared.hinges.map(hinge => {
+    "{compared.range_text(hinge.first, hinge.last)} by {hinge.swing}"
+  }) == plain_hinges(runs)
 }
