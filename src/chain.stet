@@ -24,7 +24,9 @@ pub fn Label.parse(number: Str, insertion: Str) -> Label? {
 // `name` is a code such as GLY, and `position` is that of the alpha carbon.
 pub data Residue { name: Text, position: Point }
 
-pub type Chain = Map<Label, Residue>
+// `listed` has the numbers that have an ATOM record, each where it first has one. HETATMs say
+// nothing about the chain's order, since some programs list them last.
+pub data Chain { residues: Map<Label, Residue>, listed: List<i32> }
 
 // An alpha carbon as a file lists it. `alternate` is empty unless the file has several places for
 // it.
@@ -68,14 +70,16 @@ pub fn parse_occupancy(text: Str) -> F64? {
 pub fn select(atoms: [Atom], model: Int, chain_id: Str) -> Chain {
   // Each residue is under its own label, and none is dropped or taken from another chain or model.
   claim if succeeds {
-    every label, residue in result { is_listed(atoms, model, chain_id, label, residue) }
+    every label, residue in result.residues { is_listed(atoms, model, chain_id, label, residue) }
   }
 
   claim if succeeds {
-    every atom in atoms { not is_from(atom, model, chain_id) or result.has(atom.label) }
+    every atom in atoms {
+      not is_from(atom, model, chain_id) or result.residues.has(atom.label)
+    }
   }
 
-  var best = Map<Label, Atom>(), seen = Set<(Label, Text)>()
+  var best = Map<Label, Atom>(), seen = Set<(Label, Text)>(), listed = Set<i32>()
   for at, atom in atoms {
     invariant every label, chosen in best {
       chosen.label == label and is_listed(atoms, model, chain_id, label, chosen.residue)
@@ -93,11 +97,13 @@ pub fn select(atoms: [Atom], model: Int, chain_id: Str) -> Chain {
     }
 
     seen.add((atom.label, atom.alternate))
+    if not atom.is_hetero { listed.add(atom.label.number) }
     if best.get(atom.label) is some(other) and other.occupancy >= atom.occupancy { continue }
     best[atom.label] = atom
   }
 
-  Map.of(best.values(), atom => (atom.label, atom.residue))
+  residues = Map.of(best.values(), atom => (atom.label, atom.residue))
+  Chain { residues, listed: listed.keys() }
 }
 
 spec fn is_from(atom: Atom, model: Int, chain_id: Str) -> Bool {

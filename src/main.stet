@@ -51,7 +51,7 @@ fn load(options: Options) -> App {
     options.second_model,
   )
 
-  sites = matching.match_by_label(first.residues, second.residues)
+  sites = matching.match_by_label(first.chain, second.chain)
   if not sites.any(site => site.is_matched()) {
     fail Failure { message: "the two shapes have no residue label in common" }
   }

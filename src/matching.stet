@@ -1,9 +1,11 @@
 // Matches the residues of two shapes by label. The list of sites is both axes of the map.
 import ./chain { Chain, Label, Residue }
+import ./chain_order { ChainOrder }
 import ./geometry { Angstroms, Motion, Point }
 
-// A label, and the residue that each shape has for it.
-pub data Site { label: Label, first: Residue?, second: Residue? }
+// A label, and the residue that each shape has for it. The chain goes through the sites in order of
+// `place`, and through those of one place in label order.
+pub data Site { label: Label, place: Size, first: Residue?, second: Residue? }
 
 // Numbers that neither shape has get sites too, so that a gap shows on the map. Only this many of
 // them do, since a fused protein's numbers may jump by thousands.
@@ -11,15 +13,15 @@ const widest_gap = 20
 
 pub fn match_by_label(first: Chain, second: Chain) -> List<Site> {
   claim every site in result {
-    site.first == first.get(site.label) and site.second == second.get(site.label)
+    site.first == first.residues.get(site.label) and site.second == second.residues.get(site.label)
   }
 
   // A label that was dropped would hide its contacts.
-  claim every label, _ in first {
+  claim every label, _ in first.residues {
     any site in result { site.label == label }
   }
 
-  claim every label, _ in second {
+  claim every label, _ in second.residues {
     any site in result { site.label == label }
   }
 
@@ -38,8 +40,14 @@ pub fn match_by_label(first: Chain, second: Chain) -> List<Site> {
     }
   }
 
-  labels = axis(first.keys() + second.keys())
-  labels.map(label => Site { label, first: first.get(label), second: second.get(label) })
+  order = ChainOrder(first.listed, second.listed)
+  labels = axis(first.residues.keys() + second.residues.keys())
+  labels.map(label => Site {
+    label,
+    place: order.place_of(label.number),
+    first: first.residues.get(label),
+    second: second.residues.get(label),
+  })
 }
 
 // The order is strict, so no label comes twice.

@@ -38,7 +38,7 @@ const sample = """
   """
 
 fn listed(text: Str, model: Int) -> Text {
-  residues = chain.select(ligands.leave_out(alpha_carbons(text)), model, "H")
+  residues = chain.select(ligands.leave_out(alpha_carbons(text)), model, "H").residues
   residues.map((label, residue) => "{residue.name} {label}").join(", ")
 }
 

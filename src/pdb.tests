@@ -23,7 +23,7 @@ const sample = """
 const glycine = "ATOM      2  CA  GLY A   7       1.000   2.000   3.125  1.00 10.00           C\n"
 
 fn listed(text: Str, model: Int, chain_id: Str) -> Text {
-  residues = chain.select(ligands.leave_out(alpha_carbons(text)), model, chain_id)
+  residues = chain.select(ligands.leave_out(alpha_carbons(text)), model, chain_id).residues
   residues.map((label, residue) => "{residue.name} {label}").join(", ")
 }
 
@@ -39,13 +39,13 @@ test "coordinates that touch each other are read by their columns" {
 }
 
 test "the most occupied alternate is used" {
-  residues = chain.select(alpha_carbons(sample), 1, "A")
+  residues = chain.select(alpha_carbons(sample), 1, "A").residues
   expect residues.get(Label { number: 52, insertion: 'A' })?.position == Point.at(3.0, 0.0, 0.0)
 }
 
 test "a later alternate isn't used if it's less occupied, or ties" {
   text = sample.replace("0.70", each("0.29", "0.30"))
-  residues = chain.select(alpha_carbons(text), 1, "A")
+  residues = chain.select(alpha_carbons(text), 1, "A").residues
   expect residues.get(Label { number: 52, insertion: 'A' })?.position == Point.at(2.0, 0.0, 0.0)
 }
 

@@ -22,12 +22,12 @@ test "a run doesn't cross a residue that one shape lacks, or both do" {
 }
 
 test "a run doesn't cross an inserted residue that both shapes lack" {
-  var residues = chain_of(straight(9))
+  var both = chain_of(straight(9))
   for insertion in ['A', 'C'] {
-    residues[Label { number: 5, insertion }] = residues[Label { number: 5 }]
+    both.residues[Label { number: 5, insertion }] = both.residues[Label { number: 5 }]
   }
 
-  expect listed(matching.match_by_label(residues, residues), 1.0) == "1-5A 5C-9"
+  expect listed(matching.match_by_label(both, both), 1.0) == "1-5A 5C-9"
 }
 
 // Tries every span, from the longest down.

@@ -9,7 +9,7 @@ import ./view
 
 pub fn app_of(one: [u8], other: [u8]) -> App {
   (first, second) = (structure.read(one, :first, none), structure.read(other, :first, none))
-  sites = matching.match_by_label(first.residues, second.residues)
+  sites = matching.match_by_label(first.chain, second.chain)
   App(("closed", "open"), Comparison(sites, comparison.defaults))
 }
 

@@ -8,14 +8,14 @@ pub type Place = (F64, F64, F64)
 
 // Numbers the places from 1, and leaves out the residues whose numbers are in `missing`.
 pub fn chain_of(places: [Place], missing: [Int] = []) -> Chain {
-  var residues = Chain()
+  var residues = Map<Label, Residue>()
   for index, (x, y, z) in places {
     if missing.has(index + 1) { continue }
     position = Point.at(x, y, z) else panic("it's in range")
     residues[Label { number: i32(index + 1) }] = Residue { name: "ALA", position }
   }
 
-  residues
+  Chain { listed: residues.keys().map(label => label.number), residues }
 }
 
 // Residues are 3.8 Å apart, as in a real chain.

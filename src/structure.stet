@@ -5,7 +5,7 @@ import ./mmcif
 import ./pdb
 
 // `model` is none if the file has only one.
-pub data Shape { chain_id: Text, model: Int?, residues: Chain }
+pub data Shape { chain_id: Text, model: Int?, chain: Chain }
 
 pub type NotFound =
   | no_residues
@@ -57,8 +57,8 @@ pub fn read(file: [u8], choice: ChainChoice, wanted_model: Int?) -> Shape {
   }
 
   if not ids.has(chain_id) { fail NotFound.no_chain(chain_id, ids) }
-  residues = chain.select(atoms, model, chain_id)
-  Shape { chain_id, model: if models.size > 1 { model } else { none }, residues }
+  selected = chain.select(atoms, model, chain_id)
+  Shape { chain_id, model: if models.size > 1 { model } else { none }, chain: selected }
 }
 
 // Says where the shape came from, as in "open.pdb:A#2".

@@ -34,7 +34,7 @@ test "a chain or a model that isn't there is never replaced by another" {
 }
 
 fn listed(file: [u8]) -> Text {
-  read(file, :first, none).residues.keys().sorted().map(label => "{label}").join(" ")
+  read(file, :first, none).chain.residues.keys().sorted().map(label => "{label}").join(" ")
 }
 
 test "a ligand isn't a residue, even if it comes before the chain's TER" {
@@ -195,4 +195,19 @@ test "an mmCIF file reads the same however it's laid out" (choices: [Bool; 10]) 
   }
 
   expect read(respelled, :first, none) == read(file, :first, none)
+}
+
+test "a chain's numbers are listed where they first have an ATOM record in that chain and model" {
+  file = """
+    HETATM    1  CA AMSE A   2       3.800   0.000   0.000  0.70
+    ATOM      2  CA  GLY B   1       0.000   0.000   0.000
+    ATOM      3  CA  GLY A   9A     30.000   0.000   0.000
+    ATOM      4  CA  GLY A   1       0.000   0.000   0.000
+    ATOM      5  CA BMET A   2       3.800   0.000   0.000  0.30
+    HETATM    6  CA  MSE A   3       7.600   0.000   0.000
+    ATOM      7  CA  GLY A   9      33.800   0.000   0.000
+    MODEL        2
+    ATOM      1  CA  GLY A   5       0.000   0.000   0.000
+    """
+  expect read(file, :first, none).chain.listed == [9, 1, 2]
 }
