@@ -35,14 +35,13 @@ fn folded(labels: [Text], turn: Size, missing: [Text]) -> List<Place?> {
   List.filled_by(labels.size, at => if missing.has(labels[at]) { none } else { some(places[at]) })
 }
 
-// The file lists its residues backward.
 fn mmcif_of(labels: [Text], places: [Place?]) -> Text {
   var text = "data_awkward\nloop_\n"
   for name in "auth_atom_id auth_comp_id auth_seq_id pdbx_PDB_ins_code Cartn_x Cartn_y Cartn_z".words() {
     text.add("_atom_site.{name}\n")
   }
 
-  for at, label in reverse labels {
+  for at, label in labels {
     (x, y, z) = places[at] else continue
     number = label.trim_chars(ascii_set("ABC"))
     text.add("CA ALA {number} {label[number.size..].pad_end(1, '?')} {x} {y} {z}\n")
@@ -193,6 +192,14 @@ test "every number on the axes is that of the residue drawn there" (visit: Visit
 
   (readout, _) = screen.text.lines().last_items(3)[0].cut_text("  ")
   expect readout.replace("ALA ", "") == if one == other { one } else { "{one} × {other}" }
+}
+
+test "the axes are in label order, even if the files list their residues backward" {
+  Protein { labels, first, second } = awkward_protein()
+  backward = labels.reversed()
+  app = app_of(mmcif_of(backward, first.reversed()), mmcif_of(backward, second.reversed()))
+  expect app.compared.sites.map(site => "{site.label}") == labels
+  expect app.compared.contacts == awkward_protein().screen_after("").app.compared.contacts
 }
 
 test "no tick's label runs into another, wherever the cursor is" {

@@ -33,13 +33,14 @@ pub type Comparison {
   claim patches.has_only_changes(@patches, @contacts)
 
   claim every run in @runs { rigid.is_rigid(@sites, run.span, @thresholds.tolerance) }
+  claim every run in @runs { rigid.is_unbroken(@sites, run.span) }
   claim every run in @runs { run.span.length() >= @thresholds.min_run }
   claim rigid.is_in_order(@runs)
 
   // No stretch outside the runs could have been one.
   claim every span: rigid.Span {
     if span.length() >= @thresholds.min_run
-        and rigid.is_rigid(@sites, span, @thresholds.tolerance) {
+        and rigid.could_be_run(@sites, span, @thresholds.tolerance) {
       any run in @runs { rigid.overlap(run.span, span) }
     }
   }

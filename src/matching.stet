@@ -130,6 +130,45 @@ pub fn Site.is_matched(self) -> Bool { @first is not none and @second is not non
 // Either a mutation, or a sign that the files are numbered differently.
 pub fn Site.names_differ(self) -> Bool { @is_matched() and @first?.name != @second?.name }
 
+// Whether the chain reaches the site at `a` before the one at `b`.
+pub spec fn comes_before(sites: [Site], a: Int, b: Int) -> Bool {
+  0 <= a < sites.size
+    and 0 <= b < sites.size
+    and (sites[a].place < sites[b].place or (sites[a].place == sites[b].place and a < b))
+}
+
+pub spec fn is_between(sites: [Site], a: Int, middle: Int, b: Int) -> Bool {
+  comes_before(sites, a, middle) and comes_before(sites, middle, b)
+}
+
+// Among the residues that both shapes have, `b` is the next after `a` along the chain.
+pub spec fn is_next(sites: [Site], a: Int, b: Int) -> Bool {
+  comes_before(sites, a, b)
+    and sites[a].is_matched()
+    and sites[b].is_matched()
+    and every other in 0..sites.size {
+      not (sites[other].is_matched() and is_between(sites, a, other, b))
+    }
+}
+
+// Says for each site whether the chain comes to it from the one before it on the axes.
+pub fn follows_previous(sites: [Site]) -> List<Bool> {
+  claim result.size == sites.size
+  claim every at in 0..sites.size { result[at] == is_next(sites, at - 1, at) }
+
+  along = List
+    .filled_by(sites.size, at => at)
+    .filter(at => sites[at].is_matched())
+    .sorted_by(at => (sites[at].place, at))
+
+  var follows = List.filled(sites.size, false)
+  for step in 1..along.size {
+    if along[step - 1] + 1 == along[step] { follows[along[step]] = true }
+  }
+
+  follows
+}
+
 // How far apart two sites are in each shape that has both of them.
 pub data Distances { first: Angstroms?, second: Angstroms? }
 

@@ -18,6 +18,15 @@ pub spec fn is_rigid(sites: [Site], span: Span, tolerance: Angstroms) -> Bool {
   }
 }
 
+// The chain goes straight through the span, as the axes do.
+pub spec fn is_unbroken(sites: [Site], span: Span) -> Bool {
+  every at in span.start + 1..span.end { matching.is_next(sites, at - 1, at) }
+}
+
+pub spec fn could_be_run(sites: [Site], span: Span, tolerance: Angstroms) -> Bool {
+  is_rigid(sites, span, tolerance) and is_unbroken(sites, span)
+}
+
 // `limit` is in thousandths of an ångström.
 spec fn stays_within(a: Site, b: Site, limit: Int) -> Bool {
   (some(a1), some(b1), some(a2), some(b2)) =
@@ -37,11 +46,11 @@ fn keeps_distance(a: Site, b: Site, tolerance: Angstroms) -> Bool {
 // and so on. They're returned in that order.
 pub fn find_runs(sites: [Site], tolerance: Angstroms, min_length: Int) -> List<Span> {
   require min_length > 0
-  claim every run in result { is_rigid(sites, run, tolerance) }
+  claim every run in result { could_be_run(sites, run, tolerance) }
   claim every run in result { run.length() >= min_length }
   claim are_apart(result)
   claim every span: Span {
-    if span.length() >= min_length and is_rigid(sites, span, tolerance) {
+    if span.length() >= min_length and could_be_run(sites, span, tolerance) {
       any run in result { overlap(run, span) }
     }
   }
@@ -49,14 +58,14 @@ pub fn find_runs(sites: [Site], tolerance: Angstroms, min_length: Int) -> List<S
   var runs = List<Span>(), candidates = longest_spans(sites, tolerance)
   while candidates.min_by(span => -span.length()) is some(longest)
       and longest.length() >= min_length {
-    invariant every span in candidates { is_rigid(sites, span, tolerance) }
+    invariant every span in candidates { could_be_run(sites, span, tolerance) }
     invariant every run in runs {
       every span in candidates { not overlap(run, span) }
     }
 
     invariant candidates.size == sites.size
     invariant every span: Span {
-      if span.length() > 0 and is_rigid(sites, span, tolerance) {
+      if span.length() > 0 and could_be_run(sites, span, tolerance) {
         covers(candidates[span.end - 1], span) or any run in runs { overlap(run, span) }
       }
     }
@@ -82,23 +91,27 @@ pub spec fn overlap(one: Span, other: Span) -> Bool {
   max(one.start, other.start) < min(one.end, other.end)
 }
 
-// Returns the longest rigid span that ends at each site. At a missing site, that's empty.
+// Returns the longest rigid, unbroken span that ends at each site. At a missing site, that's empty.
 fn longest_spans(sites: [Site], tolerance: Angstroms) -> List<Span> {
-  claim every span in result { is_rigid(sites, span, tolerance) }
+  claim every span in result { could_be_run(sites, span, tolerance) }
   claim result.size == sites.size
   claim every span: Span {
-    if span.length() > 0 and is_rigid(sites, span, tolerance) { covers(result[span.end - 1], span) }
+    if span.length() > 0 and could_be_run(sites, span, tolerance) {
+      covers(result[span.end - 1], span)
+    }
   }
 
+  follows = matching.follows_previous(sites)
   var spans = List<Span>(), start: Size = 0
   for last, site in sites {
-    invariant is_rigid(sites, Span { start, end: last }, tolerance)
+    invariant could_be_run(sites, Span { start, end: last }, tolerance)
     invariant every span: Span {
-      if span.length() > 0 and is_rigid(sites, span, tolerance) {
+      if span.length() > 0 and could_be_run(sites, span, tolerance) {
         if span.end <= last { covers(spans[span.end - 1], span) } else { start <= span.start }
       }
     }
 
+    if not follows[last] { start = last }
     if sites[start..last + 1].find_last_where(other => not keeps_distance(site, other, tolerance))
         is some(offset) {
       start += offset + 1
