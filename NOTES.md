@@ -1,30 +1,34 @@
 # Notes
 
 ## Open questions
-- **Should the axes follow the labels, or the chain?** They follow the labels, which differs for a fusion numbered 1–20, 1001–1020, 21–40, or for insertions that count down, as 112B, 112A, 112. Contacts are right either way, but runs and hinges follow the axes, so a bend between 20 and 1001 is listed as the hinge 20–21. The alternative is the files' order, with a rule for when they disagree.
+- **Where does a modified residue go if it's the first after a jump in the chain?** It follows the next lower number, as any number does that lacks an ATOM record in either file. So in a fusion listed as 1–20, 1001–1020, 21–40, an MSE at 1001 is put after 40, and a bend there is listed as 20–1002. An MSE at 21 is put after 20, so a hinge may read 21–1001. The alternative is to go by where it's listed, if that's between two ATOM records.
 
 ## Rules that must always hold
 1. A residue is only ever compared with the one that has the same label, and is shown under that label.
 2. A missing residue never counts as a lost contact, or as a gained one.
 3. Rotating or moving either shape leaves the map the same, apart from what the file's own rounding does to a pair within 0.002 Å of a threshold. A shape never gains or loses a contact against a rotated copy of itself.
-4. A run is called rigid only if all its internal distances stay within tolerance.
+4. A run that's called rigid is one unbroken stretch of the chain, with all its internal distances within tolerance.
 5. Every contact that's gained or lost shows at any zoom, even under the cursor, and I can jump to its patch.
 6. The residue numbers that I read off belong to the pair under the cursor.
+7. A hinge is listed only where the chain goes from one run to the next, and every such place that swings enough is listed.
 
 ## Other rules
-- A label is the author's residue number and insertion code, or the serial number in an mmCIF chain that has none of the author's. The axes are in label order, whatever the file's order.
+- A label is the author's residue number and insertion code, or the serial number in an mmCIF chain that has none of the author's. The axes and the list of runs are in label order, whatever the file's order, and `r` and `R` follow the axes.
+- The chain's order is the first file's order of the numbers that have an alpha carbon in an ATOM record in both files, in the chosen chain and model. Each counts at its first such record. If that order is simply rising, the second file's is used.
+- Any other number follows the next lower one along the chain, or comes first if none is lower. The insertion codes of one number are in label order, however they're listed.
 - One chain of each file is compared. The second file's is the one with the same name, or its only one, unless `--second-chain` says otherwise.
 - Residues with one label but different names are still matched, as a mutation would be. The header counts them.
 - Of a residue's alternate places, the most occupied is used.
 - Modified residues count, but ions and ligands don't, wherever TER is. A HETATM is a residue if its stretch of alpha carbons, each within 4.3 Å of the next by label, has an ATOM or at least three residues. So one with a gap on both sides is left out.
 - The program exits with 1 for a damaged alpha carbon record, a label that's used twice, an mmCIF chain in which only some residues have the author's label, a coordinate beyond 100,000 Å, or shapes with no label in common.
 - Numbers that neither shape has show as a missing stretch, at most 20 wide, and skipped insertion codes as one missing place. A jump from -1 to 1 isn't a gap.
-- A run ends at a missing stretch. Gaps go by labels, and not by whether the neighbors are close enough to be bonded.
+- A run ends wherever the next residue on the axes isn't also the next along the chain, among the residues that both shapes have.
+- A run ends at a missing stretch too. Gaps go by labels, and not by whether the neighbors are close enough to be bonded.
 - A pair exactly at the cutoff touches. Neighbors along the chain count like any other pair.
 - A patch is all gained or all lost, and each of its pairs is within 3 residues of another on both axes.
 - Runs don't overlap. The longest is taken first, and one needs 8 residues unless `--min-run` says otherwise.
 - Runs share a letter only if all the distances between them stay within tolerance too. So two halves of a domain can have different letters until the tolerance is raised.
-- A hinge lies between consecutive runs if some distance between them changes by more than twice the tolerance.
+- A hinge lies between runs that are consecutive along the chain, if some distance between them changes by more than twice the tolerance. It names the earlier run's last residue and then the later run's first, and `b` and `B` go to that pair. The widest is listed first, and equal ones in the chain's order.
 - When a tile covers several pairs, it shows a contact in any of them, and is shaded by one near its middle. It's drawn as missing only if all of them are. The cursor is still on one exact pair, which the axes describe at its row and column. Elsewhere they describe a tile's first residue.
 - A label that the window is too narrow for is left off the axes, and never cut short.
 - The map starts in symbols if the terminal has fewer than 256 colors. The lists beside it need 64 columns, or more if they have to widen for long labels.

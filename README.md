@@ -26,9 +26,12 @@ Where the cursor would hide a change, it's drawn as `⊕` for a gain, `⊖` for 
 
 Each axis has a band with a letter along each rigid run, `·` outside the runs, and `?` where a shape lacks the residue. Runs with the same letter move together. Pieces after `z` have longer names, such as `aa`, which are in the list of runs, and the band shows `=` for all of them.
 
+The axes are in label order, but runs and hinges follow the chain. So with a fused protein listed as 2–208, 1001–1106, 219–305, the hinges may read `208–1001` and `1106–219`.
+
 A chain of 5,000 residues takes about half a second to load or to change a threshold. That grows with the square of the length, to about 25 seconds for 35,000.
 
 ## Limits
+- The chain's order is taken from the files, so a fusion that both files have sorted by number is read in that order.
 - A modified residue with a gap on both sides is left out, since it looks just like a bound amino acid.
 - Gaps go by labels. A numbering that skips by convention, as antibodies' does, ends a run. A residue 0 or a last insertion (52B in 52A, 53) that both shapes lack goes unnoticed.
 - Saving a rotated shape with three decimals may tip a pair that is within 0.002 Å of a threshold.

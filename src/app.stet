@@ -2,6 +2,7 @@
 import ./comparison { Comparison, Cutoff, Thresholds, Tolerance }
 import ./contacts { Pair }
 import ./geometry { Angstroms }
+import ./rigid { Hinge }
 import ./tiles { Shading }
 import ./viewport { Viewport }
 
@@ -63,7 +64,8 @@ pub fn App.zoom_to_nearest_patch(edit self) {
 pub fn App.jump_to_hinge(edit self, way: Way) {
   @hinge = neighbor(@hinge, @compared.hinges.size, way)
   at = @hinge else return
-  @view.jump_to(Pair { row: @compared.hinges[at].last, column: @compared.hinges[at].first })
+  Hinge { first, last, .. } = @compared.hinges[at]
+  @view.jump_to(Pair { row: max(first, last), column: min(first, last) })
 }
 
 // Goes along the diagonal from the cursor's row, to the start of a run.

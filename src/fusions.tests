@@ -55,6 +55,17 @@ test "a bend where the fused part ends is listed there, and b goes to its pair" 
     .contains("\nALA 21 × ALA 1020  3.800 Å → 3.800 Å  contact kept\n")
 }
 
+test "hinges that swing equally are listed in the chain's order, even after the tolerance changes" {
+  var slid = straight(60)
+  for at in 20..60 {
+    slid[at].0 += if at < 40 { 5.0 } else { 10.0 }
+  }
+
+  labels = numbered(1001, 1020) + numbered(21, 40) + numbered(1, 20)
+  screen = screen_of(records_of(labels, straight(60)), records_of(labels, slid), each("", "T"))
+  expect listed_under("Hinges", screen) == "1020–21 swings 5.0 Å, 40–1 swings 5.0 Å"
+}
+
 test "a run ends where the chain leaves for the fused part" {
   expect runs_and_hinges(fusion(straight(60)), fusion(straight(60)))
     == ("a  1–20, a  21–40, a  1001–1020", "")

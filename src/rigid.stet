@@ -133,7 +133,7 @@ fn Span.outside(self, taken: Span) -> Span {
 // another domain.
 pub data Run { span: Span, piece: Size }
 
-// Each run ends before the next begins.
+// On the axes, each run ends before the next begins.
 pub spec fn is_in_order(runs: [Run]) -> Bool {
   every at in 1..runs.size { runs[at - 1].span.end <= runs[at].span.start }
 }
@@ -180,7 +180,7 @@ spec fn move_together(sites: [Site], one: Span, other: Span, limit: Int) -> Bool
 }
 
 // Each run joins the first piece to which all its distances stay within tolerance. Returns the runs
-// in the chain's order.
+// in label order.
 pub fn group_into_pieces(sites: [Site], spans: [Span], tolerance: Angstroms) -> List<Run> {
   require tolerance >= 0
   proved require every span in spans { span.length() > 0 and is_rigid(sites, span, tolerance) }
@@ -217,11 +217,11 @@ pub fn group_into_pieces(sites: [Site], spans: [Span], tolerance: Angstroms) -> 
   }
 
   // This is much quicker to prove apart from the loop.
-  proof any_order_needs_the_pieces(sites, runs, in_chain_order(runs), tolerance)
-  in_chain_order(runs)
+  proof any_order_needs_the_pieces(sites, runs, in_label_order(runs), tolerance)
+  in_label_order(runs)
 }
 
-fn in_chain_order(runs: [Run]) -> List<Run> {
+fn in_label_order(runs: [Run]) -> List<Run> {
   proved require are_apart(runs.map(run => run.span)), every run in runs { run.span.length() > 0 }
   claim is_permutation(result, runs) and is_in_order(result)
   claim is_permutation(result.map(run => run.span), runs.map(run => run.span))
@@ -279,23 +279,26 @@ pub proof fn pieces_share_no_letter(one: Size, other: Size) {
   claim piece_mark(one) != piece_mark(other) or piece_mark(one) is not 'a'..='z'
 }
 
-// The chain bends between `first`, which ends one run, and `last`, which begins the next. `swing`
-// is the most that a distance between the two runs changes.
+// The chain bends between `first`, which ends one run, and `last`, which begins the next along the
+// chain. Either may come first on the axes. `swing` is the most that a distance between the two
+// runs changes.
 pub data Hinge { first: Size, last: Size, swing: Angstroms }
 
 // Each run grows until it has used up the tolerance, so two runs of one domain can be a little over
-// it together. A hinge has to swing by more than both runs' tolerance. The widest comes first.
+// it together. A hinge has to swing by more than both runs' tolerance. The widest comes first, and
+// equal ones are in the chain's order.
 pub fn find_hinges(sites: [Site], runs: [Run], tolerance: Angstroms) -> List<Hinge> {
   require tolerance >= 0
+  proved require is_in_order(runs),
+    every run in runs { run.span.start < run.span.end <= sites.size }
   claim has_all_hinges(result, sites, runs, tolerance)
   claim every hinge in result { is_hinge(hinge, sites, runs, tolerance) }
   claim every at in 1..result.size { result[at - 1].swing >= result[at].swing }
 
+  along = runs.sorted_by(run => (sites[run.span.start].place, run.span.start))
   var hinges = List<Hinge>()
-  for at in 1..runs.size {
-    invariant has_all_hinges(hinges, sites, runs.first_items(at), tolerance)
-
-    (before, after) = (runs[at - 1].span, runs[at].span)
+  for at in 1..along.size {
+    (before, after) = (along[at - 1].span, along[at].span)
     swing = largest_shift(sites, before, after)
     if swing - tolerance > tolerance {
       hinges.push(Hinge { first: before.end - 1, last: after.start, swing })
@@ -305,25 +308,37 @@ pub fn find_hinges(sites: [Site], runs: [Run], tolerance: Angstroms) -> List<Hin
   hinges.sorted_by(hinge => -hinge.swing.units)
 }
 
+// Along the chain, no other run begins between these two.
+spec fn are_consecutive(sites: [Site], runs: [Run], before: Span, after: Span) -> Bool {
+  matching.comes_before(sites, before.start, after.start) and every run in runs {
+    not matching.is_between(sites, before.start, run.span.start, after.start)
+  }
+}
+
 pub spec fn has_all_hinges(
   hinges: [Hinge],
   sites: [Site],
   runs: [Run],
   tolerance: Angstroms,
 ) -> Bool {
-  every at in 1..runs.size {
-    (before, after) = (runs[at - 1].span, runs[at].span)
-    move_together(sites, before, after, 2 * tolerance.units)
-      or any hinge in hinges { lies_between(hinge, before, after) }
+  every before in runs {
+    every after in runs {
+      if are_consecutive(sites, runs, before.span, after.span) {
+        move_together(sites, before.span, after.span, 2 * tolerance.units)
+          or any hinge in hinges { lies_between(hinge, before.span, after.span) }
+      }
+    }
   }
 }
 
 pub spec fn is_hinge(hinge: Hinge, sites: [Site], runs: [Run], tolerance: Angstroms) -> Bool {
-  any at in 1..runs.size {
-    (before, after) = (runs[at - 1].span, runs[at].span)
-    lies_between(hinge, before, after)
-      and not move_together(sites, before, after, 2 * tolerance.units)
-      and is_largest_shift(hinge.swing, sites, before, after)
+  any before in runs {
+    any after in runs {
+      are_consecutive(sites, runs, before.span, after.span)
+        and lies_between(hinge, before.span, after.span)
+        and not move_together(sites, before.span, after.span, 2 * tolerance.units)
+        and is_largest_shift(hinge.swing, sites, before.span, after.span)
+    }
   }
 }
 
