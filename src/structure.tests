@@ -211,3 +211,16 @@ test "a chain's numbers are listed where they first have an ATOM record in that 
     """
   expect read(file, :first, none).chain.listed == [9, 1, 2]
 }
+
+test "alternate places that are equally occupied give one residue, whichever is listed first" {
+  a = "ATOM      1  CA ASER A   1       0.000   0.000   0.000  0.50\n"
+  b = "ATOM      2  CA BSER A   1       0.400   0.000   0.000  0.50\n"
+  expect read(b + a, :first, none) == read(a + b, :first, none)
+}
+
+test "a modified residue counts, whichever of its neighbor's alternate places is listed first" {
+  a = "ATOM      1  CA ASER A   1       0.000   0.000   0.000  0.30\n"
+  b = "ATOM      2  CA BSER A   1       0.600   0.000   0.000  0.70\n"
+  modified = "HETATM    3  CA  MSE A   2       4.400   0.000   0.000\n"
+  expect listed(a + b + modified) == "1 2" and listed(b + a + modified) == "1 2"
+}
