@@ -224,3 +224,41 @@ test "a modified residue counts, whichever of its neighbor's alternate places is
   modified = "HETATM    3  CA  MSE A   2       4.400   0.000   0.000\n"
   expect listed(a + b + modified) == "1 2" and listed(b + a + modified) == "1 2"
 }
+
+// Eight residues in a line, about a bond apart. Some are modified or have alternate places, and
+// some share their number with a ligand.
+fn draw_lines(edit rng: random.Rng) -> List<Text> {
+  var lines = List<Text>()
+  for number in 1..=8 {
+    for alternate in (if rng.below(2) == 0 { " " } else { "ABC" }).chars {
+      (kind, name) = if number > 1 and rng.below(2) == 0 {
+        ("HETATM", "MSE")
+      } else {
+        ("ATOM  ", "MET")
+      }
+
+      x = (3.8 * F64(number) + rng.float()).to_fixed(3).pad_start(8)
+      lines.push(
+        "{kind}    1  CA {alternate}{name} A   {number}    {x}   0.000   0.000  0.{3 + rng.below(2)}0\n"
+      )
+    }
+
+    if rng.below(4) == 0 {
+      y = "{10 * number}.000"
+      lines.push("HETATM    1  CA  SAH A   {number}       0.000  {y}   0.000  1.00\n")
+    }
+  }
+
+  lines
+}
+
+// Matching and contacts use nothing else of a file.
+test "a chain has the same residues in the same places, however its records are shuffled" (
+  seed: u64,
+) {
+  var rng = random.new(seed)
+  var lines = draw_lines(edit rng)
+  expected = read(lines.join(""), :first, none).chain.residues
+  rng.shuffle(edit lines)
+  expect read(lines.join(""), :first, none).chain.residues == expected
+}
