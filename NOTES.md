@@ -11,6 +11,7 @@
 5. Every contact that's gained or lost shows at any zoom, even under the cursor, and I can jump to its patch.
 6. The residue numbers that I read off belong to the pair under the cursor.
 7. A hinge is listed only where the chain goes from one run to the next, and every such place that swings enough is listed.
+8. The order of a file's records never changes which residues of the chosen chain and model are matched, or which contacts are gained or lost.
 
 ## Other rules
 - A label is the author's residue number and insertion code, or the serial number in an mmCIF chain that has none of the author's. The axes and the list of runs are in label order, whatever the file's order, and `r` and `R` follow the axes.
@@ -18,7 +19,7 @@
 - Any other number follows the next lower one along the chain, or comes first if none is lower. The insertion codes of one number are in label order, however they're listed.
 - One chain of each file is compared. The second file's is the one with the same name, or its only one, unless `--second-chain` says otherwise.
 - Residues with one label but different names are still matched, as a mutation would be. The header counts them.
-- Of a residue's alternate places, the most occupied is used.
+- Of a residue's alternate places, the most occupied is used, or the one with the earliest letter if they tie.
 - Modified residues count, but ions and ligands don't, wherever TER is. A HETATM is a residue if its stretch of alpha carbons, each within 4.3 Å of the next by label, has an ATOM or at least three residues. So one with a gap on both sides is left out.
 - The program exits with 1 for a damaged alpha carbon record, a label that's used twice, an mmCIF chain in which only some residues have the author's label, a coordinate beyond 100,000 Å, or shapes with no label in common.
 - Numbers that neither shape has show as a missing stretch, at most 20 wide, and skipped insertion codes as one missing place. A jump from -1 to 1 isn't a gap.

@@ -66,7 +66,13 @@ pub fn parse_occupancy(text: Str) -> F64? {
   if text.is_empty() { 1.0 } else { text.to_float() }
 }
 
-// Of a residue's alternate places, this takes the most occupied, and the first if they tie.
+// Of a residue's alternate places, the most occupied is used. A tie goes by their letters, so that
+// the order of the file's records doesn't matter.
+fn is_preferred(atom: Atom, other: Atom) -> Bool {
+  atom.occupancy > other.occupancy
+    or (atom.occupancy == other.occupancy and atom.alternate < other.alternate)
+}
+
 pub fn select(atoms: [Atom], model: Int, chain_id: Str) -> Chain {
   // Each residue is under its own label, and none is dropped or taken from another chain or model.
   claim if succeeds {
@@ -98,7 +104,7 @@ pub fn select(atoms: [Atom], model: Int, chain_id: Str) -> Chain {
 
     seen.add((atom.label, atom.alternate))
     if not atom.is_hetero { listed.add(atom.label.number) }
-    if best.get(atom.label) is some(other) and other.occupancy >= atom.occupancy { continue }
+    if best.get(atom.label) is some(other) and is_preferred(other, atom) { continue }
     best[atom.label] = atom
   }
 

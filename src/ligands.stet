@@ -11,9 +11,15 @@ const shortest_chain = 3
 
 // The atoms stay in the file's order.
 pub fn leave_out(atoms: [Atom]) -> List<Atom> {
+  // Atoms with one label are sorted too, or the file's order would decide which of them are linked.
   by_label = List
     .filled_by(atoms.size, at => at)
-    .sorted_by(at => (atoms[at].model, atoms[at].chain[..], atoms[at].label))
+    .sorted_by(
+      at => (
+        (atoms[at].model, atoms[at].chain[..], atoms[at].label),
+        (atoms[at].alternate[..], atoms[at].is_hetero, atoms[at].residue.name[..]),
+      )
+    )
 
   var stretches = List<List<Size>>()
   for rank, at in by_label {
