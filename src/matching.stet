@@ -156,17 +156,49 @@ pub fn follows_previous(sites: [Site]) -> List<Bool> {
   claim result.size == sites.size
   claim every at in 0..sites.size { result[at] == is_next(sites, at - 1, at) }
 
-  along = List
-    .filled_by(sites.size, at => at)
-    .filter(at => sites[at].is_matched())
-    .sorted_by(at => (sites[at].place, at))
-
+  along = matched_along_chain(sites)
   var follows = List.filled(sites.size, false)
   for step in 1..along.size {
+    invariant every at in 0..sites.size {
+      if follows[at] { is_next(sites, at - 1, at) }
+    }
+
+    invariant every done in 1..min(step, along.size) {
+      if along[done - 1] + 1 == along[done] { follows[along[done]] }
+    }
+
+    prove is_next(sites, along[step - 1], along[step])
     if along[step - 1] + 1 == along[step] { follows[along[step]] = true }
   }
 
+  prove every at in 0..sites.size {
+    if is_next(sites, at - 1, at) { follows[at] }
+  } by {
+    if is_next(sites, at - 1, at) {
+      (from, to) = (along.find(at - 1) else 0, along.find(at) else 0)
+      prove along[from] == at - 1 and along[to] == at and from < to
+      prove from + 1 == to or is_between(sites, at - 1, along[from + 1], at)
+      prove from + 1 == to
+    }
+  }
+
   follows
+}
+
+fn matched_along_chain(sites: [Site]) -> List<Int> {
+  claim every at in result { 0 <= at < sites.size and sites[at].is_matched() }
+  claim every at in 0..sites.size {
+    if sites[at].is_matched() { result.has(at) }
+  }
+
+  claim every later in 0..result.size {
+    every earlier in 0..later { comes_before(sites, result[earlier], result[later]) }
+  }
+
+  List
+    .filled_by(sites.size, at => at)
+    .filter(at => sites[at].is_matched())
+    .sorted_by(at => (sites[at].place, at))
 }
 
 // How far apart two sites are in each shape that has both of them.

@@ -295,9 +295,14 @@ pub fn find_hinges(sites: [Site], runs: [Run], tolerance: Angstroms) -> List<Hin
   claim every hinge in result { is_hinge(hinge, sites, runs, tolerance) }
   claim every at in 1..result.size { result[at - 1].swing >= result[at].swing }
 
-  along = runs.sorted_by(run => (sites[run.span.start].place, run.span.start))
+  along = in_chain_order(sites, runs)
   var hinges = List<Hinge>()
   for at in 1..along.size {
+    invariant every hinge in hinges { is_hinge(hinge, sites, runs, tolerance) }
+    invariant every done in 1..min(at, along.size) {
+      has_hinge_if_needed(hinges, sites, along[done - 1].span, along[done].span, tolerance)
+    }
+
     (before, after) = (along[at - 1].span, along[at].span)
     swing = largest_shift(sites, before, after)
     if swing - tolerance > tolerance {
@@ -305,7 +310,53 @@ pub fn find_hinges(sites: [Site], runs: [Run], tolerance: Angstroms) -> List<Hin
     }
   }
 
+  prove has_all_hinges(hinges, sites, runs, tolerance)
   hinges.sorted_by(hinge => -hinge.swing.units)
+}
+
+fn in_chain_order(sites: [Site], runs: [Run]) -> List<Run> {
+  proved require is_in_order(runs),
+    every run in runs { run.span.start < run.span.end <= sites.size }
+  claim is_permutation(result, runs)
+  claim every at in 1..result.size {
+    are_consecutive(sites, runs, result[at - 1].span, result[at].span)
+  }
+
+  claim every before in runs {
+    every after in runs {
+      if are_consecutive(sites, runs, before.span, after.span) {
+        any at in 1..result.size { result[at - 1] == before and result[at] == after }
+      }
+    }
+  }
+
+  along = runs.sorted_by(run => (sites[run.span.start].place, run.span.start))
+  prove every later in 0..runs.size {
+    every earlier in 0..later { runs[earlier].span.start < runs[later].span.start }
+  }
+
+  prove every later in 0..along.size {
+    every earlier in 0..later {
+      matching.comes_before(sites, along[earlier].span.start, along[later].span.start)
+    }
+  }
+
+  prove every before in runs {
+    every after in runs {
+      if are_consecutive(sites, runs, before.span, after.span) {
+        any at in 1..along.size { along[at - 1] == before and along[at] == after }
+      }
+    }
+  } by {
+    if are_consecutive(sites, runs, before.span, after.span) {
+      (from, to) = (along.find(before) else 0, along.find(after) else 0)
+      prove along[from] == before and along[to] == after and from < to
+      prove runs.has(along[from + 1])
+      prove from + 1 == to
+    }
+  }
+
+  along
 }
 
 // Along the chain, no other run begins between these two.
@@ -324,11 +375,21 @@ pub spec fn has_all_hinges(
   every before in runs {
     every after in runs {
       if are_consecutive(sites, runs, before.span, after.span) {
-        move_together(sites, before.span, after.span, 2 * tolerance.units)
-          or any hinge in hinges { lies_between(hinge, before.span, after.span) }
+        has_hinge_if_needed(hinges, sites, before.span, after.span, tolerance)
       }
     }
   }
+}
+
+spec fn has_hinge_if_needed(
+  hinges: [Hinge],
+  sites: [Site],
+  before: Span,
+  after: Span,
+  tolerance: Angstroms,
+) -> Bool {
+  move_together(sites, before, after, 2 * tolerance.units)
+    or any hinge in hinges { lies_between(hinge, before, after) }
 }
 
 pub spec fn is_hinge(hinge: Hinge, sites: [Site], runs: [Run], tolerance: Angstroms) -> Bool {
