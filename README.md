@@ -37,7 +37,7 @@ A chain of 5,000 residues takes about half a second to load or to change a thres
 - Saving a rotated shape with three decimals may tip a pair that is within 0.002 Å of a threshold.
 
 ## What's proved
-The proofs begin with the atoms that were parsed from a file, once the ligands are left out, and end with the tiles that are to be drawn. Coordinates are rounded to nine decimals, and distances to 0.001 Å. What's said of contacts, patches, runs and hinges holds at the thresholds in use, even after a key has changed them.
+The proofs begin with the atoms that were parsed from a file, once the ligands are left out, and end with the tiles that are to be drawn. Coordinates are rounded to nine decimals, and distances to 0.001 Å. What's said of contacts, patches, runs and hinges holds at the thresholds in use, even after a key has changed them. The proofs take the chain's order as given. Working it out from the files is only tested.
 
 | Proved | Where the proof stops, and tests take over |
 |-|-|
@@ -47,12 +47,12 @@ The proofs begin with the atoms that were parsed from a file, once the ligands a
 | Every gained or lost contact is in a patch, and no other pair is. | Which pairs share a patch, whether it's called gained or lost, and that the keys reach every patch. |
 | At any zoom, a tile in view is marked with a gain or a loss exactly when one of its pairs has one. | Which tiles are in view, the color or symbol that's drawn for one, and the shading of the other tiles. |
 | A distance is the true one to the nearest 0.001 Å. Rotating and shifting either shape changes no distance, no contact, and not whether any stretch is rigid, if the new coordinates need no rounding. | That the chosen runs and the rest of the screen stay the same, and rotations that need rounding. |
-| In a run that's called rigid, both shapes have every residue, and every pair's distance stays within the tolerance. Runs are at least the minimum length and don't overlap, and every rigid stretch of that length overlaps one. | That the longest runs are the ones chosen, which is tested against a full search. |
+| In a run that's called rigid, both shapes have every residue, and every pair's distance stays within the tolerance. It's one unbroken stretch of the chain, among the residues that both shapes have. Runs are at least the minimum length and don't overlap, and every rigid stretch of that length that's unbroken both on the axes and along the chain overlaps one. | That the longest runs are the ones chosen, which is tested against a full search. |
 | Runs are in one piece only if every distance between them stays within the tolerance. A run is in a later piece only if that fails for some run of each earlier piece. No two pieces have the same letter for the band. | The pieces' full names, and where the letters are drawn. |
-| There's a hinge between consecutive runs exactly when some distance between them changes by more than twice the tolerance, and nowhere else. Its swing is the largest such change. | How hinges are listed and jumped to. |
+| There's a hinge between runs that are consecutive along the chain exactly when some distance between them changes by more than twice the tolerance, and nowhere else. Its swing is the largest such change. It goes from the earlier run's last residue to the later run's first, and the chain passes through no run in between. | The order of hinges that swing equally, and how hinges are listed and jumped to. |
 | If the residues that both shapes have are in the same places, nothing is gained or lost, there's no hinge, and all runs are in one piece. | |
 
 ## What's only tested
-Besides the right-hand column: parsing files, and all of the screen and its keys. Each option is tested through the whole program. Every number on the axes, both bands and every change, even under the cursor, are checked on generated screens, for a chain with negative numbers, insertion codes and a wide gap. The tests use made-up structures, and none from the Protein Data Bank.
+Besides the right-hand column: parsing files, and all of the screen and its keys. Each option is tested through the whole program. Every number on the axes, both bands and every change, even under the cursor, are checked on generated screens, for a chain with negative numbers, insertion codes and a wide gap. Runs and hinges are checked against a full search on generated chains, whose stretches are numbered in any order. That shuffling a file's records leaves its residues and their places the same is tested too. The tests use made-up structures, and none from the Protein Data Bank.
 
 Indexes and arithmetic that aren't proved safe are checked at run time. It isn't proved that the program never panics.

@@ -88,6 +88,47 @@ pub proof fn no_movement_shows_no_change(compared: Comparison) {
   claim compared.hinges.is_empty()
 }
 
+// A figure mustn't color a stretch as one rigid run if the chain goes elsewhere in the middle of
+// it.
+pub proof fn a_run_is_one_stretch(compared: Comparison, run: Run, site: Size) {
+  require compared.runs.has(run), site < compared.sites.size, compared.sites[site].is_matched()
+  claim if matching.is_between(compared.sites, run.span.start, site, run.span.end - 1) {
+    run.span.has(site)
+  }
+
+  rigid.nothing_interrupts(compared.sites, run.span, site)
+}
+
+// Nor may it label a hinge whose ends are the wrong way around, or have a part of a run between
+// them.
+pub proof fn a_hinge_skips_no_run(compared: Comparison, hinge: Hinge, run: Run, site: Size) {
+  require compared.hinges.has(hinge), compared.runs.has(run), run.span.has(site)
+  claim matching.comes_before(compared.sites, hinge.first, hinge.last)
+  claim not matching.is_between(compared.sites, hinge.first, site, hinge.last)
+
+  (sites, runs) = (compared.sites, compared.runs)
+  prove every later in 0..runs.size {
+    every earlier in 0..later { runs[earlier].span.end <= runs[later].span.start }
+  }
+
+  prove every one in runs {
+    every other in runs { one == other or not rigid.overlap(one.span, other.span) }
+  }
+
+  prove every one in runs { sites[one.span.start].is_matched() }
+  prove every one in runs {
+    every other in runs {
+      if matching.comes_before(sites, one.span.start, other.span.start) {
+        matching.comes_before(sites, one.span.end - 1, other.span.start)
+      }
+    }
+  } by {
+    rigid.nothing_interrupts(sites, one.span, other.span.start)
+  }
+
+  rigid.nothing_interrupts(sites, run.span, site)
+}
+
 pub proof fn rotation_keeps_contacts_and_rigidity(
   first: Motion,
   second: Motion,

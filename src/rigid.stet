@@ -27,6 +27,22 @@ pub spec fn could_be_run(sites: [Site], span: Span, tolerance: Angstroms) -> Boo
   is_rigid(sites, span, tolerance) and is_unbroken(sites, span)
 }
 
+// Along the chain, an unbroken span goes from its start to its end with nothing else in between.
+pub proof fn nothing_interrupts(sites: [Site], span: Span, other: Int) {
+  require span.start < span.end <= sites.size, is_unbroken(sites, span)
+  require 0 <= other < sites.size, sites[other].is_matched()
+  claim span.has(other)
+    != (matching.comes_before(sites, other, span.start)
+      or matching.comes_before(sites, span.end - 1, other))
+  claim not matching.comes_before(sites, span.end - 1, span.start)
+  decreases span.end
+
+  if span.length() > 1 {
+    nothing_interrupts(sites, Span { start: span.start, end: span.end - 1 }, other)
+    prove matching.is_next(sites, span.end - 2, span.end - 1)
+  }
+}
+
 // `limit` is in thousandths of an ångström.
 spec fn stays_within(a: Site, b: Site, limit: Int) -> Bool {
   (some(a1), some(b1), some(a2), some(b2)) =
