@@ -111,10 +111,6 @@ pub proof fn a_hinge_skips_no_run(compared: Comparison, hinge: Hinge, run: Run, 
     every earlier in 0..later { runs[earlier].span.end <= runs[later].span.start }
   }
 
-  prove every one in runs {
-    every other in runs { one == other or not rigid.overlap(one.span, other.span) }
-  }
-
   prove every one in runs { sites[one.span.start].is_matched() }
   prove every one in runs {
     every other in runs {

@@ -92,7 +92,6 @@ fn axis(given: [Label]) -> List<Label> {
         invariant labels.last() is some(last)
           and last.number < number
           and skips_no_number(last.number, number)
-        invariant every done in sorted[..at] { labels.has(done) }
         invariant is_ascending(labels) and shows_gaps(labels, given)
 
         // Most files go straight from -1 to 1.
@@ -167,7 +166,6 @@ pub fn follows_previous(sites: [Site]) -> List<Bool> {
       if along[done - 1] + 1 == along[done] { follows[along[done]] }
     }
 
-    prove is_next(sites, along[step - 1], along[step])
     if along[step - 1] + 1 == along[step] { follows[along[step]] = true }
   }
 
@@ -178,7 +176,6 @@ pub fn follows_previous(sites: [Site]) -> List<Bool> {
       (from, to) = (along.find(at - 1) else 0, along.find(at) else 0)
       prove along[from] == at - 1 and along[to] == at and from < to
       prove from + 1 == to or is_between(sites, at - 1, along[from + 1], at)
-      prove from + 1 == to
     }
   }
 

@@ -39,7 +39,6 @@ pub proof fn nothing_interrupts(sites: [Site], span: Span, other: Int) {
 
   if span.length() > 1 {
     nothing_interrupts(sites, Span { start: span.start, end: span.end - 1 }, other)
-    prove matching.is_next(sites, span.end - 2, span.end - 1)
   }
 }
 
@@ -366,7 +365,6 @@ fn in_chain_order(sites: [Site], runs: [Run]) -> List<Run> {
   } by {
     if are_consecutive(sites, runs, before.span, after.span) {
       (from, to) = (along.find(before) else 0, along.find(after) else 0)
-      prove along[from] == before and along[to] == after and from < to
       prove runs.has(along[from + 1])
       prove from + 1 == to
     }
