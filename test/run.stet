@@ -46,8 +46,8 @@ fn drive(first: [u8], second: [u8], steps: [(Str, Str)]) {
 }
 
 // An mmCIF file of 5,000 residues, about as many as the longest chains that have been solved. Those
-// after `pivot` are turned about the y axis.
-fn long_chain(pivot: Int) -> Text {
+// after `pivot` are turned about the y axis. A fusion is numbered 1–1500, 9001–10000, 1501–4000.
+fn long_chain(pivot: Int, is_fusion: Bool = false) -> Text {
   var text = "data_long\nloop_\n"
   for name in ["label_atom_id", "label_comp_id", "label_seq_id", "Cartn_x", "Cartn_y", "Cartn_z"] {
     text.add("_atom_site.{name}\n")
@@ -57,8 +57,16 @@ fn long_chain(pivot: Int) -> Text {
     // A lattice of 4 Å puts thousands of pairs right at the cutoff.
     (x, y, z) = (F64(at % 20 * 4 + 40), F64(at / 20 % 25 * 4), F64(at / 500 * 4))
     angle = if at < pivot { 0.0 } else { 0.7 }
+    number = if not is_fusion or at < 1500 {
+      at + 1
+    } else if at < 2500 {
+      at + 7501
+    } else {
+      at - 999
+    }
+
     text.add(
-      "CA ALA {at + 1} {x * angle.cos() - z * angle.sin()} {y} {x * angle.sin() + z * angle.cos()}\n"
+      "CA ALA {number} {x * angle.cos() - z * angle.sin()} {y} {x * angle.sin() + z * angle.cos()}\n"
     )
   }
 
@@ -71,4 +79,7 @@ fn main() {
   still = long_chain(5000)
   drive(still, long_chain(2500), [("", "5000 matched"), ("b", "ALA 2500 × ALA 2501")])
   drive(still, long_chain(0), [("", "Patches: 0,"), ("r", "a  1–5000")])
+
+  steps = [("", "10000–1501 swings"), ("b", "ALA 1501 × ALA 10000")]
+  drive(long_chain(5000, is_fusion: true), long_chain(2500, is_fusion: true), steps)
 }
