@@ -1,7 +1,7 @@
 # Notes
 
 ## Open questions
-- **Where does a modified residue go if it's the first after a jump in the chain?** It follows the next lower number, as any number does that lacks an ATOM record in either file. So in a fusion listed as 1–20, 1001–1020, 21–40, an MSE at 1001 is put after 40, and a bend there is listed as 20–1002. An MSE at 21 is put after 20, so a hinge may read 21–1001. The alternative is to go by where it's listed, if that's between two ATOM records.
+- **Where does a modified residue go if it's the first after a jump in the chain?** It follows the next lower number, as any number does unless both files have it in an ATOM record. So in a fusion listed as 1–20, 1001–1020, 21–40, an MSE at 1001 is put after 40, and a bend there is listed as 20–1002. An MSE at 21 is put after 20, so a hinge may read 21–1001. The alternative is to go by where it's listed, if that's between two ATOM records.
 - **Should a file be refused if two HETATM alpha carbons of one chain have the same label, name and alternate letter?** Ligands with repeated labels are accepted today. If one of the two is a modified residue, nothing but the file's order sets it apart from the other, so that order can decide whether it counts. That's a known exception to rule 8.
 
 ## Rules that must always hold
