@@ -1,8 +1,7 @@
 # Notes
 
 ## Open questions
-- **Where does a modified residue go if it's the first after a jump in the chain?** It follows the next lower number, as any number does unless both files have it in an ATOM record. So in a fusion listed as 1–20, 1001–1020, 21–40, an MSE at 1001 is put after 40, and a bend there is listed as 20–1002. An MSE at 21 is put after 20, so a hinge may read 21–1001. The alternative is to go by where it's listed, if that's between two ATOM records.
-- **Should a file be refused if two HETATM alpha carbons of one chain have the same label, name and alternate letter?** Ligands with repeated labels are accepted today. If one of the two is a modified residue, nothing but the file's order sets it apart from the other, so that order can decide whether it counts. That's a known exception to rule 8.
+None.
 
 ## Rules that must always hold
 1. A residue is only ever compared with the one that has the same label, and is shown under that label.
@@ -13,6 +12,8 @@
 6. The residue numbers that I read off belong to the pair under the cursor.
 7. A hinge is listed only where the chain goes from one run to the next, and every such place that swings enough is listed.
 8. The order of a file's records never changes which residues of the chosen chain and model are matched, or which contacts are gained or lost.
+9. What's saved agrees with the viewer at that moment: every gained or lost contact is in the figure and in contacts.tsv exactly once, under its own labels, and no other pair is shown as changed.
+10. Saving never changes or removes a file that was already there.
 
 ## Other rules
 - A label is the author's residue number and insertion code, or the serial number in an mmCIF chain that has none of the author's. The axes and the list of runs are in label order, whatever the file's order, and `r` and `R` follow the axes.
@@ -22,6 +23,7 @@
 - Residues with one label but different names are still matched, as a mutation would be. The header counts them.
 - Of a residue's alternate places, the most occupied is used, or the one with the earliest letter if they tie.
 - Modified residues count, but ions and ligands don't, wherever TER is. A HETATM is a residue if its stretch of alpha carbons, each within 4.3 Å of the next by label, has an ATOM or at least three residues. So one with a gap on both sides is left out.
+- Two HETATM alpha carbons of the chosen chain and model with one label, name and alternate letter are a label used twice, if either alone would count as a residue. Where several labels are repeated, that's so if any choice of one record for each would make it count. Otherwise they're ligands.
 - The program exits with 1 for a damaged alpha carbon record, a label that's used twice, an mmCIF chain in which only some residues have the author's label, a coordinate beyond 100,000 Å, or shapes with no label in common.
 - Numbers that neither shape has show as a missing stretch, at most 20 wide, and skipped insertion codes as one missing place. A jump from -1 to 1 isn't a gap.
 - A run ends wherever the next residue on the axes isn't also the next along the chain, among the residues that both shapes have.
@@ -34,3 +36,7 @@
 - When a tile covers several pairs, it shows a contact in any of them, and is shaded by one near its middle. It's drawn as missing only if all of them are. The cursor is still on one exact pair, which the axes describe at its row and column. Elsewhere they describe a tile's first residue.
 - A label that the window is too narrow for is left off the axes, and never cut short.
 - The map starts in symbols if the terminal has fewer than 256 colors. The lists beside it need 64 columns, or more if they have to widen for long labels.
+- A save covers the whole chain, with the thresholds and marks in use. Zoom, cursor, shading, symbols and window size make no difference to its bytes.
+- A save that fails leaves no part of itself, and the viewer carries on. `Saved DIR/N`, or `Not saved:` and why, shows until the next key.
+- In the figure, no text overlaps other text or is cut off, and every gained or lost square is visible at a width of 1,000 pixels.
+- Odd characters in names never break a saved file.

@@ -32,6 +32,7 @@ A chain of 5,000 residues takes about half a second to load or to change a thres
 
 ## Limits
 - The chain's order is taken from the files, so a fusion that both files have sorted by number is read in that order.
+- A modified residue just after a jump in the chain is put after the next lower number. So in a fusion listed as 1–20, 1001–1020, 21–40, an MSE at 1001 goes after 40, and a bend there reads `20–1002`.
 - A modified residue with a gap on both sides is left out, since it looks just like a bound amino acid.
 - Gaps go by labels. A numbering that skips by convention, as antibodies' does, ends a run. A residue 0 or a last insertion (52B in 52A, 53) that both shapes lack goes unnoticed.
 - Saving a rotated shape with three decimals may tip a pair that is within 0.002 Å of a threshold.
