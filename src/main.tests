@@ -3,6 +3,8 @@ import sockets { FakeSignals }
 import system { FakeDisk, FakeEnv, FakeLog, FakeStdin, FakeStdout }
 import unix { FakeTerminal }
 import extra/tui
+import ./files { Record, numbered, pdb_of, records_of }
+import ./shapes { straight }
 
 const closed: [u8] = embed "../samples/closed.pdb"
 const open: [u8] = embed "../samples/open.pdb"
@@ -177,4 +179,14 @@ test "--tolerance and --min-run decide which runs are rigid" {
   screen = screen_with(options)
   expect screen.contains(heading) and runs.words().all(run => screen.contains("  {run}\n"))
   expect screen.contains("Patches: 1, cutoff 8 Å")
+}
+
+test "a modified residue with a twin far away is refused, wherever that's listed" {
+  var records = records_of(numbered(1, 20), straight(20))
+  records[19].is_modified = true
+  Fs.files["open.pdb"] = pdb_of(records).into_bytes()
+  records.insert(each(0, 20), Record { ..records[19], place: (0.0, 50.0, 0.0) })
+  Fs.files["closed.pdb"] = pdb_of(records).into_bytes()
+  Stdin.after(1s, "q")  // in case it starts anyway
+  expect main() == 1 and Log.lines.any(line => line.contains("has the same label"))
 }

@@ -1,4 +1,5 @@
 import random
+import ./chain { BadLine }
 
 const ensemble = """
   MODEL        1
@@ -261,4 +262,54 @@ test "a chain has the same residues in the same places, however its records are 
   expected = read(lines.join(""), :first, none).chain.residues
   rng.shuffle(edit lines)
   expect read(lines.join(""), :first, none).chain.residues == expected
+}
+
+// Returns the chain's labels, or none if it's refused for repeating one.
+fn outcome(records: [Record], edit rng: random.Rng) -> Text? {
+  file = if rng.below(2) == 0 { pdb_of(records, edit rng) } else { mmcif_of(records, edit rng) }
+  listed(file) catch BadLine { problem: :repeated_label, .. } { return none }
+}
+
+test "twin HETATMs are refused just if one would count alone, in any order" (seed: u64) {
+  var rng = random.new(seed)
+  var records: List<Record> = [Record { kind: "ATOM", number: 1, x: 3.8 }]
+  var choices: List<List<Record>> = [records], repeated = List<Text>()
+  for number in 2..=6 {
+    twins = List.filled_by(if rng.below(3) == 0 { 2 } else { 1 }, _ => {
+      Record { kind: "HETATM", number, x: 3.8 * F64(number + rng.below(3)) }
+    })
+
+    records.extend(twins)
+    choices = choices.flat_map(chosen => twins.map(twin => chosen + [twin]))
+    if twins.size > 1 { repeated.push("{number}") }
+  }
+
+  alone = choices.map(chosen => listed(pdb_of(chosen, edit rng)))
+  rng.shuffle(edit records)
+  found = outcome(records, edit rng)
+  if alone.any(labels => repeated.any(number => labels.contains(number))) {
+    expect found is none
+  } else {
+    expect alone.all(labels => found == labels)
+  }
+}
+
+test "twin ligands don't make a chain by being linked to each other" {
+  var records: List<Record> = [Record { kind: "ATOM", number: 1, x: 0.0 }], rng = random.new(0)
+  for (number, x) in [(301, 20.0), (302, 23.8), (302, 27.6), (303, 31.4)] {
+    records.push(Record { kind: "HETATM", number, x })
+  }
+
+  expect outcome(records, edit rng) == "1" and outcome(records.reversed(), edit rng) == "1"
+}
+
+test "twins in another chain don't get the chosen one refused" {
+  file = """
+    ATOM      1  CA  GLY A   7       0.000   0.000   0.000
+    ATOM      2  CA  GLY B   1       0.000   0.000   0.000
+    HETATM    3  CA  MSE B   2       3.800   0.000   0.000
+    HETATM    4  CA  MSE B   2      50.000   0.000   0.000
+    """
+  expect listed(file) == "7"
+  expect read(file, :named("B"), none) fails BadLine { line: 4, problem: :repeated_label }
 }
