@@ -7,13 +7,33 @@ import ./matching { Site }
 import ./palette
 import ./tiles { Tile }
 
-// As in "GLY 52A", or "GLY/ALA 52A" if the shapes disagree.
-pub fn site_name(site: Site) -> Text {
+// As in "GLY", or "GLY/ALA" if the shapes disagree. Returns none if neither has the residue.
+pub fn residue_name(site: Site) -> Text? {
   match (site.first, site.second) {
-    (some(first), some(second)) if site.names_differ() => "{first.name}/{second.name} {site.label}"
-    (some(residue), _) | (none, some(residue)) => "{residue.name} {site.label}"
-    (none, none) => "{site.label}"
+    (some(first), some(second)) if site.names_differ() => "{first.name}/{second.name}"
+    (some(residue), _) | (none, some(residue)) => residue.name
+    (none, none) => none
   }
+}
+
+// As in "GLY 52A".
+pub fn site_name(site: Site) -> Text {
+  if residue_name(site) is some(name) { "{name} {site.label}" } else { "{site.label}" }
+}
+
+// Treats control characters as the screen does, for text that goes to a file.
+pub fn as_on_screen(text: Str) -> Text {
+  var shown = ""
+  for char in text.chars {
+    match char {
+      '\t' => shown.push(' ')
+      // These set the direction of text.
+      '\u{61c}' | '\u{200e}' | '\u{200f}' | '\u{202a}'..='\u{202e}' | '\u{2066}'..='\u{2069}' => {}
+      else => shown.push_char(if char.is_unsafe_to_print() { '?' } else { char })
+    }
+  }
+
+  shown
 }
 
 pub fn marked_names(app: App) -> List<Text> {

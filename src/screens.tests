@@ -13,6 +13,11 @@ pub fn app_of(one: [u8], other: [u8]) -> App {
   App(("closed", "open"), Comparison(sites, comparison.defaults))
 }
 
+const closed: [u8] = embed "../samples/closed.pdb"
+const open: [u8] = embed "../samples/open.pdb"
+
+pub fn sample_app() -> App { app_of(closed, open) }
+
 pub fn render(edit session: ui.Session, edit app: App) -> tui.Frame {
   session.render((edit provider) => with ui.View = edit provider { view.show(edit app) })
 }

@@ -1,13 +1,11 @@
 // These type at the view with no terminal, on the sample protein.
 import ./comparison { Comparison }
 import ./palette
-import ./screens { app_of, render }
+import ./screens { app_of, render, sample_app }
 import ./shapes
 
 const closed: [u8] = embed "../samples/closed.pdb"
 const open: [u8] = embed "../samples/open.pdb"
-
-fn sample_app() -> App { app_of(closed, open) }
 
 fn frame_after(typed: Str, size: (Int, Int) = (100, 30)) -> tui.Frame {
   var app = sample_app(), session = ui.Session.new(size)
