@@ -72,6 +72,16 @@ pub fn Comparison.piece_at(self, site: Int) -> Size? {
   @runs.first_where(run => run.span.has(site))?.piece
 }
 
+// The position in `hinges` of the one that covers the site. A hinge covers its two ends and the
+// residues between them along the chain, if both shapes have them.
+pub fn Comparison.hinge_at(self, site: Size) -> Size? {
+  if not @sites[site].is_matched() { return none }
+  here = (@sites[site].place, site)
+  @hinges.find_where(hinge => {
+    (@sites[hinge.first].place, hinge.first) <= here <= (@sites[hinge.last].place, hinge.last)
+  })
+}
+
 // Names the sites from `first` to `last` by their labels.
 pub fn Comparison.range_text(self, first: Size, last: Size) -> Text {
   if first == last { "{@sites[first].label}" } else { "{@sites[first].label}–{@sites[last].label}" }

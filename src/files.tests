@@ -13,6 +13,11 @@ pub fn records_of(labels: [Label], places: [Place]) -> List<Record> {
   List.filled_by(labels.size, at => Record { label: labels[at], place: places[at] })
 }
 
+// Another protein is fused in between 20 and 21.
+pub fn fusion(places: [Place]) -> List<Record> {
+  records_of(numbered(1, 20) + numbered(1001, 1020) + numbered(21, 40), places)
+}
+
 fn kind_and_name(record: Record) -> (Str, Str) {
   if record.is_modified { ("HETATM", "MSE") } else { ("ATOM  ", "ALA") }
 }

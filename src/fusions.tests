@@ -4,15 +4,10 @@ import random
 import extra/term_ui as ui
 import ./chain { Label }
 import ./comparison { Comparison, Thresholds }
-import ./files { Record, mmcif_of, numbered, pdb_of, records_of }
+import ./files { Record, fusion, mmcif_of, numbered, pdb_of, records_of }
 import ./geometry { Angstroms, Point }
 import ./screens { app_of, render }
 import ./shapes { Place, bent, straight }
-
-// Another protein is fused in between 20 and 21.
-fn fusion(places: [Place]) -> List<Record> {
-  records_of(numbered(1, 20) + numbered(1001, 1020) + numbered(21, 40), places)
-}
 
 fn by_number(records: [Record]) -> List<Record> { records.sorted_by(record => record.label) }
 

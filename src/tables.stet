@@ -1,8 +1,9 @@
 // The numbers behind the figure, as tab-separated tables.
 import ./comparison { Comparison }
-import ./contacts { Contact, Pair }
+import ./contacts { Change, Contact, Pair }
 import ./matching { Distances }
 import ./readout
+import ./rigid
 
 // `patch` is a position in the list of patches.
 data ContactRow { patch: Size, contact: Contact }
@@ -38,6 +39,39 @@ pub fn of_contacts(compared: Comparison) -> Text {
       "{first}",
       "{second}",
     ]))
+  }
+
+  text
+}
+
+// How many contacts of one kind each site is in.
+fn counts(compared: Comparison, change: Change) -> List<Int> {
+  var totals = List.filled(compared.sites.size, 0)
+  for contact in compared.contacts {
+    if contact.change != change { continue }
+    totals[contact.pair.row] += 1
+    totals[contact.pair.column] += 1
+  }
+
+  totals
+}
+
+pub fn of_residues(compared: Comparison, marks: [Size]) -> Text {
+  (gained, lost) = (counts(compared, :gained), counts(compared, :lost))
+  var text = line(["label", "name", "in", "piece", "hinge", "gained", "lost", "marked"])
+  for at, site in compared.sites {
+    name = readout.residue_name(site) else continue
+    fields: List<Text> = [
+      "{site.label}",
+      name,
+      if site.is_matched() { "both" } else if site.second is none { "first" } else { "second" },
+      if compared.piece_at(at) is some(piece) { rigid.piece_name(piece) } else { "" },
+      if compared.hinge_at(at) is some(hinge) { "{hinge + 1}" } else { "" },
+      if site.is_matched() { "{gained[at]}" } else { "" },
+      if site.is_matched() { "{lost[at]}" } else { "" },
+      if marks.has(at) { "yes" } else { "no" },
+    ]
+    text.add(line(fields))
   }
 
   text

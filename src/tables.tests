@@ -1,5 +1,6 @@
-import ./screens { sample_app }
-import ./shapes { hairpin, sites_of, straight }
+import ./files { fusion, pdb_of }
+import ./screens { app_of, sample_app }
+import ./shapes { bent, hairpin, sites_of, straight }
 
 // Writes a space for each tab, and _ for an empty field.
 fn rows_of(text: Str) -> List<Text> {
@@ -53,4 +54,54 @@ test "an odd name stays in its own field" {
     ("", ""),
   )
   expect of_contacts(with_name(name)).lines()[1..] == ["1\tlost\t1\t{shown}\t4\tALA\t5.000\t11.400"]
+  expect of_residues(with_name(name), []).lines()[1] == "1\t{shown}\tboth\t\t\t0\t1\tno"
+}
+
+test "the samples have a row for each residue of either shape" {
+  var app = sample_app()
+  app.toggle_marks()
+  rows = rows_of(of_residues(app.compared.value, app.marks))
+  expect rows.size == 178 and rows.count(row => row.ends_with("yes")) == 2
+  expect [0, 1, 24, 43, 44, 80].map(at => copy rows[at]) == [
+    "label name in piece hinge gained lost marked",
+    "1 ILE second _ _ _ _ no",
+    "24 LEU both a _ 0 4 yes",
+    "43 GLY both a 2 2 1 no",
+    "44 ASP both _ 2 3 0 no",
+    "80 SER first _ _ _ _ no",
+  ]
+}
+
+// The first shape is the straight fusion.
+fn fusion_rows(second: [files.Record]) -> List<Text> {
+  app = app_of(pdb_of(fusion(straight(60))), pdb_of(second))
+  copy rows_of(of_residues(app.compared.value, []))[1..]
+}
+
+fn in_hinges(rows: [Text]) -> List<Text> { rows.filter(row => row.words().get(4) != "_") }
+
+test "a hinge covers no residue that's only between its ends on the axes" {
+  second = fusion(bent(60, 40))
+  expect in_hinges(fusion_rows(second)) == ["21 ALA both b 1 0 0 no", "1020 ALA both a 1 0 0 no"]
+  app = app_of(pdb_of(fusion(straight(60))), pdb_of(second))
+  expect of_contacts(app.compared.value).lines().size == 1
+}
+
+test "a hinge covers no residue that a shape lacks" {
+  rows = fusion_rows(fusion(bent(60, 20)).filter(record => record.label.number is not 1001..=1003))
+  expect in_hinges(rows) == ["20 ALA both a 1 0 0 no", "1004 ALA both b 1 0 0 no"]
+  expect rows.size == 60 and rows.has(each("21 ALA both b _ 0 0 no", "1001 ALA first _ _ _ _ no"))
+}
+
+test "a hinge covers the residues between its ends along the chain" {
+  var second = fusion(bent(60, 40))
+  second[39].place.2 = 5.0
+  labels = in_hinges(fusion_rows(second)).map(row => copy row.cut(' ').0)
+  expect labels == ["21", "1019", "1020"]
+}
+
+test "pieces after z have their full names" {
+  sites = shapes.sliding_runs(List.filled_by(28, run => 5.0 * F64(run)))
+  rows = rows_of(of_residues(Comparison(sites, comparison.defaults), []))
+  expect rows.last() == "251 ALA both ab _ 0 0 no"
 }
