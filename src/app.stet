@@ -16,6 +16,7 @@ pub type App {
   pub readonly shading: Shading = :first,
   pub uses_symbols: Bool = false,  // for a terminal with too few colors
   pub dialog: Dialog = :closed,
+  pub notice: Text? = none,  // shown until the next key
   // Sites that the user wants to label, in order.
   pub readonly marks: List<Size> = [],
   // The patch and the hinge that were last jumped to.

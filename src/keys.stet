@@ -3,6 +3,7 @@ import extra/term_ui as ui
 import extra/tui { Key }
 import ./app { App }
 import ./geometry { Angstroms }
+import ./saving
 
 const cutoff_step: Angstroms = 0.5
 const tolerance_step: Angstroms = 0.25
@@ -23,6 +24,7 @@ pub const help: List<(Text, Text)> = [
   ("c C", "lower or raise the contact cutoff"),
   ("t T", "lower or raise the rigid tolerance"),
   ("s", "draw with symbols or with colors"),
+  ("w", "save the figure and its tables"),
   ("q", "quit"),
 ]
 
@@ -35,7 +37,7 @@ table Direction | arrow: Key | step_key: Char | pan_key: Char | x: Int | y: Int 
 
 fn typed(char: Char) -> Bool { ui.is_pressed(:char(char)) }
 
-pub fn handle(edit app: App) {
+pub fn handle(edit app: App, out: Path) {
   for way in Direction.all {
     if ui.is_pressed(way.arrow) or typed(way.step_key) { app.view.step(way.x, way.y) }
     if ui.is_pressed(way.arrow, mods: :shift) or typed(way.pan_key) { app.view.pan(way.x, way.y) }
@@ -58,6 +60,7 @@ pub fn handle(edit app: App) {
   if typed(' ') { app.toggle_marks() }
   if typed('v') { app.next_shading() }
   if typed('s') { app.uses_symbols = not app.uses_symbols }
+  if typed('w') { app.notice = saving.save(app, out) }
   if typed('g') { app.dialog = :go_to("", false) }
   if typed('?') { app.dialog = :help }
   if typed('q') { ui.quit() }

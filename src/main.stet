@@ -18,16 +18,17 @@ import ./view
 data Options {
   first: cli.File,
   second: cli.File,
-  chain: Text?,                               // the chain to read (default: the first)
-  second_chain: Text?,                        // that chain's name in SECOND, if it differs
-  model: Int?,                                // the model to read from FIRST (default: the first)
-  second_model: Int?,                         // the model to read from SECOND (default: the first)
-  cutoff: Cutoff = defaults.cutoff,           // alpha carbons within this many Å touch
+  chain: Text?,  // the chain to read (default: the first)
+  second_chain: Text?,  // that chain's name in SECOND, if it differs
+  model: Int?,  // the model to read from FIRST (default: the first)
+  second_model: Int?,  // the model to read from SECOND (default: the first)
+  cutoff: Cutoff = defaults.cutoff,  // alpha carbons within this many Å touch
   tolerance: Tolerance = defaults.tolerance,  // how many Å a distance in a rigid run may change
-  min_run: RunLength = defaults.min_run,      // the fewest residues in a rigid run
+  min_run: RunLength = defaults.min_run,  // the fewest residues in a rigid run
+  out: cli.File?,  // the folder that w saves in (default: contactmap-out)
 }
 
-Options is cli.Cli { first as "FIRST", second as "SECOND" }
+Options is cli.Cli { first as "FIRST", second as "SECOND", out as "--out DIR" }
 
 type Failure { message: LogLine }
 
@@ -62,12 +63,12 @@ fn load(options: Options) -> App {
 }
 
 // Takes over the terminal, runs the view until it ends, and then puts the terminal back.
-fn run_on_screen(edit app: App) -> ui.Ending {
+fn run_on_screen(edit app: App, out: Path) -> ui.Ending {
   (ending, received) = terminal.full_screen(time_to_stop, screen => with ScreenIo = screen.io() {
     // With the mouse left to the terminal, residue numbers can be selected and copied.
     options = ui.Options { uses_mouse: false, uses_alt: false }
     ui.run(edit app, options, (edit draft, edit provider) => with ui.View = edit provider {
-      view.show(edit draft)
+      view.show(edit draft, out)
     })
   })
 
@@ -80,7 +81,8 @@ fn main() -> u8 {
   options = cli.read<Options>("contactmap") catch e { return cli.report(e) }
   var app = load(options) catch failure { return io.report(1, "contactmap: {failure.message}") }
   app.uses_symbols = terminal.palette(:output) is not :ansi256 | :true_color
-  ending = run_on_screen(edit app) catch e {
+  out: Path = if options.out is some(folder) { folder.path() } else { "contactmap-out" }
+  ending = run_on_screen(edit app, out) catch e {
     return io.report(1, "contactmap: can't use the terminal: {e}")
   }
 

@@ -1,4 +1,5 @@
 // These tests run the real main on a fake terminal. Time is simulated, so waiting takes no time.
+import io
 import sockets { FakeSignals }
 import system { FakeDisk, FakeEnv, FakeLog, FakeStdin, FakeStdout }
 import unix { FakeTerminal }
@@ -111,13 +112,16 @@ fn give_ensembles(options: Str) {
   Env.arguments = "f.pdb s.pdb {options}".words().map(word => copy word)
 }
 
-// What the terminal shows just before the program leaves it.
 fn screen_with(options: Str) -> Text {
   run_as_written()
   give_ensembles(options)
   Stdin.after(1s, "q")
   expect main() == 0
+  last_screen()
+}
 
+// What the terminal showed just before the program left it.
+fn last_screen() -> Text {
   (drawn, _) = Stdout.out.cut_bytes("\x1b[?1049l")
   var pane = tui.Pane.new(80, 24, 0)
   _ = pane.push(drawn)
@@ -189,4 +193,80 @@ test "a modified residue with a twin far away is refused, wherever that's listed
   Fs.files["closed.pdb"] = pdb_of(records).into_bytes()
   Stdin.after(1s, "q")  // in case it starts anyway
   expect main() == 1 and Log.lines.any(line => line.contains("has the same label"))
+}
+
+// A signal ends the program, since another key would clear what it says about a save.
+fn screen_after(typed: Str) -> Text {
+  run_as_written()
+  Stdin.after(1s, typed)
+  Signals.after(10s, :term)
+  _ = main()
+  last_screen()
+}
+
+test "w saves with the marks, and says where" {
+  expect screen_after(" w").lines().last() == "Saved contactmap-out/1"
+  expect io.list_names("contactmap-out/1") == ["contacts.tsv", "residues.tsv"]
+  expect io.read_text("contactmap-out/1/contacts.tsv").lines().size == 93
+  expect io.read_text("contactmap-out/1/residues.tsv").contains("\n24\tLEU\tboth\ta\t\t0\t4\tyes\n")
+}
+
+fn saved_files(number: Int) -> List<Text> {
+  folder: Path = "contactmap-out/{number}"
+  io.list_names(folder).map(name => io.read_text("{folder}/{name}"))
+}
+
+test "a save follows the thresholds, and not how the map is viewed" {
+  expect screen_after(" wCwc+vsnbwTw").contains("Saved contactmap-out/4")
+  rows = io.read_text("contactmap-out/2/contacts.tsv").lines().map(row => copy row)
+  expect rows.size == 110 and rows.count(row => row.contains("gained")) == 51
+  expect rows[109].starts_with("18\t")
+  expect saved_files(3) == saved_files(1) and saved_files(4) != saved_files(1)
+}
+
+test "--out chooses the folder, and what's there is passed over" {
+  Env.arguments = ["closed.pdb", "open.pdb", "--out", each("figs", "figs/")]
+  io.make_folders("figs/1")
+  io.save("figs/2", "mine")
+  io.make_folders("figs/4")
+  expect screen_after("ww").contains("Saved figs/5")
+  expect io.list_names("figs") == ["1", "2", "3", "4", "5"] and io.exists("figs/3/contacts.tsv")
+}
+
+test "nothing is created until a save" {
+  run_as_written()
+  Env.arguments = ["closed.pdb", "open.pdb", "--out", "new/figs"]
+  saves = each(false, true)
+  Stdin.after(1s, if saves { "wq" } else { "q" })
+  expect main() == 0
+  expect io.exists("new") == saves and io.exists("new/figs/1/contacts.tsv") == saves
+}
+
+test "a save that fails says why, and the marks are kept" {
+  run_as_written()
+  Env.arguments = ["closed.pdb", "open.pdb", "--out", "notes"]
+  io.save("notes", "mine")
+  if each(false, true) {
+    expect screen_after(" w").lines().last() == "Not saved: notes: it isn't a folder"
+  } else {
+    Stdin.after(1s, " wq")
+    expect main() == 0
+  }
+
+  expect Stdout.out.ends_with("LEU 24\nALA 57\n") and io.read_text("notes") == "mine"
+}
+
+test "any key clears the notice, even one that does nothing" {
+  screen = screen_after("w" + each("x", "j", "?", "\x1b[B"))
+  expect not screen.contains("Saved") and screen.contains("q quit")
+}
+
+test "a long folder's name doesn't hide the number" {
+  Env.arguments = ["closed.pdb", "open.pdb", "--out", "figures/".repeat(12)]
+  expect screen_after("w").contains("figures/1")
+}
+
+test "w is listed among the keys, and doesn't save from a dialog" {
+  (typed, shown) = each(("?w", "save the figure"), ("gw", "Go to a residue"))
+  expect screen_after(typed).contains(shown) and not io.exists("contactmap-out")
 }

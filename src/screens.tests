@@ -19,5 +19,5 @@ const open: [u8] = embed "../samples/open.pdb"
 pub fn sample_app() -> App { app_of(closed, open) }
 
 pub fn render(edit session: ui.Session, edit app: App) -> tui.Frame {
-  session.render((edit provider) => with ui.View = edit provider { view.show(edit app) })
+  session.render((edit provider) => with ui.View = edit provider { view.show(edit app, "out") })
 }

@@ -12,7 +12,13 @@ import ./sidebar
 // The lists are left out if the map would have fewer columns than this.
 const narrowest_map = 32
 
-pub fn show(edit app: App) {
+// `out` is the folder that saves go in.
+pub fn show(edit app: App, out: Path) {
+  ui.intercept_keys(_ => {
+    app.notice = none
+    false
+  })
+
   header(app)
   ui.with_size((columns, rows) => ui.row(height: :fill, () => {
     map_area(edit app)
@@ -27,8 +33,15 @@ pub fn show(edit app: App) {
 
   ui.styled_text(readout.legend(app), wraps: false)
   ui.label(keys.hint, style: Style { dim: true })
-  keys.handle(edit app)
+  keys.handle(edit app, out)
   dialogs.show(edit app)
+
+  // It floats over the last rows, so that a long one can wrap without moving the map.
+  if app.notice is some(notice) {
+    ui.overlay(:bottom_left, width: :fill, children: () => ui.text(notice, style: Style {
+      bold: true,
+    }))
+  }
 }
 
 fn map_area(edit app: App) {
