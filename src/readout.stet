@@ -1,7 +1,8 @@
 // The lines below the map: the pair under the cursor, and what the colors mean.
 import extra/tui { Run, Style }
 import ./app { App }
-import ./contacts { Change }
+import ./comparison { Comparison }
+import ./contacts { Change, Pair }
 import ./geometry { Angstroms }
 import ./matching { Site }
 import ./palette
@@ -59,13 +60,14 @@ fn measure(distance: Angstroms?) -> Text {
   if distance is some(known) { "{known} Å" } else { "missing" }
 }
 
-pub fn cursor_line(app: App) -> List<Run> {
-  (a, b) = (app.compared.sites[app.view.cursor.column], app.compared.sites[app.view.cursor.row])
+// What's shown when the cursor is on the pair.
+pub fn pair_line(compared: Comparison, pair: Pair) -> List<Run> {
+  (a, b) = (compared.sites[pair.column], compared.sites[pair.row])
   bold = Style { bold: true }
   if a.label == b.label { return [Run { text: site_name(a), style: bold }] }
 
   distances = matching.distances(a, b)
-  change = contacts.change_between(a, b, app.compared.thresholds.cutoff)
+  change = contacts.change_between(a, b, compared.thresholds.cutoff)
   [
     Run { text: "{site_name(a)} × {site_name(b)}", style: bold },
     Run { text: "  {measure(distances.first)} → {measure(distances.second)}  " },

@@ -1,0 +1,75 @@
+// Draws the whole map as a figure for a paper.
+import markup
+import ./comparison { Comparison }
+import ./contacts { Change }
+import ./plot { Plot }
+import ./readout
+import ./svg { Length, Point }
+
+const margin: Length = 24.0
+const usual_side: Length = 720.0
+
+// A gained or lost square is at least this many pixels wide.
+const smallest_change = 3
+
+const blue = "#0050ff"
+const orange = "#f56a00"
+const gray = "#a8a8a8"
+const tint = "#f3f1cf"
+
+// Enlarged squares overlap, so the blue ones let the orange ones under them show through.
+const enlarged_opacity = 0.6
+
+pub fn draw(compared: Comparison) -> Text {
+  plot = Plot(margin, margin, usual_side, compared.sites.size)
+  (width, height) = (plot.left + plot.side() + margin, plot.top + plot.side() + margin)
+  change_side = max(plot.cell, (width * smallest_change).div(svg.pixels, :up))
+  opacity = if change_side > plot.cell { enlarged_opacity } else { 1.0 }
+  svg.document(width, height, [
+    svg.group("not-compared", missing_stretches(compared, plot), tint),
+    svg.group("outline", [outline(plot)]),
+    svg.group("kept", squares(compared, plot, :kept, plot.cell), gray),
+    svg.group("lost", squares(compared, plot, :lost, change_side), orange),
+    svg.group("gained", squares(compared, plot, :gained, change_side), blue, opacity),
+  ])
+}
+
+fn outline(plot: Plot) -> Html {
+  end = plot.count
+  svg.line([plot.corner(0, 0), plot.corner(0, end), plot.corner(end, end), plot.corner(0, 0)])
+}
+
+// Each square is centered on its pair.
+fn squares(compared: Comparison, plot: Plot, change: Change, side: Length) -> List<Html> {
+  overhang = (side - plot.cell).div(2, :down)
+  compared.contacts.filter(contact => contact.change == change).map(contact => {
+    cell = plot.corner(contact.pair.column, contact.pair.row)
+    corner = Point { x: cell.x - overhang, y: cell.y - overhang }
+    if change is :kept { return svg.rect(corner, side, side) }
+    tooltip = readout.pair_line(compared, contact.pair).map(run => copy run.text).join("")
+    svg.rect(corner, side, side, tooltip)
+  })
+}
+
+// A stretch that a shape lacks covers its rows up to the diagonal, and its columns down from there.
+fn missing_stretches(compared: Comparison, plot: Plot) -> List<Html> {
+  var shapes = List<Html>(), start: Size = 0
+  for stretch in compared.sites.chunks_by(site => site.is_matched()) {
+    end = start + stretch.size
+    if not stretch[0].is_matched() {
+      shapes.push(svg.polygon([
+        plot.corner(0, start),
+        plot.corner(start, start),
+        plot.corner(end, end),
+        plot.corner(end, plot.count),
+        plot.corner(start, plot.count),
+        plot.corner(start, end),
+        plot.corner(0, end),
+      ]))
+    }
+
+    start = end
+  }
+
+  shapes
+}

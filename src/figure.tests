@@ -1,0 +1,65 @@
+import ./drawings { Shape, cell_at, in_cells, shapes_in, size_of }
+import ./screens { sample_app }
+import ./shapes { random_sites, sites_of, straight }
+
+fn drawn(compared: Comparison) -> List<Shape> { shapes_in(draw(compared)) }
+
+test "the samples have 92 changed squares, with their tooltips" {
+  changed = drawn(sample_app().compared.value).filter(shape => shape.group is "gained" | "lost")
+  expect changed.size == 92
+  expect changed.count(shape => shape.fill == blue and shape.words.ends_with("gained")) == 46
+  expect changed.count(shape => shape.fill == orange and shape.words.ends_with("lost")) == 46
+  expect changed.count(shape => shape.words == "LEU 24 × ALA 57  6.819 Å → 21.886 Å  contact lost")
+    == 1
+}
+
+// Counts the edges that a ray to the right crosses.
+fn encloses(corners: [(F64, F64)], x: F64, y: F64) -> Bool {
+  var is_inside = false
+  for at, (x1, y1) in corners {
+    (x2, y2) = corners[(at + 1) % corners.size]
+    if (y1 > y) != (y2 > y) and x < x1 + (x2 - x1) * (y - y1) / (y2 - y1) {
+      is_inside = not is_inside
+    }
+  }
+
+  is_inside
+}
+
+test "each pair is one square of its kind, or tinted, or blank" (seed: u64) {
+  sites = random_sites(seed)
+  found = drawn(Comparison(sites, comparison.defaults))
+  var by_cell = Map<(Int, Int), List<Text>>()
+  for shape in found.filter(shape => shape.group is "gained" | "lost" | "kept") {
+    (column, row) = cell_at(found, sites.size, shape.center())
+    expect 0 <= column < row < sites.size and shape.number("width") == shape.number("height")
+    expect shape.group == "kept" or shape.words.starts_with("ALA {column + 1} × ALA {row + 1} ")
+    by_cell.get_or_insert((column, row), []).push(shape.group)
+  }
+
+  tinted = found
+    .filter(shape => shape.group == "not-compared")
+    .map(shape => shape.points().map(point => in_cells(found, sites.size, point)))
+  for row in 0..sites.size {
+    for column in 0..row {
+      change = contacts.change_between(sites[row], sites[column], 8.0)
+      expect by_cell.get((column, row))?.join(" ")
+        == if change is :unknown | :apart { none } else { some("{change}") }
+      expect tinted.any(corners => encloses(corners, F64(column) + 0.5, F64(row) + 0.5))
+        == (change is :unknown)
+    }
+  }
+}
+
+test "a long chain's changes are enlarged in place, and neither color hides the other" {
+  var first = straight(1000), second = straight(1000)
+  (first[998], second[999]) = ((380.0, 7.5, 0.0), (380.0, 7.5, 0.0))
+  compared = Comparison(sites_of(first, second), comparison.defaults)
+  found = drawn(compared)
+  (group, row) = each(("lost", 998), ("gained", 999))
+  square = found.first_where(shape => shape.group == group and shape.words.starts_with("ALA 101 "))
+    else panic("it's drawn")
+  expect square.number("width") / size_of(found).0 * 1000.0 > 2.999
+  expect cell_at(found, 1000, square.center()) == (100, row)
+  expect draw(compared).contains(`<g id="gained" fill="#0050ff" opacity="0.6">`)
+}
