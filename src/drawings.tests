@@ -2,7 +2,7 @@
 import html
 
 // `group` is the id of the innermost group around it, and `words` is its text or its tooltip.
-pub data Shape { tag: html.Tag, group: Text, fill: Text, words: Text = "" }
+pub data Shape { tag: html.Tag, group: Text, fill: Text, is_turned: Bool, words: Text = "" }
 
 // The first shape is the figure itself. Panics if the tags don't nest.
 pub fn shapes_in(source: Str) -> List<Shape> {
@@ -11,8 +11,10 @@ pub fn shapes_in(source: Str) -> List<Shape> {
     match token {
       :start(tag) => {
         if tag.name is not "g" | "title" {
-          (group, fill) = (open.last()?.get("id") else "", open.last()?.get("fill") else "")
-          shapes.push(Shape { tag, group, fill })
+          named = open.last_where(outer => outer.get("id") is not none)
+          (group, fill) = (named?.get("id") else "", named?.get("fill") else "")
+          is_turned = open.last()?.get("transform") is not none
+          shapes.push(Shape { tag, group, fill, is_turned })
         }
 
         if not tag.is_self_closing { open.push(tag) }
@@ -63,4 +65,53 @@ pub fn in_cells(shapes: [Shape], count: Int, point: (F64, F64)) -> (F64, F64) {
 pub fn cell_at(shapes: [Shape], count: Int, point: (F64, F64)) -> (Int, Int) {
   (x, y) = in_cells(shapes, count, point)
   (x.floor().to_int() else panic("it's finite"), y.floor().to_int() else panic("it's finite"))
+}
+
+pub data Bounds { left: F64, top: F64, right: F64, bottom: F64 }
+
+// No less than in DejaVu Sans, which is wider than Helvetica or Arial, for what the tests write.
+table ems(char: Char) -> F64 {
+  ' ' or '.' or ',' or ':' or '-' or 'i' or 'l' => 0.37
+  'm' or 'w' or 'M' or 'W'      => 0.99
+  '0'..='9' or 'a'..='z' or '–' => 0.64
+  '!'..='~'                     => 0.84
+  else                          => 1.0
+}
+
+pub fn Shape.text_bounds(self) -> Bounds {
+  var length = 0.0
+  for char in @words.chars { length += 16.0 * ems(char) }
+  (x, y) = (@number("x"), @number("y") - 5.5)
+  if @is_turned {
+    return Bounds { left: x - 9.5, top: y - length / 2.0, right: x + 9.5, bottom: y + length / 2.0 }
+  }
+
+  left = match @tag.get("text-anchor") {
+    some("middle") => x - length / 2.0
+    some("end") => x - length
+    else => x
+  }
+
+  Bounds { left, top: y - 9.5, right: left + length, bottom: y + 9.5 }
+}
+
+// Lists the texts that are cut off, or that overlap.
+pub fn spoiled_texts(shapes: [Shape]) -> List<Text> {
+  (width, height) = size_of(shapes)
+  texts = shapes.filter(shape => shape.tag.name == "text")
+  bounds = texts.map(text => text.text_bounds())
+  var spoiled = List<Text>()
+  for at, a in bounds {
+    if a.left < 0.0 or a.top < 0.0 or a.right > width or a.bottom > height {
+      spoiled.push("{texts[at].words} is cut off")
+    }
+
+    for other, b in bounds[..at] {
+      if a.left < b.right and b.left < a.right and a.top < b.bottom and b.top < a.bottom {
+        spoiled.push("{texts[at].words} overlaps {texts[other].words}")
+      }
+    }
+  }
+
+  spoiled
 }

@@ -2,6 +2,7 @@
 import markup
 import ./comparison { Comparison }
 import ./contacts { Change }
+import ./figure_axes
 import ./plot { Plot }
 import ./readout
 import ./svg { Length, Point }
@@ -21,13 +22,16 @@ const tint = "#f3f1cf"
 const enlarged_opacity = 0.6
 
 pub fn draw(compared: Comparison) -> Text {
-  plot = Plot(margin, margin, usual_side, compared.sites.size)
-  (width, height) = (plot.left + plot.side() + margin, plot.top + plot.side() + margin)
+  sites = compared.sites
+  plot = Plot(margin + figure_axes.width(sites), margin, usual_side, sites.size)
+  width = plot.left + plot.side() + figure_axes.overhang(sites) + margin
+  height = plot.top + plot.side() + figure_axes.height + margin
   change_side = max(plot.cell, (width * smallest_change).div(svg.pixels, :up))
   opacity = if change_side > plot.cell { enlarged_opacity } else { 1.0 }
   svg.document(width, height, [
     svg.group("not-compared", missing_stretches(compared, plot), tint),
     svg.group("outline", [outline(plot)]),
+    figure_axes.draw(compared, plot),
     svg.group("kept", squares(compared, plot, :kept, plot.cell), gray),
     svg.group("lost", squares(compared, plot, :lost, change_side), orange),
     svg.group("gained", squares(compared, plot, :gained, change_side), blue, opacity),

@@ -1,6 +1,7 @@
-import ./drawings { Shape, cell_at, in_cells, shapes_in, size_of }
-import ./screens { sample_app }
-import ./shapes { random_sites, sites_of, straight }
+import ./drawings { Shape, cell_at, in_cells, shapes_in, size_of, spoiled_texts }
+import ./files { fusion, pdb_of }
+import ./screens { app_of, sample_app }
+import ./shapes { bent, random_sites, sites_of, straight }
 
 fn drawn(compared: Comparison) -> List<Shape> { shapes_in(draw(compared)) }
 
@@ -62,4 +63,50 @@ test "a long chain's changes are enlarged in place, and neither color hides the 
   expect square.number("width") / size_of(found).0 * 1000.0 > 2.999
   expect cell_at(found, 1000, square.center()) == (100, row)
   expect draw(compared).contains(`<g id="gained" fill="#0050ff" opacity="0.6">`)
+}
+
+fn bent_fusion() -> Comparison {
+  copy app_of(pdb_of(fusion(straight(60))), pdb_of(fusion(bent(60, 40)))).compared.value
+}
+
+test "each number on the axes is beside its own residue, and a jump is numbered" {
+  (compared, expected) = each(
+    (copy sample_app().compared.value, "1 20 40 60 80 100 120 140 160"),
+    (bent_fusion(), "1 10 20 30 40 50 1001 1010 1020"),
+  )
+  found = drawn(compared)
+  anchor = each("end", "middle")
+  numbers = found.filter(shape => shape.group == "axes" and shape.tag.get("text-anchor") == anchor)
+  expect numbers.map(shape => copy shape.words).join(" ") == expected
+  for shape in numbers {
+    (column, row) =
+      cell_at(found, compared.sites.size, (shape.number("x"), shape.number("y") - 5.5))
+    expect shape.words == "{compared.sites[if anchor == "end" { row } else { column }].label}"
+  }
+}
+
+test "each run has a band on both axes, in its piece's color" {
+  compared = copy sample_app().compared.value
+  found = drawn(compared)
+  bands = found.filter(shape => shape.group.starts_with("band"))
+  expect bands.size == 10
+  for at, run in compared.runs {
+    (left, bottom) = (bands[2 * at], bands[2 * at + 1])
+    (x, y) = (bottom.number("x") + 0.1, left.number("y") + 0.1)
+    expect cell_at(found, 177, (x, y)) == (run.span.start, run.span.start)
+    expect cell_at(found, 177, (x + bottom.number("width"), y + left.number("height")))
+      == (run.span.end, run.span.end)
+    for other_at, other in compared.runs {
+      expect (bands[2 * other_at + 1].fill == left.fill) == (other.piece == run.piece)
+    }
+  }
+}
+
+test "a run is named as fully as there's room for" {
+  found = drawn(sample_app().compared.value)
+  is_turned = each(false, true)
+  names = found.filter(shape => shape.group.starts_with("run") and shape.is_turned == is_turned)
+  expect names.map(shape => copy shape.words).join(", ")
+    == "a 3–43, c 45–79, c 85–118, b 120–160, d"
+  expect spoiled_texts(found).is_empty()
 }

@@ -37,6 +37,10 @@ pub fn text(words: Str, at: Point, anchor: Anchor = :start) -> Html {
   "<text x=\"{at.x}\" y=\"{at.y + baseline}\" text-anchor=\"{anchor.name}\">{shown}</text>\n"
 }
 
+pub fn upward_text(words: Str, center: Point) -> Html {
+  "<g transform=\"rotate(-90 {center.x} {center.y})\">{text(words, center, :middle)}</g>\n"
+}
+
 pub fn rect(corner: Point, width: Length, height: Length, tooltip: Str? = none) -> Html {
   Point { x, y } = corner
   words = tooltip else return "<rect x=\"{x}\" y=\"{y}\" width=\"{width}\" height=\"{height}\"/>\n"
