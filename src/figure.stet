@@ -1,6 +1,7 @@
 // Draws the whole map as a figure for a paper.
 import markup
-import ./comparison { Comparison }
+import ./caption { Caption, Entry }
+import ./comparison { Comparison, Thresholds }
 import ./contacts { Change }
 import ./figure_axes
 import ./plot { Plot }
@@ -19,23 +20,55 @@ const gray = "#a8a8a8"
 const tint = "#f3f1cf"
 
 // Enlarged squares overlap, so the blue ones let the orange ones under them show through.
-const enlarged_opacity = 0.6
+fn blue_opacity(is_enlarged: Bool) -> F64 {
+  if is_enlarged { 0.6 } else { 1.0 }
+}
 
-pub fn draw(compared: Comparison) -> Text {
+pub fn draw(titles: (Text, Text), compared: Comparison) -> Text {
   sites = compared.sites
   plot = Plot(margin + figure_axes.width(sites), margin, usual_side, sites.size)
-  width = plot.left + plot.side() + figure_axes.overhang(sites) + margin
-  height = plot.top + plot.side() + figure_axes.height + margin
+  longest_caption = caption_for(titles, compared.thresholds, is_enlarged: true)
+  right_edge = plot.left + plot.side() + figure_axes.overhang(sites)
+  width = max(right_edge, margin + longest_caption.width()) + margin
   change_side = max(plot.cell, (width * smallest_change).div(svg.pixels, :up))
-  opacity = if change_side > plot.cell { enlarged_opacity } else { 1.0 }
-  svg.document(width, height, [
+  is_enlarged = change_side > plot.cell
+  below = caption_for(titles, compared.thresholds, is_enlarged)
+  caption_top = plot.top + plot.side() + figure_axes.height + margin
+
+  svg.document(width, caption_top + below.height() + margin, [
     svg.group("not-compared", missing_stretches(compared, plot), tint),
     svg.group("outline", [outline(plot)]),
     figure_axes.draw(compared, plot),
     svg.group("kept", squares(compared, plot, :kept, plot.cell), gray),
     svg.group("lost", squares(compared, plot, :lost, change_side), orange),
-    svg.group("gained", squares(compared, plot, :gained, change_side), blue, opacity),
+    svg.group(
+      "gained",
+      squares(compared, plot, :gained, change_side),
+      blue,
+      blue_opacity(is_enlarged),
+    ),
+    below.draw(Point { x: margin, y: caption_top }),
   ])
+}
+
+fn caption_for(titles: (Text, Text), thresholds: Thresholds, is_enlarged: Bool) -> Caption {
+  (cutoff, tolerance) = (readout.short(thresholds.cutoff), readout.short(thresholds.tolerance))
+  settings = "Contact cutoff {cutoff}, rigid tolerance {tolerance}, minimum run {thresholds.min_run} residues"
+  gained = Entry { words: "contact gained", swatch: [(blue, blue_opacity(is_enlarged))] }
+  lost = Entry { words: "contact lost", swatch: [(orange, 1.0)] }
+  kept = Entry { words: "contact kept", swatch: [(gray, 1.0)] }
+  var lines: List<List<Entry>> = [
+    [Entry { words: "{titles.0} → {titles.1}" }],
+    [Entry { words: settings }],
+    [Entry { words: "The bands on the axes are rigid runs, colored and lettered by piece." }],
+    [gained, lost, kept, Entry { words: "not compared", swatch: [(tint, 1.0)] }],
+  ]
+  if is_enlarged {
+    words = "both gained and lost, where their enlarged squares overlap"
+    lines.push([Entry { words, swatch: lost.swatch + gained.swatch }])
+  }
+
+  Caption { lines }
 }
 
 fn outline(plot: Plot) -> Html {

@@ -3,7 +3,9 @@ import ./files { fusion, pdb_of }
 import ./screens { app_of, sample_app }
 import ./shapes { bent, random_sites, sites_of, straight }
 
-fn drawn(compared: Comparison) -> List<Shape> { shapes_in(draw(compared)) }
+fn source_of(compared: Comparison) -> Text { draw(("one", "other"), compared) }
+
+fn drawn(compared: Comparison) -> List<Shape> { shapes_in(source_of(compared)) }
 
 test "the samples have 92 changed squares, with their tooltips" {
   changed = drawn(sample_app().compared.value).filter(shape => shape.group is "gained" | "lost")
@@ -62,7 +64,8 @@ test "a long chain's changes are enlarged in place, and neither color hides the 
     else panic("it's drawn")
   expect square.number("width") / size_of(found).0 * 1000.0 > 2.999
   expect cell_at(found, 1000, square.center()) == (100, row)
-  expect draw(compared).contains(`<g id="gained" fill="#0050ff" opacity="0.6">`)
+  expect found.any(shape => shape.words.starts_with("both gained and lost"))
+  expect source_of(compared).contains(`<g id="gained" fill="#0050ff" opacity="0.6">`)
 }
 
 fn bent_fusion() -> Comparison {
@@ -109,4 +112,28 @@ test "a run is named as fully as there's room for" {
   expect names.map(shape => copy shape.words).join(", ")
     == "a 3–43, c 45–79, c 85–118, b 120–160, d"
   expect spoiled_texts(found).is_empty()
+}
+
+test "the caption has the titles and the thresholds, and each color before its meaning" {
+  thresholds = Thresholds { cutoff: 8.5, tolerance: 1.25, min_run: 6 }
+  found = drawn(Comparison(sites_of(straight(9), straight(9)), thresholds))
+  parts = found.filter(shape => shape.group == "caption" or shape.group.starts_with("swatch"))
+  expect parts[0].words == "one → other"
+  expect parts[1].words == "Contact cutoff 8.5 Å, rigid tolerance 1.25 Å, minimum run 6 residues"
+  expect parts[3..].chunks(2).map(entry => "{entry[0].fill} {entry[1].words}").join(", ")
+    == "{blue} contact gained, {orange} contact lost, {gray} contact kept, {tint} not compared"
+}
+
+test "an odd or long title reads back whole" {
+  (title, shown) = each(
+    ("</text>]]>&amp;\"'", "</text>]]>&amp;\"'"),
+    ("a\x00\x1b\n\u{fffe}\u{202e}", "a???\u{fffd}"),
+    ("W", "W"),
+    ("蛋", "蛋"),
+  )
+  times = each(1, 200)
+  source = draw((title.repeat(times), "b"), sample_app().compared.value)
+  found = shapes_in(source)
+  expect found.any(shape => shape.words == "{shown.repeat(times)} → b")
+  expect spoiled_texts(found).is_empty() and not source.contains("]]>")
 }

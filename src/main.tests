@@ -4,6 +4,7 @@ import sockets { FakeSignals }
 import system { FakeDisk, FakeEnv, FakeLog, FakeStdin, FakeStdout }
 import unix { FakeTerminal }
 import extra/tui
+import ./chain { Label }
 import ./files { Record, numbered, pdb_of, records_of }
 import ./shapes { straight }
 
@@ -221,6 +222,7 @@ test "a save follows the thresholds, and not how the map is viewed" {
   rows = io.read_text("contactmap-out/2/contacts.tsv").lines().map(row => copy row)
   expect rows.size == 110 and rows.count(row => row.contains("gained")) == 51
   expect rows[109].starts_with("18\t")
+  expect io.read_text("contactmap-out/2/map.svg").contains("cutoff 8.5 Å")
   expect saved_files(3) == saved_files(1) and saved_files(4) != saved_files(1)
 }
 
@@ -269,4 +271,19 @@ test "a long folder's name doesn't hide the number" {
 test "w is listed among the keys, and doesn't save from a dialog" {
   (typed, shown) = each(("?w", "save the figure"), ("gw", "Go to a residue"))
   expect screen_after(typed).contains(shown) and not io.exists("contactmap-out")
+}
+
+test "odd labels, a mutation and an odd file name are saved as they're shown" {
+  labels =
+    numbered(-1, -1) + numbered(1, 1) + [Label { number: 1, insertion: 'A' }] + numbered(2, 2)
+  square = [(0.0, 0.0, 0.0), (3.8, 0.0, 0.0), (3.8, 3.8, 0.0), (0.0, 3.8, 0.0)]
+  io.save("a&<b>.pdb", pdb_of(records_of(labels, straight(4))))
+  io.save("open.pdb", pdb_of(records_of(labels, square)).replace("ALA A   2", "GLY A   2"))
+  Env.arguments = ["a&<b>.pdb", "open.pdb"]
+  expect screen_after("w").contains("Saved")
+
+  [changes, figure, residues] = saved_files(1) else panic("there are three files")
+  expect changes.lines()[1..] == ["1\tgained\t-1\tALA\t2\tALA/GLY\t11.400\t3.800"]
+  expect residues.ends_with("\n2\tALA/GLY\tboth\t\t\t1\t0\tno\n")
+  expect figure.contains(">a&amp;&lt;b&gt;.pdb:A → open.pdb:A<")
 }

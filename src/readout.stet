@@ -56,6 +56,8 @@ pub fn tenths(length: Angstroms) -> Text {
   "{rounded / 10}.{rounded % 10}"
 }
 
+pub fn short(length: Angstroms) -> Text { "{length.text().without_trailing_zeros()} Å" }
+
 fn measure(distance: Angstroms?) -> Text {
   if distance is some(known) { "{known} Å" } else { "missing" }
 }

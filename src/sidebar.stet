@@ -3,7 +3,6 @@ import extra/term_ui as ui
 import extra/tui { Style }
 import ./app { App }
 import ./comparison { Comparison }
-import ./geometry { Angstroms }
 import ./palette
 import ./patches { Patch }
 import ./readout
@@ -35,7 +34,7 @@ pub fn show(app: App, columns: Int, rows: Int) {
 fn patch_list(app: App, room: Int) {
   compared = app.compared
   ui.label(
-    "Patches: {compared.patches.size}, cutoff {short(compared.thresholds.cutoff)}",
+    "Patches: {compared.patches.size}, cutoff {readout.short(compared.thresholds.cutoff)}",
     style: heading,
   )
   each_in_window(compared.patches.size, app.patch else 0, room, at => {
@@ -78,7 +77,7 @@ fn run_list(app: App, room: Int) {
   runs = app.compared.runs
   row = app.view.cursor.row
   ui.label(
-    "Rigid runs: {runs.size}, within {short(app.compared.thresholds.tolerance)}",
+    "Rigid runs: {runs.size}, within {readout.short(app.compared.thresholds.tolerance)}",
     style: heading,
   )
   each_in_window(runs.size, runs.count(run => run.span.end <= row), room, at => {
@@ -107,5 +106,3 @@ fn item(text: Str, is_current: Bool, style: Style) {
 fn pointer(is_current: Bool) -> Str {
   if is_current { "▸" } else { " " }
 }
-
-fn short(length: Angstroms) -> Text { "{length.text().without_trailing_zeros()} Å" }
