@@ -1,5 +1,6 @@
 // Draws the whole map as a figure for a paper.
 import markup
+import ./callouts
 import ./caption { Caption, Entry }
 import ./comparison { Comparison, Thresholds }
 import ./contacts { Change }
@@ -24,12 +25,18 @@ fn blue_opacity(is_enlarged: Bool) -> F64 {
   if is_enlarged { 0.6 } else { 1.0 }
 }
 
-pub fn draw(titles: (Text, Text), compared: Comparison) -> Text {
+pub fn draw(titles: (Text, Text), compared: Comparison, marks: [Size]) -> Text {
   sites = compared.sites
-  plot = Plot(margin + figure_axes.width(sites), margin, usual_side, sites.size)
+  names = callouts.names(compared, marks)
+  side = max(usual_side, callouts.side_needed(names))
+  plot = Plot(margin + figure_axes.width(sites), margin, side, sites.size)
+  beside = callouts.arrange(names, plot)
+
   longest_caption = caption_for(titles, compared.thresholds, is_enlarged: true)
-  right_edge = plot.left + plot.side() + figure_axes.overhang(sites)
+  var right_edge = plot.left + plot.side() + figure_axes.overhang(sites)
+  for callout in beside { right_edge = max(right_edge, callout.right_edge()) }
   width = max(right_edge, margin + longest_caption.width()) + margin
+
   change_side = max(plot.cell, (width * smallest_change).div(svg.pixels, :up))
   is_enlarged = change_side > plot.cell
   below = caption_for(titles, compared.thresholds, is_enlarged)
@@ -47,6 +54,7 @@ pub fn draw(titles: (Text, Text), compared: Comparison) -> Text {
       blue,
       blue_opacity(is_enlarged),
     ),
+    svg.group("names", beside.flat_map(callout => callout.draw(plot))),
     below.draw(Point { x: margin, y: caption_top }),
   ])
 }

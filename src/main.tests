@@ -209,6 +209,7 @@ test "w saves with the marks, and says where" {
   expect screen_after(" w").lines().last() == "Saved contactmap-out/1"
   expect io.list_names("contactmap-out/1") == ["contacts.tsv", "map.svg", "residues.tsv"]
   expect io.read_text("contactmap-out/1/contacts.tsv").lines().size == 93
+  expect io.read_text("contactmap-out/1/map.svg").contains(">LEU 24</text>")
   expect io.read_text("contactmap-out/1/residues.tsv").contains("\n24\tLEU\tboth\ta\t\t0\t4\tyes\n")
 }
 

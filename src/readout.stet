@@ -6,6 +6,7 @@ import ./contacts { Change, Pair }
 import ./geometry { Angstroms }
 import ./matching { Site }
 import ./palette
+import ./rigid { Hinge }
 import ./tiles { Tile }
 
 // As in "GLY", or "GLY/ALA" if the shapes disagree. Returns none if neither has the residue.
@@ -57,6 +58,10 @@ pub fn tenths(length: Angstroms) -> Text {
 }
 
 pub fn short(length: Angstroms) -> Text { "{length.text().without_trailing_zeros()} Å" }
+
+pub fn hinge_text(compared: Comparison, hinge: Hinge) -> Text {
+  "{compared.range_text(hinge.first, hinge.last)} swings {tenths(hinge.swing)} Å"
+}
 
 fn measure(distance: Angstroms?) -> Text {
   if distance is some(known) { "{known} Å" } else { "missing" }

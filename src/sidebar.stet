@@ -15,7 +15,7 @@ const heading = Style { bold: true }
 // The lists widen for long labels, since one that's cut short can't be read off.
 pub fn width(compared: Comparison) -> Int {
   lines = compared.patches.map(patch => patch_text(compared, patch))
-    + compared.hinges.map(hinge => hinge_text(compared, hinge))
+    + compared.hinges.map(hinge => readout.hinge_text(compared, hinge))
   longest = lines.map(line => line.char_count()).max() else 0
   max(usual_width, longest + 1)  // The pointer takes a column.
 }
@@ -65,12 +65,8 @@ fn hinge_list(app: App, room: Int) {
   hinges = app.compared.hinges
   ui.label("Hinges: {hinges.size}", style: heading)
   each_in_window(hinges.size, app.hinge else 0, room, at => {
-    item(hinge_text(app.compared.value, hinges[at]), app.hinge == at, Style {})
+    item(readout.hinge_text(app.compared.value, hinges[at]), app.hinge == at, Style {})
   })
-}
-
-fn hinge_text(compared: Comparison, hinge: rigid.Hinge) -> Text {
-  "{compared.range_text(hinge.first, hinge.last)} swings {readout.tenths(hinge.swing)} Å"
 }
 
 fn run_list(app: App, room: Int) {
