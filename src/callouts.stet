@@ -58,6 +58,9 @@ fn Name.best_height(self, plot: Plot) -> Length {
 // between where pushing a crowd down and pushing it up would leave it, so the crowd stays centered.
 fn spread(wanted: [Length], side: Length) -> List<Length> {
   require svg.line_height * wanted.size <= side
+  claim result.size == wanted.size
+  claim every height in result { 0 <= height <= side }
+  claim every at in 1..result.size { result[at] - result[at - 1] >= svg.line_height }
 
   count = wanted.size
   with_room = List.filled_by(count, at => {
@@ -65,9 +68,29 @@ fn spread(wanted: [Length], side: Length) -> List<Length> {
   })
 
   var down = copy with_room, up = with_room
-  for at in 1..count { down[at] = max(down[at], down[at - 1] + svg.line_height) }
-  for at in reverse 1..count { up[at - 1] = min(up[at - 1], up[at] - svg.line_height) }
+  for at in 1..count {
+    invariant leaves_room(down, side)
+    invariant every done in 1..min(at, count) { down[done] - down[done - 1] >= svg.line_height }
+
+    down[at] = max(down[at], down[at - 1] + svg.line_height)
+  }
+
+  for at in reverse 1..count {
+    invariant leaves_room(up, side)
+    invariant every done in max(at, 1)..count { up[done] - up[done - 1] >= svg.line_height }
+
+    up[at - 1] = min(up[at - 1], up[at] - svg.line_height)
+  }
+
   List.filled_by(count, at => (down[at] + up[at]).div(2, :down))
+}
+
+// Each height leaves a line for each of those before it and after it.
+spec fn leaves_room(heights: [Length], side: Length) -> Bool {
+  line = svg.line_height.units
+  every at, height in heights {
+    line * at <= height.units <= side.units - line * (heights.size - 1 - at)
+  }
 }
 
 pub fn Callout.right_edge(self) -> Length { @start.x + indent + svg.text_width(@name.words) }

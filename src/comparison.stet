@@ -75,11 +75,27 @@ pub fn Comparison.piece_at(self, site: Int) -> Size? {
 // The position in `hinges` of the one that covers the site. A hinge covers its two ends and the
 // residues between them along the chain, if both shapes have them.
 pub fn Comparison.hinge_at(self, site: Size) -> Size? {
+  require site < @sites.size
+  claim if result is some(at) { at < @hinges.size and covers(@hinges[at], @sites, site) }
+  claim if result is none {
+    every hinge in @hinges { not covers(hinge, @sites, site) }
+  }
+
+  prove every hinge in @hinges { matching.comes_before(@sites, hinge.first, hinge.last) } by {
+    a_hinge_skips_no_run(self, hinge, @runs[0], @runs[0].span.start)
+  }
+
   if not @sites[site].is_matched() { return none }
   here = (@sites[site].place, site)
   @hinges.find_where(hinge => {
     (@sites[hinge.first].place, hinge.first) <= here <= (@sites[hinge.last].place, hinge.last)
   })
+}
+
+spec fn covers(hinge: Hinge, sites: [Site], site: Int) -> Bool {
+  site == hinge.first
+    or site == hinge.last
+    or (matching.is_between(sites, hinge.first, site, hinge.last) and sites[site].is_matched())
 }
 
 // Names the sites from `first` to `last` by their labels.

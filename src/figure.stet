@@ -3,7 +3,7 @@ import markup
 import ./callouts
 import ./caption { Caption, Entry }
 import ./comparison { Comparison, Thresholds }
-import ./contacts { Change }
+import ./contacts { Change, Pair }
 import ./figure_axes
 import ./plot { Plot }
 import ./readout
@@ -84,15 +84,37 @@ fn outline(plot: Plot) -> Html {
   svg.line([plot.corner(0, 0), plot.corner(0, end), plot.corner(end, end), plot.corner(0, 0)])
 }
 
-// Each square is centered on its pair.
-fn squares(compared: Comparison, plot: Plot, change: Change, side: Length) -> List<Html> {
+data Square { pair: Pair, corner: Point }
+
+fn place_squares(compared: Comparison, plot: Plot, change: Change, side: Length) -> List<Square> {
+  require side >= plot.cell
+
+  // There's one for each contact of this kind, and no other.
+  claim result.map(square => square.pair)
+    == compared.contacts.filter(contact => contact.change == change).map(contact => contact.pair)
+
+  // However it's enlarged, it covers its own pair's cell.
+  claim every square in result {
+    covers(square.corner.x.units - plot.left.units, side, square.pair.column, plot.cell)
+      and covers(square.corner.y.units - plot.top.units, side, square.pair.row, plot.cell)
+  }
+
   overhang = (side - plot.cell).div(2, :down)
   compared.contacts.filter(contact => contact.change == change).map(contact => {
     cell = plot.corner(contact.pair.column, contact.pair.row)
-    corner = Point { x: cell.x - overhang, y: cell.y - overhang }
-    if change is :kept { return svg.rect(corner, side, side) }
-    tooltip = readout.pair_line(compared, contact.pair).map(run => copy run.text).join("")
-    svg.rect(corner, side, side, tooltip)
+    Square { pair: contact.pair, corner: Point { x: cell.x - overhang, y: cell.y - overhang } }
+  })
+}
+
+spec fn covers(start: Int, side: Length, site: Int, cell: Length) -> Bool {
+  start <= site * cell.units and (site + 1) * cell.units <= start + side.units
+}
+
+fn squares(compared: Comparison, plot: Plot, change: Change, side: Length) -> List<Html> {
+  place_squares(compared, plot, change, side).map(square => {
+    if change is :kept { return svg.rect(square.corner, side, side) }
+    tooltip = readout.pair_line(compared, square.pair).map(run => copy run.text).join("")
+    svg.rect(square.corner, side, side, tooltip)
   })
 }
 

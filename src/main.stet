@@ -10,6 +10,7 @@ import extra/term_ui as ui
 import ./app { App }
 import ./comparison { Comparison, Cutoff, RunLength, Thresholds, Tolerance, defaults }
 import ./matching
+import ./numbered_folder
 import ./readout
 import ./structure { ChainChoice, Shape }
 import ./view
@@ -29,6 +30,8 @@ data Options {
 }
 
 Options is cli.Cli { first as "FIRST", second as "SECOND", out as "--out DIR" }
+
+claim never uses files except [files.read, numbered_folder.save]
 
 type Failure { message: LogLine }
 

@@ -6,6 +6,18 @@ pub data File { name: Text, contents: Text }
 
 // Returns the folder's number. `parent` is made if it's missing.
 pub fn save(parent: Path, contents: [File]) -> Int {
+  // None of these can replace a file, and only `remove_tree` can remove one.
+  claim never uses files except [
+    files.read,
+    io.make_folders,
+    file_details.make_folder,
+    io.save_new,
+    io.sync_parent,
+    io.remove_folder_if_empty,
+    io.remove_tree,
+  ]
+  claim before io.remove_tree(removed, _) { file_details.make_folder(path: removed) returned _ }
+
   was_there = io.exists(parent)
   save_in(parent, contents) catch e {
     // `e` is the failure to report, whatever happens here.

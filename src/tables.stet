@@ -2,6 +2,7 @@
 import ./comparison { Comparison }
 import ./contacts { Change, Contact, Pair }
 import ./matching { Distances }
+import ./patches { Patch }
 import ./readout
 import ./rigid
 
@@ -9,15 +10,40 @@ import ./rigid
 data ContactRow { patch: Size, contact: Contact }
 
 fn contact_rows(compared: Comparison) -> List<ContactRow> {
+  // Each gained or lost contact has one row, under a patch that has it, and nothing else has any.
+  claim is_permutation(
+    result.map(row => row.contact),
+    compared.contacts.filter(contact => contact.change is :gained | :lost),
+  )
+  claim every row in result {
+    row.patch < compared.patches.size and compared.patches[row.patch].pairs.has(row.contact.pair)
+  }
+
+  // A missing residue mustn't be reported as a change.
+  claim every row in result {
+    compared.sites[row.contact.pair.row].is_matched()
+      and compared.sites[row.contact.pair.column].is_matched()
+  }
+
   var patch_of = Map<Pair, Size>()
   for at, patch in compared.patches {
-    for pair in patch.pairs { patch_of[pair] = at }
+    invariant points_to_patches(patch_of, compared.patches)
+
+    for pair in patch.pairs {
+      invariant points_to_patches(patch_of, compared.patches)
+
+      patch_of[pair] = at
+    }
   }
 
   compared.contacts
     .filter(contact => contact.change is :gained | :lost)
     .map(contact => ContactRow { patch: patch_of[contact.pair], contact })
     .sorted_by(row => (row.patch, row.contact.pair.column, row.contact.pair.row))
+}
+
+spec fn points_to_patches(patch_of: Map<Pair, Size>, found: [Patch]) -> Bool {
+  every pair, at in patch_of { at < found.size and found[at].pairs.has(pair) }
 }
 
 pub fn of_contacts(compared: Comparison) -> Text {
@@ -46,14 +72,27 @@ pub fn of_contacts(compared: Comparison) -> Text {
 
 // How many contacts of one kind each site is in.
 fn counts(compared: Comparison, change: Change) -> List<Int> {
+  claim result.size == compared.sites.size
+  claim every site, total in result { total == count_at(compared.contacts, change, site) }
+
   var totals = List.filled(compared.sites.size, 0)
-  for contact in compared.contacts {
+  for at, contact in compared.contacts {
+    invariant every site, total in totals {
+      total == count_at(compared.contacts[..at], change, site)
+    }
+
     if contact.change != change { continue }
     totals[contact.pair.row] += 1
     totals[contact.pair.column] += 1
   }
 
   totals
+}
+
+spec fn count_at(all_contacts: [Contact], change: Change, site: Int) -> Int {
+  all_contacts.count(contact => {
+    contact.change == change and (contact.pair.row == site or contact.pair.column == site)
+  })
 }
 
 pub fn of_residues(compared: Comparison, marks: [Size]) -> Text {
