@@ -76,11 +76,7 @@ fn counts(compared: Comparison, change: Change) -> List<Int> {
   claim every site, total in result { total == count_at(compared.contacts, change, site) }
 
   var totals = List.filled(compared.sites.size, 0)
-  for at, contact in compared.contacts {
-    invariant every site, total in totals {
-      total == count_at(compared.contacts[..at], change, site)
-    }
-
+  for contact in compared.contacts {
     if contact.change != change { continue }
     totals[contact.pair.row] += 1
     totals[contact.pair.column] += 1
