@@ -1,4 +1,5 @@
 // These type at the view with no terminal, on the sample protein.
+import system { FakeDisk }
 import ./comparison { Comparison }
 import ./palette
 import ./screens { app_of, render, sample_app }
@@ -6,6 +7,8 @@ import ./shapes
 
 const closed: [u8] = embed "../samples/closed.pdb"
 const open: [u8] = embed "../samples/open.pdb"
+
+with Fs, Disk, FileInfo, FileControl = FakeDisk.new()
 
 fn frame_after(typed: Str, size: (Int, Int) = (100, 30)) -> tui.Frame {
   var app = sample_app(), session = ui.Session.new(size)
@@ -120,7 +123,7 @@ test "? lists every key, even on a small screen" {
 }
 
 test "any keys work at any size of window" (steps: List<(u8, u8, u8)>) {
-  choices = "hjklHJKL++-0npbBrRcCtTvs g?7\r\x1b".char_list()
+  choices = "hjklHJKL++-0npbBrRcCtTvsw g?7\r\x1b".char_list()
   var app = App(("a", "b"), Comparison(shapes.random_sites(u64(steps.size)), comparison.defaults))
   var session = ui.Session.new((80, 24))
   for (choice, columns, rows) in steps {

@@ -73,6 +73,16 @@ fn long_chain(pivot: Int, is_fusion: Bool = false) -> Text {
   text
 }
 
+fn changes_saved(folder: Path) -> Int {
+  rows = io.read_text("{folder}/contacts.tsv").lines().size - 1
+  tooltips = io.read_text("{folder}/map.svg").count("<title>")
+  if tooltips != rows {
+    panic("the figure has {tooltips} changes, and the table has {rows}")
+  }
+
+  rows
+}
+
 fn main() {
   drive(closed, open, [("", "LEU 24 × ALA 57"), ("n\r", "LYS 116 × ALA 126")])
 
@@ -82,4 +92,9 @@ fn main() {
 
   steps = [("", "10000–1501 swings"), ("b", "ALA 1501 × ALA 10000")]
   drive(long_chain(5000, is_fusion: true), long_chain(2500, is_fusion: true), steps)
+
+  drive(closed, open, [("", "170 matched"), (" w", "Saved contactmap-out/1")])
+  if changes_saved("contactmap-out/1") != 92 { panic("the samples have 92 changes") }
+  drive(still, long_chain(2500), [("", "5000 matched"), ("w", "Saved contactmap-out/2")])
+  if changes_saved("contactmap-out/2") == 0 { panic("the long chain has changes") }
 }
