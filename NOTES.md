@@ -1,7 +1,7 @@
 # Notes
 
 ## Open questions
-None.
+- **Is purple right where an enlarged gained square overlaps a lost one?** The ticket names only blue, orange and gray, but in a long chain one color would hide the other. So enlarged blue squares are translucent, and the caption explains the mix, as the screen's legend does with `both`. The alternative is to move such squares off their pairs.
 
 ## Rules that must always hold
 1. A residue is only ever compared with the one that has the same label, and is shown under that label.
@@ -37,6 +37,9 @@ None.
 - A label that the window is too narrow for is left off the axes, and never cut short.
 - The map starts in symbols if the terminal has fewer than 256 colors. The lists beside it need 64 columns, or more if they have to widen for long labels.
 - A save covers the whole chain, with the thresholds and marks in use. Zoom, cursor, shading, symbols and window size make no difference to its bytes.
-- A save that fails leaves no part of itself, and the viewer carries on. `Saved DIR/N`, or `Not saved:` and why, shows until the next key.
+- A save that fails leaves no part of itself, and the viewer carries on. `Saved DIR/N`, or `Not saved:` and why, covers the screen's last line until the next key, and wraps if it's long.
 - In the figure, no text overlaps other text or is cut off, and every gained or lost square is visible at a width of 1,000 pixels.
-- Odd characters in names never break a saved file.
+- The triangle grows once the names beside it need more lines than it's tall, so the text gets smaller at a given width.
+- The figure's axes are numbered where the numbering starts or jumps, and then at round numbers, as there's room. A band has its piece and its range, or just its piece, or no name, as there's room. The pieces' colors repeat after six, as on screen.
+- A marked number that neither shape has is named in the figure, but has no row in residues.tsv.
+- Odd characters in names never break a saved file. A tab is saved as a space, a mark of text direction is left out, and any other control character is `?`. A table's field that begins with `"` is quoted as spreadsheets expect, and no other is.

@@ -20,6 +20,7 @@ Each file is PDB or mmCIF, and `--help` lists the options. The samples are a mad
 | `v` | Shade by the first shape, the second, or the change between them, in which rigid pieces show as blocks |
 | `c` `C`, `t` `T` | Lower or raise the contact cutoff (8 Å between alpha carbons), or the rigid tolerance (1 Å) |
 | `s` | Switch between colors and symbols |
+| `w` | Save the figure and its two tables |
 | `?`, `q` | List the keys, quit |
 
 Where the cursor would hide a change, it's drawn as `⊕` for a gain, `⊖` for a loss or `⊛` for both.
@@ -30,15 +31,29 @@ The axes are in label order, but runs and hinges follow the chain. So with a fus
 
 A chain of 5,000 residues takes about half a second to load or to change a threshold. That grows with the square of the length, to about 25 seconds for 35,000.
 
+## Saving
+`w` saves three files into a new folder `DIR/N`, where N is the lowest number from 1 that names nothing there. DIR is `contactmap-out`, unless you give `--out DIR`. A save covers the whole chain, with the thresholds and marks in use.
+
+- **map.svg** is the triangle on white, with the runs along its axes, the hinges and marked residues named beside its diagonal, and a caption. Each gained or lost square has its cursor line as a tooltip, and is at least 3 pixels wide when the figure is 1,000. That enlarges them once a chain has more than about 250 residues, and then it's purple where blue and orange overlap.
+- **contacts.tsv** has a row for each gained or lost contact, by patch and then in the axes' order: `patch change label1 name1 label2 name2 first second`. The last two are its distance in each shape.
+- **residues.tsv** has a row for each label of either shape: `label name in piece hinge gained lost marked`. `in` is `both`, `first` or `second`. A hinge covers its two ends and the residues between them along the chain. `hinge`, `gained` and `lost` are empty unless both shapes have the residue.
+
+Patches and hinges are numbered from 1, as they're listed on screen.
+
+Saving 5,000 residues takes under a quarter of a second at the usual cutoff. It grows with the number of contacts, to about 0.7 seconds and a figure of 70 MB at 20 Å.
+
 ## Limits
 - The chain's order is taken from the files, so a fusion that both files have sorted by number is read in that order.
 - A modified residue just after a jump in the chain is put after the next lower number. So in a fusion listed as 1–20, 1001–1020, 21–40, an MSE at 1001 goes after 40, and a bend there reads `20–1002`.
 - A modified residue with a gap on both sides is left out, since it looks just like a bound amino acid.
 - Gaps go by labels. A numbering that skips by convention, as antibodies' does, ends a run. A residue 0 or a last insertion (52B in 52A, 53) that both shapes lack goes unnoticed.
 - Saving a rotated shape with three decimals may tip a pair that is within 0.002 Å of a threshold.
+- If a save had to make folders above DIR, as `new` for `--out new/figs`, and then fails, they stay, empty. The program may remove nothing outside DIR.
+- If the program is killed during a save, or the disk also refuses to remove a failed one, its folder may be left with only some of the files.
+- An input can't be read through a link that's inside DIR and leads out of it, as may happen with `--out .`. Give its real path, or another DIR.
 
 ## What's proved
-The proofs begin with the atoms that were parsed from a file, once the ligands are left out, and end with the tiles that are to be drawn. Coordinates are rounded to nine decimals, and distances to 0.001 Å. What's said of contacts, patches, runs and hinges holds at the thresholds in use, even after a key has changed them. The proofs take the chain's order as given. Working it out from the files is only tested.
+The proofs begin with the atoms that were parsed from a file, once the ligands are left out, and end with the tiles that are to be drawn, and the squares and rows that are to be saved. Coordinates are rounded to nine decimals, and distances to 0.001 Å. What's said of contacts, patches, runs and hinges holds at the thresholds in use, even after a key has changed them. The proofs take the chain's order as given. Working it out from the files is only tested.
 
 | Proved | Where the proof stops, and tests take over |
 |-|-|
@@ -52,8 +67,13 @@ The proofs begin with the atoms that were parsed from a file, once the ligands a
 | Runs are in one piece only if every distance between them stays within the tolerance. A run is in a later piece only if that fails for some run of each earlier piece. No two pieces have the same letter for the band. | The pieces' full names, and where the letters are drawn. |
 | There's a hinge between runs that are consecutive along the chain exactly when some distance between them changes by more than twice the tolerance, and nowhere else. Its swing is the largest such change. It goes from the earlier run's last residue to the later run's first, and the chain passes through no run in between. | The order of hinges that swing equally, and how hinges are listed and jumped to. |
 | If the residues that both shapes have are in the same places, nothing is gained or lost, there's no hinge, and all runs are in one piece. | |
+| Each gained or lost contact gets exactly one row of contacts.tsv, under a patch that has it, and no other pair gets one. | The rows' order, and writing their labels, names and distances. |
+| The squares for each kind of contact are one for each contact of that kind, and no others. Each covers its own pair's place, however it's enlarged. | Their colors, sizes and tooltips, and writing them into the figure. |
+| A residue's `gained` and `lost` count exactly its contacts of that kind. It's given a hinge exactly when one covers it, and that's one that does. | Writing those into residues.tsv, leaving them empty, and its other columns. |
+| The heights chosen for the names beside the diagonal are at least a line apart, and within the triangle's height. | That no other text overlaps or is cut off, which goes by generous guesses at a font's widths. |
+| The only calls that change the disk make folders, save under names that are free, remove an empty folder, or remove the folder that the same save made. So no file that was there is changed or removed. | Which number is chosen, and that a failed save is removed. |
 
 ## What's only tested
-Besides the right-hand column: parsing files, and all of the screen and its keys. Each option is tested through the whole program. Every number on the axes, both bands and every change, even under the cursor, are checked on generated screens, for a chain with negative numbers, insertion codes and a wide gap. Runs and hinges are checked against a full search on generated chains, whose stretches are numbered in any order. That shuffling a file's records leaves its residues and their places the same is tested too. The tests use made-up structures, and none from the Protein Data Bank.
+Besides the right-hand column: parsing files, and all of the screen and its keys. Each option is tested through the whole program. Every number on the axes, both bands and every change, even under the cursor, are checked on generated screens, for a chain with negative numbers, insertion codes and a wide gap. Runs and hinges are checked against a full search on generated chains, whose stretches are numbered in any order. That shuffling a file's records leaves its residues and their places the same is tested too. Saving is tested with each of the disk's calls failing in turn, and with several saves at once. The tests use made-up structures, and none from the Protein Data Bank.
 
 Indexes and arithmetic that aren't proved safe are checked at run time. It isn't proved that the program never panics.
