@@ -1,7 +1,7 @@
 # Notes
 
 ## Open questions
-- **Is purple right where an enlarged gained square overlaps a lost one?** The ticket names only blue, orange and gray, but in a long chain one color would hide the other. So enlarged blue squares are translucent, and the caption explains the mix, as the screen's legend does with `both`. The alternative is to move such squares off their pairs.
+- **Should a run go on across a skipped fusion?** With 1–20, 1001–1020, 21–40 and `--skip 1001-1020`, 20 and 21 are side by side, but the chain doesn't go straight from one to the other. By rule 4 they stay in two runs, which share a letter if they move together. Deleting the fused part from both files could give one run, 1–40.
 
 ## Rules that must always hold
 1. A residue is only ever compared with the one that has the same label, and is shown under that label.
@@ -14,6 +14,8 @@
 8. The order of a file's records never changes which residues of the chosen chain and model are matched, or which contacts are gained or lost.
 9. What's saved agrees with the viewer at that moment: every gained or lost contact is in the figure and in contacts.tsv exactly once, under its own labels, and no other pair is shown as changed.
 10. Saving never changes or removes a file that was already there.
+11. Skipping never changes the distances of a pair that remains, or whether its contact is gained, lost or kept.
+12. A skipped number takes no room on the axes, and is in no contact, patch, run or table row. The axes begin and end at a residue that remains.
 
 ## Other rules
 - A label is the author's residue number and insertion code, or the serial number in an mmCIF chain that has none of the author's. The axes and the list of runs are in label order, whatever the file's order, and `r` and `R` follow the axes.
@@ -25,11 +27,13 @@
 - Modified residues count, but ions and ligands don't, wherever TER is. A HETATM is a residue if its stretch of alpha carbons, each within 4.3 Å of the next by label, has an ATOM or at least three residues. So one with a gap on both sides is left out.
 - Two HETATM alpha carbons of the chosen chain and model with one label, name and alternate letter are a label used twice, if either alone would count as a residue. Where several labels are repeated, that's so if any choice of one record for each would make it count. Otherwise they're ligands.
 - The program exits with 1 for a damaged alpha carbon record, a label that's used twice, an mmCIF chain in which only some residues have the author's label, a coordinate beyond 100,000 Å, or shapes with no label in common.
-- Numbers that neither shape has show as a missing stretch, at most 20 wide, and skipped insertion codes as one missing place. A jump from -1 to 1 isn't a gap.
-- A run ends wherever the next residue on the axes isn't also the next along the chain, among the residues that both shapes have.
-- A run ends at a missing stretch too. Gaps go by labels, and not by whether the neighbors are close enough to be bonded.
+- `--skip` is given once. Its numbers are digits with an optional minus sign, and fit in 64 bits. A space or a plus sign makes an item malformed.
+- The files are read whole before anything is skipped. So `--skip` changes neither the chain's order, nor which records are ligands, nor whether a file is refused. It's blamed for leaving no label in common only if there was one.
+- Between two residues that remain, the first 20 numbers that neither shape has and that aren't skipped show as a missing stretch. Insertion codes that are passed over show as one missing place. A jump from -1 to 1 isn't a gap.
+- A run ends wherever the next residue on the axes isn't also the next along the chain, among the residues that both shapes have, skipped or not.
+- A run ends at a skipped residue too, and at a missing stretch, even one that's skipped. Gaps go by labels, and not by whether the neighbors are close enough to be bonded.
 - A pair exactly at the cutoff touches. Neighbors along the chain count like any other pair.
-- A patch is all gained or all lost, and each of its pairs is within 3 residues of another on both axes.
+- A patch is all gained or all lost, and each of its pairs is within 3 places of another on both axes, so it may reach across skipped numbers.
 - Runs don't overlap. The longest is taken first, and one needs 8 residues unless `--min-run` says otherwise.
 - Runs share a letter only if all the distances between them stay within tolerance too. So two halves of a domain can have different letters until the tolerance is raised.
 - A hinge lies between runs that are consecutive along the chain, if some distance between them changes by more than twice the tolerance. It names the earlier run's last residue and then the later run's first, and `b` and `B` go to that pair. The widest is listed first, and equal ones in the chain's order.
@@ -39,6 +43,7 @@
 - A save covers the whole chain, with the thresholds and marks in use. Zoom, cursor, shading, symbols and window size make no difference to its bytes.
 - A save that fails leaves no part of itself, and the viewer carries on. `Saved DIR/N`, or `Not saved:` and why, covers the screen's last line until the next key, and wraps if it's long.
 - In the figure, no text overlaps other text or is cut off, and every gained or lost square is visible at a width of 1,000 pixels.
+- A long list of skipped items wraps in the caption, between items. A range of one number, such as `5-5`, is written as `5`.
 - The triangle grows once the names beside it need more lines than it's tall, so the text gets smaller at a given width.
 - The figure's axes are numbered where the numbering starts or jumps, and then at round numbers, as there's room. A band has its piece and its range, or just its piece, or no name, as there's room. The pieces' colors repeat after six, as on screen.
 - A marked number that neither shape has is named in the figure, but has no row in residues.tsv.
