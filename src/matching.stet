@@ -2,6 +2,7 @@
 import ./chain { Chain, Label, Residue }
 import ./chain_order { ChainOrder }
 import ./geometry { Angstroms, Motion, Point }
+import ./ranges { Ranges }
 
 // A label, and the residue that each shape has for it. The chain goes through the sites in order of
 // `place`, and through those of one place in label order.
@@ -11,18 +12,19 @@ pub data Site { label: Label, place: Size, first: Residue?, second: Residue? }
 // them do, since a fused protein's numbers may jump by thousands.
 const widest_gap = 20
 
-pub fn match_by_label(first: Chain, second: Chain) -> List<Site> {
+// Skipped numbers get no site, but still have their say in the chain's order.
+pub fn match_by_label(first: Chain, second: Chain, skipped: Ranges = Ranges {}) -> List<Site> {
   claim every site in result {
     site.first == first.residues.get(site.label) and site.second == second.residues.get(site.label)
   }
 
   // A label that was dropped would hide its contacts.
   claim every label, _ in first.residues {
-    any site in result { site.label == label }
+    skipped.has(label.number) or any site in result { site.label == label }
   }
 
   claim every label, _ in second.residues {
-    any site in result { site.label == label }
+    skipped.has(label.number) or any site in result { site.label == label }
   }
 
   claim is_ascending(result.map(site => site.label))
@@ -30,18 +32,19 @@ pub fn match_by_label(first: Chain, second: Chain) -> List<Site> {
   // Otherwise a rigid run could cross a stretch that both shapes lack.
   claim every at in 1..result.size {
     if result[at - 1].first is not none or result[at - 1].second is not none {
-      skips_no_number(result[at - 1].label.number, result[at].label.number)
+      hides_no_number(result[at - 1].label.number, result[at].label.number, skipped)
     }
   }
 
   claim every at in 1..result.size {
     if result[at].first is not none or result[at].second is not none {
-      skips_no_code(result[at - 1].label, result[at].label)
+      hides_no_code(result[at - 1].label, result[at].label)
     }
   }
 
   order = ChainOrder(first.listed, second.listed)
-  labels = axis(first.residues.keys() + second.residues.keys())
+  given = first.residues.keys() + second.residues.keys()
+  labels = axis(given.filter(label => not skipped.has(label.number)), skipped)
   labels.map(label => Site {
     label,
     place: order.place_of(label.number),
@@ -61,12 +64,12 @@ spec fn precedes(a: Label, b: Label) -> Bool {
   a.number < b.number or (a.number == b.number and a.insertion < b.insertion)
 }
 
-spec fn skips_no_number(number: Int, next: Int) -> Bool {
-  next <= number + 1 or (number == -1 and next == 1)
+spec fn hides_no_number(number: Int, next: Int, skipped: Ranges) -> Bool {
+  every passed in number + 1..next { passed == 0 or skipped.has(passed) }
 }
 
 // Insertions begin at A, right after their plain number, and go on through the alphabet.
-spec fn skips_no_code(label: Label, next: Label) -> Bool {
+spec fn hides_no_code(label: Label, next: Label) -> Bool {
   match next.insertion {
     'A' | 'a' => label.number == next.number
     'B'..='Z' | 'b'..='z' =>
@@ -75,10 +78,11 @@ spec fn skips_no_code(label: Label, next: Label) -> Bool {
   }
 }
 
-// Puts the labels in order, once each, and fills the gaps between them.
-fn axis(given: [Label]) -> List<Label> {
+// Puts the labels in order, once each, and fills the gaps between them with numbers that aren't
+// skipped.
+fn axis(given: [Label], skipped: Ranges = Ranges {}) -> List<Label> {
   claim every label in given { result.has(label) }
-  claim is_ascending(result) and shows_gaps(result, given)
+  claim is_ascending(result) and shows_gaps(result, given, skipped)
 
   var labels = List<Label>()
   sorted = given.sorted()
@@ -87,18 +91,20 @@ fn axis(given: [Label]) -> List<Label> {
 
     if labels.last() is some(previous) {
       if previous == label { continue }
-      gap_start = Int(previous.number) + 1
-      for number in gap_start..min(Int(label.number), gap_start + widest_gap) {
+      var number = Int(previous.number)
+      for _ in 0..widest_gap {
         invariant labels.last() is some(last)
-          and last.number < number
-          and skips_no_number(last.number, number)
-        invariant is_ascending(labels) and shows_gaps(labels, given)
+          and last.number <= number
+          and hides_no_number(last.number, number + 1, skipped)
+        invariant is_ascending(labels) and shows_gaps(labels, given, skipped)
+
+        number = skipped.first_outside(number + 1, label.number) else break
 
         // Most files go straight from -1 to 1.
         if number != 0 { labels.push(Label { number: i32(number) }) }
       }
 
-      if inserted_after(label) is some(skipped) and previous < skipped { labels.push(skipped) }
+      if inserted_after(label) is some(missing) and previous < missing { labels.push(missing) }
     }
 
     labels.push(label)
@@ -116,11 +122,11 @@ fn inserted_after(label: Label) -> Label? {
   }
 }
 
-spec fn shows_gaps(labels: [Label], given: [Label]) -> Bool {
+spec fn shows_gaps(labels: [Label], given: [Label], skipped: Ranges) -> Bool {
   every at in 1..labels.size {
     (label, next) = (labels[at - 1], labels[at])
-    (not given.has(label) or skips_no_number(label.number, next.number))
-      and (not given.has(next) or skips_no_code(label, next))
+    (not given.has(label) or hides_no_number(label.number, next.number, skipped))
+      and (not given.has(next) or hides_no_code(label, next))
   }
 }
 
