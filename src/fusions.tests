@@ -6,6 +6,7 @@ import ./chain { Label }
 import ./comparison { Comparison, Thresholds }
 import ./files { Record, fusion, mmcif_of, numbered, pdb_of, records_of }
 import ./geometry { Angstroms, Point }
+import ./ranges { Range, Ranges }
 import ./screens { app_of, render }
 import ./shapes { Place, bent, straight }
 
@@ -179,13 +180,14 @@ fn plain_swing(some_links: [Link], others: [Link]) -> Angstroms {
 }
 
 // Tries every stretch of the chain, from the longest down. Returns the runs in the chain's order.
-fn plain_runs(chain: [Link]) -> List<List<Link>> {
+fn plain_runs(chain: [Link], skipped: Ranges) -> List<List<Link>> {
   shared = chain.filter(link => link.first is not none and link.second is not none)
   var runs = List<(Int, Int)>()
   for length in reverse 3..shared.size + 1 {
     for start in 0..=shared.size - length {
       inside = shared[start..start + length]
       if runs.any(((from, to)) => from < start + length and start < to) { continue }
+      if inside.any(link => skipped.has(link.label.number)) { continue }
       if List.filled_by(length, at => inside[at].serial - at).any(n => n != inside[0].serial) {
         continue
       }
@@ -210,9 +212,26 @@ fn plain_hinges(runs: [List<Link>]) -> List<Text> {
   hinges.sorted_by(((swing, _)) => -swing.units).map(((swing, ends)) => "{ends} by {swing}")
 }
 
+// Each item is one number, or a whole stretch. The first link stays, so that a site is left.
+fn draw_skipped(links: [Link], edit rng: random.Rng) -> Ranges {
+  var items = List<Range>()
+  positions = List.filled_by(links.size - 1, at => at + 1)
+  for stretch in positions.chunks_by(at => links[at].serial - at) {
+    numbers = stretch.map(at => Int(links[at].label.number))
+    one = numbers[rng.below(numbers.size)]
+    match rng.below(3) {
+      0 => items.push(Range { first: one, last: one })
+      1 => items.push(Range { first: numbers[0], last: numbers[numbers.size - 1] })
+      else => {}
+    }
+  }
+
+  Ranges { items: items.filter(item => item.first != links[0].label.number) }
+}
+
 type Sorted = neither | first | second
 
-test "runs and hinges are those of the real chain, however it's numbered and listed" (
+test "runs and hinges are those of the real chain, however it's numbered, listed and skipped" (
   seed: u64,
   sorted: Sorted,
 ) {
@@ -220,10 +239,11 @@ test "runs and hinges are those of the real chain, however it's numbered and lis
   links = draw_chain(edit rng)
   first = draw_file(links.filter_map(link => link.first), sorted is :first, edit rng)
   second = draw_file(links.filter_map(link => link.second), sorted is :second, edit rng)
-  sites = copy app_of(first, second).compared.sites
+  skipped = each(Ranges {}, draw_skipped(links, edit rng))
+  sites = copy app_of(first, second, skipped).compared.sites
   compared = Comparison(sites, Thresholds { ..comparison.defaults, min_run: 3 })
 
-  runs = plain_runs(links)
+  runs = plain_runs(links, skipped)
   expect compared.runs.map(run => compared.range_text(run.span.start, run.span.end - 1))
     == runs.sorted_by(run => run[0].label).map(run => "{run[0].label}–{run[run.size - 1].label}")
   expect compared.hinges.map(hinge => {

@@ -6,7 +6,13 @@ import ./ranges { Ranges }
 
 // A label, and the residue that each shape has for it. The chain goes through the sites in order of
 // `place`, and through those of one place in label order.
-pub data Site { label: Label, place: Size, first: Residue?, second: Residue? }
+pub data Site {
+  label: Label,
+  place: Size,
+  first: Residue?,
+  second: Residue?,
+  is_after_cut: Bool,  // Something that has no site lies between this one and the one before it.
+}
 
 // Numbers that neither shape has get sites too, so that a gap shows on the map. Only this many of
 // them do, since a fused protein's numbers may jump by thousands.
@@ -45,11 +51,35 @@ pub fn match_by_label(first: Chain, second: Chain, skipped: Ranges = Ranges {}) 
   order = ChainOrder(first.listed, second.listed)
   given = first.residues.keys() + second.residues.keys()
   labels = axis(given.filter(label => not skipped.has(label.number)), skipped)
-  labels.map(label => Site {
+  left_out = given
+    .filter(label => skipped.has(label.number))
+    .map(label => site_for(label, first, second, order))
+  sites = labels.map(label => site_for(label, first, second, order))
+  List.filled_by(sites.size, at => Site {
+    ..sites[at],
+    is_after_cut: at > 0 and has_cut(sites[at - 1], sites[at], left_out),
+  })
+}
+
+fn site_for(label: Label, first: Chain, second: Chain, order: ChainOrder) -> Site {
+  Site {
     label,
     place: order.place_of(label.number),
     first: first.residues.get(label),
     second: second.residues.get(label),
+    is_after_cut: false,
+  }
+}
+
+// Takes two neighbors on the axes. Their numbers alone wouldn't show a skipped residue 0, or a
+// skipped protein that's fused in between them.
+fn has_cut(before: Site, after: Site, left_out: [Site]) -> Bool {
+  (number, next) = (Int(before.label.number), Int(after.label.number))
+  if next > number + 1 and (number, next) != (-1, 1) { return true }
+
+  left_out.any(site => {
+    before.label < site.label < after.label
+      or (site.is_matched() and before.place < site.place < after.place)
   })
 }
 

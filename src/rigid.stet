@@ -18,9 +18,11 @@ pub spec fn is_rigid(sites: [Site], span: Span, tolerance: Angstroms) -> Bool {
   }
 }
 
-// The chain goes straight through the span, as the axes do.
+// The chain goes straight through the span, as the axes do, and nothing was cut out of it.
 pub spec fn is_unbroken(sites: [Site], span: Span) -> Bool {
-  every at in span.start + 1..span.end { matching.is_next(sites, at - 1, at) }
+  every at in span.start + 1..span.end {
+    matching.is_next(sites, at - 1, at) and not sites[at].is_after_cut
+  }
 }
 
 pub spec fn could_be_run(sites: [Site], span: Span, tolerance: Angstroms) -> Bool {
@@ -126,7 +128,7 @@ fn longest_spans(sites: [Site], tolerance: Angstroms) -> List<Span> {
       }
     }
 
-    if not follows[last] { start = last }
+    if site.is_after_cut or not follows[last] { start = last }
     if sites[start..last + 1].find_last_where(other => not keeps_distance(site, other, tolerance))
         is some(offset) {
       start += offset + 1

@@ -4,12 +4,13 @@ import extra/tui
 import ./app { App }
 import ./comparison { Comparison }
 import ./matching
+import ./ranges { Ranges }
 import ./structure
 import ./view
 
-pub fn app_of(one: [u8], other: [u8]) -> App {
+pub fn app_of(one: [u8], other: [u8], skipped: Ranges = Ranges {}) -> App {
   (first, second) = (structure.read(one, :first, none), structure.read(other, :first, none))
-  sites = matching.match_by_label(first.chain, second.chain)
+  sites = matching.match_by_label(first.chain, second.chain, skipped)
   App(("closed", "open"), Comparison(sites, comparison.defaults))
 }
 
