@@ -2,14 +2,19 @@
 import ./comparison { Comparison, Cutoff, Thresholds, Tolerance }
 import ./contacts { Pair }
 import ./geometry { Angstroms }
+import ./ranges { Ranges }
 import ./rigid { Hinge }
 import ./tiles { Shading }
 import ./viewport { Viewport }
 
 pub type Dialog = closed | help | go_to(typed: Text, is_refused: Bool)
 
+// What the user left out, and how many of either shape's labels that was.
+pub data Skipped { ranges: Ranges = Ranges {}, count: Size = 0 }
+
 pub type App {
   pub readonly titles: (Text, Text),
+  pub readonly skipped: Skipped,
   // The event loop copies the App at each key, so this is shared.
   pub readonly compared: Frozen<Comparison>,
   pub view: Viewport,
@@ -24,8 +29,18 @@ pub type App {
   pub readonly hinge: Size? = none,
 }
 
-pub fn App.new(take titles: (Text, Text), take compared: Comparison) -> App {
-  var app = App { titles, view: Viewport(compared.sites.size), compared: Frozen.of(compared) }
+pub fn App.new(
+  take titles: (Text, Text),
+  take compared: Comparison,
+  take skipped: Skipped = Skipped {},
+) -> App {
+  var app = App {
+    titles,
+    skipped,
+    view: Viewport(compared.sites.size),
+    compared: Frozen.of(compared),
+  }
+
   app.jump_to_patch(:next)
   app
 }

@@ -7,7 +7,7 @@ import ./comparison { Comparison, Thresholds }
 import ./files { Record, fusion, mmcif_of, numbered, pdb_of, records_of }
 import ./geometry { Angstroms, Point }
 import ./ranges { Range, Ranges }
-import ./screens { app_of, render }
+import ./screens { app_of, listed_under, render }
 import ./shapes { Place, bent, straight }
 
 fn by_number(records: [Record]) -> List<Record> { records.sorted_by(record => record.label) }
@@ -22,14 +22,6 @@ fn screen_of(first: [Record], second: [Record], typed: Str = "") -> Text {
   _ = render(edit session, edit app)
   session.send_keys(typed, uses_alt: false)
   render(edit session, edit app).text()
-}
-
-// The items under a heading of the lists, which take the screen's last 32 columns.
-fn listed_under(heading: Str, screen: Str) -> Text {
-  lines = screen.lines().map(line => line.pad_end(100).char_list()[68..].map(c => "{c}").join(""))
-  top = lines.find_where(line => line.starts_with(heading)) else panic("there's no {heading}")
-  items = lines[top + 1..].map(line => line.trim_prefix("▸").trim())
-  items[..items.find_where(item => item.is_empty()) else items.size].join(", ")
 }
 
 fn runs_and_hinges(first: [Record], second: [Record]) -> (Text, Text) {

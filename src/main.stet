@@ -7,10 +7,11 @@ import printf
 import screen_io { ScreenIo }
 import terminal
 import extra/term_ui as ui
-import ./app { App }
+import ./app { App, Skipped }
 import ./comparison { Comparison, Cutoff, RunLength, Thresholds, Tolerance, defaults }
 import ./matching
 import ./numbered_folder
+import ./ranges { Ranges }
 import ./readout
 import ./structure { ChainChoice, Shape }
 import ./view
@@ -23,13 +24,16 @@ data Options {
   second_chain: Text?,  // that chain's name in SECOND, if it differs
   model: Int?,  // the model to read from FIRST (default: the first)
   second_model: Int?,  // the model to read from SECOND (default: the first)
+  skip: Ranges?,  // residue numbers to leave out, as in 1-12,80,1001-1106
   cutoff: Cutoff = defaults.cutoff,  // alpha carbons within this many Å touch
   tolerance: Tolerance = defaults.tolerance,  // how many Å a distance in a rigid run may change
   min_run: RunLength = defaults.min_run,  // the fewest residues in a rigid run
   out: cli.File?,  // the folder that w saves in (default: contactmap-out)
 }
 
-Options is cli.Cli { first as "FIRST", second as "SECOND", out as "--out DIR" }
+Options is cli.Cli {
+  first as "FIRST", second as "SECOND", skip as "--skip RANGES", out as "--out DIR"
+}
 
 claim never uses files except [files.read, numbered_folder.save]
 
@@ -55,14 +59,20 @@ fn load(options: Options) -> App {
     options.second_model,
   )
 
-  sites = matching.match_by_label(first.chain, second.chain)
-  if not sites.any(site => site.is_matched()) {
+  if not first.chain.residues.any((label, _) => second.chain.residues.has(label)) {
     fail Failure { message: "the two shapes have no residue label in common" }
   }
 
+  skip = options.skip else Ranges {}
+  sites = matching.match_by_label(first.chain, second.chain, skip)
+  if not sites.any(site => site.is_matched()) {
+    fail Failure { message: "--skip left none of the labels that the two shapes have in common" }
+  }
+
   titles = (first.title(options.first.text()), second.title(options.second.text()))
+  skipped = Skipped { ranges: skip, count: matching.count_skipped(first.chain, second.chain, skip) }
   Options { cutoff, tolerance, min_run, .. } = options
-  App(titles, Comparison(sites, Thresholds { cutoff, tolerance, min_run }))
+  App(titles, Comparison(sites, Thresholds { cutoff, tolerance, min_run }), skipped)
 }
 
 // Takes over the terminal, runs the view until it ends, and then puts the terminal back.

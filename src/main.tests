@@ -6,6 +6,7 @@ import unix { FakeTerminal }
 import extra/tui
 import ./chain { Label }
 import ./files { Record, numbered, pdb_of, records_of }
+import ./screens { listed_under }
 import ./shapes { straight }
 
 const closed: [u8] = embed "../samples/closed.pdb"
@@ -124,7 +125,7 @@ fn screen_with(options: Str) -> Text {
 // What the terminal showed just before the program left it.
 fn last_screen() -> Text {
   (drawn, _) = Stdout.out.cut_bytes("\x1b[?1049l")
-  var pane = tui.Pane.new(80, 24, 0)
+  var pane = tui.Pane.new(Terminal.columns, Terminal.rows, 0)
   _ = pane.push(drawn)
   pane.frame(0).text()
 }
@@ -287,4 +288,107 @@ test "odd labels, a mutation and an odd file name are saved as they're shown" {
   expect changes.lines()[1..] == ["1\tgained\t-1\tALA\t2\tALA/GLY\t11.400\t3.800"]
   expect residues.ends_with("\n2\tALA/GLY\tboth\t\t\t1\t0\tno\n")
   expect figure.contains(">a&amp;&lt;b&gt;.pdb:A → open.pdb:A<")
+}
+
+fn screen_skipping(ranges: Str, typed: Str) -> Text {
+  Env.arguments = ["closed.pdb", "open.pdb", "--skip", ranges]
+  Terminal.columns = 100
+  Terminal.rows = 30
+  screen_after(typed)
+}
+
+fn saved_rows(name: Str) -> List<Text> {
+  io.read_text("contactmap-out/1/{name}").lines()[1..].map(row => copy row)
+}
+
+test "a skipped tail is gone from the header, the lists and the tables" {
+  screen = screen_skipping("161-177", "w")
+  expect screen.contains("153 matched  17 skipped") and screen.contains("Patches: 11,")
+  expect listed_under("Rigid runs", screen) == "a  3–43, c  45–79, c  85–118, b  120–160"
+  expect listed_under("Hinges", screen) == "118–120 swings 21.0 Å, 43–45 swings 20.3 Å"
+
+  changes = saved_rows("contacts.tsv")
+  expect changes.size == 56 and changes.count(row => row.contains("gained")) == 12
+  expect saved_rows("residues.tsv").size == 160
+}
+
+test "g refuses a skipped label, even after a threshold has changed" {
+  typed = each("", "C", "T") + each("g170\r", "g24 170\r")
+  screen = screen_skipping("161-177", typed)
+  expect screen.contains("labels that are on the map") and screen.contains("17 skipped")
+}
+
+test "skipped items may overlap, come in any order, and go past the chain" {
+  screen = screen_skipping("170-999,1-44,161-175", "w")
+  expect screen.contains("111 matched  61 skipped") and screen.contains("Patches: 5,")
+  expect listed_under("Patches", screen).starts_with("21 lost 101–117 × 122–140, ")
+  expect listed_under("Rigid runs", screen) == "b  45–79, b  85–118, a  120–160"
+}
+
+// Marks the residue at each end of the axes.
+const mark_both_ends = "KKKK LLLL "
+
+test "the axes begin and end at a residue that remains" {
+  _ = screen_skipping("170-999,1-44,161-175", mark_both_ends + "w")
+  marked = saved_rows("residues.tsv").filter(row => row.ends_with("yes"))
+  expect marked.map(row => copy row.cut('\t').0) == ["45", "160"]
+}
+
+test "the cursor steps over a skipped domain, and a hinge spans it" {
+  screen = screen_skipping("120-160", "g24 119\r++++++jw")
+  expect screen.contains("129 matched  41 skipped")
+  expect screen.contains("\nLEU 24 × ALA 161  29.008 Å → 28.992 Å  no contact\n")
+  expect listed_under("Hinges", screen) == "43–45 swings 20.3 Å, 118–165 swings 15.2 Å"
+  expect saved_rows("contacts.tsv").size == 36 and saved_rows("residues.tsv").size == 136
+}
+
+fn give_straight(labels: [Label]) {
+  contents = pdb_of(records_of(labels, straight(labels.size)))
+  io.save("closed.pdb", contents)
+  io.save("open.pdb", contents)
+}
+
+test "the gap before a skipped end goes with it" {
+  give_straight(numbered(1, 20) + numbered(1001, 1020))
+  screen = screen_skipping("1001-1020", mark_both_ends + "w")
+  expect screen.contains("20 matched  20 skipped") and screen.contains("Marked 2: ALA 1, ALA 20\n")
+  expect not screen.cut_text("Marked").0.contains("?")
+  expect not io.read_text("contactmap-out/1/map.svg").contains("<polygon")
+}
+
+test "a skipped number may be negative, and covers its insertion codes" {
+  inserted = ['A', 'B'].map(insertion => Label { number: 12, insertion })
+  give_straight(numbered(-3, -1) + numbered(1, 12) + inserted)
+  screen = screen_skipping("-3--2,12", mark_both_ends)
+  expect screen.contains("12 matched  5 skipped") and screen.contains("Marked 2: ALA -1, ALA 11\n")
+}
+
+test "skipping numbers past the chain changes neither the screen nor the tables" {
+  screen = screen_skipping("500-600", "wx")
+  Env.arguments = ["closed.pdb", "open.pdb"]
+  Stdout.out = []
+  expect screen_after("wx") == screen and screen.contains("170 matched  shading")
+
+  (skipping, plain) = (saved_files(1), saved_files(2))
+  expect skipping[0] == plain[0] and skipping[2] == plain[2]
+}
+
+test "a bad list of ranges is refused, with the option's name" {
+  Env.arguments = [
+    "closed.pdb",
+    "open.pdb",
+    "--skip",
+    each("20-10", "5,", "52A", "tail", "", "--5"),
+  ]
+  expect main() == 2 and Log.lines[0].contains("--skip")
+}
+
+test "--skip is blamed if it leaves no label in common, unless there was none" {
+  had_one = each(true, false)
+  if not had_one {
+    io.save("open.pdb", pdb_of(records_of(numbered(900, 900), straight(1))))
+  }
+
+  Env.arguments = ["closed.pdb", "open.pdb", "--skip", each("3-177", "1-999")]
+  expect main() == 1 and Log.lines[0].contains("--skip left none") == had_one
 }

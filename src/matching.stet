@@ -83,6 +83,12 @@ fn has_cut(before: Site, after: Site, left_out: [Site]) -> Bool {
   })
 }
 
+// A label that both shapes have counts once.
+pub fn count_skipped(first: Chain, second: Chain, skipped: Ranges) -> Size {
+  only_second = second.residues.keys().filter(label => not first.residues.has(label))
+  (first.residues.keys() + only_second).count(label => skipped.has(label.number))
+}
+
 // The order is strict, so no label comes twice.
 spec fn is_ascending(labels: [Label]) -> Bool {
   every later in 0..labels.size {

@@ -65,6 +65,7 @@ fn header(app: App) {
     }
 
     ui.label("{sites.count(site => site.is_matched())} matched")
+    if app.skipped.count > 0 { ui.label("{app.skipped.count} skipped") }
     ui.label(app.shading.title, style: Style { dim: true })
   })
 }
