@@ -18,6 +18,20 @@ fn Entry.indent(self) -> Length {
 
 fn Entry.width(self) -> Length { @indent() + svg.text_width(@words) + gap }
 
+// Breaks the text between words, into as many lines as it needs to fit in `width`.
+pub fn wrapped(text: Str, width: Length) -> List<List<Entry>> {
+  var lines = List<Text>()
+  for word in text.words() {
+    if lines.last() is some(line) and svg.text_width("{line} {word}") <= width {
+      lines[lines.size - 1].add(" {word}")
+    } else {
+      lines.push(word)
+    }
+  }
+
+  lines.map(line => [Entry { words: line }])
+}
+
 pub fn Caption.width(self) -> Length {
   @lines.map(line => line.sum(entry => entry.width())).max() else 0.0
 }

@@ -6,6 +6,7 @@ import ./comparison { Comparison, Thresholds }
 import ./contacts { Change, Pair }
 import ./figure_axes
 import ./plot { Plot }
+import ./ranges { Ranges }
 import ./readout
 import ./svg { Length, Point }
 
@@ -25,21 +26,26 @@ fn blue_opacity(is_enlarged: Bool) -> F64 {
   if is_enlarged { 0.6 } else { 1.0 }
 }
 
-pub fn draw(titles: (Text, Text), compared: Comparison, marks: [Size]) -> Text {
+pub fn draw(
+  titles: (Text, Text),
+  compared: Comparison,
+  marks: [Size],
+  skipped: Ranges = Ranges {},
+) -> Text {
   sites = compared.sites
   names = callouts.names(compared, marks)
   side = max(usual_side, callouts.side_needed(names))
   plot = Plot(margin + figure_axes.width(sites), margin, side, sites.size)
   beside = callouts.arrange(names, plot)
 
-  longest_caption = caption_for(titles, compared.thresholds, is_enlarged: true)
+  longest_caption = caption_for(titles, compared.thresholds, skipped, is_enlarged: true)
   var right_edge = plot.left + plot.side() + figure_axes.overhang(sites)
   for callout in beside { right_edge = max(right_edge, callout.right_edge()) }
   width = max(right_edge, margin + longest_caption.width()) + margin
 
   change_side = max(plot.cell, (width * smallest_change).div(svg.pixels, :up))
   is_enlarged = change_side > plot.cell
-  below = caption_for(titles, compared.thresholds, is_enlarged)
+  below = caption_for(titles, compared.thresholds, skipped, is_enlarged)
   caption_top = plot.top + plot.side() + figure_axes.height + margin
 
   svg.document(width, caption_top + below.height() + margin, [
@@ -59,7 +65,12 @@ pub fn draw(titles: (Text, Text), compared: Comparison, marks: [Size]) -> Text {
   ])
 }
 
-fn caption_for(titles: (Text, Text), thresholds: Thresholds, is_enlarged: Bool) -> Caption {
+fn caption_for(
+  titles: (Text, Text),
+  thresholds: Thresholds,
+  skipped: Ranges,
+  is_enlarged: Bool,
+) -> Caption {
   (cutoff, tolerance) = (readout.short(thresholds.cutoff), readout.short(thresholds.tolerance))
   settings = "Contact cutoff {cutoff}, rigid tolerance {tolerance}, minimum run {thresholds.min_run} residues"
   gained = Entry { words: "contact gained", swatch: [(blue, blue_opacity(is_enlarged))] }
@@ -74,6 +85,12 @@ fn caption_for(titles: (Text, Text), thresholds: Thresholds, is_enlarged: Bool) 
   if is_enlarged {
     words = "both gained and lost, where their enlarged squares overlap"
     lines.push([Entry { words, swatch: lost.swatch + gained.swatch }])
+  }
+
+  // One long line would widen the figure, and so shrink the triangle.
+  if not skipped.items.is_empty() {
+    items = skipped.items.map(item => item.text_with("–")).join(", ")
+    lines += caption.wrapped("Skipped {items}", usual_side)
   }
 
   Caption { lines }

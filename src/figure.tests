@@ -137,3 +137,13 @@ test "an odd or long title reads back whole" {
   expect found.any(shape => shape.words == "{shown.repeat(times)} → b")
   expect spoiled_texts(found).is_empty() and not source.contains("]]>")
 }
+
+test "a long list of skipped items wraps, and doesn't widen the figure" {
+  items = List.filled_by(60, at => "{1000 + 10 * at}-{1005 + 10 * at}")
+  skipped = Ranges.read(items.join(",")) else panic("they're valid")
+  compared = copy sample_app().compared.value
+  found = shapes_in(draw(("one", "other"), compared, [], skipped))
+  words = found.filter(shape => shape.group == "caption").map(shape => copy shape.words).join(" ")
+  expect words.ends_with(" Skipped " + items.join(", ").replace("-", "–"))
+  expect size_of(found).0 == size_of(drawn(compared)).0 and spoiled_texts(found).is_empty()
+}

@@ -392,3 +392,14 @@ test "--skip is blamed if it leaves no label in common, unless there was none" {
   Env.arguments = ["closed.pdb", "open.pdb", "--skip", each("3-177", "1-999")]
   expect main() == 1 and Log.lines[0].contains("--skip left none") == had_one
 }
+
+test "the caption has the skipped items in the order given, even if they cover nothing" {
+  (ranges, words) = each(
+    ("161-177", "Skipped 161–177"),
+    ("170-999,1-44,161-175", "Skipped 170–999, 1–44, 161–175"),
+    ("500-600", "Skipped 500–600"),
+    ("-5--1,80", "Skipped -5–-1, 80"),
+  )
+  _ = screen_skipping(ranges, "w")
+  expect io.read_text("contactmap-out/1/map.svg").contains(">{words}</text>")
+}

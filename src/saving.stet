@@ -8,7 +8,10 @@ import ./tables
 pub fn save(app: App, out: Path) -> Text {
   compared = app.compared.value
   contents = [
-    File { name: "map.svg", contents: figure.draw(app.titles, compared, app.marks) },
+    File {
+      name: "map.svg",
+      contents: figure.draw(app.titles, compared, app.marks, app.skipped.ranges),
+    },
     File { name: "contacts.tsv", contents: tables.of_contacts(compared) },
     File { name: "residues.tsv", contents: tables.of_residues(compared, app.marks) },
   ]
