@@ -1,8 +1,10 @@
 // All that the viewer knows about two shapes, for one choice of thresholds.
+import ./chain { Chain }
 import ./contacts { Contact }
 import ./geometry { Angstroms, Motion }
 import ./matching { Site }
 import ./patches { Patch }
+import ./ranges { Ranges }
 import ./rigid { Hinge, Run }
 
 pub type Cutoff = Angstroms where it > 0, "has to be more than 0"
@@ -149,6 +151,28 @@ pub proof fn a_hinge_skips_no_run(compared: Comparison, hinge: Hinge, run: Run, 
   }
 
   rigid.nothing_interrupts(sites, run.span, site)
+}
+
+// A pair that remains reads just as the pair with its labels does on the whole map.
+pub proof fn skipping_changes_no_pair(
+  first: Chain,
+  second: Chain,
+  skipped: Ranges,
+  a: Site,
+  b: Site,
+  cutoff: Cutoff,
+) {
+  require matching.match_by_label(first, second, skipped).has(a)
+  require matching.match_by_label(first, second, skipped).has(b)
+  claim every whole_a in matching.match_by_label(first, second) {
+    every whole_b in matching.match_by_label(first, second) {
+      if whole_a.label == a.label and whole_b.label == b.label {
+        matching.distances(a, b) == matching.distances(whole_a, whole_b)
+          and contacts.change_between(a, b, cutoff)
+            == contacts.change_between(whole_a, whole_b, cutoff)
+      }
+    }
+  }
 }
 
 pub proof fn rotation_keeps_contacts_and_rigidity(

@@ -70,7 +70,8 @@ fn load(options: Options) -> App {
   }
 
   titles = (first.title(options.first.text()), second.title(options.second.text()))
-  skipped = Skipped { ranges: skip, count: matching.count_skipped(first.chain, second.chain, skip) }
+  (_, left_out) = matching.split_labels(first.chain, second.chain, skip)
+  skipped = Skipped { ranges: skip, count: left_out.size }
   Options { cutoff, tolerance, min_run, .. } = options
   App(titles, Comparison(sites, Thresholds { cutoff, tolerance, min_run }), skipped)
 }

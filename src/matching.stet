@@ -35,6 +35,12 @@ pub fn match_by_label(first: Chain, second: Chain, skipped: Ranges = Ranges {}) 
 
   claim is_ascending(result.map(site => site.label))
 
+  // A skipped number takes no room, and nor does a gap that only led to one.
+  claim every site in result { not skipped.has(site.label.number) }
+  claim every at, site in result {
+    if at == 0 or at == result.size - 1 { site.first is not none or site.second is not none }
+  }
+
   // Otherwise a rigid run could cross a stretch that both shapes lack.
   claim every at in 1..result.size {
     if result[at - 1].first is not none or result[at - 1].second is not none {
@@ -48,45 +54,105 @@ pub fn match_by_label(first: Chain, second: Chain, skipped: Ranges = Ranges {}) 
     }
   }
 
-  order = ChainOrder(first.listed, second.listed)
-  given = first.residues.keys() + second.residues.keys()
-  labels = axis(given.filter(label => not skipped.has(label.number)), skipped)
-  left_out = given
-    .filter(label => skipped.has(label.number))
-    .map(label => site_for(label, first, second, order))
-  sites = labels.map(label => site_for(label, first, second, order))
-  List.filled_by(sites.size, at => Site {
-    ..sites[at],
-    is_after_cut: at > 0 and has_cut(sites[at - 1], sites[at], left_out),
-  })
-}
+  // Or it could cross a skipped stretch. No other run is cut short.
+  spec whole_order = ChainOrder(first.listed, second.listed)
+  claim every at in 1..result.size {
+    (before, after) = (result[at - 1].label, result[at].label)
+    is_separated = any gone in split_labels(first, second, skipped).1 {
+      separates(gone, before, after, first, second, whole_order)
+    }
 
-fn site_for(label: Label, first: Chain, second: Chain, order: ChainOrder) -> Site {
-  Site {
-    label,
-    place: order.place_of(label.number),
-    first: first.residues.get(label),
-    second: second.residues.get(label),
-    is_after_cut: false,
+    result[at].is_after_cut == (jumps(before, after) or is_separated)
   }
+
+  order = ChainOrder(first.listed, second.listed)
+  (remaining, left_out) = split_labels(first, second, skipped)
+  labels = axis(remaining, skipped)
+  cuts = find_cuts(labels, left_out, first, second, order)
+  sites = List.filled_by(labels.size, at => Site {
+    label: labels[at],
+    place: order.place_of(labels[at].number),
+    first: first.residues.get(labels[at]),
+    second: second.residues.get(labels[at]),
+    is_after_cut: cuts[at],
+  })
+
+  prove sites.map(site => site.label) == labels
+  sites
 }
 
-// Takes two neighbors on the axes. Their numbers alone wouldn't show a skipped residue 0, or a
-// skipped protein that's fused in between them.
-fn has_cut(before: Site, after: Site, left_out: [Site]) -> Bool {
-  (number, next) = (Int(before.label.number), Int(after.label.number))
-  if next > number + 1 and (number, next) != (-1, 1) { return true }
+// Returns the labels of either shape that remain, and those that are skipped, once each.
+pub fn split_labels(first: Chain, second: Chain, skipped: Ranges) -> (List<Label>, List<Label>) {
+  claim every label: Label {
+    is_given = first.residues.has(label) or second.residues.has(label)
+    result.0.has(label) == (is_given and not skipped.has(label.number))
+      and result.1.has(label) == (is_given and skipped.has(label.number))
+  }
 
-  left_out.any(site => {
-    before.label < site.label < after.label
-      or (site.is_matched() and before.place < site.place < after.place)
+  given =
+    first.residues.keys() + second.residues.keys().filter(label => not first.residues.has(label))
+  (
+    given.filter(label => not skipped.has(label.number)),
+    given.filter(label => skipped.has(label.number)),
+  )
+}
+
+// Says for each label whether something is cut out between it and the one before it. The numbers
+// alone wouldn't show a skipped residue 0, or a skipped protein that's fused in between them.
+fn find_cuts(
+  labels: [Label],
+  left_out: [Label],
+  first: Chain,
+  second: Chain,
+  order: ChainOrder,
+) -> List<Bool> {
+  claim result.size == labels.size
+  claim every at in 1..labels.size {
+    result[at]
+      == (jumps(labels[at - 1], labels[at]) or any gone in left_out {
+        separates(gone, labels[at - 1], labels[at], first, second, order)
+      })
+  }
+
+  along_chain = left_out
+    .filter(gone => first.residues.has(gone) and second.residues.has(gone))
+    .map(gone => (order.place_of(gone.number), gone))
+  List.filled_by(labels.size, at => {
+    if at == 0 { return false }
+    (before, after) = (labels[at - 1], labels[at])
+    from = (order.place_of(before.number), before)
+    to = (order.place_of(after.number), after)
+    (after.number > Int(before.number) + 1 and (before.number, after.number) != (-1, 1))
+      or left_out.any(gone => before < gone < after)
+      or along_chain.any(gone => from < gone < to)
   })
 }
 
-// A label that both shapes have counts once.
-pub fn count_skipped(first: Chain, second: Chain, skipped: Ranges) -> Size {
-  only_second = second.residues.keys().filter(label => not first.residues.has(label))
-  (first.residues.keys() + only_second).count(label => skipped.has(label.number))
+spec fn jumps(before: Label, after: Label) -> Bool {
+  after.number > Int(before.number) + 1 and not (before.number == -1 and after.number == 1)
+}
+
+// It's between them on the axes, or both shapes have it, and it's between them along the chain.
+spec fn separates(
+  gone: Label,
+  before: Label,
+  after: Label,
+  first: Chain,
+  second: Chain,
+  order: ChainOrder,
+) -> Bool {
+  opaque
+
+  (precedes(before, gone) and precedes(gone, after))
+    or (first.residues.has(gone)
+      and second.residues.has(gone)
+      and leads_to(before, gone, order)
+      and leads_to(gone, after, order))
+}
+
+spec fn leads_to(a: Label, b: Label, order: ChainOrder) -> Bool {
+  (from, to) = (order.place_of(a.number), order.place_of(b.number))
+  from < to or (from == to and precedes(a, b))
 }
 
 // The order is strict, so no label comes twice.
@@ -117,29 +183,22 @@ spec fn hides_no_code(label: Label, next: Label) -> Bool {
 // Puts the labels in order, once each, and fills the gaps between them with numbers that aren't
 // skipped.
 fn axis(given: [Label], skipped: Ranges = Ranges {}) -> List<Label> {
+  proved require every label in given { not skipped.has(label.number) }
   claim every label in given { result.has(label) }
+  claim every label in result { not skipped.has(label.number) }
+  claim result.is_empty() or (given.has(result[0]) and given.has(result[result.size - 1]))
   claim is_ascending(result) and shows_gaps(result, given, skipped)
 
   var labels = List<Label>()
   sorted = given.sorted()
   for at, label in sorted {
     invariant labels.last() == sorted[..at].last()
+    invariant is_ascending(labels)
+    invariant shows_gaps(labels, given, skipped)
 
     if labels.last() is some(previous) {
       if previous == label { continue }
-      var number = Int(previous.number)
-      for _ in 0..widest_gap {
-        invariant labels.last() is some(last)
-          and last.number <= number
-          and hides_no_number(last.number, number + 1, skipped)
-        invariant is_ascending(labels) and shows_gaps(labels, given, skipped)
-
-        number = skipped.first_outside(number + 1, label.number) else break
-
-        // Most files go straight from -1 to 1.
-        if number != 0 { labels.push(Label { number: i32(number) }) }
-      }
-
+      labels += gap_between(previous.number, label.number, skipped)
       if inserted_after(label) is some(missing) and previous < missing { labels.push(missing) }
     }
 
@@ -147,6 +206,34 @@ fn axis(given: [Label], skipped: Ranges = Ranges {}) -> List<Label> {
   }
 
   labels
+}
+
+fn gap_between(previous: i32, next: i32, skipped: Ranges) -> List<Label> {
+  claim is_ascending(result)
+  claim every label in result {
+    previous < label.number < next and label.insertion == ' ' and not skipped.has(label.number)
+  }
+
+  claim every at in 1..result.size {
+    hides_no_number(result[at - 1].number, result[at].number, skipped)
+  }
+
+  claim hides_no_number(previous, result.first()?.number else next, skipped)
+
+  var gap = List<Label>(), number = Int(previous)
+  for tried in 0..widest_gap {
+    invariant previous <= number and every label in gap { label.number <= number }
+    invariant if gap.is_empty() { tried == 0 or (tried == 1 and number == 0) }
+    invariant hides_no_number(gap.last()?.number else previous, number + 1, skipped)
+    invariant if gap.first() is some(start) { hides_no_number(previous, start.number, skipped) }
+
+    number = skipped.first_outside(number + 1, next) else break
+
+    // Most files go straight from -1 to 1.
+    if number != 0 { gap.push(Label { number: i32(number) }) }
+  }
+
+  gap
 }
 
 // 52C comes after 52B, and 52A after 52.

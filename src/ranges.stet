@@ -41,13 +41,22 @@ fn parse_number(text: Str) -> Int? {
   if text.starts_with("+") { none } else { text.to_int() }
 }
 
-pub fn Ranges.has(self, number: Int) -> Bool { @item_with(number) is not none }
+pub fn Ranges.has(self, number: Int) -> Bool {
+  claim result == any item in @items { item.first <= number <= item.last }
+
+  @item_with(number) is not none
+}
 
 // The lowest number from `start` up to `end`, without `end`, that no item has. It jumps over an
 // item at once, since one may have billions.
 pub fn Ranges.first_outside(self, start: Int, end: Int) -> Int? {
+  claim if result is some(found) { start <= found < end and not @has(found) }
+  claim every passed in start..(result else end) { @has(passed) }
+
   var number = start
   while number < end {
+    invariant start <= number and every passed in start..number { @has(passed) }
+
     item = @item_with(number) else return number
     number = min(item.last, end) + 1
   }
