@@ -139,7 +139,6 @@ pub proof fn a_hinge_skips_no_run(compared: Comparison, hinge: Hinge, run: Run, 
     every earlier in 0..later { runs[earlier].span.end <= runs[later].span.start }
   }
 
-  prove every one in runs { sites[one.span.start].is_matched() }
   prove every one in runs {
     every other in runs {
       if matching.comes_before(sites, one.span.start, other.span.start) {

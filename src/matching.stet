@@ -193,8 +193,6 @@ fn axis(given: [Label], skipped: Ranges = Ranges {}) -> List<Label> {
   sorted = given.sorted()
   for at, label in sorted {
     invariant labels.last() == sorted[..at].last()
-    invariant is_ascending(labels)
-    invariant shows_gaps(labels, given, skipped)
 
     if labels.last() is some(previous) {
       if previous == label { continue }

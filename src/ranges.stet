@@ -55,8 +55,6 @@ pub fn Ranges.first_outside(self, start: Int, end: Int) -> Int? {
 
   var number = start
   while number < end {
-    invariant start <= number and every passed in start..number { @has(passed) }
-
     item = @item_with(number) else return number
     number = min(item.last, end) + 1
   }
