@@ -373,6 +373,20 @@ test "skipping numbers past the chain changes neither the screen nor the tables"
   expect skipping[0] == plain[0] and skipping[2] == plain[2]
 }
 
+test "a single residue that remains can be viewed and saved" {
+  screen = screen_skipping("1-23,25-177", "jl+n\rbrvsCT w")
+  expect screen.contains("1 matched  176 skipped") and saved_rows("contacts.tsv").is_empty()
+  expect saved_rows("residues.tsv") == ["24\tLEU\tboth\t\t\t0\t0\tyes"]
+}
+
+test "a modified residue stays, even if both its neighbors are skipped" {
+  var records = records_of(numbered(1, 20), straight(20))
+  records[9].is_modified = true
+  io.save("closed.pdb", pdb_of(records))
+  io.save("open.pdb", pdb_of(records))
+  expect screen_skipping("9,11", "g10\r").contains("\nMSE 10\n")
+}
+
 test "a bad list of ranges is refused, with the option's name" {
   Env.arguments = [
     "closed.pdb",

@@ -2,7 +2,6 @@
 import exec
 import io
 import net
-import settings
 import tasks
 import extra/tui
 
@@ -18,8 +17,8 @@ fn wait_for(terminal: net.Conn, edit screen: tui.Pane, text: Str) {
 }
 
 // Each step has keys to type, and text that has to appear after them.
-fn drive(first: [u8], second: [u8], steps: [(Str, Str)]) {
-  program = settings.program("PROGRAM") else panic("PROGRAM isn't set")
+fn drive(first: [u8], second: [u8], steps: [(Str, Str)], skips_fusion: Bool = false) {
+  program = Env.get("PROGRAM") else panic("PROGRAM isn't set")
   options = exec.Start {
     input: :terminal,
     output: :terminal,
@@ -30,7 +29,13 @@ fn drive(first: [u8], second: [u8], steps: [(Str, Str)]) {
 
   io.save("first", first)
   io.save("second", second)
-  :started(child) = exec.start("{program} first second", options) else panic("it didn't start")
+  started = if skips_fusion {
+    exec.start("{program} first second --skip 9001-10000", options)
+  } else {
+    exec.start("{program} first second", options)
+  }
+
+  :started(child) = started else panic("it didn't start")
   terminal = Exec.stream(child, :input) else panic("it has no terminal")
   var screen = tui.Pane.new(80, 24, 0)
   for (keys, text) in steps {
@@ -97,4 +102,15 @@ fn main() {
   if changes_saved("contactmap-out/1") != 92 { panic("the samples have 92 changes") }
   drive(still, long_chain(2500), [("", "5000 matched"), ("w", "Saved contactmap-out/2")])
   if changes_saved("contactmap-out/2") == 0 { panic("the long chain has changes") }
+
+  without = [("", "4000 matched  1000 skipped"), ("b", "ALA 1500 × ALA 1501"), ("w", "Saved")]
+  drive(
+    long_chain(5000, is_fusion: true),
+    long_chain(2500, is_fusion: true),
+    without,
+    skips_fusion: true,
+  )
+  if not io.read_text("contactmap-out/3/map.svg").contains("Skipped 9001–10000") {
+    panic("the caption says what was skipped")
+  }
 }
