@@ -40,7 +40,7 @@
 - When a tile covers several pairs, it shows a contact in any of them, and is shaded by one near its middle. It's drawn as missing only if all of them are. The cursor is still on one exact pair, which the axes describe at its row and column. Elsewhere they describe a tile's first residue.
 - A label that the window is too narrow for is left off the axes, and never cut short.
 - The map starts in symbols if the terminal has fewer than 256 colors. The lists beside it need 64 columns, or more if they have to widen for long labels.
-- A save covers the whole chain, with the thresholds and marks in use. Zoom, cursor, shading, symbols and window size make no difference to its bytes.
+- A save covers all of the chain that isn't skipped, with the thresholds and marks in use. Zoom, cursor, shading, symbols and window size make no difference to its bytes.
 - A save that fails leaves no part of itself, and the viewer carries on. `Saved DIR/N`, or `Not saved:` and why, covers the screen's last line until the next key, and wraps if it's long.
 - In the figure, no text overlaps other text or is cut off, and every gained or lost square is visible at a width of 1,000 pixels.
 - A long list of skipped items wraps in the caption, between items. A range of one number, such as `5-5`, is written as `5`.

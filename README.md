@@ -5,6 +5,7 @@ A full-screen terminal viewer for two shapes of one protein chain. It plots ever
     stet build
     tmp/main samples/closed.pdb samples/open.pdb
     tmp/main samples/closed.pdb samples/open.pdb --chain A --cutoff 10 --tolerance 1.5
+    tmp/main samples/closed.pdb samples/open.pdb --skip 161-177
 
 Each file is PDB or mmCIF, and `--help` lists the options. The samples are a made-up protein with a lid that opens and a tail that folds in.
 
@@ -31,12 +32,19 @@ The axes are in label order, but runs and hinges follow the chain. So with a fus
 
 A chain of 5,000 residues takes about half a second to load or to change a threshold. That grows with the square of the length, to about 25 seconds for 35,000.
 
+## Leaving residues out
+`--skip RANGES` leaves a floppy tail or a fused protein off the map, as in `--skip 1-12,80,1001-1106`. Each item is a residue number, or a range with both ends included. Numbers may be negative, as in `-5--1`, and each covers its insertion codes. Items may overlap, come in any order, and cover numbers that neither shape has.
+
+Skipped numbers take no room on the axes, and are in no list or table. Patches, runs, pieces and hinges are worked out for what remains. A run ends wherever a part of the chain is skipped, but a patch or a hinge may reach across it. The header says how many of either shape's labels were skipped, and the figure's caption lists the items.
+
+The program exits with 2 for an empty or malformed item or a range that goes backwards, and with 1 if no label in common remains.
+
 ## Saving
-`w` saves three files into a new folder `DIR/N`, where N is the lowest number from 1 that names nothing there. DIR is `contactmap-out`, unless you give `--out DIR`. A save covers the whole chain, with the thresholds and marks in use.
+`w` saves three files into a new folder `DIR/N`, where N is the lowest number from 1 that names nothing there. DIR is `contactmap-out`, unless you give `--out DIR`. A save covers all of the chain that isn't skipped, with the thresholds and marks in use.
 
 - **map.svg** is the triangle on white, with the runs along its axes, the hinges and marked residues named beside its diagonal, and a caption. Each gained or lost square has its cursor line as a tooltip, and is at least 3 pixels wide when the figure is 1,000. That enlarges them once a chain has more than about 250 residues, and then it's purple where blue and orange overlap.
 - **contacts.tsv** has a row for each gained or lost contact, by patch and then in the axes' order: `patch change label1 name1 label2 name2 first second`. The last two are its distance in each shape.
-- **residues.tsv** has a row for each label of either shape: `label name in piece hinge gained lost marked`. `in` is `both`, `first` or `second`. A hinge covers its two ends and the residues between them along the chain. `hinge`, `gained` and `lost` are empty unless both shapes have the residue.
+- **residues.tsv** has a row for each label of either shape that isn't skipped: `label name in piece hinge gained lost marked`. `in` is `both`, `first` or `second`. A hinge covers its two ends and the residues between them along the chain. `hinge`, `gained` and `lost` are empty unless both shapes have the residue.
 
 Patches and hinges are numbered from 1, as they're listed on screen.
 
@@ -53,17 +61,19 @@ Saving 5,000 residues takes under a quarter of a second at the usual cutoff. It 
 - An input can't be read through a link that's inside DIR and leads out of it, as may happen with `--out .`. Give its real path, or another DIR.
 
 ## What's proved
-The proofs begin with the atoms that were parsed from a file, once the ligands are left out, and end with the tiles that are to be drawn, and the squares and rows that are to be saved. Coordinates are rounded to nine decimals, and distances to 0.001 Å. What's said of contacts, patches, runs and hinges holds at the thresholds in use, even after a key has changed them. The proofs take the chain's order as given. Working it out from the files is only tested.
+The proofs begin with the atoms that were parsed from a file, once the ligands are left out, and end with the tiles that are to be drawn, and the squares and rows that are to be saved. Coordinates are rounded to nine decimals, and distances to 0.001 Å. What's said of contacts, patches, runs and hinges holds at the thresholds in use, even after a key has changed them. The proofs take the chain's order as given. Working it out from the files is only tested. What's said of the map and the saved files is about the residues that aren't skipped.
 
 | Proved | Where the proof stops, and tests take over |
 |-|-|
 | A chain that's accepted has every residue of the chosen chain and model, under its own label, and no others. | Which records are ligands, which chain and model the options choose, which alternate place is used, and when a file is refused. |
-| Residues are paired only by equal labels. Every label of either shape has one place on the axes, in order. A jump in the numbers, other than from -1 to 1, leaves a missing stretch, and so does a skipped insertion code, as from 52A to 52C. | How wide that stretch is, that there's none anywhere else, and the numbers that are printed on the axes. |
+| Residues are paired only by equal labels. Every label of either shape that isn't skipped has one place on the axes, in order. A jump in the numbers leaves a missing stretch, unless it passes only 0 and skipped numbers. So does a missing insertion code, as from 52A to 52C. | How wide that stretch is, that there's none anywhere else, and the numbers that are printed on the axes. |
+| A skipped number has no place on the axes, and so is in no contact, patch or run. The axes begin and end at a residue that remains. A pair that remains has the same distances as without `--skip`, and is gained, lost or kept just the same. | Reading the option, that residues.tsv and `g` have only what's on the axes, the header's counts and the caption. |
+| Between neighbors on the axes, the chain counts as cut exactly when their numbers jump, other than from -1 to 1, or a skipped label is between theirs, or a skipped residue that both shapes have is between them along the chain. No run crosses a cut. | |
 | A pair is gained or lost exactly when its distance crosses the cutoff and moves by more than 0.004 Å. Of the pairs that both shapes have, each that touches in either is listed once, and nothing else is. So a missing residue is never in a gained, lost or kept contact. | That the options and keys set the thresholds that you asked for. |
 | Every gained or lost contact is in a patch, and no other pair is. | Which pairs share a patch, whether it's called gained or lost, and that the keys reach every patch. |
 | At any zoom, a tile in view is marked with a gain or a loss exactly when one of its pairs has one. | Which tiles are in view, the color or symbol that's drawn for one, and the shading of the other tiles. |
 | A distance is the true one to the nearest 0.001 Å. Rotating and shifting either shape changes no distance, no contact, and not whether any stretch is rigid, if the new coordinates need no rounding. | That the chosen runs and the rest of the screen stay the same, and rotations that need rounding. |
-| In a run that's called rigid, both shapes have every residue, and every pair's distance stays within the tolerance. It's one unbroken stretch of the chain, among the residues that both shapes have. Runs are at least the minimum length and don't overlap, and every rigid stretch of that length that's unbroken both on the axes and along the chain overlaps one. | That the longest runs are the ones chosen, which is tested against a full search. |
+| In a run that's called rigid, both shapes have every residue, and every pair's distance stays within the tolerance. It's one unbroken stretch of the chain, among the residues that both shapes have. Runs are at least the minimum length and don't overlap, and every rigid stretch of that length that's uncut, and unbroken both on the axes and along the chain, overlaps one. | That the longest runs are the ones chosen, which is tested against a full search. |
 | Runs are in one piece only if every distance between them stays within the tolerance. A run is in a later piece only if that fails for some run of each earlier piece. No two pieces have the same letter for the band. | The pieces' full names, and where the letters are drawn. |
 | There's a hinge between runs that are consecutive along the chain exactly when some distance between them changes by more than twice the tolerance, and nowhere else. Its swing is the largest such change. It goes from the earlier run's last residue to the later run's first, and the chain passes through no run in between. | The order of hinges that swing equally, and how hinges are listed and jumped to. |
 | If the residues that both shapes have are in the same places, nothing is gained or lost, there's no hinge, and all runs are in one piece. | |
@@ -74,6 +84,6 @@ The proofs begin with the atoms that were parsed from a file, once the ligands a
 | The only calls that change the disk make folders, save under names that are free, remove an empty folder, or remove the folder that the same save made. So no file that was there is changed or removed. | Which number is chosen, and that a failed save is removed. |
 
 ## What's only tested
-Besides the right-hand column: parsing files, and all of the screen and its keys. Each option is tested through the whole program. Every number on the axes, both bands and every change, even under the cursor, are checked on generated screens, for a chain with negative numbers, insertion codes and a wide gap. Runs and hinges are checked against a full search on generated chains, whose stretches are numbered in any order. That shuffling a file's records leaves its residues and their places the same is tested too. Saving is tested with each of the disk's calls failing in turn, and with several saves at once. The tests use made-up structures, and none from the Protein Data Bank.
+Besides the right-hand column: parsing files, and all of the screen and its keys. Each option is tested through the whole program. Every number on the axes, both bands and every change, even under the cursor, are checked on generated screens, for a chain with negative numbers, insertion codes and a wide gap. Runs and hinges are checked against a full search on generated chains, whose stretches are numbered in any order, with and without some skipped. That shuffling a file's records leaves its residues and their places the same is tested too. Saving is tested with each of the disk's calls failing in turn, and with several saves at once. The tests use made-up structures, and none from the Protein Data Bank.
 
 Indexes and arithmetic that aren't proved safe are checked at run time. It isn't proved that the program never panics.
