@@ -15,7 +15,12 @@ fn sites_left(first: Str, second: Str, skipped: Str) -> List<Site> {
 
 // A residue's number decides its place, so nothing moves between two of these.
 fn straight_chain(numbers: Str) -> Chain {
-  labels = ranges_of(numbers).items.flat_map(item => numbered(item.first, item.last))
+  items = ranges_of(numbers).items
+
+  // A thorough run varies the tables' rows, and would ask for billions of residues.
+  if items.any(item => i128(item.last) - item.first > 10_000) { panic("the chain is too long") }
+
+  labels = items.flat_map(item => numbered(item.first, item.last))
   places = labels.map(label => (3.8 * F64(label.number % 10_000), 0.0, 0.0))
   structure.read(mmcif_of(records_of(labels, places)), :first, none).chain
 }
