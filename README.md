@@ -61,27 +61,33 @@ Saving 5,000 residues takes under a quarter of a second at the usual cutoff. It 
 - An input can't be read through a link that's inside DIR and leads out of it, as may happen with `--out .`. Give its real path, or another DIR.
 
 ## What's proved
-The proofs begin with the atoms that were parsed from a file, once the ligands are left out, and end with the tiles that are to be drawn, and the squares and rows that are to be saved. Coordinates are rounded to nine decimals, and distances to 0.001 Å. What's said of contacts, patches, runs and hinges holds at the thresholds in use, even after a key has changed them. The proofs take the chain's order as given. Working it out from the files is only tested. What's said of the map and the saved files is about the residues that aren't skipped.
+The proofs cover the comparison itself, for the residues that aren't skipped and at the thresholds in use, even after a key has changed them. Coordinates are rounded to nine decimals, and distances to 0.001 Å.
+
+Every rule below relies on three jobs that are only tested:
+
+- **Reading the files.** That includes telling modified residues from ligands, and choosing among a residue's alternate places. A mistake there can drop a residue or show a false change, and REVIEWS.md has cases of both.
+- **Working out the chain's order.** Where that's wrong, as in the first two limits above, a run may cross a break in the chain, and a hinge may name the wrong residues.
+- **Showing the results,** on the screen and in the saved files.
 
 | Proved | Where the proof stops, and tests take over |
 |-|-|
-| A chain that's accepted has every residue of the chosen chain and model, under its own label, and no others. | Which records are ligands, which chain and model the options choose, which alternate place is used, and when a file is refused. |
+| Every residue that was read from the chosen chain and model is kept, under its own label, and no other is. | Which chain and model the options choose, and when a file is refused. |
 | Residues are paired only by equal labels. Every label of either shape that isn't skipped has one place on the axes, in order. A jump in the numbers leaves a missing stretch, unless it passes only 0 and skipped numbers. So does a missing insertion code, as from 52A to 52C. | How wide that stretch is, that there's none anywhere else, and the numbers that are printed on the axes. |
 | A skipped number has no place on the axes, and so is in no contact, patch or run. The axes begin and end at a residue that remains. A pair that remains has the same distances as without `--skip`, and is gained, lost or kept just the same. | Reading the option, that residues.tsv and `g` have only what's on the axes, the header's counts and the caption. |
-| Between neighbors on the axes, the chain counts as cut exactly when their numbers jump, other than from -1 to 1, or a skipped label is between theirs, or a skipped residue that both shapes have is between them along the chain. No run crosses a cut. | |
+| No run crosses a break. A break is a jump in the numbers other than from -1 to 1, a skipped residue in label order, or a skipped residue along the chain if both shapes have it. | |
 | A pair is gained or lost exactly when its distance crosses the cutoff and moves by more than 0.004 Å. Of the pairs that both shapes have, each that touches in either is listed once, and nothing else is. So a missing residue is never in a gained, lost or kept contact. | That the options and keys set the thresholds that you asked for. |
-| Every gained or lost contact is in a patch, and no other pair is. | Which pairs share a patch, whether it's called gained or lost, and that the keys reach every patch. |
-| At any zoom, a tile in view is marked with a gain or a loss exactly when one of its pairs has one. | Which tiles are in view, the color or symbol that's drawn for one, and the shading of the other tiles. |
-| A distance is the true one to the nearest 0.001 Å. Rotating and shifting either shape changes no distance, no contact, and not whether any stretch is rigid, if the new coordinates need no rounding. | That the chosen runs and the rest of the screen stay the same, and rotations that need rounding. |
-| In a run that's called rigid, both shapes have every residue, and every pair's distance stays within the tolerance. It's one unbroken stretch of the chain, among the residues that both shapes have. Runs are at least the minimum length and don't overlap, and every rigid stretch of that length that's uncut, and unbroken both on the axes and along the chain, overlaps one. | That the longest runs are the ones chosen, which is tested against a full search. |
+| Every gained or lost contact is in a patch, and no other pair is. | Which pairs share a patch, that none is counted twice, whether a patch is called gained or lost, its residues that are worth labeling, and that the keys reach every patch. |
+| At any zoom, a tile (one square of the map on screen) is marked with a gain or a loss exactly when one of the pairs that it covers has one. | Which tiles are in view, the color or symbol that's drawn for one, and the shading of the other tiles. |
+| A distance is the true one to the nearest 0.001 Å. Rotating and shifting either shape leaves the distances, the contacts and the rigid stretches the same, if the new coordinates need no rounding. | That the chosen runs and the rest of the screen stay the same, and rotations that need rounding, as nearly all do. |
+| In a run that's called rigid, both shapes have every residue, and every pair's distance stays within the tolerance. It's one unbroken stretch of the chain, among the residues that both shapes have. Runs are at least the minimum length and don't overlap. No stretch outside them could have been a run by these rules. | That the longest runs are the ones chosen, which is tested against a full search. |
 | Runs are in one piece only if every distance between them stays within the tolerance. A run is in a later piece only if that fails for some run of each earlier piece. No two pieces have the same letter for the band. | The pieces' full names, and where the letters are drawn. |
-| There's a hinge between runs that are consecutive along the chain exactly when some distance between them changes by more than twice the tolerance, and nowhere else. Its swing is the largest such change. It goes from the earlier run's last residue to the later run's first, and the chain passes through no run in between. | The order of hinges that swing equally, and how hinges are listed and jumped to. |
+| There's a hinge between runs that are consecutive along the chain exactly when some distance between them changes by more than twice the tolerance, and nowhere else. Its swing is the largest such change. It goes from the earlier run's last residue to the later run's first, and the chain passes through no run in between. | That no hinge is listed twice, the order of hinges that swing equally, and how hinges are listed and jumped to. |
 | If the residues that both shapes have are in the same places, nothing is gained or lost, there's no hinge, and all runs are in one piece. | |
 | Each gained or lost contact gets exactly one row of contacts.tsv, under a patch that has it, and no other pair gets one. | The rows' order, and writing their labels, names and distances. |
-| The squares for each kind of contact are one for each contact of that kind, and no others. Each covers its own pair's place, however it's enlarged. | Their colors, sizes and tooltips, and writing them into the figure. |
-| A residue's `gained` and `lost` count exactly its contacts of that kind. It's given a hinge exactly when one covers it, and that's one that does. | Writing those into residues.tsv, leaving them empty, and its other columns. |
-| The heights chosen for the names beside the diagonal are at least a line apart, and within the triangle's height. | That no other text overlaps or is cut off, which goes by generous guesses at a font's widths. |
-| The only calls that change the disk make folders, save under names that are free, remove an empty folder, or remove the folder that the same save made. So no file that was there is changed or removed. | Which number is chosen, and that a failed save is removed. |
+| In the figure, each gained, lost or kept contact gets one square of its kind, and no other pair gets one. Each square covers its own pair's place, however it's enlarged. | Their colors, sizes and tooltips, and writing them into the figure. |
+| A residue's `gained` and `lost` count exactly its contacts of that kind. Its `hinge` is one that covers it, and is empty only if none does. | Writing those into residues.tsv, leaving them empty, and its other columns. |
+| The names beside the figure's diagonal are placed at least a line apart, between the triangle's top and bottom. | That no other text overlaps or is cut off, which goes by generous guesses at a font's widths. |
+| No file that was already there is changed or removed. The program only makes folders, saves under names that are free, and removes an empty folder or the one that the same save made. | Which number is chosen, and that a failed save is removed. |
 
 ## What's only tested
 Besides the right-hand column: parsing files, and all of the screen and its keys. Each option is tested through the whole program. Every number on the axes, both bands and every change, even under the cursor, are checked on generated screens, for a chain with negative numbers, insertion codes and a wide gap. Runs and hinges are checked against a full search on generated chains, whose stretches are numbered in any order, with and without some skipped. That shuffling a file's records leaves its residues and their places the same is tested too. Saving is tested with each of the disk's calls failing in turn, and with several saves at once. The tests use made-up structures, and none from the Protein Data Bank.
