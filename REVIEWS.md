@@ -45,3 +45,42 @@ All of it was through the built program, in tmux.
 - 5,000 noisy residues loaded in under a second and saved in under a second, even at 20 Å or with 2,500 skipped items. Two of a file's 2,000 models loaded in 1.5 seconds.
 
 I read the figure as XML, and didn't see it drawn. Every structure was made up.
+
+## 2027-01-07, a second review, of 0c56bbb
+Three more bugs. The code is as it was for the review above, and so are the conventions for inputs. The *samples* are closed and then open.
+
+### Bugs, worst first
+**1. A ligand or an ion that isn't marked HETATM counts as a residue, and its contacts are reported as lost.** There's no warning.
+- *Input.* Both files have residues 1–20, then TER, and then an ATOM alpha carbon for SAH 21 of the same chain. It's at (19, 6, 0) in the first and (19, 40, 0) in the second, so at least 57 Å from residue 20.
+- *Right answer.* `20 matched`, no patch, and the run `a 1–20`. NOTES.md says that ions and ligands don't count, wherever TER is. The program gives this answer if the record is a HETATM.
+- *What it did.* `21 matched` and the patch `3 lost 4–6 × 21`, with `SAH 21` first among the residues worth labeling. `w` saves the three losses. The first file against itself gives the run `a 1–21`.
+- *Likewise* for an ion in that place, as an ATOM named `CA` with the residue name `CA2+` and no element. And likewise for an mmCIF table with no `group_PDB` column, where SAH 301 has a `label_asym_id` of its own and `.` for its `label_seq_id`.
+
+**2. In symbols, the closest zoom's distances run together and read as other numbers.** Symbols are the default in a terminal with few colors.
+- *Input.* The samples at 80×24. Press `s`, zoom all the way in, and go to `120 164`.
+- *Right answer.* From the cursor rightward, the second shape's distances can be read as 10, 9.4, 9.7, 8.3 and 9.7. README.md says that this zoom prints both distances of each pair.
+- *What it did.* It prints `10.9.4.9.7.8.3.9.7`, so the cursor's 10.135 Å reads as 10.9. Row 162 ends with `10.8.5`.
+
+**3. Refusing a trajectory that has no MODEL records takes minutes.**
+- *Input.* The first file has 5,000 frames of residues 1–300, each followed by `END` (119 MB). The second has one frame.
+- *Right answer.* Exit with 1 for the repeated label on line 302, within seconds. With MODEL and ENDMDL around each frame, it loads in 0.6 seconds.
+- *What it did.* It gave that refusal after 211 seconds. 1,000 frames took 8 seconds, and 2,000 took 31.
+
+### For the owner to decide
+- **A second `--skip` silently replaces the first.** The samples with `--skip 1-44 --skip 161-177` show `17 skipped`, where `--skip 1-44,161-177` shows 61. NOTES.md says that it's given once. Should a second be refused, or added?
+- **Insertion codes that run backwards get a hinge in the wrong place.** A chain listed as 1H, 1G, … 1A, 1, 2–20 and bent at 1A lists `1H–2 swings 22.1 Å`, though 1H is its free end. That follows NOTES.md on insertion codes, but breaks its rule 7, and README.md's limits don't mention it.
+- **Two molecules without chain names are read as one chain, if their numbers go on.** With 1–20 in segment PROA, TER, and then 21–40 in PROB, 30 Å away, the file against itself gives `a 1–40`. If PROB moves by 24 Å, there's a hinge `20–21 swings 24.0 Å`. This follows from gaps going by labels, but breaks rule 4.
+- **A placeholder with occupancy 0 counts as a real position.** If the second file has 10 and 11 at (9999, 9999, 9999) with occupancy 0.00, six contacts are lost, such as `3.800 Å → 17299.053 Å`. Should those residues be missing?
+- **A PDB number that spills into the chain's column ends the chain.** With 9981–10020 in columns 22–26, the header has `19 matched`, with no warning. Such a file is outside the format.
+- **File names can spoil the figure.** closed/model.pdb and open/model.pdb are captioned `model.pdb:A → model.pdb:A`, which doesn't say which way the change goes. With names of 77 characters, the samples' triangle shrinks from 68% of the figure's width to 37%, and its text to 8 pixels.
+
+### What else I tried, and found right
+All of it was through the built program, in tmux.
+
+- 4,000 screens of 80 random pairs, after random keys and resizes, in colors and in symbols. Each cell's gains and losses, the axes' numbers and the cursor's labels agreed with a model of mine.
+- For those pairs, the model also agreed on which contacts share a patch, the patches' order by size, that `n` lands in its patch, and the residues worth labeling. In their figures, every changed square, axis number and hinge's line was at its own label's place.
+- 30 rotated copies of 400 residues, rounded to three decimals, each gave one run and no change.
+- Choosing chains and models, a blank chain name, model 0, and alternates with different residue names. Two of the 1,300 chains in a 190 MB mmCIF file loaded in 3 seconds.
+- Renaming, removing and remaking DIR between saves, and many keys in one write. The marks are printed after Ctrl-C, SIGTERM and SIGHUP.
+
+I checked the figure by its coordinates, and didn't see it drawn either. Every structure was made up.
