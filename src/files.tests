@@ -2,8 +2,21 @@
 import ./chain { Label }
 import ./shapes { Place }
 
-// An alpha carbon of chain A. A modified residue is MSE in a HETATM record, and any other is ALA.
-pub data Record { label: Label, place: Place, is_modified: Bool = false }
+// An alpha carbon of chain A.
+pub data Record {
+  label: Label,
+  place: Place,
+  name: Text = "ALA",
+  is_hetero: Bool = false,
+  alternate: Char = ' ',
+  occupancy: F64 = 1.0,
+}
+
+pub fn Record.modified(self) -> Record { Record { ..self, name: "MSE", is_hetero: true } }
+
+fn Record.kind(self) -> Str {
+  if @is_hetero { "HETATM" } else { "ATOM  " }
+}
 
 pub fn numbered(first: Int, last: Int) -> List<Label> {
   List.filled_by(last - first + 1, at => Label { number: i32(first + at) })
@@ -18,18 +31,14 @@ pub fn fusion(places: [Place]) -> List<Record> {
   records_of(numbered(1, 20) + numbered(1001, 1020) + numbered(21, 40), places)
 }
 
-fn kind_and_name(record: Record) -> (Str, Str) {
-  if record.is_modified { ("HETATM", "MSE") } else { ("ATOM  ", "ALA") }
-}
-
 pub fn pdb_of(records: [Record]) -> Text {
   var text = ""
   for record in records {
-    (kind, name) = kind_and_name(record)
+    name = "{record.alternate}{record.name.pad_start(3)}"
     label = "{record.label.number}{record.label.insertion}".pad_start(5)
     (x, y, z) = record.place
     place = [x, y, z].map(coordinate => coordinate.to_fixed(3).pad_start(8)).join("")
-    text.add("{kind}    1  CA  {name} A{label}   {place}\n")
+    text.add("{record.kind()}    1  CA {name} A{label}   {place}  {record.occupancy.to_fixed(2)}\n")
   }
 
   text
@@ -41,17 +50,22 @@ pub fn mmcif_of(records: [Record]) -> Text {
     text.add("_atom_site.{name}\n")
   }
 
-  for name in "pdbx_PDB_ins_code Cartn_x Cartn_y Cartn_z".words() {
+  for name in "pdbx_PDB_ins_code label_alt_id Cartn_x Cartn_y Cartn_z occupancy".words() {
     text.add("_atom_site.{name}\n")
   }
 
   for at, record in records {
-    (kind, name) = kind_and_name(record)
-    code = if record.label.insertion == ' ' { '?' } else { record.label.insertion }
+    label = "{record.label.number} {or_unknown(record.label.insertion)}"
+    alternate = or_unknown(record.alternate)
     (x, y, z) = record.place
     place = [x, y, z].map(coordinate => coordinate.to_fixed(3)).join(" ")
-    text.add("{kind} CA {name} {at + 1} {record.label.number} {code} {place}\n")
+    text.add("{record.kind()} CA {record.name} {at + 1} {label} ")
+    text.add("{alternate} {place} {record.occupancy}\n")
   }
 
   text
+}
+
+fn or_unknown(code: Char) -> Char {
+  if code == ' ' { '?' } else { code }
 }

@@ -72,8 +72,8 @@ test "a hinge spans the residues that one shape lacks" {
 
 test "a modified residue that's listed last doesn't end a run" {
   var records = records_of(numbered(1, 60), straight(60))
-  modified = records.remove(9)
-  records.push(Record { ..modified, is_modified: true })
+  tenth = records.remove(9)
+  records.push(tenth.modified())
   expect runs_and_hinges(records, records) == ("a  1–60", "")
 }
 
@@ -123,11 +123,12 @@ fn draw_chain(edit rng: random.Rng) -> List<Link> {
     // No file says where a modified residue goes, unless it comes after the next lower label.
     may_be_modified = at > 0
       and links[at - 1].serial + 1 == links[at].serial
-      and links[at - 1].first?.is_modified == false
-      and links[at - 1].second?.is_modified == false
+      and links[at - 1].first?.is_hetero == false
+      and links[at - 1].second?.is_hetero == false
     label = links[at].label
     records = [(3.8 * F64(at), 0.0, 0.0), (place[0], place[1], place[2])].map(there => {
-      Record { label, place: there, is_modified: may_be_modified and rng.below(10) == 0 }
+      plain = Record { label, place: there }
+      if may_be_modified and rng.below(10) == 0 { plain.modified() } else { plain }
     })
 
     // Nor can a file show that both shapes lack a last insertion.
@@ -149,8 +150,8 @@ fn draw_file(records: [Record], is_sorted: Bool, edit rng: random.Rng) -> Text {
   }
 
   match rng.below(3) {
-    0 => listing.sort_by(record => record.is_modified)
-    1 => listing.sort_by(record => not record.is_modified)
+    0 => listing.sort_by(record => record.is_hetero)
+    1 => listing.sort_by(record => not record.is_hetero)
     else => {}
   }
 

@@ -189,7 +189,7 @@ test "--tolerance and --min-run decide which runs are rigid" {
 
 test "a modified residue with a twin far away is refused, wherever that's listed" {
   var records = records_of(numbered(1, 20), straight(20))
-  records[19].is_modified = true
+  records[19] = records[19].modified()
   Fs.files["open.pdb"] = pdb_of(records).into_bytes()
   records.insert(each(0, 20), Record { ..records[19], place: (0.0, 50.0, 0.0) })
   Fs.files["closed.pdb"] = pdb_of(records).into_bytes()
@@ -381,7 +381,7 @@ test "a single residue that remains can be viewed and saved" {
 
 test "a modified residue stays, even if both its neighbors are skipped" {
   var records = records_of(numbered(1, 20), straight(20))
-  records[9].is_modified = true
+  records[9] = records[9].modified()
   io.save("closed.pdb", pdb_of(records))
   io.save("open.pdb", pdb_of(records))
   expect screen_skipping("9,11", "g10\r").contains("\nMSE 10\n")
