@@ -66,6 +66,11 @@ pub fn mmcif_of(records: [Record]) -> Text {
   text
 }
 
+// It has no group_PDB column, so every row reads as an ATOM.
+pub fn ungrouped_mmcif_of(records: [Record]) -> Text {
+  mmcif_of(records).replace("_atom_site.group_PDB\n", "").replace("HETATM", "").replace("ATOM", "")
+}
+
 fn or_unknown(code: Char) -> Char {
   if code == ' ' { '?' } else { code }
 }

@@ -5,7 +5,7 @@ import system { FakeDisk, FakeEnv, FakeLog, FakeStdin, FakeStdout }
 import unix { FakeTerminal }
 import extra/tui
 import ./chain { Label }
-import ./files { Record, numbered, pdb_of, records_of }
+import ./files { Record, fusion, mmcif_of, numbered, pdb_of, records_of, ungrouped_mmcif_of }
 import ./screens { listed_under }
 import ./shapes { straight }
 
@@ -416,4 +416,59 @@ test "the caption has the skipped items in the order given, even if they cover n
   )
   _ = screen_skipping(ranges, "w")
   expect io.read_text("contactmap-out/1/map.svg").contains(">{words}</text>")
+}
+
+fn screen_comparing(first: Str, second: Str, typed: Str = "x") -> Text {
+  io.save("closed.pdb", first)
+  io.save("open.pdb", second)
+  Terminal.columns = 100
+  Terminal.rows = 30
+  screen_after(typed)
+}
+
+fn in_either_format(records: [Record]) -> Text {
+  if each(false, true) { pdb_of(records) } else { mmcif_of(records) }
+}
+
+// Residue n is at (3.8n, 0, 0).
+fn in_line(labels: [Label]) -> List<Record> {
+  labels.map(label => Record { label, place: (3.8 * F64(label.number), 0.0, 0.0) })
+}
+
+fn expect_twenty_unchanged(screen: Str) {
+  expect screen.contains(" 20 matched") and screen.contains("Patches: 0,")
+  expect listed_under("Rigid runs", screen) == "a  1–20"
+}
+
+test "a ligand or an ion in an ATOM record loses no contacts when it drifts away" {
+  (name, number, is_pdb) = each(("SAH", 21, true), ("CAL", 21, true), ("SAH", 301, false))
+  protein = in_line(numbered(1, 20))
+  both = [6.0, 40.0].map(y => {
+    ligand = Record { label: Label { number: i32(number) }, place: (19.0, y, 0.0), name }
+    if is_pdb {
+      "{pdb_of(protein)}TER\n{pdb_of([ligand])}"
+    } else {
+      ungrouped_mmcif_of(protein + [ligand])
+    }
+  })
+
+  expect_twenty_unchanged(screen_comparing(both[0], both[1]))
+}
+
+test "an ATOM between two gaps counts only if it's a standard amino acid" {
+  var records = in_line(numbered(1, 20) + numbered(30, 30) + numbered(40, 40))
+  for (at, name) in [(9, "MSE"), (19, "HIE"), (20, "GLY"), (21, "HIE")] { records[at].name = name }
+  file = in_either_format(records)
+  screen = screen_comparing(file, file, mark_both_ends)
+  expect screen.contains(" 21 matched") and screen.contains("Marked 2: ALA 1, GLY 30\n")
+  expect listed_under("Rigid runs", screen) == "a  1–20"
+}
+
+test "an ATOM that counts gives the chain's order, whatever its name" {
+  var records = fusion(straight(60))
+  records[40].name = "HIE"
+  file = in_either_format(records)
+  screen = screen_comparing(file, file)
+  expect screen.contains(" 60 matched")
+  expect listed_under("Rigid runs", screen) == "a  1–20, a  21–40, a  1001–1020"
 }

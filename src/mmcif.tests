@@ -49,8 +49,9 @@ test "residues have the author's labels, and ions and ligands are left out" {
   expect alpha_carbons(text)[0].residue.position == geometry.Point.at(1.5, 2.5, 3.5)
 }
 
-test "a ligand needs no number" {
-  expect listed(sample.replace("302 H", "?   H"), 1) == "GLY -1, MSE 52, SER 52A"
+test "a ligand needs no number, even in an ATOM record" {
+  text = sample.replace("HETATM CA    . GLU", each("HETATM CA . GLU", "ATOM CA . SAH"))
+  expect listed(text.replace("302 H", "?   H"), 1) == "GLY -1, MSE 52, SER 52A"
 }
 
 test "the format is known by its first line" {
