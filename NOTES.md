@@ -1,7 +1,7 @@
 # Notes
 
 ## Open questions
-- **Should a run go on across a skipped fusion?** With 1–20, 1001–1020, 21–40 and `--skip 1001-1020`, 20 and 21 are side by side, but the chain doesn't go straight from one to the other. By rule 4 they stay in two runs, which share a letter if they move together. Deleting the fused part from both files could give one run, 1–40.
+- **Should an ATOM with no residue name always count?** It does, as in an mmCIF table with no column of names. It has no other name to make it suspect, and treating it as a HETATM would drop real residues between gaps. But a nameless ligand in an ATOM record counts too.
 
 ## Rules that must always hold
 1. A residue is only ever compared with the one that has the same label, and is shown under that label.
@@ -19,18 +19,18 @@
 
 ## Other rules
 - A label is the author's residue number and insertion code, or the serial number in an mmCIF chain that has none of the author's. The axes and the list of runs are in label order, whatever the file's order, and `r` and `R` follow the axes.
-- The chain's order is the first file's order of the numbers that have an alpha carbon in an ATOM record in both files, in the chosen chain and model. Each counts at its first such record. If that order is simply rising, the second file's is used.
+- The chain's order is the first file's order of the numbers that have a residue in an ATOM record in both files, in the chosen chain and model. Each counts at its first such record. If that order is simply rising, the second file's is used.
 - Any other number follows the next lower one along the chain, or comes first if none is lower. The insertion codes of one number are in label order, however they're listed.
 - One chain of each file is compared. The second file's is the one with the same name, or its only one, unless `--second-chain` says otherwise.
 - Residues with one label but different names are still matched, as a mutation would be. The header counts them.
 - Of a residue's alternate places, the most occupied is used, or the one with the earliest letter if they tie.
-- Modified residues count, but ions and ligands don't, wherever TER is. A HETATM is a residue if its stretch of alpha carbons, each within 4.3 Å of the next by label, has an ATOM or at least three residues. So one with a gap on both sides is left out.
-- Two HETATM alpha carbons of the chosen chain and model with one label, name and alternate letter are a label used twice, if either alone would count as a residue. Where several labels are repeated, that's so if any choice of one record for each would make it count. Otherwise they're ligands.
+- Modified residues count, but ions and ligands don't, wherever TER is. An ATOM that's named as one of the 20 standard amino acids, or UNK, always counts. Any other ATOM, or a HETATM, is a residue if its stretch of alpha carbons, each within 4.3 Å of the next by label, has one that always counts or at least three residues. In mmCIF, one with no number is a ligand.
+- Two alpha carbons of the chosen chain and model with one label, name, kind of record and alternate letter are a label used twice, if either alone would count as a residue. Where several labels are repeated, that's so if any choice of one record for each would make it count. Otherwise they're ligands.
 - The program exits with 1 for a damaged alpha carbon record, a label that's used twice, an mmCIF chain in which only some residues have the author's label, a coordinate beyond 100,000 Å, or shapes with no label in common.
 - `--skip` is given once. Its numbers are digits with an optional minus sign, and fit in 64 bits. A space or a plus sign makes an item malformed.
 - The files are read whole before anything is skipped. So `--skip` changes neither the chain's order, nor which records are ligands, nor whether a file is refused. It's blamed for leaving no label in common only if there was one.
 - Between two residues that remain, the first 20 numbers that neither shape has and that aren't skipped show as a missing stretch. Insertion codes that are passed over show as one missing place. A jump from -1 to 1 isn't a gap.
-- A run ends wherever the next residue on the axes isn't also the next along the chain, among the residues that both shapes have, skipped or not.
+- A run ends wherever the next residue on the axes isn't also the next along the chain, among the residues that both shapes have, skipped or not. So skipping a fusion that both shapes have leaves two runs.
 - A run ends at a skipped residue too, and at a missing stretch, even one that's skipped. Gaps go by labels, and not by whether the neighbors are close enough to be bonded.
 - A pair exactly at the cutoff touches. Neighbors along the chain count like any other pair.
 - A patch is all gained or all lost, and each of its pairs is within 3 places of another on both axes, so it may reach across skipped numbers.

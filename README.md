@@ -52,8 +52,9 @@ Saving 5,000 residues takes under a quarter of a second at the usual cutoff. It 
 
 ## Limits
 - The chain's order is taken from the files, so a fusion that both files have sorted by number is read in that order.
-- A modified residue just after a jump in the chain is put after the next lower number. So in a fusion listed as 1–20, 1001–1020, 21–40, an MSE at 1001 goes after 40, and a bend there reads `20–1002`.
-- A modified residue with a gap on both sides is left out, since it looks just like a bound amino acid.
+- A modified residue in a HETATM record just after a jump in the chain is put after the next lower number. So in a fusion listed as 1–20, 1001–1020, 21–40, an MSE at 1001 goes after 40, and a bend there reads `20–1002`.
+- A modified residue with a gap on both sides is left out, since it looks just like a bound amino acid. So is an ATOM there whose name, such as HIE, isn't one of the 20 standard amino acids or UNK.
+- A free standard amino acid in an ATOM record counts as a residue, so its contacts can show as gained or lost.
 - Gaps go by labels. A numbering that skips by convention, as antibodies' does, ends a run. A residue 0 or a last insertion (52B in 52A, 53) that both shapes lack goes unnoticed.
 - Saving a rotated shape with three decimals may tip a pair that is within 0.002 Å of a threshold.
 - If a save had to make folders above DIR, as `new` for `--out new/figs`, and then fails, they stay, empty. The program may remove nothing outside DIR.

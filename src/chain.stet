@@ -41,6 +41,19 @@ pub data Atom {
   residue: Residue,
 }
 
+// Only an ATOM with a standard name is sure to be a residue, since simulation programs write every
+// record as ATOM. If a file gives no name, the kind of record is all there is to go by.
+pub fn is_surely_residue(is_hetero: Bool, name: Str) -> Bool {
+  not is_hetero and (name.is_empty() or is_standard(name))
+}
+
+table is_standard(name: Str) -> Bool {
+  "ALA" or "ARG" or "ASN" or "ASP" or "CYS" or "GLN" or "GLU" => true
+  "GLY" or "HIS" or "ILE" or "LEU" or "LYS" or "MET" or "PHE" => true
+  "PRO" or "SER" or "THR" or "TRP" or "TYR" or "VAL" or "UNK" => true
+  else => false
+}
+
 pub table Problem | message: LogLine {
   bad_label       | "the residue's number or insertion code isn't valid"
   bad_coordinates | "expected three coordinates within 100,000 Å of the origin"

@@ -1,5 +1,5 @@
-// Tells ligands from modified residues. Both are HETATM records, and programs disagree about how a
-// file sets them apart, so this goes by what they're bonded to.
+// Tells ligands from modified residues. Either may be an ATOM or a HETATM, and programs disagree
+// about how a file sets them apart, so this goes by what they're bonded to.
 import ./chain { Atom }
 import ./geometry { Angstroms }
 
@@ -29,9 +29,9 @@ pub fn leave_out(atoms: [Atom]) -> List<Atom> {
 }
 
 // For each atom, the most labels in a linked stretch that ends with it, and takes one atom from
-// each group on its way. An ATOM record counts as a whole chain.
+// each group on its way. A sure residue counts as a whole chain.
 fn stretch_lengths(atoms: [Atom], groups: [List<Int>]) -> List<Int> {
-  var lengths = atoms.map(atom => if atom.is_hetero { 1 } else { shortest_chain })
+  var lengths = atoms.map(atom => if is_sure(atom) { shortest_chain } else { 1 })
   for rank in 1..groups.size {
     for at in groups[rank] {
       for previous in groups[rank - 1] {
@@ -44,6 +44,8 @@ fn stretch_lengths(atoms: [Atom], groups: [List<Int>]) -> List<Int> {
 
   lengths
 }
+
+fn is_sure(atom: Atom) -> Bool { chain.is_surely_residue(atom.is_hetero, atom.residue.name) }
 
 fn are_linked(one: Atom, other: Atom) -> Bool {
   one.model == other.model

@@ -110,8 +110,10 @@ fn Row.is_hetero(self) -> Bool { @get("group_pdb") == "HETATM" }
 
 fn Row.is_alpha_carbon(self) -> Bool {
   if @given("atom_id") != "CA" { return false }
-  is_calcium = @given("comp_id") == "CA"
-  is_unnumbered_ligand = @is_hetero() and @given("seq_id").is_empty()
+  name = @given("comp_id")
+  is_calcium = name == "CA"
+  is_unnumbered_ligand =
+    not chain.is_surely_residue(@is_hetero(), name) and @given("seq_id").is_empty()
   not is_calcium and not is_unnumbered_ligand
 }
 
