@@ -472,3 +472,40 @@ test "an ATOM that counts gives the chain's order, whatever its name" {
   expect screen.contains(" 60 matched")
   expect listed_under("Rigid runs", screen) == "a  1–20, a  21–40, a  1001–1020"
 }
+
+fn in_two_places(record: Record, other: shapes.Place, letters: (Char, Char)) -> List<Record> {
+  [
+    Record { ..record, alternate: letters.0, occupancy: 0.7 },
+    Record { ..record, alternate: letters.1, occupancy: 0.3, place: other },
+  ]
+}
+
+test "a modified residue is at its most occupied place, whichever letter that has" {
+  var records = in_line(numbered(1, 20))
+  for at in 4..20 { records[at].place = (15.2, 3.8 * F64(at - 3), 0.0) }
+  records[0] = records[0].modified()
+  first = in_two_places(records[0], (7.6, 3.8, 0.0), each(('A', 'B'), ('B', 'A'))) + records[1..]
+  screen = screen_comparing(in_either_format(first), pdb_of(records), "g1 5\r")
+  expect_twenty_unchanged(screen)
+  expect screen.contains("\nMSE 1 × ALA 5  12.017 Å → 12.017 Å  no contact\n")
+}
+
+test "a modified residue isn't missing when it and its neighbors have alternate places" {
+  var records = in_line(numbered(1, 20))
+  records[9] = records[9].modified()
+  letters = each(('A', 'B'), ('B', 'A'))
+  first = records.flat_map(record => {
+    if record.label.number is not 9..=11 { return [record] }
+    in_two_places(record, (record.place.0 - 0.6, 0.0, 0.0), letters)
+  })
+
+  expect_twenty_unchanged(screen_comparing(pdb_of(first), pdb_of(records)))
+}
+
+test "a distant ligand that shares a number doesn't take a modified residue off the chain" {
+  var records = in_line(numbered(1, 20))
+  records[19] = records[19].modified()
+  label = Label { number: 19 }
+  ligand = Record { label, place: (0.0, 50.0, 0.0), name: "SAH", is_hetero: each(true, false) }
+  expect_twenty_unchanged(screen_comparing(pdb_of(records + [ligand]), pdb_of(records)))
+}
