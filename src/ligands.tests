@@ -2,6 +2,7 @@
 import random
 import ./chain { Chain, Label, Residue }
 import ./files { Record, mmcif_of, pdb_of }
+import ./shapes { Place }
 import ./structure
 
 const standard_names =
@@ -13,44 +14,74 @@ fn draw_word(words: Str, edit rng: random.Rng) -> Text {
 }
 
 // A standard residue in an ATOM record, or else anything that could also be a ligand.
-fn draw_record(label: Label, x: F64, is_standard: Bool, edit rng: random.Rng) -> Record {
+fn draw_record(label: Label, place: Place, is_standard: Bool, edit rng: random.Rng) -> Record {
   is_hetero = not is_standard and rng.below(2) == 0
   has_standard_name = is_standard or (is_hetero and rng.below(4) == 0)
   name = draw_word(if has_standard_name { standard_names } else { "MSE HIE CYX DAL" }, edit rng)
-  Record { label, place: (x, 0.0, 0.0), name, is_hetero }
+  Record { label, place, name, is_hetero }
+}
+
+// Up to three places, from the most occupied down, with their letters in any order. Those with one
+// name are too far apart to be bonded, and one with another name is close by.
+fn draw_places(record: Record, edit rng: random.Rng) -> List<Record> {
+  if rng.below(2) == 0 { return [record] }
+  (x, y, z) = record.place
+  var others: List<Record> = [
+    Record { ..record, place: (x, y + 6.0, z) },
+    Record { ..record, place: (x, y - 6.0, z) },
+    Record { ..record, place: (x, y, z - 3.0), name: "CSO", is_hetero: true },
+  ]
+  rng.shuffle(edit others)
+
+  var places = [record] + others[..1 + rng.below(2)], letters = "ABC".char_list()
+  rng.shuffle(edit places)
+  rng.shuffle(edit letters)
+  List.filled_by(places.size, at => {
+    Record { ..places[at], alternate: letters[at], occupancy: [0.5, 0.3, 0.2][at] }
+  })
 }
 
 // `residues` has the record that has to be used for each residue.
 data Protein { records: List<Record> = [], residues: List<Record> = [] }
 
-// Up to four bonded stretches, with gaps between them. The first one always counts.
+// Up to four bonded stretches, with gaps between them. The first one always counts. Any one place
+// of a residue is bonded to any one of the next.
 fn draw_protein(edit rng: random.Rng) -> Protein {
-  var protein = Protein {}, label = Label { number: 0 }, x = 0.0
+  var protein = Protein {}, label = Label { number: 0 }, place = (0.0, 0.0, 0.0)
   for rank in 0..1 + rng.below(4) {
-    are_standard =
-      List.filled_by((if rank == 0 { 3 } else { 1 }) + rng.below(4), _ => rng.below(3) == 0)
+    shortest = if rank == 0 { 3 } else { 1 }
+    are_standard = List.filled_by(shortest + rng.below(4), _ => rng.below(3) == 0)
     for is_standard in are_standard {
       label.number += 1
-      x += 3.8
-      record = draw_record(label, x, is_standard, edit rng)
-      protein.records.push(record)
-      if are_standard.has(true) or are_standard.size >= 3 { protein.residues.push(record) }
+      place.0 += 3.8
+      record = draw_record(label, place, is_standard, edit rng)
+      places = draw_places(record, edit rng)
+      protein.records.extend(places)
+      if are_standard.has(true) or are_standard.size >= 3 { protein.residues.push(places[0]) }
+      place = copy places[rng.below(places.size)].place
     }
 
-    x += 0.6
+    place.0 += 0.6
   }
 
   protein
 }
 
-// Ligands and ions that are numbered after the chain, and are bonded to nothing.
+// Ligands and ions that are bonded to nothing. Each shares a residue's number, or comes after them.
 fn draw_ligands(edit rng: random.Rng) -> List<Record> {
-  List.filled_by(1 + rng.below(4), at => Record {
-    label: Label { number: i32(301 + at) },
-    place: (F64(rng.below(60)), 0.0, 5.0 * F64(at + 1)),
-    name: draw_word("SAH SAM CAL", edit rng),
-    is_hetero: rng.below(2) == 0,
-  })
+  var records = List<Record>()
+  for at in 0..rng.below(8) {
+    ligand = Record {
+      label: Label { number: i32(1 + rng.below(20)) },
+      place: (F64(rng.below(60)), 0.0, 8.0 * F64(at + 1)),
+      name: draw_word("SAH SAM CAL", edit rng),
+      is_hetero: rng.below(2) == 0,
+    }
+
+    records.append(draw_places(ligand, edit rng).filter(record => record.name == ligand.name))
+  }
+
+  records
 }
 
 fn Protein.expected(self) -> Map<Label, Residue> {
@@ -68,7 +99,7 @@ fn Format.read_back(self, records: [Record]) -> Chain {
   structure.read(file, :first, none).chain
 }
 
-test "a chain has just its residues, whichever records they and its ligands are in" (
+test "a chain has just its residues, each at its most occupied place, however it's written" (
   seed: u64,
   format: Format,
 ) {
@@ -76,11 +107,14 @@ test "a chain has just its residues, whichever records they and its ligands are 
   protein = draw_protein(edit rng)
   var records = protein.records + draw_ligands(edit rng)
   rng.shuffle(edit records)
-  found = format.read_back(records)
-  expect found.residues == protein.expected()
+  (found, expected) = (format.read_back(records), protein.expected())
+  expect found.residues == expected
 
-  ordering = records.filter(record => protein.residues.has(record) and not record.is_hetero)
-  expect found.listed == ordering.map(record => record.label.number)
+  ordering = records.filter(record => {
+    protein.records.has(record) and expected.has(record.label) and not record.is_hetero
+  })
+
+  expect found.listed == Set.of(ordering.map(record => record.label.number)).keys()
 }
 
 test "every standard amino acid counts by itself in an ATOM record" (format: Format) {

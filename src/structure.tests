@@ -264,6 +264,20 @@ test "a chain has the same residues in the same places, however its records are 
   expect read(lines.join(""), :first, none).chain.residues == expected
 }
 
+test "swapping the letters of alternate places changes nothing, unless their occupancies tie" (
+  seed: u64,
+) {
+  var rng = random.new(seed)
+  lines = draw_lines(edit rng)
+
+  // More decimals break the ties.
+  file =
+    List.filled_by(lines.size, at => "{lines[at][..54]}{lines[at][56..60]}{at + 10}\n").join("")
+  (one, other) = each(("CA A", "CA B"), ("CA A", "CA C"), ("CA B", "CA C"))
+  swapped = file.replace(one, "#").replace(other, one).replace("#", other)
+  expect read(swapped, :first, none) == read(file, :first, none)
+}
+
 // Returns the chain's labels, or none if it's refused for repeating one.
 fn outcome(records: [Record], edit rng: random.Rng) -> Text? {
   file = if rng.below(2) == 0 { pdb_of(records, edit rng) } else { mmcif_of(records, edit rng) }
