@@ -16,6 +16,7 @@
 10. Saving never changes or removes a file that was already there.
 11. Skipping never changes the distances of a pair that remains, or whether its contact is gained, lost or kept.
 12. A skipped number takes no room on the axes, and is in no contact, patch, run or table row. The axes begin and end at a residue that remains.
+13. Swapping the letters of alternate places never changes which residues count, or where they are, unless their occupancies tie.
 
 ## Other rules
 - A label is the author's residue number and insertion code, or the serial number in an mmCIF chain that has none of the author's. The axes and the list of runs are in label order, whatever the file's order, and `r` and `R` follow the axes.
@@ -25,6 +26,8 @@
 - Residues with one label but different names are still matched, as a mutation would be. The header counts them.
 - Of a residue's alternate places, the most occupied is used, or the one with the earliest letter if they tie.
 - Modified residues count, but ions and ligands don't, wherever TER is. An ATOM that's named as one of the 20 standard amino acids, or UNK, always counts. Any other ATOM, or a HETATM, is a residue if its stretch of alpha carbons, each within 4.3 Å of the next by label, has one that always counts or at least three residues. In mmCIF, one with no number is a ligand.
+- Two neighbors are bonded if any place of one is within 4.3 Å of any place of the other.
+- Records with one label are one residue's places if they have letters, one name and one kind of record, or else if they're within 4.3 Å. Otherwise each has to count by its own bonds.
 - Two alpha carbons of the chosen chain and model with one label, name, kind of record and alternate letter are a label used twice, if either alone would count as a residue. Where several labels are repeated, that's so if any choice of one record for each would make it count. Otherwise they're ligands.
 - The program exits with 1 for a damaged alpha carbon record, a label that's used twice, an mmCIF chain in which only some residues have the author's label, a coordinate beyond 100,000 Å, or shapes with no label in common.
 - `--skip` is given once. Its numbers are digits with an optional minus sign, and fit in 64 bits. A space or a plus sign makes an item malformed.

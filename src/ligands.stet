@@ -6,49 +6,95 @@ import ./geometry { Angstroms }
 // A peptide bond holds two alpha carbons 3.8 Å apart, give or take a model's errors.
 const longest_link: Angstroms = 4.3
 
-// A chain can be all HETATM, as one of D-amino acids is. Shorter peptides are listed as ligands.
-const shortest_chain = 3
+// Some atoms, by their indexes among the file's.
+type Places = List<Int>
 
-// The atoms stay in the file's order. Twins, which nothing but that order sets apart, are each
-// tried alone. If one would count, they're all kept, so that their chain is refused for repeating a
-// label.
+// The atoms stay in the file's order, and a residue keeps all of its places. Twins, which have one
+// label and one alternate letter, are each tried alone. If one would count, they're all kept, so
+// that their chain is refused for repeating a label.
 pub fn leave_out(atoms: [Atom]) -> List<Atom> {
-  // Atoms with one label are sorted too, or the file's order would decide which of them are linked.
-  keys = atoms.map(
-    atom => (
-      (atom.model, copy atom.chain, atom.label),
-      (copy atom.alternate, atom.is_hetero, copy atom.residue.name),
-    )
-  )
-  by_label = List.filled_by(atoms.size, at => at).sorted_by(at => copy keys[at])
-  groups = by_label.chunks_by(at => copy keys[at]).map(twins => copy twins)
-
-  (behind, ahead) = (stretch_lengths(atoms, groups), stretch_lengths(atoms, groups.reversed()))
-  kept = groups.filter(twins => twins.any(at => behind[at] + ahead[at] - 1 >= shortest_chain))
-  kept.flat_map(twins => copy twins).sorted().map(at => copy atoms[at])
-}
-
-// For each atom, the most labels in a linked stretch that ends with it, and takes one atom from
-// each group on its way. A sure residue counts as a whole chain.
-fn stretch_lengths(atoms: [Atom], groups: [List<Int>]) -> List<Int> {
-  var lengths = atoms.map(atom => if is_sure(atom) { shortest_chain } else { 1 })
-  for rank in 1..groups.size {
-    for at in groups[rank] {
-      for previous in groups[rank - 1] {
-        if not are_linked(atoms[previous], atoms[at]) { continue }
-        added = if atoms[previous].label == atoms[at].label { 0 } else { 1 }
-        lengths[at] = max(lengths[at], lengths[previous] + added)
-      }
-    }
+  indexes = List.filled_by(atoms.size, at => Int(at))
+  var is_kept = atoms.map(atom => is_sure(atom))
+  for _, members in indexes.group_by(at => (atoms[at].model, copy atoms[at].chain)) {
+    if members.all(at => is_kept[at]) { continue }
+    for at in in_stretches(atoms, by_label(atoms, members)) { is_kept[at] = true }
   }
 
-  lengths
+  indexes.filter(at => is_kept[at]).map(at => copy atoms[at])
 }
 
 fn is_sure(atom: Atom) -> Bool { chain.is_surely_residue(atom.is_hetero, atom.residue.name) }
 
-fn are_linked(one: Atom, other: Atom) -> Bool {
-  one.model == other.model
-    and one.chain == other.chain
-    and geometry.distance(one.residue.position, other.residue.position) <= longest_link
+// For each of a chain's labels in order, the places of each residue or ligand that has it.
+fn by_label(atoms: [Atom], members: [Int]) -> List<List<Places>> {
+  candidates = members.group_by(at => {
+    atom = atoms[at]
+    (atom.label, copy atom.residue.name, atom.is_hetero, atom.alternate.is_empty())
+  })
+
+  in_order = candidates.values().sorted_by(places => atoms[places[0]].label)
+  in_order.chunks_by(places => atoms[places[0]].label).map(sharing => join_variants(atoms, sharing))
+}
+
+// A residue's places may have different names, as MET and MSE. Only being close together tells
+// those from a residue and a ligand that share a label.
+fn join_variants(atoms: [Atom], candidates: [Places]) -> List<Places> {
+  var joined = List<Places>()
+  for places in candidates {
+    var whole = copy places, apart = List<Places>()
+    for other in take joined {
+      if touches(atoms, places, other) { whole.append(other) } else { apart.push(other) }
+    }
+
+    apart.push(whole)
+    joined = apart
+  }
+
+  joined
+}
+
+// A stretch counts if it has a core, which is a sure residue or the middle one of three. A chain
+// can be all HETATM, as one of D-amino acids is, but shorter peptides are listed as ligands. Each
+// residue of such a stretch is a core, or is bonded to one.
+fn in_stretches(atoms: [Atom], labels: [List<Places>]) -> Places {
+  everything = labels.map(candidates => candidates.flatten())
+  cores = List.filled_by(labels.size, rank => labels[rank].flat_map(places => {
+    if places.any(at => is_sure(atoms[at])) { return copy places }
+    if rank == 0 or rank + 1 == labels.size { return [] }
+    linking(atoms, places, everything[rank - 1], everything[rank + 1])
+  }))
+
+  var counted = List<Int>()
+  for rank, candidates in labels {
+    nearby = cores[max(rank - 1, 0)..min(rank + 2, cores.size)]
+    for places in candidates {
+      if nearby.any(core => touches(atoms, places, core)) { counted.extend(places) }
+    }
+  }
+
+  counted
+}
+
+// The places by which a residue is bonded on both sides. One place may make both bonds, or two
+// alternates one each, but two twins may not.
+fn linking(atoms: [Atom], places: [Int], before: [Int], after: [Int]) -> Places {
+  (behind, ahead) = (bonded(atoms, places, before), bonded(atoms, places, after))
+  with_partner(atoms, behind, ahead) + with_partner(atoms, ahead, behind)
+}
+
+// The places that are among `partners`, or have an alternate there.
+fn with_partner(atoms: [Atom], places: [Int], partners: [Int]) -> Places {
+  (same, letters) = (Set.of(partners), Set.of(partners.map(at => copy atoms[at].alternate)))
+  places.filter(at => same.has(at) or letters.any(letter => letter != atoms[at].alternate))
+}
+
+fn touches(atoms: [Atom], places: [Int], others: [Int]) -> Bool {
+  not bonded(atoms, places, others).is_empty()
+}
+
+// The places that are within a bond of any of `others`.
+fn bonded(atoms: [Atom], places: [Int], others: [Int]) -> Places {
+  places.filter(at => others.any(other => {
+    geometry.distance(atoms[at].residue.position, atoms[other].residue.position) <= longest_link
+  }))
 }
