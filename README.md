@@ -30,7 +30,7 @@ Each axis has a band with a letter along each rigid run, `·` outside the runs, 
 
 The axes are in label order, but runs and hinges follow the chain. So with a fused protein listed as 2–208, 1001–1106, 219–305, the hinges may read `208–1001` and `1106–219`.
 
-A chain of 5,000 residues takes about half a second to load or to change a threshold. That grows with the square of the length, to about 25 seconds for 35,000.
+A chain of 5,000 residues takes about half a second to load or to change a threshold. That grows with the square of the length, to about 25 seconds for 35,000. A trajectory needs MODEL records. Without them it's refused for repeating a label, in a time that grows in step with the file's size.
 
 ## Leaving residues out
 `--skip RANGES` leaves a floppy tail or a fused protein off the map, as in `--skip 1-12,80,1001-1106`. Each item is a residue number, or a range with both ends included. Numbers may be negative, as in `-5--1`, and each covers its insertion codes. Items may overlap, come in any order, and cover numbers that neither shape has.

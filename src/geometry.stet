@@ -45,6 +45,68 @@ spec fn is_nearest_root(root: Int, n: Int) -> Bool {
     and (root == 0 or square(2 * root - 1) * square(thousandth) <= 4 * n)
 }
 
+// Returns those of `asked` that are within `reach` of any of `others`, and then the rest, in no set
+// order. It halves the others until their box is out of reach, so that two crowds don't cost a
+// distance for each pair.
+pub fn split_by_reach(
+  asked: [Int],
+  others: [Int],
+  reach: Angstroms,
+  position: fn(Int) -> Point,
+) -> (List<Int>, List<Int>) {
+  if asked.is_empty() or others.is_empty() { return ([], copy asked) }
+  bounds = Bounds.around(others, position)
+  var near = List<Int>(), far = List<Int>(), doubtful = List<Int>()
+  for at in asked {
+    point = position(at)
+    if distance(point, position(others[0])) <= reach {
+      near.push(at)
+    } else if distance(point, bounds.nearest_to(point)) > reach {
+      far.push(at)
+    } else {
+      doubtful.push(at)
+    }
+  }
+
+  if doubtful.is_empty() { return (near, far) }
+
+  // The others aren't all at one point, or there'd be no doubt, so each half has fewer.
+  lower = others.filter(at => bounds.is_in_lower_half(position(at)))
+  upper = others.filter(at => not bounds.is_in_lower_half(position(at)))
+  (near_lower, rest) = split_by_reach(doubtful, lower, reach, position)
+  (near_upper, near_neither) = split_by_reach(rest, upper, reach, position)
+  (near + near_lower + near_upper, far + near_neither)
+}
+
+// A box, by two opposite corners.
+data Bounds { low: Point, high: Point }
+
+fn Bounds.around(members: [Int], position: fn(Int) -> Point) -> Bounds {
+  var low = position(members[0]), high = position(members[0])
+  for at in members {
+    Point { x, y, z } = position(at)
+    low = Point { x: min(low.x, x), y: min(low.y, y), z: min(low.z, z) }
+    high = Point { x: max(high.x, x), y: max(high.y, y), z: max(high.z, z) }
+  }
+
+  Bounds { low, high }
+}
+
+fn Bounds.nearest_to(self, point: Point) -> Point {
+  Point {
+    x: point.x.clamp(@low.x, @high.x),
+    y: point.y.clamp(@low.y, @high.y),
+    z: point.z.clamp(@low.z, @high.z),
+  }
+}
+
+// Cuts the box across its longest side.
+fn Bounds.is_in_lower_half(self, point: Point) -> Bool {
+  (width, height, depth) = (@high.x - @low.x, @high.y - @low.y, @high.z - @low.z)
+  if width >= max(height, depth) { return point.x <= @low.x + width / 2 }
+  if height >= depth { point.y <= @low.y + height / 2 } else { point.z <= @low.z + depth / 2 }
+}
+
 pub spec data Vector { x: Int, y: Int, z: Int }
 
 // Takes the three axes to these vectors, adds `shift`, and then divides by `divisor`.

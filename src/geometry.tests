@@ -1,3 +1,4 @@
+import random
 import ./shapes
 
 fn point(x: F64, y: F64, z: F64) -> Point { Point.at(x, y, z) else panic("it's in range") }
@@ -28,4 +29,22 @@ test "a rotation by any angle keeps a distance" (offset: [Thousandths; 3], yaw: 
   places: List<shapes.Place> = [(1.0, 2.0, 3.0), (1.0 + x, 2.0 + y, 3.0 + z)]
   turned = shapes.rotated(places, F64(yaw), F64(roll)).map(((a, b, c)) => point(a, b, c))
   expect distance(turned[0], turned[1]) == distance(point(0.0, 0.0, 0.0), point(x, y, z))
+}
+
+// On a lattice, many points coincide or are right at the reach.
+test "splitting by reach agrees with measuring every pair" (seed: u64, is_lattice: Bool) {
+  var rng = random.new(seed)
+  (side, reach) = (1 + rng.below(12), Angstroms.units(1000 * rng.below(6)))
+  points = List.filled_by(rng.below(80), _ => {
+    place =
+      List.filled_by(3, _ => F64(rng.below(side) - 4) + if is_lattice { 0.0 } else { rng.float() })
+    point(place[0], place[1], place[2])
+  })
+
+  (indexes, cut) = (List.filled_by(points.size, at => Int(at)), rng.below(points.size + 1))
+  (asked, others) = (indexes[..cut], indexes[cut..])
+  (near, far) = split_by_reach(asked, others, reach, at => points[at])
+  expect (near + far).sorted() == asked
+  expect near.sorted()
+    == asked.filter(at => others.any(other => distance(points[at], points[other]) <= reach))
 }

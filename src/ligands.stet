@@ -94,7 +94,5 @@ fn touches(atoms: [Atom], places: [Int], others: [Int]) -> Bool {
 
 // The places that are within a bond of any of `others`.
 fn bonded(atoms: [Atom], places: [Int], others: [Int]) -> Places {
-  places.filter(at => others.any(other => {
-    geometry.distance(atoms[at].residue.position, atoms[other].residue.position) <= longest_link
-  }))
+  geometry.split_by_reach(places, others, longest_link, at => atoms[at].residue.position).0
 }
