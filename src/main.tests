@@ -505,7 +505,7 @@ test "a modified residue isn't missing when it and its neighbors have alternate 
 test "a distant ligand that shares a number doesn't take a modified residue off the chain" {
   var records = in_line(numbered(1, 20))
   records[19] = records[19].modified()
-  label = Label { number: 19 }
+  label = Label { number: 19, insertion: each(' ', 'A') }
   ligand = Record { label, place: (0.0, 50.0, 0.0), name: "SAH", is_hetero: each(true, false) }
   expect_twenty_unchanged(screen_comparing(pdb_of(records + [ligand]), pdb_of(records)))
 }
