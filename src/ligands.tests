@@ -41,6 +41,11 @@ fn draw_places(record: Record, edit rng: random.Rng) -> List<Record> {
   })
 }
 
+fn draw_label_after(label: Label, edit rng: random.Rng) -> Label {
+  if label.insertion == ' ' and rng.below(4) == 0 { return Label { ..label, insertion: 'B' } }
+  Label { number: label.number + i32(1 + rng.below(2)) }
+}
+
 // `residues` has the record that has to be used for each residue.
 data Protein { records: List<Record> = [], residues: List<Record> = [] }
 
@@ -52,7 +57,7 @@ fn draw_protein(edit rng: random.Rng) -> Protein {
     shortest = if rank == 0 { 3 } else { 1 }
     are_standard = List.filled_by(shortest + rng.below(4), _ => rng.below(3) == 0)
     for is_standard in are_standard {
-      label.number += 1
+      label = draw_label_after(label, edit rng)
       place.0 += 3.8
       record = draw_record(label, place, is_standard, edit rng)
       places = draw_places(record, edit rng)
@@ -67,12 +72,13 @@ fn draw_protein(edit rng: random.Rng) -> Protein {
   protein
 }
 
-// Ligands and ions that are bonded to nothing. Each shares a residue's number, or comes after them.
+// Ligands and ions that are bonded to nothing. Their labels fall on, between and after the
+// residues'.
 fn draw_ligands(edit rng: random.Rng) -> List<Record> {
   var records = List<Record>()
   for at in 0..rng.below(8) {
     ligand = Record {
-      label: Label { number: i32(1 + rng.below(20)) },
+      label: Label { number: i32(rng.below(25)), insertion: [' ', 'A', 'B'][rng.below(3)] },
       place: (F64(rng.below(60)), 0.0, 8.0 * F64(at + 1)),
       name: draw_word("SAH SAM CAL", edit rng),
       is_hetero: rng.below(2) == 0,
@@ -115,6 +121,21 @@ test "a chain has just its residues, each at its most occupied place, however it
   })
 
   expect found.listed == Set.of(ordering.map(record => record.label.number)).keys()
+}
+
+test "distant ligands change nothing, even where the bonds are left to chance" (
+  seed: u64,
+  format: Format,
+) {
+  var rng = random.new(seed), records = List<Record>(), label = Label { number: 0 }
+  for at in 0..10 {
+    label = draw_label_after(label, edit rng)
+    place = (10.0 * rng.float(), 10.0 * rng.float(), 0.0)
+    record = draw_record(label, place, at % 5 == 0, edit rng)
+    records.append(draw_places(record, edit rng))
+  }
+
+  expect format.read_back(draw_ligands(edit rng) + records) == format.read_back(records)
 }
 
 test "every standard amino acid counts by itself in an ATOM record" (format: Format) {
