@@ -2,6 +2,7 @@
 
 ## Open questions
 - **Should an ATOM with no residue name always count?** It does, as in an mmCIF table with no column of names. It has no other name to make it suspect, and treating it as a HETATM would drop real residues between gaps. But a nameless ligand in an ATOM record counts too.
+- **Should an ion that sits on the chain's last residue count?** One that's numbered 302 and is within 4.3 Å of that alpha carbon looks bonded to it, so it counts. By rule 14, that's so even if there's a distant ligand at 301. A limit on the jump in numbers would leave it out.
 
 ## Rules that must always hold
 1. A residue is only ever compared with the one that has the same label, and is shown under that label.
@@ -17,6 +18,7 @@
 11. Skipping never changes the distances of a pair that remains, or whether its contact is gained, lost or kept.
 12. A skipped number takes no room on the axes, and is in no contact, patch, run or table row. The axes begin and end at a residue that remains.
 13. Swapping the letters of alternate places never changes which residues count, or where they are, unless their occupancies tie.
+14. A distant ligand such as SAH never changes the answer, as an ATOM or a HETATM, whether it's numbered after the chain or shares a residue's number.
 
 ## Other rules
 - A label is the author's residue number and insertion code, or the serial number in an mmCIF chain that has none of the author's. The axes and the list of runs are in label order, whatever the file's order, and `r` and `R` follow the axes.
@@ -26,7 +28,7 @@
 - Residues with one label but different names are still matched, as a mutation would be. The header counts them.
 - Of a residue's alternate places, the most occupied is used, or the one with the earliest letter if they tie.
 - Modified residues count, but ions and ligands don't, wherever TER is. An ATOM that's named as one of the 20 standard amino acids, or UNK, always counts. Any other ATOM, or a HETATM, is a residue if its stretch of alpha carbons, each within 4.3 Å of the next by label, has one that always counts or at least three residues. In mmCIF, one with no number is a ligand.
-- Two neighbors are bonded if any place of one is within 4.3 Å of any place of the other.
+- Two neighbors are bonded if any place of one is within 4.3 Å of any place of the other. A ligand that's within 4.3 Å of nothing else in its chain is passed over, so the labels on each side of it are neighbors.
 - Records with one label are one residue's places if they have letters, one name and one kind of record, or else if they're within 4.3 Å. Otherwise each has to count by its own bonds.
 - Two alpha carbons of the chosen chain and model with one label, name, kind of record and alternate letter are a label used twice, if either alone would count as a residue. Where several labels are repeated, that's so if any choice of one record for each would make it count. Otherwise they're ligands.
 - The program exits with 1 for a damaged alpha carbon record, a label that's used twice, an mmCIF chain in which only some residues have the author's label, a coordinate beyond 100,000 Å, or shapes with no label in common.

@@ -25,15 +25,32 @@ pub fn leave_out(atoms: [Atom]) -> List<Atom> {
 
 fn is_sure(atom: Atom) -> Bool { chain.is_surely_residue(atom.is_hetero, atom.residue.name) }
 
-// For each of a chain's labels in order, the places of each residue or ligand that has it.
+// For each of a chain's labels in order, the places of each residue or ligand that has it. A ligand
+// that touches nothing is passed over, so that it can't come between two neighbors.
 fn by_label(atoms: [Atom], members: [Int]) -> List<List<Places>> {
-  candidates = members.group_by(at => {
+  by_name = members.group_by(at => {
     atom = atoms[at]
     (atom.label, copy atom.residue.name, atom.is_hetero, atom.alternate.is_empty())
   })
 
-  in_order = candidates.values().sorted_by(places => atoms[places[0]].label)
-  in_order.chunks_by(places => atoms[places[0]].label).map(sharing => join_variants(atoms, sharing))
+  in_order = by_name.values().sorted_by(places => atoms[places[0]].label)
+  var candidates = in_order
+    .chunks_by(places => atoms[places[0]].label)
+    .flat_map(sharing => join_variants(atoms, sharing))
+  lone = Set.of(lone_places(atoms, candidates))
+  candidates.retain(places => not places.all(at => lone.has(at)))
+  candidates.chunks_by(places => atoms[places[0]].label).map(sharing => copy sharing)
+}
+
+// The places that aren't sure residues, and aren't within a bond of any other candidate.
+fn lone_places(atoms: [Atom], candidates: [Places]) -> Places {
+  if candidates.size <= 1 {
+    return candidates.flatten().filter(at => not is_sure(atoms[at]))
+  }
+
+  (lower, upper) = (candidates[..candidates.size / 2], candidates[candidates.size / 2..])
+  unbonded(atoms, lone_places(atoms, lower), upper.flatten())
+    + unbonded(atoms, lone_places(atoms, upper), lower.flatten())
 }
 
 // A residue's places may have different names, as MET and MSE. Only being close together tells
@@ -95,4 +112,8 @@ fn touches(atoms: [Atom], places: [Int], others: [Int]) -> Bool {
 // The places that are within a bond of any of `others`.
 fn bonded(atoms: [Atom], places: [Int], others: [Int]) -> Places {
   geometry.split_by_reach(places, others, longest_link, at => atoms[at].residue.position).0
+}
+
+fn unbonded(atoms: [Atom], places: [Int], others: [Int]) -> Places {
+  geometry.split_by_reach(places, others, longest_link, at => atoms[at].residue.position).1
 }
