@@ -42,6 +42,17 @@ test "the closest zoom has both distances in each tile" {
   expect screen.contains(">7.1") and screen.contains("> 23")
 }
 
+test "in symbols, the closest zoom's distances don't run together" {
+  expect frame_after("s+++++g120 164\r", (80, 24)).text().contains("> 10 9.4 9.7 8.3 9.7")
+
+  // The lost pair 38 × 46 is four tiles left of the cursor.
+  lines = frame_after("s+++++g42 46\r", (80, 24)).text().lines().map(line => line.char_list())
+  row = lines.find_where(line => line.has('>')) else panic("there's a cursor")
+  column = (lines[row].find('>') else panic("there's a cursor")) - 16
+  expect lines[row][column..column + 4] == "-7.1".char_list()
+  expect lines[row + 1][column..column + 4] == "- 11".char_list()
+}
+
 test "the axes label the cursor's row and column" {
   lines = screen_after(walk_to(101, 137) + each("+", "++")).lines().map(line => line.char_list())
   row = lines.find_where(line => line.has('>')) else panic("there's a cursor")
