@@ -350,6 +350,28 @@ test "the distances where a row's label meets a tick are those of the two residu
   }
 }
 
+test "no dot or colon touches a distance on the map, apart from its decimal point" (visit: Visit) {
+  (protein, screen) = visit.make(each("s", "sv", "svv", "") + "+".repeat(8))
+  for row in 0..screen.ruler_row() - 1 {
+    for tile in 0..screen.app.view.columns() {
+      start = protein.margin() + 4 * tile + 1
+      view = screen.app.view
+      if view.left + tile >= view.top + row / 2 { continue }
+      line = screen.cells[row]
+      expect not text_of(line[start..start + 3]).is_empty()
+      expect line[start - 1].char is not '.' | ':' and line[start + 3].char is not '.' | ':'
+
+      // Above and below, the only dots are other distances' decimal points.
+      for beside in screen.cells[max(row - 1, 0)..row + 2] {
+        for at in start - 1..=start + 3 {
+          if beside[at].char is not '.' | ':' { continue }
+          expect at == start + 1 and text_of(beside[start..start + 3]).to_float() is not none
+        }
+      }
+    }
+  }
+}
+
 test "g and Space take a label whole, with its sign and its insertion code" {
   (typed, marked) = each(
     ("12 -12", "ALA -12, ALA 12"),

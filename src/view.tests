@@ -111,6 +111,13 @@ test "symbols can stand in for the colors" {
   expect screen_after("ss") == screen_after("")
 }
 
+test "the zooms that print no distances have the shading's dots and colons" {
+  // The pair is inside a rigid run, so there are steady tiles around it.
+  zoom = each("", "+", "++", "+++") + "g10 30\r"
+  expect screen_after("s{zoom}").lines()[1..24].join("\n").contains(".:")
+  expect screen_after("svv{zoom}").lines()[1..24].join("\n").contains("....")
+}
+
 test "Space marks a pair's residues, and unmarks them" {
   expect screen_after("b pn ").contains("Marked 4: LEU 24, ALA 57, PRO 118, GLY 120")
   expect not screen_after("  ").contains("Marked")
