@@ -19,6 +19,7 @@
 12. A skipped number takes no room on the axes, and is in no contact, patch, run or table row. The axes begin and end at a residue that remains.
 13. Swapping the letters of alternate places never changes which residues count, or where they are, unless their occupancies tie.
 14. A distant ligand such as SAH never changes the answer, as an ATOM or a HETATM, whether it's numbered after the chain or shares a residue's number.
+15. No `.` or `:` ever touches a distance that's printed on the map, apart from its own decimal point.
 
 ## Other rules
 - A label is the author's residue number and insertion code, or the serial number in an mmCIF chain that has none of the author's. The axes and the list of runs are in label order, whatever the file's order, and `r` and `R` follow the axes.
@@ -45,6 +46,7 @@
 - When a tile covers several pairs, it shows a contact in any of them, and is shaded by one near its middle. It's drawn as missing only if all of them are. The cursor is still on one exact pair, which the axes describe at its row and column. Elsewhere they describe a tile's first residue.
 - A label that the window is too narrow for is left off the axes, and never cut short.
 - The map starts in symbols if the terminal has fewer than 256 colors. The lists beside it need 64 columns, or more if they have to widen for long labels.
+- In symbols, the closest zoom has a space for the shading's `.` and `:`, in all three shadings and on the diagonal too. The legend is the same as at other zooms.
 - A save covers all of the chain that isn't skipped, with the thresholds and marks in use. Zoom, cursor, shading, symbols and window size make no difference to its bytes.
 - A save that fails leaves no part of itself, and the viewer carries on. `Saved DIR/N`, or `Not saved:` and why, covers the screen's last line until the next key, and wraps if it's long.
 - In the figure, no text overlaps other text or is cut off, and every gained or lost square is visible at a width of 1,000 pixels.

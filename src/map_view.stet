@@ -11,6 +11,7 @@ import ./viewport
 pub fn draw(app: App) -> Frame {
   view = app.view
   side = view.zoom.pixels
+  has_distances = view.zoom == viewport.closest
   grid = tiles.in_view(app.compared.value, view, app.shading)
   var frame = Frame.new((view.columns() * side, (view.rows() * side).ceil_div(2)))
   for row in 0..frame.rows {
@@ -18,14 +19,20 @@ pub fn draw(app: App) -> Frame {
       (upper, lower) = tiles_in_cell(grid, side, column, row)
       if app.uses_symbols {
         tile = upper.merged_with(lower)
-        frame.put(column, row, palette.symbol(tile), palette.symbol_style(tile))
+        symbol = if has_distances {
+          palette.symbol_among_distances(tile)
+        } else {
+          palette.symbol(tile)
+        }
+
+        frame.put(column, row, symbol, palette.symbol_style(tile))
       } else {
         put_pixels(edit frame, column, row, palette.color(upper), palette.color(lower))
       }
     }
   }
 
-  if view.zoom == viewport.closest { draw_distances(edit frame, app, grid) }
+  if has_distances { draw_distances(edit frame, app, grid) }
   draw_cursor(edit frame, app, grid)
   frame
 }

@@ -40,6 +40,11 @@ pub table symbol(tile: Tile) -> Str {
   :farther(_)   => "f"
 }
 
+// A dot or a colon would read as part of the number beside it.
+pub fn symbol_among_distances(tile: Tile) -> Str {
+  if symbol(tile) is "." | ":" { " " } else { symbol(tile) }
+}
+
 // The cursor, where it covers all of a tile.
 pub table cursor_symbol(tile: Tile) -> Str {
   :gained => "⊕"
