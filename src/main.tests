@@ -418,6 +418,19 @@ test "the caption has the skipped items in the order given, even if they cover n
   expect io.read_text("contactmap-out/1/map.svg").contains(">{words}</text>")
 }
 
+test "a second --skip adds to the first" {
+  Env.arguments = ["closed.pdb", "open.pdb", "--skip", "161-177", "--skip", "1-44"]
+  expect screen_after("w").contains("111 matched  61 skipped")
+  expect io.read_text("contactmap-out/1/map.svg").contains(">Skipped 161–177, 1–44</text>")
+}
+
+test "a malformed --skip is refused, whether or not it's the last" {
+  (one, other) = each(("tail", "1-44"), ("1-44", "tail"), ("", "1-44"), ("1-44", ""))
+  Env.arguments = ["closed.pdb", "open.pdb", "--skip", one, "--skip", other]
+  Stdin.after(1s, "q")  // in case it starts anyway
+  expect main() == 2 and Log.lines[0].contains("--skip")
+}
+
 fn screen_comparing(first: Str, second: Str, typed: Str = "x") -> Text {
   io.save("closed.pdb", first)
   io.save("open.pdb", second)
