@@ -431,6 +431,25 @@ test "a malformed --skip is refused, whether or not it's the last" {
   expect main() == 2 and Log.lines[0].contains("--skip")
 }
 
+data SkipItem { first: u8, extra: u8, starts_option: Bool }
+type SkipItems = List<SkipItem> where it.size <= 5
+
+test "a list of ranges acts the same, however it's split among several --skips" (items: SkipItems) {
+  var joined = "--skip=80", split = "--skip=80"
+  for SkipItem { first, extra, starts_option } in items {
+    item = "{first}-{Int(first) + Int(extra) % 20}"
+    joined.add(",{item}")
+    split.add(if starts_option { " --skip {item}" } else { ",{item}" })
+  }
+
+  apps = [joined, split].map(options => {
+    Env.arguments = "closed.pdb open.pdb {options}".words().map(word => copy word)
+    load(cli.read<Options>("contactmap"))
+  })
+
+  expect apps[1].skipped == apps[0].skipped and apps[1].compared.sites == apps[0].compared.sites
+}
+
 fn screen_comparing(first: Str, second: Str, typed: Str = "x") -> Text {
   io.save("closed.pdb", first)
   io.save("open.pdb", second)
