@@ -33,7 +33,7 @@
 - Records with one label are one residue's places if they have letters, one name and one kind of record, or else if they're within 4.3 Å. Otherwise each has to count by its own bonds.
 - Two alpha carbons of the chosen chain and model with one label, name, kind of record and alternate letter are a label used twice, if either alone would count as a residue. Where several labels are repeated, that's so if any choice of one record for each would make it count. Otherwise they're ligands.
 - The program exits with 1 for a damaged alpha carbon record, a label that's used twice, an mmCIF chain in which only some residues have the author's label, a coordinate beyond 100,000 Å, or shapes with no label in common.
-- `--skip` is given once. Its numbers are digits with an optional minus sign, and fit in 64 bits. A space or a plus sign makes an item malformed.
+- The numbers of `--skip` are digits with an optional minus sign, and fit in 64 bits. A space or a plus sign makes an item malformed.
 - The files are read whole before anything is skipped. So `--skip` changes neither the chain's order, nor which records are ligands, nor whether a file is refused. It's blamed for leaving no label in common only if there was one.
 - Between two residues that remain, the first 20 numbers that neither shape has and that aren't skipped show as a missing stretch. Insertion codes that are passed over show as one missing place. A jump from -1 to 1 isn't a gap.
 - A run ends wherever the next residue on the axes isn't also the next along the chain, among the residues that both shapes have, skipped or not. So skipping a fusion that both shapes have leaves two runs.

@@ -33,7 +33,7 @@ The axes are in label order, but runs and hinges follow the chain. So with a fus
 A chain of 5,000 residues takes about half a second to load or to change a threshold. That grows with the square of the length, to about 25 seconds for 35,000. A trajectory needs MODEL records. Without them it's refused for repeating a label, in a time that grows in step with the file's size.
 
 ## Leaving residues out
-`--skip RANGES` leaves a floppy tail or a fused protein off the map, as in `--skip 1-12,80,1001-1106`. Each item is a residue number, or a range with both ends included. Numbers may be negative, as in `-5--1`, and each covers its insertion codes. Items may overlap, come in any order, and cover numbers that neither shape has.
+`--skip RANGES` leaves a floppy tail or a fused protein off the map, as in `--skip 1-12,80,1001-1106`. Each item is a residue number, or a range with both ends included. Numbers may be negative, as in `-5--1`, and each covers its insertion codes. Items may overlap, come in any order, and cover numbers that neither shape has. Several `--skip`s act as one, joined with commas in the order given.
 
 Skipped numbers take no room on the axes, and are in no list or table. Patches, runs, pieces and hinges are worked out for what remains. A run ends wherever a part of the chain is skipped, but a patch or a hinge may reach across it. The header says how many of either shape's labels were skipped, and the figure's caption lists the items.
 

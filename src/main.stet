@@ -24,7 +24,7 @@ data Options {
   second_chain: Text?,  // that chain's name in SECOND, if it differs
   model: Int?,  // the model to read from FIRST (default: the first)
   second_model: Int?,  // the model to read from SECOND (default: the first)
-  skip: Ranges?,  // residue numbers to leave out, as in 1-12,80,1001-1106
+  skip: List<Ranges>,  // residue numbers to leave out, as in 1-12,80; several act as one list
   cutoff: Cutoff = defaults.cutoff,  // alpha carbons within this many Å touch
   tolerance: Tolerance = defaults.tolerance,  // how many Å a distance in a rigid run may change
   min_run: RunLength = defaults.min_run,  // the fewest residues in a rigid run
@@ -63,7 +63,7 @@ fn load(options: Options) -> App {
     fail Failure { message: "the two shapes have no residue label in common" }
   }
 
-  skip = options.skip else Ranges {}
+  skip = Ranges { items: options.skip.flat_map(given => copy given.items) }
   sites = matching.match_by_label(first.chain, second.chain, skip)
   if not sites.any(site => site.is_matched()) {
     fail Failure { message: "--skip left none of the labels that the two shapes have in common" }

@@ -88,7 +88,16 @@ fn changes_saved(folder: Path) -> Int {
   rows
 }
 
+// --help ends the program, which a test of main can't do.
+fn check_help() {
+  program = Env.get("PROGRAM") else panic("PROGRAM isn't set")
+  if not exec.output("{program} --help", timeout: 10s).contains("several act as one") {
+    panic("the help says what a second --skip does")
+  }
+}
+
 fn main() {
+  check_help()
   drive(closed, open, [("", "LEU 24 × ALA 57"), ("n\r", "LYS 116 × ALA 126")])
 
   still = long_chain(5000)
