@@ -13,14 +13,30 @@ type Places = List<Int>
 // label and one alternate letter, are each tried alone. If one would count, they're all kept, so
 // that their chain is refused for repeating a label.
 pub fn leave_out(atoms: [Atom]) -> List<Atom> {
-  indexes = List.filled_by(atoms.size, at => Int(at))
-  var is_kept = atoms.map(atom => is_sure(atom))
-  for _, members in indexes.group_by(at => (atoms[at].model, copy atoms[at].chain)) {
-    if members.all(at => is_kept[at]) { continue }
-    for at in in_stretches(atoms, by_label(atoms, members)) { is_kept[at] = true }
+  // A sure residue is never taken for a ligand, and no atom is changed.
+  claim every atom in atoms {
+    if is_sure(atom) {
+      any kept in result { identical(kept, atom) }
+    }
   }
 
-  indexes.filter(at => is_kept[at]).map(at => copy atoms[at])
+  claim every kept in result {
+    any atom in atoms { identical(kept, atom) }
+  }
+
+  indexes = List.filled_by(atoms.size, at => Int(at))
+  var is_in_stretch = List.filled(atoms.size, false)
+  for _, members in indexes.group_by(at => (atoms[at].model, copy atoms[at].chain)) {
+    if members.all(at => is_sure(atoms[at])) { continue }
+    for at in in_stretches(atoms, by_label(atoms, members)) { is_in_stretch[at] = true }
+  }
+
+  var residues = List<Atom>()
+  for at, atom in atoms {
+    if is_sure(atom) or is_in_stretch[at] { residues.push(atom) }
+  }
+
+  residues
 }
 
 fn is_sure(atom: Atom) -> Bool { chain.is_surely_residue(atom.is_hetero, atom.residue.name) }
