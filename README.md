@@ -55,6 +55,8 @@ Saving 5,000 residues takes under a quarter of a second at the usual cutoff. It 
 - A modified residue in a HETATM record just after a jump in the chain is put after the next lower number. So in a fusion listed as 1–20, 1001–1020, 21–40, an MSE at 1001 goes after 40, and a bend there reads `20–1002`.
 - A modified residue with a gap on both sides is left out, since it looks just like a bound amino acid. So is an ATOM there whose name, such as HIE, isn't one of the 20 standard amino acids or UNK.
 - A free standard amino acid in an ATOM record counts as a residue, so its contacts can show as gained or lost.
+- A ligand or an ion counts too if its `CA` atom is within 4.3 Å of the alpha carbon that's next to it by label, since it looks bonded.
+- Bonds are looked for between neighbors by label. A ligand whose label falls between two of them hides their bond, unless it's more than 4.3 Å from every other `CA` atom of the chain.
 - Gaps go by labels. A numbering that skips by convention, as antibodies' does, ends a run. A residue 0 or a last insertion (52B in 52A, 53) that both shapes lack goes unnoticed.
 - Saving a rotated shape with three decimals may tip a pair that is within 0.002 Å of a threshold.
 - If a save had to make folders above DIR, as `new` for `--out new/figs`, and then fails, they stay, empty. The program may remove nothing outside DIR.
@@ -66,12 +68,13 @@ The proofs cover the comparison itself, for the residues that aren't skipped and
 
 Every rule below relies on three jobs that are only tested:
 
-- **Reading the files.** That includes telling modified residues from ligands, and choosing among a residue's alternate places. A mistake there can drop a residue or show a false change, and REVIEWS.md has cases of both.
+- **Reading the files.** That includes telling modified residues from ligands, and choosing among a residue's alternate places. A mistake there can drop a residue or show a false change.
 - **Working out the chain's order.** Where that's wrong, as in the first two limits above, a run may cross a break in the chain, and a hinge may name the wrong residues.
 - **Showing the results,** on the screen and in the saved files.
 
 | Proved | Where the proof stops, and tests take over |
 |-|-|
+| Leaving out ligands changes no record, and never drops one of those that always count. | That those are the ATOMs with a standard name or none, and which of the other records count. |
 | Every residue that was read from the chosen chain and model is kept, under its own label, and no other is. | Which chain and model the options choose, and when a file is refused. |
 | Residues are paired only by equal labels. Every label of either shape that isn't skipped has one place on the axes, in order. A jump in the numbers leaves a missing stretch, unless it passes only 0 and skipped numbers. So does a missing insertion code, as from 52A to 52C. | How wide that stretch is, that there's none anywhere else, and the numbers that are printed on the axes. |
 | A skipped number has no place on the axes, and so is in no contact, patch or run. The axes begin and end at a residue that remains. A pair that remains has the same distances as without `--skip`, and is gained, lost or kept just the same. | Reading the option, that residues.tsv and `g` have only what's on the axes, the header's counts and the caption. |
@@ -91,6 +94,6 @@ Every rule below relies on three jobs that are only tested:
 | No file that was already there is changed or removed. The program only makes folders, saves under names that are free, and removes an empty folder or the one that the same save made. | Which number is chosen, and that a failed save is removed. |
 
 ## What's only tested
-Besides the right-hand column: parsing files, and all of the screen and its keys. Each option is tested through the whole program. Every number on the axes, both bands and every change, even under the cursor, are checked on generated screens, for a chain with negative numbers, insertion codes and a wide gap. Runs and hinges are checked against a full search on generated chains, whose stretches are numbered in any order, with and without some skipped. That shuffling a file's records leaves its residues and their places the same is tested too. Saving is tested with each of the disk's calls failing in turn, and with several saves at once. The tests use made-up structures, and none from the Protein Data Bank.
+Besides the right-hand column: parsing files, and all of the screen and its keys. Each option is tested through the whole program. Every number on the axes, both bands and every change, even under the cursor, are checked on generated screens, for a chain with negative numbers, insertion codes and a wide gap. Runs and hinges are checked against a full search on generated chains, whose stretches are numbered in any order, with and without some skipped. That shuffling a file's records leaves its residues and their places the same is tested too. So are swapping the letters of alternate places and adding distant ligands, on generated chains, and how long it takes to refuse a trajectory. Saving is tested with each of the disk's calls failing in turn, and with several saves at once. The tests use made-up structures, and none from the Protein Data Bank.
 
 Indexes and arithmetic that aren't proved safe are checked at run time. It isn't proved that the program never panics.
