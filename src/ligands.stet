@@ -65,8 +65,8 @@ fn lone_places(atoms: [Atom], candidates: [Places]) -> Places {
   }
 
   (lower, upper) = (candidates[..candidates.size / 2], candidates[candidates.size / 2..])
-  unbonded(atoms, lone_places(atoms, lower), upper.flatten())
-    + unbonded(atoms, lone_places(atoms, upper), lower.flatten())
+  unbonded(atoms, lone_places(atoms, lower), upper)
+    + unbonded(atoms, lone_places(atoms, upper), lower)
 }
 
 // A residue's places may have different names, as MET and MSE. Only being close together tells
@@ -130,6 +130,8 @@ fn bonded(atoms: [Atom], places: [Int], others: [Int]) -> Places {
   geometry.split_by_reach(places, others, longest_link, at => atoms[at].residue.position).0
 }
 
-fn unbonded(atoms: [Atom], places: [Int], others: [Int]) -> Places {
+fn unbonded(atoms: [Atom], places: [Int], candidates: [Places]) -> Places {
+  if places.is_empty() { return [] }
+  others = candidates.flatten()
   geometry.split_by_reach(places, others, longest_link, at => atoms[at].residue.position).1
 }
