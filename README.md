@@ -35,7 +35,7 @@ A chain of 5,000 residues takes about half a second to load or to change a thres
 ## Leaving residues out
 `--skip RANGES` leaves a floppy tail or a fused protein off the map, as in `--skip 1-12,80,1001-1106`. Each item is a residue number, or a range with both ends included. Numbers may be negative, as in `-5--1`, and each covers its insertion codes. Items may overlap, come in any order, and cover numbers that neither shape has. Several `--skip`s act as one, joined with commas in the order given.
 
-Skipped numbers take no room on the axes, and are in no list or table. Patches, runs, pieces and hinges are worked out for what remains. A run ends wherever a part of the chain is skipped, but a patch or a hinge may reach across it. The header says how many of either shape's labels were skipped, and the figure's caption lists the items.
+Skipped numbers take no room on the axes, and are in no list or table. Patches, runs, pieces and hinges are worked out for what remains. A run ends at a skipped part of the chain, unless that part is a fusion that only one shape has. A patch or a hinge may reach across any skipped part. The header says how many of either shape's labels were skipped, and the figure's caption lists the items.
 
 The program exits with 2 for an empty or malformed item or a range that goes backwards, and with 1 if no label in common remains.
 
@@ -51,14 +51,30 @@ Patches and hinges are numbered from 1, as they're listed on screen.
 Saving 5,000 residues takes under a quarter of a second at the usual cutoff. It grows with the number of contacts, to about 0.7 seconds and a figure of 70 MB at 20 Å.
 
 ## Limits
-- The chain's order is taken from the files, so a fusion that both files have sorted by number is read in that order.
-- A modified residue in a HETATM record just after a jump in the chain is put after the next lower number. So in a fusion listed as 1–20, 1001–1020, 21–40, an MSE at 1001 goes after 40, and a bend there reads `20–1002`.
+### Reading the files
+- A placeholder with occupancy 0 counts as a real position, so its contacts can show as gained or lost.
+- An mmCIF file that's cut inside its last value is accepted. If a last coordinate of `76.000` is cut to `7`, the residue is read as being there.
+- A five-digit number in a PDB file ends the chain, because it spills into the column of the chain's name. Of residues 9981–10020, only those up to 9999 are read.
+- Two molecules without chain names are one chain if their numbers go on, as from 1–20 to 21–40, even with a TER between them. A run or a hinge may then join the two.
+- If a rotated shape was written with three decimals, the rounding may tip a pair that is within 0.002 Å of a threshold.
+
+### Residues, ligands and ions
 - A modified residue with a gap on both sides is left out, since it looks just like a bound amino acid. So is an ATOM there whose name, such as HIE, isn't one of the 20 standard amino acids or UNK.
 - A free standard amino acid in an ATOM record counts as a residue, so its contacts can show as gained or lost.
-- A ligand or an ion counts too if its `CA` atom is within 4.3 Å of the alpha carbon that's next to it by label, since it looks bonded.
-- Bonds are looked for between neighbors by label. A ligand whose label falls between two of them hides their bond, unless it's more than 4.3 Å from every other `CA` atom of the chain.
-- Gaps go by labels. A numbering that skips by convention, as antibodies' does, ends a run. A residue 0 or a last insertion (52B in 52A, 53) that both shapes lack goes unnoticed.
-- Saving a rotated shape with three decimals may tip a pair that is within 0.002 Å of a threshold.
+- An ATOM with no residue name always counts, even if it's really a ligand.
+- A ligand or an ion counts if its `CA` atom is within 4.3 Å of the alpha carbon that's next to it by label, since it looks bonded. That's so however far the numbers jump, as from residue 20 to an ion at 302. Calcium is the exception: a record never counts if its residue name is `CA`, or if it's in a PDB file and its element is `CA`.
+- Bonds are looked for between neighbors by label. A ligand whose label falls between two of them hides their bond, unless it's more than 4.3 Å from every other `CA` atom of the chain. So a distant dipeptide can take a modified residue off the chain.
+
+### Gaps and the chain's order
+- Gaps go by labels, and not by whether two neighbors are close enough to be bonded. A numbering that skips by convention, as antibodies' does, ends a run. A residue 0 or a last insertion (52B in 52A, 53) that both shapes lack goes unnoticed.
+- The chain's order is taken from the files, so a fusion that both files have sorted by number is read in that order.
+- A modified residue in a HETATM record just after a jump in the chain is put after the next lower number. So in a fusion listed as 1–20, 1001–1020, 21–40, an MSE at 1001 goes after 40, and a bend there reads `20–1002`.
+- Insertion codes that run backwards can misplace a hinge, because the codes of one number are always read in label order. A chain that's listed as 1H, 1G, … 1A, 1, 2 and bends at 1A gets the hinge `1H–2`.
+- A run can cross a fusion that only one shape has, whether or not it's skipped. The fusion above, against a copy without 1001–1020, is the one run `1–40`.
+- A hinge across a skipped stretch doesn't say so. If that fusion bends at 1011, `--skip 1001-1020` lists the hinge `20–21`, which reads as a bend between two neighbors.
+
+### The figure and saving
+- The caption has file names without their folders, so closed/model.pdb and open/model.pdb look the same there. Long names shrink the triangle.
 - If a save had to make folders above DIR, as `new` for `--out new/figs`, and then fails, they stay, empty. The program may remove nothing outside DIR.
 - If the program is killed during a save, or the disk also refuses to remove a failed one, its folder may be left with only some of the files.
 - An input can't be read through a link that's inside DIR and leads out of it, as may happen with `--out .`. Give its real path, or another DIR.
@@ -69,7 +85,7 @@ The proofs cover the comparison itself, for the residues that aren't skipped and
 Every rule below relies on three jobs that are only tested:
 
 - **Reading the files.** That includes telling modified residues from ligands, and choosing among a residue's alternate places. A mistake there can drop a residue or show a false change.
-- **Working out the chain's order.** Where that's wrong, as in the first two limits above, a run may cross a break in the chain, and a hinge may name the wrong residues.
+- **Working out the chain's order.** Where that's wrong, as in the limits on gaps and the chain's order, a run may cross a break in the chain, and a hinge may name the wrong residues.
 - **Showing the results,** on the screen and in the saved files.
 
 | Proved | Where the proof stops, and tests take over |
