@@ -1,7 +1,7 @@
 // These read numbers off the screen as a user would, for a chain with awkward labels.
 import extra/term_ui as ui
 import ./screens { app_of, render }
-import ./shapes { Place, hairpin }
+import ./shapes { Position, hairpin }
 import ./sidebar
 import ./tiles { Tile }
 import ./viewport
@@ -10,8 +10,8 @@ fn numbers(first: Int, last: Int) -> List<Text> {
   List.filled_by(last - first + 1, at => "{first + at}")
 }
 
-// Each shape has a place, or none, for each of the labels that belong on the axes.
-data Protein { labels: List<Text>, first: List<Place?>, second: List<Place?> }
+// Each shape has a position, or none, for each of the labels that belong on the axes.
+data Protein { labels: List<Text>, first: List<Position?>, second: List<Position?> }
 
 // It has negative numbers, insertion codes, and a jump from 25 to `resume`.
 fn awkward_protein(resume: Int = 1001, second_turn: Size = 44) -> Protein {
@@ -30,19 +30,23 @@ fn awkward_protein(resume: Int = 1001, second_turn: Size = 44) -> Protein {
   }
 }
 
-fn folded(labels: [Text], turn: Size, missing: [Text]) -> List<Place?> {
-  places = hairpin(labels.size, turn)
-  List.filled_by(labels.size, at => if missing.has(labels[at]) { none } else { some(places[at]) })
+fn folded(labels: [Text], turn: Size, missing: [Text]) -> List<Position?> {
+  positions = hairpin(labels.size, turn)
+  List.filled_by(labels.size, at => if missing.has(labels[at]) {
+    none
+  } else {
+    some(positions[at])
+  })
 }
 
-fn mmcif_of(labels: [Text], places: [Place?]) -> Text {
+fn mmcif_of(labels: [Text], positions: [Position?]) -> Text {
   var text = "data_awkward\nloop_\n"
   for name in "auth_atom_id auth_comp_id auth_seq_id pdbx_PDB_ins_code Cartn_x Cartn_y Cartn_z".words() {
     text.add("_atom_site.{name}\n")
   }
 
   for at, label in labels {
-    (x, y, z) = places[at] else continue
+    (x, y, z) = positions[at] else continue
     number = label.trim_chars(ascii_set("ABC"))
     text.add("CA ALA {number} {label[number.size..].pad_end(1, '?')} {x} {y} {z}\n")
   }
@@ -242,7 +246,7 @@ test "the bands at the cursor mark its own residue, wherever it is" {
 }
 
 // The shapes are flat.
-fn plain_distance(a: Place?, b: Place?) -> F64? {
+fn plain_distance(a: Position?, b: Position?) -> F64? {
   (one, other) = (try a, try b)
   ((one.0 - other.0).powi(2) + (one.1 - other.1).powi(2)).sqrt()
 }
@@ -328,7 +332,7 @@ test "the cursor has the sign of any change that it covers" (visit: Visit) {
 }
 
 // As a tile prints it.
-fn distance_text(a: Place?, b: Place?) -> Text {
+fn distance_text(a: Position?, b: Position?) -> Text {
   distance = plain_distance(a, b) else return "?"
   distance.to_fixed(if distance < 9.95 { 1 } else { 0 })
 }
@@ -342,9 +346,9 @@ test "the distances where a row's label meets a tick are those of the two residu
     for (row, label) in row_labels {
       a = protein.labels.find(tick) else panic("{tick} isn't a label")
       b = protein.labels.find(label) else panic("{label} isn't a label")
-      for line, places in [protein.first, protein.second] {
+      for line, positions in [protein.first, protein.second] {
         printed = text_of(screen.cells[row + line][column + 1..column + 4])
-        expect printed == distance_text(places[a], places[b])
+        expect printed == distance_text(positions[a], positions[b])
       }
     }
   }

@@ -1,7 +1,7 @@
 // Names the hinges and the marked residues beside the figure's diagonal.
 //
 // Each name has a line of the page to itself. They all begin equally far from the diagonal, so the
-// lines to their places stay in the strip between, and cross no name.
+// lines to their sites stay in the strip between, and cross no name.
 import markup
 import ./comparison { Comparison }
 import ./plot { Plot }
@@ -12,17 +12,16 @@ const narrowest_strip: Length = 36.0
 const stub: Length = 8.0  // A line ends with this level part, which points at its name.
 const indent: Length = stub + 4.0
 
-// `places` has a residue's site, or a hinge's two.
-pub data Name { words: Text, places: List<Size> }
+// `sites` has a residue's site, or a hinge's two.
+pub data Name { words: Text, sites: List<Size> }
 
 pub fn names(compared: Comparison, marks: [Size]) -> List<Name> {
   hinges = compared.hinges.map(hinge => Name {
     words: readout.hinge_text(compared, hinge),
-    places: [hinge.first, hinge.last],
+    sites: [hinge.first, hinge.last],
   })
 
-  hinges
-    + marks.map(site => Name { words: readout.site_name(compared.sites[site]), places: [site] })
+  hinges + marks.map(site => Name { words: readout.site_name(compared.sites[site]), sites: [site] })
 }
 
 // The side of the smallest triangle that has room for the names.
@@ -38,7 +37,7 @@ pub fn arrange(all_names: [Name], plot: Plot) -> List<Callout> {
   // The farther a line has to go along the strip, the wider that has to be to tell it from others.
   var farthest: Length = 0.0
   for at, name in sorted {
-    for site in name.places {
+    for site in name.sites {
       farthest = max(farthest, (plot.middle(site) - heights[at]).abs())
     }
   }
@@ -51,7 +50,7 @@ pub fn arrange(all_names: [Name], plot: Plot) -> List<Callout> {
 }
 
 fn Name.best_height(self, plot: Plot) -> Length {
-  @places.sum(site => plot.middle(site)).div(@places.size, :down)
+  @sites.sum(site => plot.middle(site)).div(@sites.size, :down)
 }
 
 // Moves heights until they're a line apart, and keeps them from 0 to `side`. Each ends halfway
@@ -96,9 +95,9 @@ spec fn leaves_room(heights: [Length], side: Length) -> Bool {
 pub fn Callout.right_edge(self) -> Length { @start.x + indent + svg.text_width(@name.words) }
 
 pub fn Callout.draw(self, plot: Plot) -> List<Html> {
-  lines = @name.places.map(site => {
-    place = plot.point(plot.middle(site), plot.middle(site))
-    svg.line([place, @start, Point { ..@start, x: @start.x + stub }])
+  lines = @name.sites.map(site => {
+    on_diagonal = plot.point(plot.middle(site), plot.middle(site))
+    svg.line([on_diagonal, @start, Point { ..@start, x: @start.x + stub }])
   })
 
   lines + [svg.text(@name.words, Point { ..@start, x: @start.x + indent })]

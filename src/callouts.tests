@@ -9,8 +9,8 @@ fn drawn(compared: Comparison, marks: [Size]) -> List<Shape> {
   shapes_in(figure.draw(("one", "other"), compared, marks))
 }
 
-// Each name from the top down, with the labels of the places that its lines come from.
-fn named_places(compared: Comparison, found: [Shape]) -> List<Text> {
+// Each name from the top down, with the labels of the sites that its lines come from.
+fn named_sites(compared: Comparison, found: [Shape]) -> List<Text> {
   parts = found.filter(shape => shape.group == "names")
   lines = parts.filter(shape => shape.tag.name == "polyline").map(shape => shape.points())
   var named = List<Text>()
@@ -35,7 +35,7 @@ fn named_places(compared: Comparison, found: [Shape]) -> List<Text> {
 test "the samples' hinges and marks are named, with lines to their places" {
   var app = sample_app()
   app.toggle_marks()
-  expect named_places(app.compared.value, drawn(app.compared.value, app.marks)) == [
+  expect named_sites(app.compared.value, drawn(app.compared.value, app.marks)) == [
     "LEU 24: 24",
     "43–45 swings 20.3 Å: 43 45",
     "ALA 57: 57",
@@ -46,7 +46,7 @@ test "the samples' hinges and marks are named, with lines to their places" {
 
 test "a hinge whose ends are far apart on the axes has a line to each" {
   app = app_of(pdb_of(fusion(straight(60))), pdb_of(fusion(bent(60, 40))))
-  expect named_places(app.compared.value, drawn(app.compared.value, []))
+  expect named_sites(app.compared.value, drawn(app.compared.value, []))
     == ["1020–21 swings 43.4 Å: 1020 21"]
 }
 
@@ -54,7 +54,7 @@ test "marked neighbors are all legible, at either end of the chain or all along 
   compared = copy sample_app().compared.value
   (first, count) = each((0, 12), (38, 12), (150, 27), (0, 177))
   found = drawn(compared, List.filled_by(count, at => Size(first + at)))
-  expect spoiled_texts(found) == [] and named_places(compared, found).size == count + 3
+  expect spoiled_texts(found) == [] and named_sites(compared, found).size == count + 3
 }
 
 test "no text overlaps or is cut off, whatever the labels, the names and the marks" (
@@ -73,5 +73,5 @@ test "no text overlaps or is cut off, whatever the labels, the names and the mar
   compared = Comparison(sites, comparison.Thresholds { ..comparison.defaults, min_run: 2 })
   found = drawn(compared, marks)
   expect spoiled_texts(found) == []
-  expect named_places(compared, found).size == marks.size + compared.hinges.size
+  expect named_sites(compared, found).size == marks.size + compared.hinges.size
 }

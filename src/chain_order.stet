@@ -1,8 +1,8 @@
 // Works out which way the chain goes, from the order in which two files list it. That differs from
 // the labels' order where, say, a protein that's numbered from 1001 is fused in between 20 and 21.
 
-// A number that has a plain residue in both files, and its place along the chain, counting from 1.
-data Anchor { number: i32, place: Size }
+// A number that has a plain residue in both files, and its rank along the chain, counting from 1.
+data Anchor { number: i32, rank: Size }
 
 // The anchors are in rising order of number.
 pub type ChainOrder { anchors: List<Anchor> }
@@ -12,7 +12,7 @@ pub fn ChainOrder.new(first: [i32], second: [i32]) -> ChainOrder {
   // Some programs sort by number when they save, and then only the other file knows the order.
   by_first = also_in(first, second)
   numbers = if by_first.is_sorted() { also_in(second, first) } else { by_first }
-  anchors = List.filled_by(numbers.size, at => Anchor { number: numbers[at], place: at + 1 })
+  anchors = List.filled_by(numbers.size, at => Anchor { number: numbers[at], rank: at + 1 })
   ChainOrder { anchors: anchors.sorted_by(anchor => anchor.number) }
 }
 
@@ -21,9 +21,9 @@ fn also_in(numbers: [i32], others: [i32]) -> List<i32> {
   numbers.filter(number => known.has(number))
 }
 
-// The chain goes by place, and within one place by label. So a number that isn't an anchor follows
+// The chain goes by rank, and within one rank by label. So a number that isn't an anchor follows
 // the next lower one, or comes first if none is lower.
-pub fn ChainOrder.place_of(self, number: i32) -> Size {
+pub fn ChainOrder.rank_of(self, number: i32) -> Size {
   reached = @anchors.partition_point(anchor => anchor.number <= number)
-  if reached == 0 { 0 } else { @anchors[reached - 1].place }
+  if reached == 0 { 0 } else { @anchors[reached - 1].rank }
 }

@@ -5,7 +5,7 @@ fn numbers_in(text: Str) -> List<i32> {
 // Puts the numbers from 1 to 6 in the chain's order.
 fn along_chain(first: Str, second: Str) -> Text {
   order = ChainOrder(numbers_in(first), numbers_in(second))
-  numbers = numbers_in("1 2 3 4 5 6").sorted_by(number => order.place_of(number))
+  numbers = numbers_in("1 2 3 4 5 6").sorted_by(number => order.rank_of(number))
   numbers.map(number => "{number}").join(" ")
 }
 
@@ -39,6 +39,6 @@ test "the order is the one that a plain list gives" (one: List<Number>, other: L
   first = Set.of(one.map(number => i32(number))).keys()
   second = Set.of(other.map(number => i32(number))).keys()
   (order, every_number) = (ChainOrder(first, second), List.filled_by(13, at => i32(at - 3)))
-  expect every_number.sorted_by(number => order.place_of(number))
+  expect every_number.sorted_by(number => order.rank_of(number))
     == plain_order(first, second, every_number)
 }

@@ -88,9 +88,9 @@ pub fn Comparison.hinge_at(self, site: Size) -> Size? {
   }
 
   if not @sites[site].is_matched() { return none }
-  here = (@sites[site].place, site)
+  here = (@sites[site].rank, site)
   @hinges.find_where(hinge => {
-    (@sites[hinge.first].place, hinge.first) <= here <= (@sites[hinge.last].place, hinge.last)
+    (@sites[hinge.first].rank, hinge.first) <= here <= (@sites[hinge.last].rank, hinge.last)
   })
 }
 

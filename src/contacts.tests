@@ -26,7 +26,7 @@ test "a rotated copy changes no contact, even with many pairs right at the cutof
   yaw: u16,
   roll: u16,
 ) {
-  places = hairpin(30, 15)
-  sites = sites_of(rotated(places, F64(roll), 1.0), rotated(places, F64(yaw), F64(roll)))
+  positions = hairpin(30, 15)
+  sites = sites_of(rotated(positions, F64(roll), 1.0), rotated(positions, F64(yaw), F64(roll)))
   expect find(sites, 7.6).all(contact => contact.change is :kept)
 }

@@ -71,7 +71,7 @@ fn tick(label: Str, plot: Plot, along: Length) -> List<Html> {
   ]
 }
 
-// The places where the numbering starts or jumps get their labels first, since the round numbers
+// The sites where the numbering starts or jumps get their labels first, since the round numbers
 // can't be read without them.
 fn labeled_sites(sites: [Site], plot: Plot) -> List<Int> {
   spacing = (widest_label(sites) + svg.line_height).units.ceil_div(plot.cell.units)

@@ -1,11 +1,11 @@
 // Writes chains as PDB and mmCIF files, for the other tests.
 import ./chain { Label }
-import ./shapes { Place }
+import ./shapes { Position }
 
 // An alpha carbon of chain A.
 pub data Record {
   label: Label,
-  place: Place,
+  position: Position,
   name: Text = "ALA",
   is_hetero: Bool = false,
   alternate: Char = ' ',
@@ -22,13 +22,13 @@ pub fn numbered(first: Int, last: Int) -> List<Label> {
   List.filled_by(last - first + 1, at => Label { number: i32(first + at) })
 }
 
-pub fn records_of(labels: [Label], places: [Place]) -> List<Record> {
-  List.filled_by(labels.size, at => Record { label: labels[at], place: places[at] })
+pub fn records_of(labels: [Label], positions: [Position]) -> List<Record> {
+  List.filled_by(labels.size, at => Record { label: labels[at], position: positions[at] })
 }
 
 // Another protein is fused in between 20 and 21.
-pub fn fusion(places: [Place]) -> List<Record> {
-  records_of(numbered(1, 20) + numbered(1001, 1020) + numbered(21, 40), places)
+pub fn fusion(positions: [Position]) -> List<Record> {
+  records_of(numbered(1, 20) + numbered(1001, 1020) + numbered(21, 40), positions)
 }
 
 pub fn pdb_of(records: [Record]) -> Text {
@@ -36,9 +36,11 @@ pub fn pdb_of(records: [Record]) -> Text {
   for record in records {
     name = "{record.alternate}{record.name.pad_start(3)}"
     label = "{record.label.number}{record.label.insertion}".pad_start(5)
-    (x, y, z) = record.place
-    place = [x, y, z].map(coordinate => coordinate.to_fixed(3).pad_start(8)).join("")
-    text.add("{record.kind()}    1  CA {name} A{label}   {place}  {record.occupancy.to_fixed(2)}\n")
+    (x, y, z) = record.position
+    position = [x, y, z].map(coordinate => coordinate.to_fixed(3).pad_start(8)).join("")
+    text.add(
+      "{record.kind()}    1  CA {name} A{label}   {position}  {record.occupancy.to_fixed(2)}\n"
+    )
   }
 
   text
@@ -57,10 +59,10 @@ pub fn mmcif_of(records: [Record]) -> Text {
   for at, record in records {
     label = "{record.label.number} {or_unknown(record.label.insertion)}"
     alternate = or_unknown(record.alternate)
-    (x, y, z) = record.place
-    place = [x, y, z].map(coordinate => coordinate.to_fixed(3)).join(" ")
+    (x, y, z) = record.position
+    position = [x, y, z].map(coordinate => coordinate.to_fixed(3)).join(" ")
     text.add("{record.kind()} CA {record.name} {at + 1} {label} ")
-    text.add("{alternate} {place} {record.occupancy}\n")
+    text.add("{alternate} {position} {record.occupancy}\n")
   }
 
   text

@@ -8,7 +8,7 @@ import ./files { Record, fusion, mmcif_of, numbered, pdb_of, records_of }
 import ./geometry { Angstroms, Point }
 import ./ranges { Range, Ranges }
 import ./screens { app_of, listed_under, render }
-import ./shapes { Place, bent, straight }
+import ./shapes { Position, bent, straight }
 
 fn by_number(records: [Record]) -> List<Record> { records.sorted_by(record => record.label) }
 
@@ -115,10 +115,10 @@ fn draw_labels(edit rng: random.Rng) -> List<Link> {
 
 // The chain is straight in the first shape, and turns corners in the second.
 fn draw_chain(edit rng: random.Rng) -> List<Link> {
-  var links = draw_labels(edit rng), place = [0.0; 3], heading = 0
+  var links = draw_labels(edit rng), position = [0.0; 3], heading = 0
   for at in 0..links.size {
     if rng.below(8) == 0 { heading = rng.below(3) }
-    place[heading] += 3.8
+    position[heading] += 3.8
 
     // No file says where a modified residue goes, unless it comes after the next lower label.
     may_be_modified = at > 0
@@ -126,8 +126,8 @@ fn draw_chain(edit rng: random.Rng) -> List<Link> {
       and links[at - 1].first?.is_hetero == false
       and links[at - 1].second?.is_hetero == false
     label = links[at].label
-    records = [(3.8 * F64(at), 0.0, 0.0), (place[0], place[1], place[2])].map(there => {
-      plain = Record { label, place: there }
+    records = [(3.8 * F64(at), 0.0, 0.0), (position[0], position[1], position[2])].map(there => {
+      plain = Record { label, position: there }
       if may_be_modified and rng.below(10) == 0 { plain.modified() } else { plain }
     })
 
@@ -159,7 +159,7 @@ fn draw_file(records: [Record], is_sorted: Bool, edit rng: random.Rng) -> Text {
 }
 
 fn point(record: Record?) -> Point {
-  (x, y, z) = record?.place else panic("both shapes have it")
+  (x, y, z) = record?.position else panic("both shapes have it")
   Point.at(x, y, z) else panic("it's in range")
 }
 

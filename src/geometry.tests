@@ -26,8 +26,8 @@ type Thousandths = Int where -30_000 <= it <= 30_000
 // rounding, so the answer is exact.
 test "a rotation by any angle keeps a distance" (offset: [Thousandths; 3], yaw: u16, roll: u16) {
   (x, y, z) = (F64(offset[0]) / 1000.0, F64(offset[1]) / 1000.0, F64(offset[2]) / 1000.0)
-  places: List<shapes.Place> = [(1.0, 2.0, 3.0), (1.0 + x, 2.0 + y, 3.0 + z)]
-  turned = shapes.rotated(places, F64(yaw), F64(roll)).map(((a, b, c)) => point(a, b, c))
+  positions: List<shapes.Position> = [(1.0, 2.0, 3.0), (1.0 + x, 2.0 + y, 3.0 + z)]
+  turned = shapes.rotated(positions, F64(yaw), F64(roll)).map(((a, b, c)) => point(a, b, c))
   expect distance(turned[0], turned[1]) == distance(point(0.0, 0.0, 0.0), point(x, y, z))
 }
 
@@ -36,9 +36,9 @@ test "splitting by reach agrees with measuring every pair" (seed: u64, is_lattic
   var rng = random.new(seed)
   (side, reach) = (1 + rng.below(12), Angstroms.units(1000 * rng.below(6)))
   points = List.filled_by(rng.below(80), _ => {
-    place =
+    position =
       List.filled_by(3, _ => F64(rng.below(side) - 4) + if is_lattice { 0.0 } else { rng.float() })
-    point(place[0], place[1], place[2])
+    point(position[0], position[1], position[2])
   })
 
   (indexes, cut) = (List.filled_by(points.size, at => Int(at)), rng.below(points.size + 1))

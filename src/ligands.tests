@@ -2,7 +2,7 @@
 import random
 import ./chain { Chain, Label, Residue }
 import ./files { Record, mmcif_of, pdb_of }
-import ./shapes { Place }
+import ./shapes { Position }
 import ./structure
 
 const standard_names =
@@ -14,22 +14,27 @@ fn draw_word(words: Str, edit rng: random.Rng) -> Text {
 }
 
 // A standard residue in an ATOM record, or else anything that could also be a ligand.
-fn draw_record(label: Label, place: Place, is_standard: Bool, edit rng: random.Rng) -> Record {
+fn draw_record(
+  label: Label,
+  position: Position,
+  is_standard: Bool,
+  edit rng: random.Rng,
+) -> Record {
   is_hetero = not is_standard and rng.below(2) == 0
   has_standard_name = is_standard or (is_hetero and rng.below(4) == 0)
   name = draw_word(if has_standard_name { standard_names } else { "MSE HIE CYX DAL" }, edit rng)
-  Record { label, place, name, is_hetero }
+  Record { label, position, name, is_hetero }
 }
 
 // Up to three places, from the most occupied down, with their letters in any order. Those with one
 // name are too far apart to be bonded, and one with another name is close by.
 fn draw_places(record: Record, edit rng: random.Rng) -> List<Record> {
   if rng.below(2) == 0 { return [record] }
-  (x, y, z) = record.place
+  (x, y, z) = record.position
   var others: List<Record> = [
-    Record { ..record, place: (x, y + 6.0, z) },
-    Record { ..record, place: (x, y - 6.0, z) },
-    Record { ..record, place: (x, y, z - 3.0), name: "CSO", is_hetero: true },
+    Record { ..record, position: (x, y + 6.0, z) },
+    Record { ..record, position: (x, y - 6.0, z) },
+    Record { ..record, position: (x, y, z - 3.0), name: "CSO", is_hetero: true },
   ]
   rng.shuffle(edit others)
 
@@ -52,21 +57,21 @@ data Protein { records: List<Record> = [], residues: List<Record> = [] }
 // Up to four bonded stretches, with gaps between them. The first one always counts. Any one place
 // of a residue is bonded to any one of the next.
 fn draw_protein(edit rng: random.Rng) -> Protein {
-  var protein = Protein {}, label = Label { number: 0 }, place = (0.0, 0.0, 0.0)
+  var protein = Protein {}, label = Label { number: 0 }, position = (0.0, 0.0, 0.0)
   for rank in 0..1 + rng.below(4) {
     shortest = if rank == 0 { 3 } else { 1 }
     are_standard = List.filled_by(shortest + rng.below(4), _ => rng.below(3) == 0)
     for is_standard in are_standard {
       label = draw_label_after(label, edit rng)
-      place.0 += 3.8
-      record = draw_record(label, place, is_standard, edit rng)
+      position.0 += 3.8
+      record = draw_record(label, position, is_standard, edit rng)
       places = draw_places(record, edit rng)
       protein.records.extend(places)
       if are_standard.has(true) or are_standard.size >= 3 { protein.residues.push(places[0]) }
-      place = copy places[rng.below(places.size)].place
+      position = copy places[rng.below(places.size)].position
     }
 
-    place.0 += 0.6
+    position.0 += 0.6
   }
 
   protein
@@ -79,7 +84,7 @@ fn draw_ligands(edit rng: random.Rng) -> List<Record> {
   for at in 0..rng.below(8) {
     ligand = Record {
       label: Label { number: i32(rng.below(25)), insertion: [' ', 'A', 'B'][rng.below(3)] },
-      place: (F64(rng.below(60)), 0.0, 8.0 * F64(at + 1)),
+      position: (F64(rng.below(60)), 0.0, 8.0 * F64(at + 1)),
       name: draw_word("SAH SAM CAL", edit rng),
       is_hetero: rng.below(2) == 0,
     }
@@ -92,7 +97,7 @@ fn draw_ligands(edit rng: random.Rng) -> List<Record> {
 
 fn Protein.expected(self) -> Map<Label, Residue> {
   Map.of(@residues, record => {
-    (x, y, z) = record.place
+    (x, y, z) = record.position
     position = geometry.Point.at(x, y, z) else panic("it's in range")
     (record.label, Residue { name: record.name, position })
   })
@@ -130,8 +135,8 @@ test "distant ligands change nothing, even where the bonds are left to chance" (
   var rng = random.new(seed), records = List<Record>(), label = Label { number: 0 }
   for at in 0..10 {
     label = draw_label_after(label, edit rng)
-    place = (10.0 * rng.float(), 10.0 * rng.float(), 0.0)
-    record = draw_record(label, place, at % 5 == 0, edit rng)
+    position = (10.0 * rng.float(), 10.0 * rng.float(), 0.0)
+    record = draw_record(label, position, at % 5 == 0, edit rng)
     records.append(draw_places(record, edit rng))
   }
 
@@ -140,7 +145,7 @@ test "distant ligands change nothing, even where the bonds are left to chance" (
 
 test "every standard amino acid counts by itself in an ATOM record" (format: Format) {
   for name in standard_names.words() {
-    lone = Record { label: Label { number: 1 }, place: (0.0, 0.0, 0.0), name }
+    lone = Record { label: Label { number: 1 }, position: (0.0, 0.0, 0.0), name }
     expect format.read_back([lone]).residues.size == 1
   }
 }

@@ -191,7 +191,7 @@ test "a modified residue with a twin far away is refused, wherever that's listed
   var records = records_of(numbered(1, 20), straight(20))
   records[19] = records[19].modified()
   Fs.files["open.pdb"] = pdb_of(records).into_bytes()
-  records.insert(each(0, 20), Record { ..records[19], place: (0.0, 50.0, 0.0) })
+  records.insert(each(0, 20), Record { ..records[19], position: (0.0, 50.0, 0.0) })
   Fs.files["closed.pdb"] = pdb_of(records).into_bytes()
   Stdin.after(1s, "q")  // in case it starts anyway
   expect main() == 1 and Log.lines.any(line => line.contains("has the same label"))
@@ -464,7 +464,7 @@ fn in_either_format(records: [Record]) -> Text {
 
 // Residue n is at (3.8n, 0, 0).
 fn in_line(labels: [Label]) -> List<Record> {
-  labels.map(label => Record { label, place: (3.8 * F64(label.number), 0.0, 0.0) })
+  labels.map(label => Record { label, position: (3.8 * F64(label.number), 0.0, 0.0) })
 }
 
 fn expect_twenty_unchanged(screen: Str) {
@@ -476,7 +476,7 @@ test "a ligand or an ion in an ATOM record loses no contacts when it drifts away
   (name, number, is_pdb) = each(("SAH", 21, true), ("CAL", 21, true), ("SAH", 301, false))
   protein = in_line(numbered(1, 20))
   both = [6.0, 40.0].map(y => {
-    ligand = Record { label: Label { number: i32(number) }, place: (19.0, y, 0.0), name }
+    ligand = Record { label: Label { number: i32(number) }, position: (19.0, y, 0.0), name }
     if is_pdb {
       "{pdb_of(protein)}TER\n{pdb_of([ligand])}"
     } else {
@@ -505,16 +505,16 @@ test "an ATOM that counts gives the chain's order, whatever its name" {
   expect listed_under("Rigid runs", screen) == "a  1–20, a  21–40, a  1001–1020"
 }
 
-fn in_two_places(record: Record, other: shapes.Place, letters: (Char, Char)) -> List<Record> {
+fn in_two_places(record: Record, other: shapes.Position, letters: (Char, Char)) -> List<Record> {
   [
     Record { ..record, alternate: letters.0, occupancy: 0.7 },
-    Record { ..record, alternate: letters.1, occupancy: 0.3, place: other },
+    Record { ..record, alternate: letters.1, occupancy: 0.3, position: other },
   ]
 }
 
 test "a modified residue is at its most occupied place, whichever letter that has" {
   var records = in_line(numbered(1, 20))
-  for at in 4..20 { records[at].place = (15.2, 3.8 * F64(at - 3), 0.0) }
+  for at in 4..20 { records[at].position = (15.2, 3.8 * F64(at - 3), 0.0) }
   records[0] = records[0].modified()
   first = in_two_places(records[0], (7.6, 3.8, 0.0), each(('A', 'B'), ('B', 'A'))) + records[1..]
   screen = screen_comparing(in_either_format(first), pdb_of(records), "g1 5\r")
@@ -528,7 +528,7 @@ test "a modified residue isn't missing when it and its neighbors have alternate 
   letters = each(('A', 'B'), ('B', 'A'))
   first = records.flat_map(record => {
     if record.label.number is not 9..=11 { return [record] }
-    in_two_places(record, (record.place.0 - 0.6, 0.0, 0.0), letters)
+    in_two_places(record, (record.position.0 - 0.6, 0.0, 0.0), letters)
   })
 
   expect_twenty_unchanged(screen_comparing(pdb_of(first), pdb_of(records)))
@@ -538,6 +538,6 @@ test "a distant ligand that shares a number doesn't take a modified residue off 
   var records = in_line(numbered(1, 20))
   records[19] = records[19].modified()
   label = Label { number: 19, insertion: each(' ', 'A') }
-  ligand = Record { label, place: (0.0, 50.0, 0.0), name: "SAH", is_hetero: each(true, false) }
+  ligand = Record { label, position: (0.0, 50.0, 0.0), name: "SAH", is_hetero: each(true, false) }
   expect_twenty_unchanged(screen_comparing(pdb_of(records + [ligand]), pdb_of(records)))
 }

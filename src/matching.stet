@@ -5,10 +5,10 @@ import ./geometry { Angstroms, Motion, Point }
 import ./ranges { Ranges }
 
 // A label, and the residue that each shape has for it. The chain goes through the sites in order of
-// `place`, and through those of one place in label order.
+// `rank`, and through those of one rank in label order.
 pub data Site {
   label: Label,
-  place: Size,
+  rank: Size,
   first: Residue?,
   second: Residue?,
   is_after_cut: Bool,  // Something that has no site lies between this one and the one before it.
@@ -71,7 +71,7 @@ pub fn match_by_label(first: Chain, second: Chain, skipped: Ranges = Ranges {}) 
   cuts = find_cuts(labels, left_out, first, second, order)
   sites = List.filled_by(labels.size, at => Site {
     label: labels[at],
-    place: order.place_of(labels[at].number),
+    rank: order.rank_of(labels[at].number),
     first: first.residues.get(labels[at]),
     second: second.residues.get(labels[at]),
     is_after_cut: cuts[at],
@@ -116,12 +116,12 @@ fn find_cuts(
 
   along_chain = left_out
     .filter(gone => first.residues.has(gone) and second.residues.has(gone))
-    .map(gone => (order.place_of(gone.number), gone))
+    .map(gone => (order.rank_of(gone.number), gone))
   List.filled_by(labels.size, at => {
     if at == 0 { return false }
     (before, after) = (labels[at - 1], labels[at])
-    from = (order.place_of(before.number), before)
-    to = (order.place_of(after.number), after)
+    from = (order.rank_of(before.number), before)
+    to = (order.rank_of(after.number), after)
     (after.number > Int(before.number) + 1 and (before.number, after.number) != (-1, 1))
       or left_out.any(gone => before < gone < after)
       or along_chain.any(gone => from < gone < to)
@@ -151,7 +151,7 @@ spec fn separates(
 }
 
 spec fn leads_to(a: Label, b: Label, order: ChainOrder) -> Bool {
-  (from, to) = (order.place_of(a.number), order.place_of(b.number))
+  (from, to) = (order.rank_of(a.number), order.rank_of(b.number))
   from < to or (from == to and precedes(a, b))
 }
 
@@ -260,7 +260,7 @@ pub fn Site.names_differ(self) -> Bool { @is_matched() and @first?.name != @seco
 pub spec fn comes_before(sites: [Site], a: Int, b: Int) -> Bool {
   0 <= a < sites.size
     and 0 <= b < sites.size
-    and (sites[a].place < sites[b].place or (sites[a].place == sites[b].place and a < b))
+    and (sites[a].rank < sites[b].rank or (sites[a].rank == sites[b].rank and a < b))
 }
 
 pub spec fn is_between(sites: [Site], a: Int, middle: Int, b: Int) -> Bool {
@@ -322,7 +322,7 @@ fn matched_along_chain(sites: [Site]) -> List<Int> {
   List
     .filled_by(sites.size, at => at)
     .filter(at => sites[at].is_matched())
-    .sorted_by(at => (sites[at].place, at))
+    .sorted_by(at => (sites[at].rank, at))
 }
 
 // How far apart two sites are in each shape that has both of them.

@@ -24,7 +24,7 @@ fn axis_between(number: i32, insertion: Char, next: i32, next_insertion: Char) -
   listed(axis([Label { number, insertion }, Label { number: next, insertion: next_insertion }]))
 }
 
-// Insertion codes that are passed over leave one missing place.
+// Insertion codes that are passed over leave one missing site.
 test axis_between {
   52, 'A', 52, 'B' => "52A 52B"
   52, 'A', 52, 'E' => "52A 52D 52E"

@@ -286,7 +286,7 @@ pub fn piece_name(piece: Size) -> Text {
   if piece < 26 { "{letter}" } else { "{piece_name(piece / 26 - 1)}{letter}" }
 }
 
-// For a place with room for one character. A part of a longer name would be another piece's name.
+// For a cell with room for one character. A part of a longer name would be another piece's name.
 pub fn piece_mark(piece: Size) -> Char {
   if piece < 26 { Char('a' + u8(piece)) } else { '=' }
 }
@@ -347,7 +347,7 @@ fn in_chain_order(sites: [Site], runs: [Run]) -> List<Run> {
     }
   }
 
-  along = runs.sorted_by(run => (sites[run.span.start].place, run.span.start))
+  along = runs.sorted_by(run => (sites[run.span.start].rank, run.span.start))
   prove every later in 0..runs.size {
     every earlier in 0..later { runs[earlier].span.start < runs[later].span.start }
   }

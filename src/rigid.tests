@@ -60,7 +60,7 @@ test "the runs are those that a full search finds" (seed: u64, hundredths: u8) {
 
 test "the runs on each side of a moving lid are one piece" {
   var lifted = straight(15)
-  for edit place in lifted[6..10] { place.1 = 30.0 }
+  for edit position in lifted[6..10] { position.1 = 30.0 }
   sites = sites_of(straight(15), lifted)
   runs = group_into_pieces(sites, find_runs(sites, 1.0, 3), 1.0)
   expect runs.map(run => "{piece_name(run.piece)}{run.span.length()}").join(" ") == "a6 b4 a5"

@@ -13,7 +13,7 @@ fn sites_left(first: Str, second: Str, skipped: Str) -> List<Site> {
   matching.match_by_label(straight_chain(first), straight_chain(second), ranges_of(skipped))
 }
 
-// A residue's number decides its place, so nothing moves between two of these.
+// A residue's number decides its position, so nothing moves between two of these.
 fn straight_chain(numbers: Str) -> Chain {
   items = ranges_of(numbers).items
 
@@ -21,8 +21,8 @@ fn straight_chain(numbers: Str) -> Chain {
   if items.any(item => i128(item.last) - item.first > 10_000) { panic("the chain is too long") }
 
   labels = items.flat_map(item => numbered(item.first, item.last))
-  places = labels.map(label => (3.8 * F64(label.number % 10_000), 0.0, 0.0))
-  structure.read(mmcif_of(records_of(labels, places)), :first, none).chain
+  positions = labels.map(label => (3.8 * F64(label.number % 10_000), 0.0, 0.0))
+  structure.read(mmcif_of(records_of(labels, positions)), :first, none).chain
 }
 
 // Lists the stretches of consecutive numbers, with a question mark on those that are missing.

@@ -85,8 +85,8 @@ fn records_of(links: Links) -> List<Record> {
 fn pdb_of(records: [Record], edit rng: random.Rng) -> Text {
   var text = ""
   for Record { kind, number, x } in records {
-    (label, place) = ("{number}".pad_start(4), x.to_fixed(3).pad_start(8))
-    text.add("{kind.pad_end(6)}    1  CA  UNK A{label}    {place}   0.000   0.000\n")
+    (label, position) = ("{number}".pad_start(4), x.to_fixed(3).pad_start(8))
+    text.add("{kind.pad_end(6)}    1  CA  UNK A{label}    {position}   0.000   0.000\n")
     if rng.below(2) == 0 { text.add("TER\n") }
   }
 
@@ -127,7 +127,7 @@ test "a chain has its modified residues and no ligand, however the file sets the
 }
 
 test "HETATMs count if they're within 4.3 Å of a plain residue, or three are linked" {
-  (places, expected) = each(
+  (positions, expected) = each(
     ("4.3", "1 2"),
     ("4.301", "1"),
     ("4.3 8.6", "1 2 3"),
@@ -135,8 +135,8 @@ test "HETATMs count if they're within 4.3 Å of a plain residue, or three are li
     ("20 23.8 27.6", "1 2 3 4"),
   )
   var records: List<Record> = [Record { kind: "ATOM", number: 1, x: 0.0 }], rng = random.new(0)
-  for place in places.words() {
-    x = place.to_float() else panic("it's a number")
+  for position in positions.words() {
+    x = position.to_float() else panic("it's a number")
     records.push(Record { kind: "HETATM", number: records.size + 1, x })
   }
 

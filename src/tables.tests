@@ -95,7 +95,7 @@ test "a hinge covers no residue that a shape lacks" {
 
 test "a hinge covers the residues between its ends along the chain" {
   var second = fusion(bent(60, 40))
-  second[39].place.2 = 5.0
+  second[39].position.2 = 5.0
   labels = in_hinges(fusion_rows(second)).map(row => copy row.cut(' ').0)
   expect labels == ["21", "1019", "1020"]
 }

@@ -55,8 +55,7 @@ pub fn in_view(compared: Comparison, view: Viewport, shading: Shading) -> List<L
   grid
 }
 
-// There's a tile for each place in view, which shows a gain or a loss just if one of its pairs has
-// one.
+// The tiles fill the view, and each shows a gain or a loss just if one of its pairs has one.
 spec fn shows_changes(grid: [List<Tile>], all_contacts: [Contact], view: Viewport) -> Bool {
   grid.size == view.rows() and every y, line in grid {
     line.size == view.columns() and every x, tile in line {

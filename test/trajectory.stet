@@ -4,9 +4,9 @@ import io
 import random
 
 // `head` is the record's first 20 columns.
-fn record(head: Str, number: Int, place: [F64]) -> Text {
+fn record(head: Str, number: Int, position: [F64]) -> Text {
   label = "{number}".pad_start(4)
-  "{head} A{label}    {place.map(coordinate => coordinate.to_fixed(3).pad_start(8)).join("")}\n"
+  "{head} A{label}    {position.map(coordinate => coordinate.to_fixed(3).pad_start(8)).join("")}\n"
 }
 
 const plain = "ATOM      1  CA  ALA"
@@ -40,9 +40,9 @@ fn wobbling(head: Str, number: Int, gap: F64, chain_head: Str) -> Text {
   var rng = random.new(0), text = ""
   for _ in 0..1000 {
     for at, along in [-gap, 0.0, 3.8, 7.6] {
-      place = List.filled_by(3, _ => along / F64(3).sqrt() + 0.2 * rng.float())
+      position = List.filled_by(3, _ => along / F64(3).sqrt() + 0.2 * rng.float())
       text.add(
-        if at == 0 { record(head, number, place) } else { record(chain_head, at + 1, place) }
+        if at == 0 { record(head, number, position) } else { record(chain_head, at + 1, position) }
       )
     }
 
