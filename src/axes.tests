@@ -1,5 +1,7 @@
 // These read numbers off the screen as a user would, for a chain with awkward labels.
 import extra/term_ui as ui
+import ./chain { Label }
+import ./files { Record, mmcif_of }
 import ./screens { app_of, render }
 import ./shapes { Position, hairpin }
 import ./sidebar
@@ -39,19 +41,20 @@ fn folded(labels: [Text], turn: Size, missing: [Text]) -> List<Position?> {
   })
 }
 
-fn mmcif_of(labels: [Text], positions: [Position?]) -> Text {
-  var text = "data_awkward\nloop_\n"
-  for name in "auth_atom_id auth_comp_id auth_seq_id pdbx_PDB_ins_code Cartn_x Cartn_y Cartn_z".words() {
-    text.add("_atom_site.{name}\n")
+// The table has only the author's columns.
+fn file_of(labels: [Text], positions: [Position?]) -> Text {
+  var records = List<Record>()
+  for at, text in labels {
+    position = positions[at] else continue
+    number = text.trim_chars(ascii_set("ABC"))
+    label = Label.parse(number, text[number.size..]) else panic("it's a label")
+    records.push(Record { label, position })
   }
 
-  for at, label in labels {
-    (x, y, z) = positions[at] else continue
-    number = label.trim_chars(ascii_set("ABC"))
-    text.add("CA ALA {number} {label[number.size..].pad_end(1, '?')} {x} {y} {z}\n")
-  }
-
-  text
+  mmcif_of(
+    records,
+    "auth_atom_id auth_comp_id auth_seq_id pdbx_PDB_ins_code Cartn_x Cartn_y Cartn_z",
+  )
 }
 
 data Cell { char: Char = ' ', style: Style = Style {} }
@@ -60,7 +63,7 @@ data Cell { char: Char = ' ', style: Style = Style {} }
 data Screen { app: App, text: Text, cells: List<List<Cell>> }
 
 fn Protein.screen_after(self, typed: Str, size: (Int, Int) = (100, 30)) -> Screen {
-  var app = app_of(mmcif_of(@labels, @first), mmcif_of(@labels, @second))
+  var app = app_of(file_of(@labels, @first), file_of(@labels, @second))
   var session = ui.Session.new(size)
   _ = render(edit session, edit app)
   session.send_keys(typed, uses_alt: false)
@@ -201,7 +204,7 @@ test "every number on the axes is that of the residue drawn there" (visit: Visit
 test "the axes are in label order, even if the files list their residues backward" {
   Protein { labels, first, second } = awkward_protein()
   backward = labels.reversed()
-  app = app_of(mmcif_of(backward, first.reversed()), mmcif_of(backward, second.reversed()))
+  app = app_of(file_of(backward, first.reversed()), file_of(backward, second.reversed()))
   expect app.compared.sites.map(site => "{site.label}") == labels
   expect app.compared.contacts == awkward_protein().screen_after("").app.compared.contacts
 }

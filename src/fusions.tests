@@ -4,17 +4,13 @@ import random
 import extra/term_ui as ui
 import ./chain { Label }
 import ./comparison { Comparison, Thresholds }
-import ./files { Record, fusion, mmcif_of, numbered, pdb_of, records_of }
+import ./files { Record, fusion, in_either_format, mmcif_of, numbered, pdb_of, records_of }
 import ./geometry { Angstroms, Point }
 import ./ranges { Range, Ranges }
 import ./screens { app_of, listed_under, render }
 import ./shapes { Position, bent, straight }
 
 fn by_number(records: [Record]) -> List<Record> { records.sorted_by(record => record.label) }
-
-fn in_either_format(records: [Record]) -> Text {
-  if each(false, true) { pdb_of(records) } else { mmcif_of(records) }
-}
 
 fn screen_of(first: [Record], second: [Record], typed: Str = "") -> Text {
   var app = app_of(in_either_format(first), in_either_format(second))

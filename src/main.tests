@@ -5,12 +5,12 @@ import system { FakeDisk, FakeEnv, FakeLog, FakeStdin, FakeStdout }
 import unix { FakeTerminal }
 import extra/tui
 import ./chain { Label }
-import ./files { Record, fusion, mmcif_of, numbered, pdb_of, records_of, ungrouped_mmcif_of }
+import ./files {
+  Record, closed, fusion, in_either_format, in_line, mmcif_of, numbered, open, pdb_of, record_at,
+  records_of, usual_columns,
+}
 import ./screens { listed_under }
 import ./shapes { straight }
-
-const closed: [u8] = embed "../samples/closed.pdb"
-const open: [u8] = embed "../samples/open.pdb"
 
 fn disk_with_samples() -> FakeDisk {
   var disk = FakeDisk.new()
@@ -92,25 +92,24 @@ test "marked residues are printed however the viewer ends" {
 
 // A PDB file with models 1 to 3, each with chains A to C of 12 residues in a line. A residue's name
 // says where it's from, so FB2 is in chain B of model 2 of the file whose letter is F.
-fn ensemble(letter: Char, spacing: F64) -> List<u8> {
+fn ensemble(letter: Char, spacing: F64) -> Text {
   var text = ""
   for model in 1..=3 {
     text.add("MODEL        {model}\n")
-    for id in "ABC".chars {
-      for number in 1..=12 {
-        (label, x) = ("{number}".pad_start(4), (spacing * F64(number)).to_fixed(3).pad_start(8))
-        text.add("ATOM      1  CA  {letter}{id}{model} {id}{label}    {x}   0.000   0.000\n")
-      }
+    for chain_id in "ABC".chars {
+      line = List.filled_by(12, at => record_at(at + 1, (spacing * F64(at + 1), 0.0, 0.0)))
+      name = "{letter}{chain_id}{model}"
+      text.add(pdb_of(line.map(record => Record { ..record, chain_id, name })))
     }
   }
 
-  text.into_bytes()
+  text
 }
 
 // Each link of the chain is 0.3 Å longer in the second file.
 fn give_ensembles(options: Str) {
-  Fs.files["f.pdb"] = ensemble('F', 3.8)
-  Fs.files["s.pdb"] = ensemble('S', 4.1)
+  Fs.files["f.pdb"] = ensemble('F', 3.8).into_bytes()
+  Fs.files["s.pdb"] = ensemble('S', 4.1).into_bytes()
   Env.arguments = "f.pdb s.pdb {options}".words().map(word => copy word)
 }
 
@@ -458,15 +457,6 @@ fn screen_comparing(first: Str, second: Str, typed: Str = "x") -> Text {
   screen_after(typed)
 }
 
-fn in_either_format(records: [Record]) -> Text {
-  if each(false, true) { pdb_of(records) } else { mmcif_of(records) }
-}
-
-// Residue n is at (3.8n, 0, 0).
-fn in_line(labels: [Label]) -> List<Record> {
-  labels.map(label => Record { label, position: (3.8 * F64(label.number), 0.0, 0.0) })
-}
-
 fn expect_twenty_unchanged(screen: Str) {
   expect screen.contains(" 20 matched") and screen.contains("Patches: 0,")
   expect listed_under("Rigid runs", screen) == "a  1–20"
@@ -480,7 +470,8 @@ test "a ligand or an ion in an ATOM record loses no contacts when it drifts away
     if is_pdb {
       "{pdb_of(protein)}TER\n{pdb_of([ligand])}"
     } else {
-      ungrouped_mmcif_of(protein + [ligand])
+      // With no group_PDB column, every row reads as an ATOM.
+      mmcif_of(protein + [ligand], usual_columns.replace("group_PDB", ""))
     }
   })
 

@@ -3,6 +3,7 @@ import extra/term_ui as ui
 import extra/tui
 import ./app { App }
 import ./comparison { Comparison }
+import ./files { closed, open }
 import ./matching
 import ./ranges { Ranges }
 import ./structure
@@ -13,9 +14,6 @@ pub fn app_of(one: [u8], other: [u8], skipped: Ranges = Ranges {}) -> App {
   sites = matching.match_by_label(first.chain, second.chain, skipped)
   App(("closed", "open"), Comparison(sites, comparison.defaults))
 }
-
-const closed: [u8] = embed "../samples/closed.pdb"
-const open: [u8] = embed "../samples/open.pdb"
 
 pub fn sample_app() -> App { app_of(closed, open) }
 

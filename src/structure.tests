@@ -1,5 +1,6 @@
 import random
 import ./chain { BadLine }
+import ./files { Record, ligand_at, mmcif_of, pdb_of, record_at }
 
 const ensemble = """
   MODEL        1
@@ -57,14 +58,20 @@ test "a modified residue counts, even if it comes just after a TER that marks a 
   expect listed(file) == "1 5 6"
 }
 
-// An alpha carbon on the x axis.
-data Record { kind: Text, number: Int, x: F64 }
+// An UNK on the x axis, so only its kind of record and its bonds say whether it's a residue.
+fn atom(number: Int, x: F64) -> Record {
+  Record { ..record_at(number, (x, 0.0, 0.0)), name: "UNK", occupancy: none }
+}
+
+fn hetatm(number: Int, x: F64) -> Record { Record { ..atom(number, x), is_hetero: true } }
+
+const nameless_columns = "group_PDB label_atom_id label_seq_id auth_seq_id Cartn_x Cartn_y Cartn_z"
 
 type Link = plain | modified | modified_around_gap
 type Links = List<Link> where it.size <= 30
 
-// Each stretch between the gaps has a plain residue.
-fn records_of(links: Links) -> List<Record> {
+// Each stretch between the gaps has an ATOM.
+fn linked_records(links: Links) -> List<Record> {
   kinds = links.map(link => match link {
     :plain => "ATOM"
     :modified => "HETATM"
@@ -74,38 +81,20 @@ fn records_of(links: Links) -> List<Record> {
   var records = List<Record>()
   for at, kind in "{kinds.join(" ")} ATOM HETATM".words().list() {
     if kind != "gap" {
-      records.push(Record { kind, number: at + 1, x: 3.8 * F64(at) })
+      records.push(Record { ..atom(at + 1, 3.8 * F64(at)), is_hetero: kind == "HETATM" })
     }
   }
 
   records
 }
 
-// Programs disagree about where TER goes, so it may follow any record.
-fn pdb_of(records: [Record], edit rng: random.Rng) -> Text {
-  var text = ""
-  for Record { kind, number, x } in records {
-    (label, position) = ("{number}".pad_start(4), x.to_fixed(3).pad_start(8))
-    text.add("{kind.pad_end(6)}    1  CA  UNK A{label}    {position}   0.000   0.000\n")
-    if rng.below(2) == 0 { text.add("TER\n") }
-  }
-
-  text
-}
-
-// They disagree about which HETATMs have a label_seq_id, too.
-fn mmcif_of(records: [Record], edit rng: random.Rng) -> Text {
-  var text = "data_made\nloop_\n"
-  for name in "group_PDB label_atom_id label_seq_id auth_seq_id Cartn_x Cartn_y Cartn_z".words() {
-    text.add("_atom_site.{name}\n")
-  }
-
-  for at, Record { kind, number, x } in records {
-    serial = if kind == "HETATM" and rng.below(2) == 0 { "." } else { "{at + 501}" }
-    text.add("{kind} CA {serial} {number} {x} 0 0\n")
-  }
-
-  text
+// Programs disagree about where TER goes, and about which HETATMs have a label_seq_id.
+fn draw_dialect(records: [Record], edit rng: random.Rng) -> List<Record> {
+  records.map(record => Record {
+    ..record,
+    is_before_ter: rng.below(2) == 0,
+    has_serial: not record.is_hetero or rng.below(2) == 0,
+  })
 }
 
 test "a chain has its modified residues and no ligand, however the file sets them apart" (
@@ -113,17 +102,17 @@ test "a chain has its modified residues and no ligand, however the file sets the
   is_shuffled: Bool,
   seed: u64,
 ) {
-  residues = records_of(links)
+  residues = linked_records(links)
 
   // One amino acid, and a dipeptide.
   ligands = [(301, -5.0), (302, -20.0), (303, -23.8)]
-  var records = residues + ligands.map(((number, x)) => Record { kind: "HETATM", number, x })
+  var records = residues + ligands.map(((number, x)) => hetatm(number, x))
   var rng = random.new(seed)
   if is_shuffled { rng.shuffle(edit records) }
 
-  expected = residues.map(record => "{record.number}").join(" ")
-  expect listed(mmcif_of(records, edit rng)) == expected
-  expect listed(pdb_of(records, edit rng)) == expected
+  expected = residues.map(record => "{record.label}").join(" ")
+  expect listed(mmcif_of(draw_dialect(records, edit rng), nameless_columns)) == expected
+  expect listed(pdb_of(draw_dialect(records, edit rng))) == expected
 }
 
 test "HETATMs count if they're within 4.3 Å of a plain residue, or three are linked" {
@@ -134,13 +123,13 @@ test "HETATMs count if they're within 4.3 Å of a plain residue, or three are li
     ("20 23.8", "1"),
     ("20 23.8 27.6", "1 2 3 4"),
   )
-  var records: List<Record> = [Record { kind: "ATOM", number: 1, x: 0.0 }], rng = random.new(0)
+  var records: List<Record> = [atom(1, 0.0)], rng = random.new(0)
   for position in positions.words() {
     x = position.to_float() else panic("it's a number")
-    records.push(Record { kind: "HETATM", number: records.size + 1, x })
+    records.push(hetatm(records.size + 1, x))
   }
 
-  expect listed(pdb_of(records, edit rng)) == expected
+  expect listed(pdb_of(draw_dialect(records, edit rng))) == expected
 }
 
 test "a ligand with a chain of its own isn't the file's first chain" {
@@ -161,14 +150,14 @@ test "a byte order mark doesn't cost the first residue" {
 
 test "a comment after a column's name doesn't renumber the chain" {
   var rng = random.new(0)
-  file = mmcif_of(records_of([]), edit rng)
+  file = mmcif_of(draw_dialect(linked_records([]), edit rng), nameless_columns)
   expect listed(file.replace("auth_seq_id", "auth_seq_id # as in the paper")) == "1 2"
 }
 
 test "a file reads the same whichever way an editor saved it" {
   var rng = random.new(0)
-  records = records_of([:modified_around_gap])
-  file = if each(false, true) { pdb_of(records, edit rng) } else { mmcif_of(records, edit rng) }
+  records = draw_dialect(linked_records([:modified_around_gap]), edit rng)
+  file = each(pdb_of(records), mmcif_of(records, nameless_columns))
   saved = each("", "\u{feff}") + file.replace("\n", each("\n", "\r\n", "\r", "  \n\n"))
   expect read(saved, :first, none) == read(file, :first, none)
 }
@@ -189,7 +178,8 @@ const respellings: List<(Text, Text)> = [
 
 test "an mmCIF file reads the same however it's laid out" (choices: [Bool; 10]) {
   var rng = random.new(0)
-  file = mmcif_of(records_of([:modified_around_gap]), edit rng) + "loop_\n_next.id\n1\n"
+  file = mmcif_of(draw_dialect(linked_records([:modified_around_gap]), edit rng), nameless_columns)
+    + "loop_\n_next.id\n1\n"
   var respelled = copy file
   for at, (plain, other) in respellings {
     if choices[at] { respelled = respelled.replace(plain, other) }
@@ -228,29 +218,26 @@ test "a modified residue counts, whichever of its neighbor's alternate places is
 
 // Eight residues in a line, about a bond apart. Some are modified or have alternate places, and
 // some share their number with a ligand.
-fn draw_lines(edit rng: random.Rng) -> List<Text> {
-  var lines = List<Text>()
+fn draw_records(edit rng: random.Rng) -> List<Record> {
+  var records = List<Record>()
   for number in 1..=8 {
     for alternate in (if rng.below(2) == 0 { " " } else { "ABC" }).chars {
-      (kind, name) = if number > 1 and rng.below(2) == 0 {
-        ("HETATM", "MSE")
-      } else {
-        ("ATOM  ", "MET")
+      place = Record {
+        ..record_at(number, (3.8 * F64(number) + rng.float(), 0.0, 0.0)),
+        name: "MET",
+        alternate,
+        occupancy: [0.3, 0.4][rng.below(2)],
       }
 
-      x = (3.8 * F64(number) + rng.float()).to_fixed(3).pad_start(8)
-      lines.push(
-        "{kind}    1  CA {alternate}{name} A   {number}    {x}   0.000   0.000  0.{3 + rng.below(2)}0\n"
-      )
+      records.push(if number > 1 and rng.below(2) == 0 { place.modified() } else { place })
     }
 
     if rng.below(4) == 0 {
-      y = "{10 * number}.000"
-      lines.push("HETATM    1  CA  SAH A   {number}       0.000  {y}   0.000  1.00\n")
+      records.push(ligand_at("SAH", number, (0.0, 10.0 * F64(number), 0.0)))
     }
   }
 
-  lines
+  records
 }
 
 // Matching and contacts use nothing else of a file.
@@ -258,39 +245,46 @@ test "a chain has the same residues in the same places, however its records are 
   seed: u64,
 ) {
   var rng = random.new(seed)
-  var lines = draw_lines(edit rng)
-  expected = read(lines.join(""), :first, none).chain.residues
-  rng.shuffle(edit lines)
-  expect read(lines.join(""), :first, none).chain.residues == expected
+  var records = draw_records(edit rng)
+  expected = read(pdb_of(records), :first, none).chain.residues
+  rng.shuffle(edit records)
+  expect read(pdb_of(records), :first, none).chain.residues == expected
 }
 
 test "swapping the letters of alternate places changes nothing, unless their occupancies tie" (
   seed: u64,
 ) {
   var rng = random.new(seed)
-  lines = draw_lines(edit rng)
+  var records = draw_records(edit rng)
 
-  // More decimals break the ties.
-  file =
-    List.filled_by(lines.size, at => "{lines[at][..54]}{lines[at][56..60]}{at + 10}\n").join("")
-  (one, other) = each(("CA A", "CA B"), ("CA A", "CA C"), ("CA B", "CA C"))
-  swapped = file.replace(one, "#").replace(other, one).replace("#", other)
-  expect read(swapped, :first, none) == read(file, :first, none)
+  // A residue has at most three places, listed together, so this breaks its ties.
+  for at, edit record in records {
+    record.occupancy = record.occupancy.map(share => share + 0.01 * F64(at % 3))
+  }
+
+  (one, other) = each(('A', 'B'), ('A', 'C'), ('B', 'C'))
+  swaps: Map<Char, Char> = Map.of_pairs([(one, other), (other, one)])
+  swapped = records.map(record => {
+    Record { ..record, alternate: swaps.get(record.alternate) else record.alternate }
+  })
+
+  expect read(pdb_of(swapped), :first, none) == read(pdb_of(records), :first, none)
 }
 
 // Returns the chain's labels, or none if it's refused for repeating one.
 fn outcome(records: [Record], edit rng: random.Rng) -> Text? {
-  file = if rng.below(2) == 0 { pdb_of(records, edit rng) } else { mmcif_of(records, edit rng) }
+  written = draw_dialect(records, edit rng)
+  file = if rng.below(2) == 0 { pdb_of(written) } else { mmcif_of(written, nameless_columns) }
   listed(file) catch BadLine { problem: :repeated_label, .. } { return none }
 }
 
 test "twin HETATMs are refused just if one would count alone, in any order" (seed: u64) {
   var rng = random.new(seed)
-  var records: List<Record> = [Record { kind: "ATOM", number: 1, x: 3.8 }]
+  var records: List<Record> = [atom(1, 3.8)]
   var choices: List<List<Record>> = [records], repeated = List<Text>()
   for number in 2..=6 {
     twins = List.filled_by(if rng.below(3) == 0 { 2 } else { 1 }, _ => {
-      Record { kind: "HETATM", number, x: 3.8 * F64(number + rng.below(3)) }
+      hetatm(number, 3.8 * F64(number + rng.below(3)))
     })
 
     records.extend(twins)
@@ -298,7 +292,7 @@ test "twin HETATMs are refused just if one would count alone, in any order" (see
     if twins.size > 1 { repeated.push("{number}") }
   }
 
-  alone = choices.map(chosen => listed(pdb_of(chosen, edit rng)))
+  alone = choices.map(chosen => listed(pdb_of(draw_dialect(chosen, edit rng))))
   rng.shuffle(edit records)
   found = outcome(records, edit rng)
   if alone.any(labels => repeated.any(number => labels.contains(number))) {
@@ -309,9 +303,9 @@ test "twin HETATMs are refused just if one would count alone, in any order" (see
 }
 
 test "twin ligands don't make a chain by being linked to each other" {
-  var records: List<Record> = [Record { kind: "ATOM", number: 1, x: 0.0 }], rng = random.new(0)
+  var records: List<Record> = [atom(1, 0.0)], rng = random.new(0)
   for (number, x) in [(301, 20.0), (302, 23.8), (302, 27.6), (303, 31.4)] {
-    records.push(Record { kind: "HETATM", number, x })
+    records.push(hetatm(number, x))
   }
 
   expect outcome(records, edit rng) == "1" and outcome(records.reversed(), edit rng) == "1"

@@ -1,12 +1,10 @@
 // These type at the view with no terminal, on the sample protein.
 import system { FakeDisk }
 import ./comparison { Comparison }
+import ./files { closed, open }
 import ./palette
 import ./screens { app_of, render, sample_app }
 import ./shapes
-
-const closed: [u8] = embed "../samples/closed.pdb"
-const open: [u8] = embed "../samples/open.pdb"
 
 with Fs, Disk, FileInfo, FileControl = FakeDisk.new()
 
