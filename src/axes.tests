@@ -1,8 +1,7 @@
 // These read numbers off the screen as a user would, for a chain with awkward labels.
-import extra/term_ui as ui
 import ./chain { Label }
 import ./files { Record, mmcif_of }
-import ./screens { app_of, render }
+import ./screens { app_of, frame_after, usual_size }
 import ./shapes { Position, hairpin }
 import ./sidebar
 import ./tiles { Tile }
@@ -62,12 +61,9 @@ data Cell { char: Char = ' ', style: Style = Style {} }
 // `cells` is the part of the screen that's below the header and left of the lists.
 data Screen { app: App, text: Text, cells: List<List<Cell>> }
 
-fn Protein.screen_after(self, typed: Str, size: (Int, Int) = (100, 30)) -> Screen {
+fn Protein.screen_after(self, typed: Str, size: (Int, Int) = usual_size) -> Screen {
   var app = app_of(file_of(@labels, @first), file_of(@labels, @second))
-  var session = ui.Session.new(size)
-  _ = render(edit session, edit app)
-  session.send_keys(typed, uses_alt: false)
-  frame = render(edit session, edit app)
+  frame = frame_after(edit app, typed, size)
 
   beside_lists = size.0 - sidebar.width(app.compared.value)
   columns = if beside_lists >= 32 { beside_lists } else { size.0 }

@@ -1,27 +1,23 @@
 // Runs and hinges follow the chain, even where its numbers don't. These go from the files to the
 // screen.
 import random
-import extra/term_ui as ui
+import ./app { App }
 import ./chain { Label }
 import ./comparison { Comparison, Thresholds }
 import ./files { Record, fusion, in_either_format, mmcif_of, numbered, pdb_of, records_of }
 import ./geometry { Angstroms, Point }
 import ./ranges { Range, Ranges }
-import ./screens { app_of, listed_under, render }
+import ./screens { app_of, listed_under, screen_of, sites_in }
 import ./shapes { Position, bent, straight }
 
 fn by_number(records: [Record]) -> List<Record> { records.sorted_by(record => record.label) }
 
-fn screen_of(first: [Record], second: [Record], typed: Str = "") -> Text {
-  var app = app_of(in_either_format(first), in_either_format(second))
-  var session = ui.Session.new((100, 30))
-  _ = render(edit session, edit app)
-  session.send_keys(typed, uses_alt: false)
-  render(edit session, edit app).text()
+fn app_comparing(first: [Record], second: [Record]) -> App {
+  app_of(in_either_format(first), in_either_format(second))
 }
 
 fn runs_and_hinges(first: [Record], second: [Record]) -> (Text, Text) {
-  screen = screen_of(first, second)
+  screen = screen_of(app_comparing(first, second), "")
   (listed_under("Rigid runs", screen), listed_under("Hinges", screen))
 }
 
@@ -35,7 +31,7 @@ test "a bend where the fused part ends is listed there, and b goes to its pair" 
   (first, second) = (fusion(straight(60)), fusion(bent(60, 40)))
   expect runs_and_hinges(first, second)
     == ("a  1–20, b  21–40, a  1001–1020", "1020–21 swings 43.4 Å")
-  expect screen_of(first, second, each("b", "B"))
+  expect screen_of(app_comparing(first, second), each("b", "B"))
     .contains("\nALA 21 × ALA 1020  3.800 Å → 3.800 Å  contact kept\n")
 }
 
@@ -46,7 +42,8 @@ test "hinges that swing equally are listed in the chain's order, even after the 
   }
 
   labels = numbered(1001, 1020) + numbered(21, 40) + numbered(1, 20)
-  screen = screen_of(records_of(labels, straight(60)), records_of(labels, slid), each("", "T"))
+  app = app_comparing(records_of(labels, straight(60)), records_of(labels, slid))
+  screen = screen_of(app, each("", "T"))
   expect listed_under("Hinges", screen) == "1020–21 swings 5.0 Å, 40–1 swings 5.0 Å"
 }
 
@@ -229,7 +226,7 @@ test "runs and hinges are those of the real chain, however it's numbered, listed
   first = draw_file(links.filter_map(link => link.first), sorted is :first, edit rng)
   second = draw_file(links.filter_map(link => link.second), sorted is :second, edit rng)
   skipped = each(Ranges {}, draw_skipped(links, edit rng))
-  sites = copy app_of(first, second, skipped).compared.sites
+  sites = sites_in(first, second, skipped)
   compared = Comparison(sites, Thresholds { ..comparison.defaults, min_run: 3 })
 
   runs = plain_runs(links, skipped)

@@ -4,21 +4,46 @@ import extra/tui
 import ./app { App }
 import ./comparison { Comparison }
 import ./files { closed, open }
-import ./matching
+import ./matching { Site }
 import ./ranges { Ranges }
 import ./structure
 import ./view
 
-pub fn app_of(one: [u8], other: [u8], skipped: Ranges = Ranges {}) -> App {
+// In columns and rows.
+pub const usual_size = (100, 30)
+
+pub fn sites_in(one: [u8], other: [u8], skipped: Ranges) -> List<Site> {
   (first, second) = (structure.read(one, :first, none), structure.read(other, :first, none))
-  sites = matching.match_by_label(first.chain, second.chain, skipped)
-  App(("closed", "open"), Comparison(sites, comparison.defaults))
+  matching.match_by_label(first.chain, second.chain, skipped)
 }
+
+pub fn app_showing(take sites: List<Site>) -> App {
+  App(("one", "other"), Comparison(sites, comparison.defaults))
+}
+
+pub fn app_of(one: [u8], other: [u8]) -> App { app_showing(sites_in(one, other, Ranges {})) }
 
 pub fn sample_app() -> App { app_of(closed, open) }
 
 pub fn render(edit session: ui.Session, edit app: App) -> tui.Frame {
   session.render((edit provider) => with ui.View = edit provider { view.show(edit app, "out") })
+}
+
+// Opens the viewer, types the keys, and returns what it then shows.
+pub fn frame_after(edit app: App, typed: Str, size: (Int, Int) = usual_size) -> tui.Frame {
+  var session = ui.Session.new(size)
+  opening = render(edit session, edit app)
+  if typed.is_empty() { return opening }
+  session.send_keys(typed, uses_alt: false)
+  render(edit session, edit app)
+}
+
+pub fn screen_of(take app: App, typed: Str, size: (Int, Int) = usual_size) -> Text {
+  frame_after(edit app, typed, size).text()
+}
+
+pub fn sample_screen(typed: Str, size: (Int, Int) = usual_size) -> Text {
+  screen_of(sample_app(), typed, size)
 }
 
 // The items under a heading of the lists, which take the last 32 of the screen's 100 columns.

@@ -1,21 +1,11 @@
 // These type at the view with no terminal, on the sample protein.
 import system { FakeDisk }
-import ./comparison { Comparison }
 import ./files { closed, open }
 import ./palette
-import ./screens { app_of, render, sample_app }
+import ./screens { app_of, app_showing, frame_after, render, sample_app, sample_screen, screen_of }
 import ./shapes
 
 with Fs, Disk, FileInfo, FileControl = FakeDisk.new()
-
-fn frame_after(typed: Str, size: (Int, Int) = (100, 30)) -> tui.Frame {
-  var app = sample_app(), session = ui.Session.new(size)
-  _ = render(edit session, edit app)
-  session.send_keys(typed, uses_alt: false)
-  render(edit session, edit app)
-}
-
-fn screen_after(typed: Str) -> Text { frame_after(typed).text() }
 
 // Goes to the top, zooms in until a step is one residue, and walks to the pair.
 fn walk_to(column: Int, row: Int) -> Text {
@@ -23,28 +13,29 @@ fn walk_to(column: Int, row: Int) -> Text {
 }
 
 test "the map has colors for gained, lost and missing, and a cursor" {
-  styles = frame_after("").runs()[..26].flat_map(line => line.map(run => run.style))
+  var app = sample_app()
+  styles = frame_after(edit app, "").runs()[..26].flat_map(line => line.map(run => run.style))
   color =
     each(palette.color(:gained), palette.color(:lost), palette.color(:missing), palette.cursor)
   expect styles.any(style => style.color == color or style.background == color)
 }
 
 test "the cursor reads off labels and distances, past the missing stretches" {
-  expect screen_after(walk_to(101, 137))
+  expect sample_screen(walk_to(101, 137))
     .contains("ALA 101 × GLU 137  7.104 Å → 23.139 Å  contact lost")
-  expect screen_after(walk_to(78, 82)).contains("→ missing  not compared")
+  expect sample_screen(walk_to(78, 82)).contains("→ missing  not compared")
 }
 
 test "the closest zoom has both distances in each tile" {
-  screen = screen_after(walk_to(101, 137) + "++")
+  screen = sample_screen(walk_to(101, 137) + "++")
   expect screen.contains(">7.1") and screen.contains("> 23")
 }
 
 test "in symbols, the closest zoom's distances don't run together" {
-  expect frame_after("s+++++g120 164\r", (80, 24)).text().contains("> 10 9.4 9.7 8.3 9.7")
+  expect sample_screen("s+++++g120 164\r", (80, 24)).contains("> 10 9.4 9.7 8.3 9.7")
 
   // The lost pair 38 × 46 is four tiles left of the cursor.
-  lines = frame_after("s+++++g42 46\r", (80, 24)).text().lines().map(line => line.char_list())
+  lines = sample_screen("s+++++g42 46\r", (80, 24)).lines().map(line => line.char_list())
   row = lines.find_where(line => line.has('>')) else panic("there's a cursor")
   column = (lines[row].find('>') else panic("there's a cursor")) - 16
   expect lines[row][column..column + 4] == "-7.1".char_list()
@@ -52,7 +43,7 @@ test "in symbols, the closest zoom's distances don't run together" {
 }
 
 test "the axes label the cursor's row and column" {
-  lines = screen_after(walk_to(101, 137) + each("+", "++")).lines().map(line => line.char_list())
+  lines = sample_screen(walk_to(101, 137) + each("+", "++")).lines().map(line => line.char_list())
   row = lines.find_where(line => line.has('>')) else panic("there's a cursor")
   column = lines[row].find('>') else panic("there's a cursor")
   ruler = lines.first_where(line => line.has('└')) else panic("there's a ruler")
@@ -60,7 +51,7 @@ test "the axes label the cursor's row and column" {
 }
 
 test "rigid runs are marked on the axes and named along the diagonal" {
-  screen = screen_after("")
+  screen = sample_screen("")
   expect screen.contains("aaaaaaaa") and screen.contains("bbbbb")
   expect screen.contains("a 3–")
 }
@@ -81,66 +72,66 @@ test "n visits every patch, and lands on one of its changes" {
 }
 
 test "jumps go back, and around the ends of their lists" {
-  expect screen_after(each("np", "pn")) == screen_after("")
-  expect screen_after("bBb") == screen_after("b") and screen_after("rrR") == screen_after("r")
+  expect sample_screen(each("np", "pn")) == sample_screen("")
+  expect sample_screen("bBb") == sample_screen("b") and sample_screen("rrR") == sample_screen("r")
 }
 
 test "Enter zooms to the patch that's nearest to the cursor" {
-  screen = screen_after(walk_to(95, 140) + "\r")
+  screen = sample_screen(walk_to(95, 140) + "\r")
   expect screen.contains("▸21 lost 101–117 × 122–140") and screen.contains("LYS 116 (4)")
 }
 
 test "b and r go to a hinge and to a rigid run" {
-  expect screen_after("b").contains("PRO 118 × GLY 120")
-  expect screen_after("bb").contains("▸43–45 swings")
-  expect screen_after("KKKKrr").contains("▸ c  45–79")
+  expect sample_screen("b").contains("PRO 118 × GLY 120")
+  expect sample_screen("bb").contains("▸43–45 swings")
+  expect sample_screen("KKKKrr").contains("▸ c  45–79")
 }
 
 test "the thresholds can be changed, but not past their limits" {
-  expect screen_after("C").contains("cutoff 8.5 Å")
-  expect screen_after("p" + "c".repeat(20) + "n\r").contains("Patches: 0, cutoff 0.5 Å")
-  expect screen_after("Bttttttbr").contains("Rigid runs: 0, within 0 Å")
-  expect screen_after("T").contains("within 1.25 Å")
+  expect sample_screen("C").contains("cutoff 8.5 Å")
+  expect sample_screen("p" + "c".repeat(20) + "n\r").contains("Patches: 0, cutoff 0.5 Å")
+  expect sample_screen("Bttttttbr").contains("Rigid runs: 0, within 0 Å")
+  expect sample_screen("T").contains("within 1.25 Å")
 }
 
 test "symbols can stand in for the colors" {
-  map = screen_after("s").lines()[1..24].join("\n")
+  map = sample_screen("s").lines()[1..24].join("\n")
   expect map.contains(each("+", "-", "#", "⊖"))
-  expect screen_after("ss") == screen_after("")
+  expect sample_screen("ss") == sample_screen("")
 }
 
 test "the zooms that print no distances have the shading's dots and colons" {
   // The pair is inside a rigid run, so there are steady tiles around it.
   zoom = each("", "+", "++", "+++") + "g10 30\r"
-  expect screen_after("s{zoom}").lines()[1..24].join("\n").contains(".:")
-  expect screen_after("svv{zoom}").lines()[1..24].join("\n").contains("....")
+  expect sample_screen("s{zoom}").lines()[1..24].join("\n").contains(".:")
+  expect sample_screen("svv{zoom}").lines()[1..24].join("\n").contains("....")
 }
 
 test "Space marks a pair's residues, and unmarks them" {
-  expect screen_after("b pn ").contains("Marked 4: LEU 24, ALA 57, PRO 118, GLY 120")
-  expect not screen_after("  ").contains("Marked")
+  expect sample_screen("b pn ").contains("Marked 4: LEU 24, ALA 57, PRO 118, GLY 120")
+  expect not sample_screen("  ").contains("Marked")
 }
 
 test "g goes to a pair by its labels, in either order" {
-  expect screen_after(each("g101 137\r", "g137 101\r")).contains("7.104 Å → 23.139 Å")
-  expect screen_after("g116\r").lines().any(line => line.trim() == "LYS 116")
+  expect sample_screen(each("g101 137\r", "g137 101\r")).contains("7.104 Å → 23.139 Å")
+  expect sample_screen("g116\r").lines().any(line => line.trim() == "LYS 116")
 }
 
 test "g refuses a label that isn't there" {
   typed = each("g999\r", "g\r", "g1 2 3\r", "g5 q\r")
-  expect screen_after(typed).contains("labels that are on the map")
-  expect screen_after(typed + "\x1b") == screen_after("")
+  expect sample_screen(typed).contains("labels that are on the map")
+  expect sample_screen(typed + "\x1b") == sample_screen("")
 }
 
 test "? lists every key, even on a small screen" {
-  screen = frame_after("?", (80, 24)).text()
+  screen = sample_screen("?", (80, 24))
   expect keys.help.all(((_, action)) => screen.contains(action))
-  expect screen_after("??") == screen_after("")
+  expect sample_screen("??") == sample_screen("")
 }
 
 test "any keys work at any size of window" (steps: List<(u8, u8, u8)>) {
   choices = "hjklHJKL++-0npbBrRcCtTvsw g?7\r\x1b".char_list()
-  var app = App(("a", "b"), Comparison(shapes.random_sites(u64(steps.size)), comparison.defaults))
+  var app = app_showing(shapes.random_sites(u64(steps.size)))
   var session = ui.Session.new((80, 24))
   for (choice, columns, rows) in steps {
     session.send_keys("{choices[Int(choice) % choices.size]}", uses_alt: false)
@@ -151,19 +142,17 @@ test "any keys work at any size of window" (steps: List<(u8, u8, u8)>) {
 }
 
 test "the header says what's shaded, and warns of residues whose names differ" {
-  expect screen_after("").contains("shading: first")
-    and screen_after("vv").contains("shading: change")
+  expect sample_screen("").contains("shading: first")
+    and sample_screen("vv").contains("shading: change")
 
   var sites = shapes.sites_of(shapes.straight(9), shapes.straight(9))
   if edit sites[0].second is some(residue) { residue.name = "GLY" }
-  var app = App(("a", "b"), Comparison(sites, comparison.defaults))
-  var session = ui.Session.new((80, 24))
-  screen = render(edit session, edit app).text()
+  screen = screen_of(app_showing(sites), "", (80, 24))
   expect screen.contains("1 name differs") and screen.contains("ALA/GLY 1")
 }
 
 test "the arrows move and pan as the letters do" {
-  expect screen_after("++\x1b[B\x1b[C\x1b[1;2B") == screen_after("++jlJ")
+  expect sample_screen("++\x1b[B\x1b[C\x1b[1;2B") == sample_screen("++jlJ")
 }
 
 // Turns a PDB file's shape by 120° about the line x = y = z, which needs no rounding.
@@ -178,9 +167,8 @@ test "rotating either shape leaves every cell of the screen the same" {
   typed = each("", "v\r", "vv++++")
   apps = [sample_app(), app_of(turned(closed), open), app_of(closed, turned(open))]
   frames = apps.map(start => {
-    var app = copy start, session = ui.Session.new((100, 30))
-    session.send_keys(typed)
-    render(edit session, edit app).runs()
+    var app = copy start
+    frame_after(edit app, typed).runs()
   })
 
   expect frames[1] == frames[0] and frames[2] == frames[0]
@@ -188,9 +176,7 @@ test "rotating either shape leaves every cell of the screen the same" {
 
 test "runs that move apart never share a letter on the axes, even once the letters run out" {
   sites = shapes.sliding_runs(List.filled_by(28, run => 5.0 * F64(run)))
-  var app = App(("a", "b"), Comparison(sites, comparison.defaults))
-  var session = ui.Session.new((130, 50))
-  lines = render(edit session, edit app).text().lines().map(line => copy line)
+  lines = screen_of(app_showing(sites), "", (130, 50)).lines().map(line => copy line)
   ruler = lines.find_where(line => line.contains("└")) else panic("there's a ruler")
   var band = lines[ruler - 1].char_list().filter(char => char is not ' ' | '?')
   band.dedup()
@@ -201,10 +187,9 @@ test "a patch that fits under the cursor still shows" {
   var bent = shapes.straight(600)
   bent[599] = (380.0, 5.0, 0.0)
   sites = shapes.sites_of(bent, shapes.straight(600))
-  var app = App(("a", "b"), Comparison(sites, comparison.defaults))
+  var app = app_showing(sites)
   app.uses_symbols = each(false, true)
-  var session = ui.Session.new((80, 24))
-  screen = render(edit session, edit app).text()
+  screen = screen_of(app, "", (80, 24))
   expect screen.contains("▸3 lost 100–102 × 600") and screen.contains("⊖")
 }
 
@@ -212,10 +197,9 @@ test "the cursor's label isn't beside a run's letter if its residue moves" {
   var bent = shapes.straight(600)
   bent[500].1 = 30.0
   sites = shapes.sites_of(bent, shapes.straight(600))
-  var app = App(("a", "b"), Comparison(sites, comparison.defaults))
-  var session = ui.Session.new((80, 24))
+  var app = app_showing(sites)
   expect app.go_to("501")
-  expect render(edit session, edit app).text().contains("\n501 ·")
+  expect screen_of(app, "", (80, 24)).contains("\n501 ·")
 }
 
 // A hairpin that closes, numbered from `first_number`, in which every residue is mutated.
@@ -226,12 +210,11 @@ fn closing_hairpin(first_number: Int) -> App {
     if edit site.second is some(residue) { residue.name = "GLY" }
   }
 
-  App(("a", "b"), Comparison(sites, comparison.defaults))
+  app_showing(sites)
 }
 
 test "the lists have room for labels of four digits" {
-  var app = closing_hairpin(1001), session = ui.Session.new((130, 30))
-  screen = render(edit session, edit app).text()
+  screen = screen_of(closing_hairpin(1001), "", (130, 30))
   expect screen.contains("145 gained 1001–1049 × 1052–1100\n")
   expect screen.contains("ALA/GLY 1003 (3)\n")
 }
@@ -239,13 +222,12 @@ test "the lists have room for labels of four digits" {
 test "the lists show if they leave 32 columns for the map" {
   (first_number, needed) = each((1, 64), (1001, 65))
   columns = each(63..=65)
-  var app = closing_hairpin(first_number), session = ui.Session.new((columns, 30))
-  expect render(edit session, edit app).text().contains("Patches: 1") == (columns >= needed)
+  expect screen_of(closing_hairpin(first_number), "", (columns, 30)).contains("Patches: 1")
+    == (columns >= needed)
 }
 
 test "nothing in the lists is cut short, whatever the labels' length and the window's width" {
-  var app = closing_hairpin(each(1, -1) * 10.pow(each(0..10)))
-  var session = ui.Session.new((each(64, 70, 80, 130), 30))
-  lines = render(edit session, edit app).text().lines().map(line => copy line)
-  expect not lines[1..27].any(line => line.contains("…"))
+  app = closing_hairpin(each(1, -1) * 10.pow(each(0..10)))
+  screen = screen_of(app, "", (each(64, 70, 80, 130), 30))
+  expect not screen.lines()[1..27].any(line => line.contains("…"))
 }
