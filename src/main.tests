@@ -1,9 +1,5 @@
 // These tests run the real main on a fake terminal. Time is simulated, so waiting takes no time.
 import io
-import sockets { FakeSignals }
-import system { FakeDisk, FakeEnv, FakeLog, FakeStdin, FakeStdout }
-import unix { FakeTerminal }
-import extra/tui
 import ./chain { Label }
 import ./files {
   Record, closed, fusion, in_either_format, in_line, mmcif_of, numbered, open, pdb_of, record_at,
@@ -12,20 +8,7 @@ import ./files {
 import ./screens { listed_under }
 import ./shapes { straight }
 
-fn disk_with_samples() -> FakeDisk {
-  var disk = FakeDisk.new()
-  disk.files["closed.pdb"] = closed
-  disk.files["open.pdb"] = open
-  disk
-}
-
-with Env = FakeEnv { arguments: ["closed.pdb", "open.pdb"] },
-  Fs, Disk, FileInfo, FileControl = disk_with_samples(),
-  Log = FakeLog.new(),
-  Signals = FakeSignals.new(),
-  Stdin = FakeStdin { input: [], stays_open: true },
-  Stdout, Console = FakeStdout.new(),
-  Terminal = FakeTerminal.new()
+with main
 
 test "q quits, and the terminal is put back" {
   // If the q were lost, the program would rightly keep running.
@@ -54,23 +37,24 @@ test "it says so if there's no terminal" {
 }
 
 test "a missing file is named" {
-  Env.arguments = ["closed.pdb", "gone.pdb"]
-  expect main() == 1 and Log.lines.any(line => line.contains("gone.pdb"))
+  expect run_command("closed.pdb gone.pdb") == 1
+  expect Log.lines.any(line => line.contains("gone.pdb"))
 }
 
 test "a damaged file is refused, with its line" {
-  Fs.files["open.pdb"] = concat(["REMARK\nATOM      1  CA  GLY A 900       0.000"])
-  expect main() == 1 and Log.lines.any(line => line.contains("line 2: expected three coordinates"))
+  Fs.files["cut.pdb"] = concat(["REMARK\nATOM      1  CA  GLY A 900       0.000"])
+  expect run_command("closed.pdb cut.pdb") == 1
+  expect Log.lines.any(line => line.contains("line 2: expected three coordinates"))
 }
 
 test "shapes with no label in common are refused" {
-  Fs.files["open.pdb"] = concat(["ATOM      1  CA  GLY A 900       0.000   0.000   0.000"])
-  expect main() == 1 and Log.lines.any(line => line.contains("no residue label in common"))
+  Fs.files["other.pdb"] = pdb_of(in_line(numbered(900, 900))).into_bytes()
+  expect run_command("closed.pdb other.pdb") == 1
+  expect Log.lines.any(line => line.contains("no residue label in common"))
 }
 
 test "a senseless threshold is refused" {
-  Env.arguments = ["closed.pdb", "open.pdb", each("--cutoff=0", "--tolerance=-1", "--min-run=1")]
-  expect main() == 2
+  expect run_command("{samples} {each("--cutoff=0", "--tolerance=-1", "--min-run=1")}") == 2
 }
 
 test "the map is drawn in symbols if there are no colors" {
@@ -107,57 +91,38 @@ fn ensemble(letter: Char, spacing: F64) -> Text {
 }
 
 // Each link of the chain is 0.3 Å longer in the second file.
-fn give_ensembles(options: Str) {
-  Fs.files["f.pdb"] = ensemble('F', 3.8).into_bytes()
-  Fs.files["s.pdb"] = ensemble('S', 4.1).into_bytes()
-  Env.arguments = "f.pdb s.pdb {options}".words().map(word => copy word)
-}
-
-fn screen_with(options: Str) -> Text {
-  run_as_written()
-  give_ensembles(options)
-  Stdin.after(1s, "q")
-  expect main() == 0
-  last_screen()
-}
-
-// What the terminal showed just before the program left it.
-fn last_screen() -> Text {
-  (drawn, _) = Stdout.out.cut_bytes("\x1b[?1049l")
-  var pane = tui.Pane.new(Terminal.columns, Terminal.rows, 0)
-  _ = pane.push(drawn)
-  pane.frame(0).text()
+fn ensembles_with(options: Str) -> Text {
+  "{made_up(ensemble('F', 3.8), ensemble('S', 4.1))} {options}".trim()
 }
 
 test "each chain and model option chooses from its own file" {
   (options, titles, residue) = each(
-    ("", "f.pdb:A#1 → s.pdb:A#1", "FA1/SA1"),
-    ("--chain B", "f.pdb:B#1 → s.pdb:B#1", "FB1/SB1"),
-    ("--second-chain B", "f.pdb:A#1 → s.pdb:B#1", "FA1/SB1"),
-    ("--model 2", "f.pdb:A#2 → s.pdb:A#1", "FA2/SA1"),
-    ("--second-model 2", "f.pdb:A#1 → s.pdb:A#2", "FA1/SA2"),
-    ("--chain B --second-chain C --model 3 --second-model 2", "f.pdb:B#3 → s.pdb:C#2", "FB3/SC2"),
+    ("", "first:A#1 → second:A#1", "FA1/SA1"),
+    ("--chain B", "first:B#1 → second:B#1", "FB1/SB1"),
+    ("--second-chain B", "first:A#1 → second:B#1", "FA1/SB1"),
+    ("--model 2", "first:A#2 → second:A#1", "FA2/SA1"),
+    ("--second-model 2", "first:A#1 → second:A#2", "FA1/SA2"),
+    ("--chain B --second-chain C --model 3 --second-model 2", "first:B#3 → second:C#2", "FB3/SC2"),
   )
-  screen = screen_with(options)
+  screen = screen_after(ensembles_with(options), "q")
   expect screen.starts_with(titles) and screen.contains("× {residue} ")
 }
 
 test "a chain or a model that isn't there is refused, with the file that lacks it" {
   (options, message) = each(
-    ("--chain D", "f.pdb: there's no chain D"),
-    ("--second-chain D", "s.pdb: there's no chain D"),
-    ("--model 4", "f.pdb: there's no model 4"),
-    ("--second-model 4", "s.pdb: there's no model 4"),
+    ("--chain D", "first: there's no chain D"),
+    ("--second-chain D", "second: there's no chain D"),
+    ("--model 4", "first: there's no model 4"),
+    ("--second-model 4", "second: there's no model 4"),
   )
-  give_ensembles(options)
   Stdin.after(1s, "q")  // in case it starts anyway
-  expect main() == 1 and Log.lines.any(line => line.contains(message))
+  expect run_command(ensembles_with(options)) == 1 and Log.lines.any(line => line.contains(message))
 }
 
 test "a file's only chain doesn't stand in for one that's asked for by name" {
-  Env.arguments = ["closed.pdb", "open.pdb", each("--chain=B", "--second-chain=B")]
   Stdin.after(1s, "q")  // in case it starts anyway
-  expect main() == 1 and Log.lines.any(line => line.contains("there's no chain B, only A"))
+  expect run_command("{samples} {each("--chain=B", "--second-chain=B")}") == 1
+  expect Log.lines.any(line => line.contains("there's no chain B, only A"))
 }
 
 // Residues two apart go from 7.6 Å to 8.2 Å, and those three apart from 11.4 Å to 12.3 Å.
@@ -167,7 +132,7 @@ test "--cutoff decides which contacts are lost" {
     ("--cutoff 8.2", "Patches: 0, cutoff 8.2 Å", "\nFA1/SA1 1\n"),
     ("--cutoff 11.4", "Patches: 1, cutoff 11.4 Å", "9 lost 1–9 × 4–12"),
   )
-  screen = screen_with(options)
+  screen = screen_after(ensembles_with(options), "q")
   expect screen.contains(heading) and screen.contains(finding)
   expect screen.contains("Rigid runs: 0, within 1 Å")
 }
@@ -181,7 +146,7 @@ test "--tolerance and --min-run decide which runs are rigid" {
     ("--min-run 4", "Rigid runs: 3, within 1 Å", "1–4 5–8 9–12"),
     ("--tolerance 1.5 --min-run 6", "Rigid runs: 2, within 1.5 Å", "1–6 7–12"),
   )
-  screen = screen_with(options)
+  screen = screen_after(ensembles_with(options), "q")
   expect screen.contains(heading) and runs.words().all(run => screen.contains("  {run}\n"))
   expect screen.contains("Patches: 1, cutoff 8 Å")
 }
@@ -189,28 +154,19 @@ test "--tolerance and --min-run decide which runs are rigid" {
 test "a modified residue with a twin far away is refused, wherever that's listed" {
   var records = records_of(numbered(1, 20), straight(20))
   records[19] = records[19].modified()
-  Fs.files["open.pdb"] = pdb_of(records).into_bytes()
+  without_twin = pdb_of(records)
   records.insert(each(0, 20), Record { ..records[19], position: (0.0, 50.0, 0.0) })
-  Fs.files["closed.pdb"] = pdb_of(records).into_bytes()
   Stdin.after(1s, "q")  // in case it starts anyway
-  expect main() == 1 and Log.lines.any(line => line.contains("has the same label"))
-}
-
-// A signal ends the program, since another key would clear what it says about a save.
-fn screen_after(typed: Str) -> Text {
-  run_as_written()
-  Stdin.after(1s, typed)
-  Signals.after(10s, :term)
-  _ = main()
-  last_screen()
+  expect run_command(made_up(pdb_of(records), without_twin)) == 1
+  expect Log.lines.any(line => line.contains("has the same label"))
 }
 
 test "w saves with the marks, and says where" {
-  expect screen_after(" w").lines().last() == "Saved contactmap-out/1"
+  expect screen_after(samples, " w").lines().last() == "Saved contactmap-out/1"
   expect io.list_names("contactmap-out/1") == ["contacts.tsv", "map.svg", "residues.tsv"]
-  expect io.read_text("contactmap-out/1/contacts.tsv").lines().size == 93
-  expect io.read_text("contactmap-out/1/map.svg").contains(">LEU 24</text>")
-  expect io.read_text("contactmap-out/1/residues.tsv").contains("\n24\tLEU\tboth\ta\t\t0\t4\tyes\n")
+  expect saved("contacts.tsv").lines().size == 93
+  expect saved("map.svg").contains(">LEU 24</text>")
+  expect saved("residues.tsv").contains("\n24\tLEU\tboth\ta\t\t0\t4\tyes\n")
 }
 
 fn saved_files(number: Int) -> List<Text> {
@@ -219,7 +175,7 @@ fn saved_files(number: Int) -> List<Text> {
 }
 
 test "a save follows the thresholds, and not how the map is viewed" {
-  expect screen_after(" wCwc+vsnbwTw").contains("Saved contactmap-out/4")
+  expect screen_after(samples, " wCwc+vsnbwTw").contains("Saved contactmap-out/4")
   rows = io.read_text("contactmap-out/2/contacts.tsv").lines().map(row => copy row)
   expect rows.size == 110 and rows.count(row => row.contains("gained")) == 51
   expect rows[109].starts_with("18\t")
@@ -228,50 +184,43 @@ test "a save follows the thresholds, and not how the map is viewed" {
 }
 
 test "--out chooses the folder, and what's there is passed over" {
-  Env.arguments = ["closed.pdb", "open.pdb", "--out", each("figs", "figs/")]
   io.make_folders("figs/1")
   io.save("figs/2", "mine")
   io.make_folders("figs/4")
-  expect screen_after("ww").contains("Saved figs/5")
+  expect screen_after("{samples} --out {each("figs", "figs/")}", "ww").contains("Saved figs/5")
   expect io.list_names("figs") == ["1", "2", "3", "4", "5"] and io.exists("figs/3/contacts.tsv")
 }
 
 test "nothing is created until a save" {
-  run_as_written()
-  Env.arguments = ["closed.pdb", "open.pdb", "--out", "new/figs"]
   saves = each(false, true)
-  Stdin.after(1s, if saves { "wq" } else { "q" })
-  expect main() == 0
+  _ = screen_after("{samples} --out new/figs", if saves { "wq" } else { "q" })
   expect io.exists("new") == saves and io.exists("new/figs/1/contacts.tsv") == saves
 }
 
 test "a save that fails says why, and the marks are kept" {
-  run_as_written()
-  Env.arguments = ["closed.pdb", "open.pdb", "--out", "notes"]
   io.save("notes", "mine")
-  if each(false, true) {
-    expect screen_after(" w").lines().last() == "Not saved: notes: it isn't a folder"
-  } else {
-    Stdin.after(1s, " wq")
-    expect main() == 0
+  quits = each(false, true)
+  screen = screen_after("{samples} --out notes", if quits { " wq" } else { " w" })
+  if not quits {
+    expect screen.lines().last() == "Not saved: notes: it isn't a folder"
   }
 
   expect Stdout.out.ends_with("LEU 24\nALA 57\n") and io.read_text("notes") == "mine"
 }
 
 test "any key clears the notice, even one that does nothing" {
-  screen = screen_after("w" + each("x", "j", "?", "\x1b[B"))
+  screen = screen_after(samples, "w" + each("x", "j", "?", "\x1b[B"))
   expect not screen.contains("Saved") and screen.contains("q quit")
 }
 
 test "a long folder's name doesn't hide the number" {
-  Env.arguments = ["closed.pdb", "open.pdb", "--out", "figures/".repeat(12)]
-  expect screen_after("w").contains("figures/1")
+  folder = "figures/".repeat(12)
+  expect screen_after("{samples} --out {folder}", "w", (80, 24)).contains("figures/1")
 }
 
 test "w is listed among the keys, and doesn't save from a dialog" {
   (typed, shown) = each(("?w", "save the figure"), ("gw", "Go to a residue"))
-  expect screen_after(typed).contains(shown) and not io.exists("contactmap-out")
+  expect screen_after(samples, typed).contains(shown) and not io.exists("contactmap-out")
 }
 
 test "odd labels, a mutation and an odd file name are saved as they're shown" {
@@ -279,29 +228,17 @@ test "odd labels, a mutation and an odd file name are saved as they're shown" {
     numbered(-1, -1) + numbered(1, 1) + [Label { number: 1, insertion: 'A' }] + numbered(2, 2)
   square = [(0.0, 0.0, 0.0), (3.8, 0.0, 0.0), (3.8, 3.8, 0.0), (0.0, 3.8, 0.0)]
   io.save("a&<b>.pdb", pdb_of(records_of(labels, straight(4))))
-  io.save("open.pdb", pdb_of(records_of(labels, square)).replace("ALA A   2", "GLY A   2"))
-  Env.arguments = ["a&<b>.pdb", "open.pdb"]
-  expect screen_after("w").contains("Saved")
+  io.save("bent.pdb", pdb_of(records_of(labels, square)).replace("ALA A   2", "GLY A   2"))
+  expect screen_after("a&<b>.pdb bent.pdb", "w").contains("Saved")
 
   [changes, figure, residues] = saved_files(1) else panic("there are three files")
   expect changes.lines()[1..] == ["1\tgained\t-1\tALA\t2\tALA/GLY\t11.400\t3.800"]
   expect residues.ends_with("\n2\tALA/GLY\tboth\t\t\t1\t0\tno\n")
-  expect figure.contains(">a&amp;&lt;b&gt;.pdb:A → open.pdb:A<")
-}
-
-fn screen_skipping(ranges: Str, typed: Str) -> Text {
-  Env.arguments = ["closed.pdb", "open.pdb", "--skip", ranges]
-  Terminal.columns = 100
-  Terminal.rows = 30
-  screen_after(typed)
-}
-
-fn saved_rows(name: Str) -> List<Text> {
-  io.read_text("contactmap-out/1/{name}").lines()[1..].map(row => copy row)
+  expect figure.contains(">a&amp;&lt;b&gt;.pdb:A → bent.pdb:A<")
 }
 
 test "a skipped tail is gone from the header, the lists and the tables" {
-  screen = screen_skipping("161-177", "w")
+  screen = screen_after("{samples} --skip 161-177", "w")
   expect screen.contains("153 matched  17 skipped") and screen.contains("Patches: 11,")
   expect listed_under("Rigid runs", screen) == "a  3–43, c  45–79, c  85–118, b  120–160"
   expect listed_under("Hinges", screen) == "118–120 swings 21.0 Å, 43–45 swings 20.3 Å"
@@ -313,12 +250,12 @@ test "a skipped tail is gone from the header, the lists and the tables" {
 
 test "g refuses a skipped label, even after a threshold has changed" {
   typed = each("", "C", "T") + each("g170\r", "g24 170\r")
-  screen = screen_skipping("161-177", typed)
+  screen = screen_after("{samples} --skip 161-177", typed)
   expect screen.contains("labels that are on the map") and screen.contains("17 skipped")
 }
 
 test "skipped items may overlap, come in any order, and go past the chain" {
-  screen = screen_skipping("170-999,1-44,161-175", "w")
+  screen = screen_after("{samples} --skip 170-999,1-44,161-175", "w")
   expect screen.contains("111 matched  61 skipped") and screen.contains("Patches: 5,")
   expect listed_under("Patches", screen).starts_with("21 lost 101–117 × 122–140, ")
   expect listed_under("Rigid runs", screen) == "b  45–79, b  85–118, a  120–160"
@@ -328,52 +265,49 @@ test "skipped items may overlap, come in any order, and go past the chain" {
 const mark_both_ends = "KKKK LLLL "
 
 test "the axes begin and end at a residue that remains" {
-  _ = screen_skipping("170-999,1-44,161-175", mark_both_ends + "w")
+  _ = screen_after("{samples} --skip 170-999,1-44,161-175", mark_both_ends + "w")
   marked = saved_rows("residues.tsv").filter(row => row.ends_with("yes"))
   expect marked.map(row => copy row.cut('\t').0) == ["45", "160"]
 }
 
 test "the cursor steps over a skipped domain, and a hinge spans it" {
-  screen = screen_skipping("120-160", "g24 119\r++++++jw")
+  screen = screen_after("{samples} --skip 120-160", "g24 119\r++++++jw")
   expect screen.contains("129 matched  41 skipped")
   expect screen.contains("\nLEU 24 × ALA 161  29.008 Å → 28.992 Å  no contact\n")
   expect listed_under("Hinges", screen) == "43–45 swings 20.3 Å, 118–165 swings 15.2 Å"
   expect saved_rows("contacts.tsv").size == 36 and saved_rows("residues.tsv").size == 136
 }
 
-fn give_straight(labels: [Label]) {
-  contents = pdb_of(records_of(labels, straight(labels.size)))
-  io.save("closed.pdb", contents)
-  io.save("open.pdb", contents)
+fn both_straight(labels: [Label]) -> Text {
+  file = pdb_of(records_of(labels, straight(labels.size)))
+  made_up(file, file)
 }
 
 test "the gap before a skipped end goes with it" {
-  give_straight(numbered(1, 20) + numbered(1001, 1020))
-  screen = screen_skipping("1001-1020", mark_both_ends + "w")
+  both = both_straight(numbered(1, 20) + numbered(1001, 1020))
+  screen = screen_after("{both} --skip 1001-1020", mark_both_ends + "w")
   expect screen.contains("20 matched  20 skipped") and screen.contains("Marked 2: ALA 1, ALA 20\n")
   expect not screen.cut_text("Marked").0.contains("?")
-  expect not io.read_text("contactmap-out/1/map.svg").contains("<polygon")
+  expect not saved("map.svg").contains("<polygon")
 }
 
 test "a skipped number may be negative, and covers its insertion codes" {
   inserted = ['A', 'B'].map(insertion => Label { number: 12, insertion })
-  give_straight(numbered(-3, -1) + numbered(1, 12) + inserted)
-  screen = screen_skipping("-3--2,12", mark_both_ends)
+  both = both_straight(numbered(-3, -1) + numbered(1, 12) + inserted)
+  screen = screen_after("{both} --skip -3--2,12", mark_both_ends)
   expect screen.contains("12 matched  5 skipped") and screen.contains("Marked 2: ALA -1, ALA 11\n")
 }
 
 test "skipping numbers past the chain changes neither the screen nor the tables" {
-  screen = screen_skipping("500-600", "wx")
-  Env.arguments = ["closed.pdb", "open.pdb"]
-  Stdout.out = []
-  expect screen_after("wx") == screen and screen.contains("170 matched  shading")
+  screen = screen_after("{samples} --skip 500-600", "wx")
+  expect screen_after(samples, "wx") == screen and screen.contains("170 matched  shading")
 
   (skipping, plain) = (saved_files(1), saved_files(2))
   expect skipping[0] == plain[0] and skipping[2] == plain[2]
 }
 
 test "a single residue that remains can be viewed and saved" {
-  screen = screen_skipping("1-23,25-177", "jl+n\rbrvsCT w")
+  screen = screen_after("{samples} --skip 1-23,25-177", "jl+n\rbrvsCT w")
   expect screen.contains("1 matched  176 skipped") and saved_rows("contacts.tsv").is_empty()
   expect saved_rows("residues.tsv") == ["24\tLEU\tboth\t\t\t0\t0\tyes"]
 }
@@ -381,29 +315,20 @@ test "a single residue that remains can be viewed and saved" {
 test "a modified residue stays, even if both its neighbors are skipped" {
   var records = records_of(numbered(1, 20), straight(20))
   records[9] = records[9].modified()
-  io.save("closed.pdb", pdb_of(records))
-  io.save("open.pdb", pdb_of(records))
-  expect screen_skipping("9,11", "g10\r").contains("\nMSE 10\n")
+  both = made_up(pdb_of(records), pdb_of(records))
+  expect screen_after("{both} --skip 9,11", "g10\r").contains("\nMSE 10\n")
 }
 
 test "a bad list of ranges is refused, with the option's name" {
-  Env.arguments = [
-    "closed.pdb",
-    "open.pdb",
-    "--skip",
-    each("20-10", "5,", "52A", "tail", "", "--5"),
-  ]
-  expect main() == 2 and Log.lines[0].contains("--skip")
+  ranges = each("20-10", "5,", "52A", "tail", "", "--5")
+  expect run_command("{samples} --skip {ranges}") == 2 and Log.lines[0].contains("--skip")
 }
 
 test "--skip is blamed if it leaves no label in common, unless there was none" {
-  had_one = each(true, false)
-  if not had_one {
-    io.save("open.pdb", pdb_of(records_of(numbered(900, 900), straight(1))))
-  }
-
-  Env.arguments = ["closed.pdb", "open.pdb", "--skip", each("3-177", "1-999")]
-  expect main() == 1 and Log.lines[0].contains("--skip left none") == had_one
+  io.save("other.pdb", pdb_of(in_line(numbered(900, 900))))
+  (second, had_one) = each(("open.pdb", true), ("other.pdb", false))
+  expect run_command("closed.pdb {second} --skip {each("3-177", "1-999")}") == 1
+  expect Log.lines[0].contains("--skip left none") == had_one
 }
 
 test "the caption has the skipped items in the order given, even if they cover nothing" {
@@ -413,21 +338,21 @@ test "the caption has the skipped items in the order given, even if they cover n
     ("500-600", "Skipped 500–600"),
     ("-5--1,80", "Skipped -5–-1, 80"),
   )
-  _ = screen_skipping(ranges, "w")
-  expect io.read_text("contactmap-out/1/map.svg").contains(">{words}</text>")
+  _ = screen_after("{samples} --skip {ranges}", "w")
+  expect saved("map.svg").contains(">{words}</text>")
 }
 
 test "a second --skip adds to the first" {
-  Env.arguments = ["closed.pdb", "open.pdb", "--skip", "161-177", "--skip", "1-44"]
-  expect screen_after("w").contains("111 matched  61 skipped")
-  expect io.read_text("contactmap-out/1/map.svg").contains(">Skipped 161–177, 1–44</text>")
+  screen = screen_after("{samples} --skip 161-177 --skip 1-44", "w")
+  expect screen.contains("111 matched  61 skipped")
+  expect saved("map.svg").contains(">Skipped 161–177, 1–44</text>")
 }
 
 test "a malformed --skip is refused, whether or not it's the last" {
   (one, other) = each(("tail", "1-44"), ("1-44", "tail"), ("", "1-44"), ("1-44", ""))
-  Env.arguments = ["closed.pdb", "open.pdb", "--skip", one, "--skip", other]
   Stdin.after(1s, "q")  // in case it starts anyway
-  expect main() == 2 and Log.lines[0].contains("--skip")
+  expect run_command("{samples} --skip {one} --skip {other}") == 2
+  expect Log.lines[0].contains("--skip")
 }
 
 data SkipItem { first: u8, extra: u8, starts_option: Bool }
@@ -449,14 +374,6 @@ test "a list of ranges acts the same, however it's split among several --skips" 
   expect apps[1].skipped == apps[0].skipped and apps[1].compared.sites == apps[0].compared.sites
 }
 
-fn screen_comparing(first: Str, second: Str, typed: Str = "x") -> Text {
-  io.save("closed.pdb", first)
-  io.save("open.pdb", second)
-  Terminal.columns = 100
-  Terminal.rows = 30
-  screen_after(typed)
-}
-
 fn expect_twenty_unchanged(screen: Str) {
   expect screen.contains(" 20 matched") and screen.contains("Patches: 0,")
   expect listed_under("Rigid runs", screen) == "a  1–20"
@@ -475,14 +392,14 @@ test "a ligand or an ion in an ATOM record loses no contacts when it drifts away
     }
   })
 
-  expect_twenty_unchanged(screen_comparing(both[0], both[1]))
+  expect_twenty_unchanged(screen_after(made_up(both[0], both[1]), ""))
 }
 
 test "an ATOM between two gaps counts only if it's a standard amino acid" {
   var records = in_line(numbered(1, 20) + numbered(30, 30) + numbered(40, 40))
   for (at, name) in [(9, "MSE"), (19, "HIE"), (20, "GLY"), (21, "HIE")] { records[at].name = name }
   file = in_either_format(records)
-  screen = screen_comparing(file, file, mark_both_ends)
+  screen = screen_after(made_up(file, file), mark_both_ends)
   expect screen.contains(" 21 matched") and screen.contains("Marked 2: ALA 1, GLY 30\n")
   expect listed_under("Rigid runs", screen) == "a  1–20"
 }
@@ -491,7 +408,7 @@ test "an ATOM that counts gives the chain's order, whatever its name" {
   var records = fusion(straight(60))
   records[40].name = "HIE"
   file = in_either_format(records)
-  screen = screen_comparing(file, file)
+  screen = screen_after(made_up(file, file), "")
   expect screen.contains(" 60 matched")
   expect listed_under("Rigid runs", screen) == "a  1–20, a  21–40, a  1001–1020"
 }
@@ -508,7 +425,7 @@ test "a modified residue is at its most occupied place, whichever letter that ha
   for at in 4..20 { records[at].position = (15.2, 3.8 * F64(at - 3), 0.0) }
   records[0] = records[0].modified()
   first = in_two_places(records[0], (7.6, 3.8, 0.0), each(('A', 'B'), ('B', 'A'))) + records[1..]
-  screen = screen_comparing(in_either_format(first), pdb_of(records), "g1 5\r")
+  screen = screen_after(made_up(in_either_format(first), pdb_of(records)), "g1 5\r")
   expect_twenty_unchanged(screen)
   expect screen.contains("\nMSE 1 × ALA 5  12.017 Å → 12.017 Å  no contact\n")
 }
@@ -522,7 +439,8 @@ test "a modified residue isn't missing when it and its neighbors have alternate 
     in_two_places(record, (record.position.0 - 0.6, 0.0, 0.0), letters)
   })
 
-  expect_twenty_unchanged(screen_comparing(pdb_of(first), pdb_of(records)))
+  both = made_up(pdb_of(first), pdb_of(records))
+  expect_twenty_unchanged(screen_after(both, ""))
 }
 
 test "a distant ligand that shares a number doesn't take a modified residue off the chain" {
@@ -530,5 +448,6 @@ test "a distant ligand that shares a number doesn't take a modified residue off 
   records[19] = records[19].modified()
   label = Label { number: 19, insertion: each(' ', 'A') }
   ligand = Record { label, position: (0.0, 50.0, 0.0), name: "SAH", is_hetero: each(true, false) }
-  expect_twenty_unchanged(screen_comparing(pdb_of(records + [ligand]), pdb_of(records)))
+  both = made_up(pdb_of(records + [ligand]), pdb_of(records))
+  expect_twenty_unchanged(screen_after(both, ""))
 }
