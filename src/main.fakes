@@ -64,3 +64,9 @@ pub fn saved(name: Str) -> Text { io.read_text("contactmap-out/1/{name}") }
 
 // A table of the first save, without its heading.
 pub fn saved_rows(name: Str) -> List<Text> { saved(name).lines()[1..].map(row => copy row) }
+
+// All three files of a save, in the order of their names.
+pub fn saved_files(number: Int) -> List<Text> {
+  folder: Path = "contactmap-out/{number}"
+  io.list_names(folder).map(name => io.read_text("{folder}/{name}"))
+}

@@ -2,8 +2,7 @@
 import io
 import ./chain { Label }
 import ./files {
-  Record, closed, fusion, in_either_format, in_line, mmcif_of, numbered, open, pdb_of, record_at,
-  records_of, usual_columns,
+  Record, fusion, in_either_format, in_line, mmcif_of, numbered, pdb_of, records_of, usual_columns,
 }
 import ./screens { listed_under }
 import ./shapes { straight }
@@ -53,10 +52,6 @@ test "shapes with no label in common are refused" {
   expect Log.lines.any(line => line.contains("no residue label in common"))
 }
 
-test "a senseless threshold is refused" {
-  expect run_command("{samples} {each("--cutoff=0", "--tolerance=-1", "--min-run=1")}") == 2
-}
-
 test "the map is drawn in symbols if there are no colors" {
   run_as_written()
   has_colors = each(false, true)
@@ -74,83 +69,6 @@ test "marked residues are printed however the viewer ends" {
   expect Stdout.out.ends_with("LEU 24\nALA 57\n")
 }
 
-// A PDB file with models 1 to 3, each with chains A to C of 12 residues in a line. A residue's name
-// says where it's from, so FB2 is in chain B of model 2 of the file whose letter is F.
-fn ensemble(letter: Char, spacing: F64) -> Text {
-  var text = ""
-  for model in 1..=3 {
-    text.add("MODEL        {model}\n")
-    for chain_id in "ABC".chars {
-      line = List.filled_by(12, at => record_at(at + 1, (spacing * F64(at + 1), 0.0, 0.0)))
-      name = "{letter}{chain_id}{model}"
-      text.add(pdb_of(line.map(record => Record { ..record, chain_id, name })))
-    }
-  }
-
-  text
-}
-
-// Each link of the chain is 0.3 Å longer in the second file.
-fn ensembles_with(options: Str) -> Text {
-  "{made_up(ensemble('F', 3.8), ensemble('S', 4.1))} {options}".trim()
-}
-
-test "each chain and model option chooses from its own file" {
-  (options, titles, residue) = each(
-    ("", "first:A#1 → second:A#1", "FA1/SA1"),
-    ("--chain B", "first:B#1 → second:B#1", "FB1/SB1"),
-    ("--second-chain B", "first:A#1 → second:B#1", "FA1/SB1"),
-    ("--model 2", "first:A#2 → second:A#1", "FA2/SA1"),
-    ("--second-model 2", "first:A#1 → second:A#2", "FA1/SA2"),
-    ("--chain B --second-chain C --model 3 --second-model 2", "first:B#3 → second:C#2", "FB3/SC2"),
-  )
-  screen = screen_after(ensembles_with(options), "q")
-  expect screen.starts_with(titles) and screen.contains("× {residue} ")
-}
-
-test "a chain or a model that isn't there is refused, with the file that lacks it" {
-  (options, message) = each(
-    ("--chain D", "first: there's no chain D"),
-    ("--second-chain D", "second: there's no chain D"),
-    ("--model 4", "first: there's no model 4"),
-    ("--second-model 4", "second: there's no model 4"),
-  )
-  Stdin.after(1s, "q")  // in case it starts anyway
-  expect run_command(ensembles_with(options)) == 1 and Log.lines.any(line => line.contains(message))
-}
-
-test "a file's only chain doesn't stand in for one that's asked for by name" {
-  Stdin.after(1s, "q")  // in case it starts anyway
-  expect run_command("{samples} {each("--chain=B", "--second-chain=B")}") == 1
-  expect Log.lines.any(line => line.contains("there's no chain B, only A"))
-}
-
-// Residues two apart go from 7.6 Å to 8.2 Å, and those three apart from 11.4 Å to 12.3 Å.
-test "--cutoff decides which contacts are lost" {
-  (options, heading, finding) = each(
-    ("", "Patches: 1, cutoff 8 Å", "10 lost 1–10 × 3–12"),
-    ("--cutoff 8.2", "Patches: 0, cutoff 8.2 Å", "\nFA1/SA1 1\n"),
-    ("--cutoff 11.4", "Patches: 1, cutoff 11.4 Å", "9 lost 1–9 × 4–12"),
-  )
-  screen = screen_after(ensembles_with(options), "q")
-  expect screen.contains(heading) and screen.contains(finding)
-  expect screen.contains("Rigid runs: 0, within 1 Å")
-}
-
-// A run of four residues stretches by 0.9 Å, one of six by 1.5 Å, and one of eight by 2.1 Å.
-test "--tolerance and --min-run decide which runs are rigid" {
-  (options, heading, runs) = each(
-    ("--tolerance 2.099", "Rigid runs: 0, within 2.099 Å", ""),
-    ("--tolerance 2.1", "Rigid runs: 1, within 2.1 Å", "1–8"),
-    ("--min-run 5", "Rigid runs: 0, within 1 Å", ""),
-    ("--min-run 4", "Rigid runs: 3, within 1 Å", "1–4 5–8 9–12"),
-    ("--tolerance 1.5 --min-run 6", "Rigid runs: 2, within 1.5 Å", "1–6 7–12"),
-  )
-  screen = screen_after(ensembles_with(options), "q")
-  expect screen.contains(heading) and runs.words().all(run => screen.contains("  {run}\n"))
-  expect screen.contains("Patches: 1, cutoff 8 Å")
-}
-
 test "a modified residue with a twin far away is refused, wherever that's listed" {
   var records = records_of(numbered(1, 20), straight(20))
   records[19] = records[19].modified()
@@ -159,82 +77,6 @@ test "a modified residue with a twin far away is refused, wherever that's listed
   Stdin.after(1s, "q")  // in case it starts anyway
   expect run_command(made_up(pdb_of(records), without_twin)) == 1
   expect Log.lines.any(line => line.contains("has the same label"))
-}
-
-test "w saves with the marks, and says where" {
-  expect screen_after(samples, " w").lines().last() == "Saved contactmap-out/1"
-  expect io.list_names("contactmap-out/1") == ["contacts.tsv", "map.svg", "residues.tsv"]
-  expect saved("contacts.tsv").lines().size == 93
-  expect saved("map.svg").contains(">LEU 24</text>")
-  expect saved("residues.tsv").contains("\n24\tLEU\tboth\ta\t\t0\t4\tyes\n")
-}
-
-fn saved_files(number: Int) -> List<Text> {
-  folder: Path = "contactmap-out/{number}"
-  io.list_names(folder).map(name => io.read_text("{folder}/{name}"))
-}
-
-test "a save follows the thresholds, and not how the map is viewed" {
-  expect screen_after(samples, " wCwc+vsnbwTw").contains("Saved contactmap-out/4")
-  rows = io.read_text("contactmap-out/2/contacts.tsv").lines().map(row => copy row)
-  expect rows.size == 110 and rows.count(row => row.contains("gained")) == 51
-  expect rows[109].starts_with("18\t")
-  expect io.read_text("contactmap-out/2/map.svg").contains("cutoff 8.5 Å")
-  expect saved_files(3) == saved_files(1) and saved_files(4) != saved_files(1)
-}
-
-test "--out chooses the folder, and what's there is passed over" {
-  io.make_folders("figs/1")
-  io.save("figs/2", "mine")
-  io.make_folders("figs/4")
-  expect screen_after("{samples} --out {each("figs", "figs/")}", "ww").contains("Saved figs/5")
-  expect io.list_names("figs") == ["1", "2", "3", "4", "5"] and io.exists("figs/3/contacts.tsv")
-}
-
-test "nothing is created until a save" {
-  saves = each(false, true)
-  _ = screen_after("{samples} --out new/figs", if saves { "wq" } else { "q" })
-  expect io.exists("new") == saves and io.exists("new/figs/1/contacts.tsv") == saves
-}
-
-test "a save that fails says why, and the marks are kept" {
-  io.save("notes", "mine")
-  quits = each(false, true)
-  screen = screen_after("{samples} --out notes", if quits { " wq" } else { " w" })
-  if not quits {
-    expect screen.lines().last() == "Not saved: notes: it isn't a folder"
-  }
-
-  expect Stdout.out.ends_with("LEU 24\nALA 57\n") and io.read_text("notes") == "mine"
-}
-
-test "any key clears the notice, even one that does nothing" {
-  screen = screen_after(samples, "w" + each("x", "j", "?", "\x1b[B"))
-  expect not screen.contains("Saved") and screen.contains("q quit")
-}
-
-test "a long folder's name doesn't hide the number" {
-  folder = "figures/".repeat(12)
-  expect screen_after("{samples} --out {folder}", "w", (80, 24)).contains("figures/1")
-}
-
-test "w is listed among the keys, and doesn't save from a dialog" {
-  (typed, shown) = each(("?w", "save the figure"), ("gw", "Go to a residue"))
-  expect screen_after(samples, typed).contains(shown) and not io.exists("contactmap-out")
-}
-
-test "odd labels, a mutation and an odd file name are saved as they're shown" {
-  labels =
-    numbered(-1, -1) + numbered(1, 1) + [Label { number: 1, insertion: 'A' }] + numbered(2, 2)
-  square = [(0.0, 0.0, 0.0), (3.8, 0.0, 0.0), (3.8, 3.8, 0.0), (0.0, 3.8, 0.0)]
-  io.save("a&<b>.pdb", pdb_of(records_of(labels, straight(4))))
-  io.save("bent.pdb", pdb_of(records_of(labels, square)).replace("ALA A   2", "GLY A   2"))
-  expect screen_after("a&<b>.pdb bent.pdb", "w").contains("Saved")
-
-  [changes, figure, residues] = saved_files(1) else panic("there are three files")
-  expect changes.lines()[1..] == ["1\tgained\t-1\tALA\t2\tALA/GLY\t11.400\t3.800"]
-  expect residues.ends_with("\n2\tALA/GLY\tboth\t\t\t1\t0\tno\n")
-  expect figure.contains(">a&amp;&lt;b&gt;.pdb:A → bent.pdb:A<")
 }
 
 test "a skipped tail is gone from the header, the lists and the tables" {
