@@ -25,6 +25,9 @@ with Env = FakeEnv { arguments: ["closed.pdb", "open.pdb"] },
 
 pub const samples = "closed.pdb open.pdb"
 
+// Marks the residue at each end of the axes.
+pub const mark_both_ends = "KKKK LLLL "
+
 // Saves two files, and returns the arguments that name them.
 pub fn made_up(first: Str, second: Str) -> Text {
   Fs.files["first"] = first.bytes
@@ -32,10 +35,21 @@ pub fn made_up(first: Str, second: Str) -> Text {
   "first second"
 }
 
-// Each space ends an argument, so an argument can be empty. Returns the exit code.
-pub fn run_command(arguments: Str) -> u8 {
+// Each space ends an argument, so an argument can be empty.
+fn give_arguments(arguments: Str) {
   Env.arguments = arguments.split(' ').map(argument => copy argument)
+}
+
+// Returns the exit code.
+pub fn run_command(arguments: Str) -> u8 {
+  give_arguments(arguments)
   main()
+}
+
+// What the viewer would start with.
+pub fn app_loaded_by(arguments: Str) -> App {
+  give_arguments(arguments)
+  load(cli.read<Options>("contactmap"))
 }
 
 // Runs the program, types the keys, and returns what the terminal showed last. Unless the keys end

@@ -1,5 +1,4 @@
 // These tests run the real main on a fake terminal. Time is simulated, so waiting takes no time.
-import io
 import ./chain { Label }
 import ./files {
   Record, fusion, in_either_format, in_line, mmcif_of, numbered, pdb_of, records_of, usual_columns,
@@ -77,143 +76,6 @@ test "a modified residue with a twin far away is refused, wherever that's listed
   Stdin.after(1s, "q")  // in case it starts anyway
   expect run_command(made_up(pdb_of(records), without_twin)) == 1
   expect Log.lines.any(line => line.contains("has the same label"))
-}
-
-test "a skipped tail is gone from the header, the lists and the tables" {
-  screen = screen_after("{samples} --skip 161-177", "w")
-  expect screen.contains("153 matched  17 skipped") and screen.contains("Patches: 11,")
-  expect listed_under("Rigid runs", screen) == "a  3–43, c  45–79, c  85–118, b  120–160"
-  expect listed_under("Hinges", screen) == "118–120 swings 21.0 Å, 43–45 swings 20.3 Å"
-
-  changes = saved_rows("contacts.tsv")
-  expect changes.size == 56 and changes.count(row => row.contains("gained")) == 12
-  expect saved_rows("residues.tsv").size == 160
-}
-
-test "g refuses a skipped label, even after a threshold has changed" {
-  typed = each("", "C", "T") + each("g170\r", "g24 170\r")
-  screen = screen_after("{samples} --skip 161-177", typed)
-  expect screen.contains("labels that are on the map") and screen.contains("17 skipped")
-}
-
-test "skipped items may overlap, come in any order, and go past the chain" {
-  screen = screen_after("{samples} --skip 170-999,1-44,161-175", "w")
-  expect screen.contains("111 matched  61 skipped") and screen.contains("Patches: 5,")
-  expect listed_under("Patches", screen).starts_with("21 lost 101–117 × 122–140, ")
-  expect listed_under("Rigid runs", screen) == "b  45–79, b  85–118, a  120–160"
-}
-
-// Marks the residue at each end of the axes.
-const mark_both_ends = "KKKK LLLL "
-
-test "the axes begin and end at a residue that remains" {
-  _ = screen_after("{samples} --skip 170-999,1-44,161-175", mark_both_ends + "w")
-  marked = saved_rows("residues.tsv").filter(row => row.ends_with("yes"))
-  expect marked.map(row => copy row.cut('\t').0) == ["45", "160"]
-}
-
-test "the cursor steps over a skipped domain, and a hinge spans it" {
-  screen = screen_after("{samples} --skip 120-160", "g24 119\r++++++jw")
-  expect screen.contains("129 matched  41 skipped")
-  expect screen.contains("\nLEU 24 × ALA 161  29.008 Å → 28.992 Å  no contact\n")
-  expect listed_under("Hinges", screen) == "43–45 swings 20.3 Å, 118–165 swings 15.2 Å"
-  expect saved_rows("contacts.tsv").size == 36 and saved_rows("residues.tsv").size == 136
-}
-
-fn both_straight(labels: [Label]) -> Text {
-  file = pdb_of(records_of(labels, straight(labels.size)))
-  made_up(file, file)
-}
-
-test "the gap before a skipped end goes with it" {
-  both = both_straight(numbered(1, 20) + numbered(1001, 1020))
-  screen = screen_after("{both} --skip 1001-1020", mark_both_ends + "w")
-  expect screen.contains("20 matched  20 skipped") and screen.contains("Marked 2: ALA 1, ALA 20\n")
-  expect not screen.cut_text("Marked").0.contains("?")
-  expect not saved("map.svg").contains("<polygon")
-}
-
-test "a skipped number may be negative, and covers its insertion codes" {
-  inserted = ['A', 'B'].map(insertion => Label { number: 12, insertion })
-  both = both_straight(numbered(-3, -1) + numbered(1, 12) + inserted)
-  screen = screen_after("{both} --skip -3--2,12", mark_both_ends)
-  expect screen.contains("12 matched  5 skipped") and screen.contains("Marked 2: ALA -1, ALA 11\n")
-}
-
-test "skipping numbers past the chain changes neither the screen nor the tables" {
-  screen = screen_after("{samples} --skip 500-600", "wx")
-  expect screen_after(samples, "wx") == screen and screen.contains("170 matched  shading")
-
-  (skipping, plain) = (saved_files(1), saved_files(2))
-  expect skipping[0] == plain[0] and skipping[2] == plain[2]
-}
-
-test "a single residue that remains can be viewed and saved" {
-  screen = screen_after("{samples} --skip 1-23,25-177", "jl+n\rbrvsCT w")
-  expect screen.contains("1 matched  176 skipped") and saved_rows("contacts.tsv").is_empty()
-  expect saved_rows("residues.tsv") == ["24\tLEU\tboth\t\t\t0\t0\tyes"]
-}
-
-test "a modified residue stays, even if both its neighbors are skipped" {
-  var records = records_of(numbered(1, 20), straight(20))
-  records[9] = records[9].modified()
-  both = made_up(pdb_of(records), pdb_of(records))
-  expect screen_after("{both} --skip 9,11", "g10\r").contains("\nMSE 10\n")
-}
-
-test "a bad list of ranges is refused, with the option's name" {
-  ranges = each("20-10", "5,", "52A", "tail", "", "--5")
-  expect run_command("{samples} --skip {ranges}") == 2 and Log.lines[0].contains("--skip")
-}
-
-test "--skip is blamed if it leaves no label in common, unless there was none" {
-  io.save("other.pdb", pdb_of(in_line(numbered(900, 900))))
-  (second, had_one) = each(("open.pdb", true), ("other.pdb", false))
-  expect run_command("closed.pdb {second} --skip {each("3-177", "1-999")}") == 1
-  expect Log.lines[0].contains("--skip left none") == had_one
-}
-
-test "the caption has the skipped items in the order given, even if they cover nothing" {
-  (ranges, words) = each(
-    ("161-177", "Skipped 161–177"),
-    ("170-999,1-44,161-175", "Skipped 170–999, 1–44, 161–175"),
-    ("500-600", "Skipped 500–600"),
-    ("-5--1,80", "Skipped -5–-1, 80"),
-  )
-  _ = screen_after("{samples} --skip {ranges}", "w")
-  expect saved("map.svg").contains(">{words}</text>")
-}
-
-test "a second --skip adds to the first" {
-  screen = screen_after("{samples} --skip 161-177 --skip 1-44", "w")
-  expect screen.contains("111 matched  61 skipped")
-  expect saved("map.svg").contains(">Skipped 161–177, 1–44</text>")
-}
-
-test "a malformed --skip is refused, whether or not it's the last" {
-  (one, other) = each(("tail", "1-44"), ("1-44", "tail"), ("", "1-44"), ("1-44", ""))
-  Stdin.after(1s, "q")  // in case it starts anyway
-  expect run_command("{samples} --skip {one} --skip {other}") == 2
-  expect Log.lines[0].contains("--skip")
-}
-
-data SkipItem { first: u8, extra: u8, starts_option: Bool }
-type SkipItems = List<SkipItem> where it.size <= 5
-
-test "a list of ranges acts the same, however it's split among several --skips" (items: SkipItems) {
-  var joined = "--skip=80", split = "--skip=80"
-  for SkipItem { first, extra, starts_option } in items {
-    item = "{first}-{Int(first) + Int(extra) % 20}"
-    joined.add(",{item}")
-    split.add(if starts_option { " --skip {item}" } else { ",{item}" })
-  }
-
-  apps = [joined, split].map(options => {
-    Env.arguments = "closed.pdb open.pdb {options}".words().map(word => copy word)
-    load(cli.read<Options>("contactmap"))
-  })
-
-  expect apps[1].skipped == apps[0].skipped and apps[1].compared.sites == apps[0].compared.sites
 }
 
 fn expect_twenty_unchanged(screen: Str) {
