@@ -1,9 +1,9 @@
 // These tests run the real main on a fake terminal. Time is simulated, so waiting takes no time.
 import ./chain { Label }
 import ./files {
-  Record, fusion, in_either_format, in_line, mmcif_of, numbered, pdb_of, records_of, usual_columns,
+  Record, fusion, in_either_format, in_line, mmcif_of, numbered, pdb_of, usual_columns,
 }
-import ./screens { listed_under }
+import ./screens { expect_twenty_unchanged, listed_under }
 import ./shapes { straight }
 
 with main
@@ -68,21 +68,6 @@ test "marked residues are printed however the viewer ends" {
   expect Stdout.out.ends_with("LEU 24\nALA 57\n")
 }
 
-test "a modified residue with a twin far away is refused, wherever that's listed" {
-  var records = records_of(numbered(1, 20), straight(20))
-  records[19] = records[19].modified()
-  without_twin = pdb_of(records)
-  records.insert(each(0, 20), Record { ..records[19], position: (0.0, 50.0, 0.0) })
-  Stdin.after(1s, "q")  // in case it starts anyway
-  expect run_command(made_up(pdb_of(records), without_twin)) == 1
-  expect Log.lines.any(line => line.contains("has the same label"))
-}
-
-fn expect_twenty_unchanged(screen: Str) {
-  expect screen.contains(" 20 matched") and screen.contains("Patches: 0,")
-  expect listed_under("Rigid runs", screen) == "a  1–20"
-}
-
 test "a ligand or an ion in an ATOM record loses no contacts when it drifts away" {
   (name, number, is_pdb) = each(("SAH", 21, true), ("CAL", 21, true), ("SAH", 301, false))
   protein = in_line(numbered(1, 20))
@@ -115,36 +100,6 @@ test "an ATOM that counts gives the chain's order, whatever its name" {
   screen = screen_after(made_up(file, file), "")
   expect screen.contains(" 60 matched")
   expect listed_under("Rigid runs", screen) == "a  1–20, a  21–40, a  1001–1020"
-}
-
-fn in_two_places(record: Record, other: shapes.Position, letters: (Char, Char)) -> List<Record> {
-  [
-    Record { ..record, alternate: letters.0, occupancy: 0.7 },
-    Record { ..record, alternate: letters.1, occupancy: 0.3, position: other },
-  ]
-}
-
-test "a modified residue is at its most occupied place, whichever letter that has" {
-  var records = in_line(numbered(1, 20))
-  for at in 4..20 { records[at].position = (15.2, 3.8 * F64(at - 3), 0.0) }
-  records[0] = records[0].modified()
-  first = in_two_places(records[0], (7.6, 3.8, 0.0), each(('A', 'B'), ('B', 'A'))) + records[1..]
-  screen = screen_after(made_up(in_either_format(first), pdb_of(records)), "g1 5\r")
-  expect_twenty_unchanged(screen)
-  expect screen.contains("\nMSE 1 × ALA 5  12.017 Å → 12.017 Å  no contact\n")
-}
-
-test "a modified residue isn't missing when it and its neighbors have alternate places" {
-  var records = in_line(numbered(1, 20))
-  records[9] = records[9].modified()
-  letters = each(('A', 'B'), ('B', 'A'))
-  first = records.flat_map(record => {
-    if record.label.number is not 9..=11 { return [record] }
-    in_two_places(record, (record.position.0 - 0.6, 0.0, 0.0), letters)
-  })
-
-  both = made_up(pdb_of(first), pdb_of(records))
-  expect_twenty_unchanged(screen_after(both, ""))
 }
 
 test "a distant ligand that shares a number doesn't take a modified residue off the chain" {

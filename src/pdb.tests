@@ -1,7 +1,7 @@
 import ./geometry { Point }
 import ./ligands
 
-const sample = """
+pub const sample = """
   HEADER    A SAMPLE WITH EVERY KIND OF RECORD THAT MATTERS
   MODEL        1
   ATOM      1  N   GLY A  -1       0.000   0.000   0.000  1.00 10.00           N
@@ -20,9 +20,10 @@ const sample = """
   ENDMDL
   """
 
-const glycine = "ATOM      2  CA  GLY A   7       1.000   2.000   3.125  1.00 10.00           C\n"
+pub const glycine =
+  "ATOM      2  CA  GLY A   7       1.000   2.000   3.125  1.00 10.00           C\n"
 
-fn listed(text: Str, model: Int, chain_id: Str) -> Text {
+pub fn listed(text: Str, model: Int, chain_id: Str) -> Text {
   residues = chain.select(ligands.leave_out(alpha_carbons(text)), model, chain_id).residues
   residues.map((label, residue) => "{residue.name} {label}").join(", ")
 }
@@ -38,25 +39,10 @@ test "coordinates that touch each other are read by their columns" {
   expect alpha_carbons(sample)[0].residue.position == Point.at(-100.125, -200.25, -300.375)
 }
 
-test "the most occupied alternate is used" {
-  residues = chain.select(alpha_carbons(sample), 1, "A").residues
-  expect residues.get(Label { number: 52, insertion: 'A' })?.position == Point.at(3.0, 0.0, 0.0)
-}
-
-test "a later alternate isn't used if it's less occupied, or ties" {
-  text = sample.replace("0.70", each("0.29", "0.30"))
-  residues = chain.select(alpha_carbons(text), 1, "A").residues
-  expect residues.get(Label { number: 52, insertion: 'A' })?.position == Point.at(2.0, 0.0, 0.0)
-}
-
 test "a chain goes on after a TER that only marks a break" {
   modified = glycine.replace("ATOM  ", "HETATM").replace("GLY A   7", "MSE A  21")
   text = "{glycine}TER\n{glycine.replace("A   7", "A  20")}{modified}"
   expect listed(text, 1, "A") == "GLY 7, GLY 20, MSE 21"
-}
-
-test "a label that's used twice is refused" {
-  expect listed(glycine.repeat(2), 1, "A") fails BadLine { line: 2, problem: :repeated_label }
 }
 
 test "a damaged record is refused, and not taken for a missing residue" {

@@ -53,3 +53,9 @@ pub fn listed_under(heading: Str, screen: Str) -> Text {
   items = lines[top + 1..].map(line => line.trim_prefix("▸").trim())
   items[..items.find_where(item => item.is_empty()) else items.size].join(", ")
 }
+
+// Both shapes have just the residues 1–20, and nothing has moved.
+pub fn expect_twenty_unchanged(screen: Str) {
+  expect screen.contains(" 20 matched") and screen.contains("Patches: 0,")
+  expect listed_under("Rigid runs", screen) == "a  1–20"
+}

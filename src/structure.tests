@@ -1,6 +1,8 @@
 import random
-import ./chain { BadLine }
-import ./files { Record, ligand_at, mmcif_of, pdb_of, record_at }
+import ./bare_files {
+  Links, atom, draw_dialect, hetatm, labels_in, linked_records, nameless_columns,
+}
+import ./files { Record, mmcif_of, pdb_of }
 
 const ensemble = """
   MODEL        1
@@ -35,17 +37,13 @@ test "a chain or a model that isn't there is never replaced by another" {
   expect read("not a structure", :first, none) fails NotFound.no_residues
 }
 
-fn listed(file: [u8]) -> Text {
-  read(file, :first, none).chain.residues.keys().sorted().map(label => "{label}").join(" ")
-}
-
 test "a ligand isn't a residue, even if it comes before the chain's TER" {
   file = """
     ATOM      1  CA  GLY A   1       0.000   0.000   0.000
     HETATM    2  CA  SAH A 301       0.000   6.000   0.000
     TER
     """
-  expect listed(file) == "1"
+  expect labels_in(file) == "1"
 }
 
 test "a modified residue counts, even if it comes just after a TER that marks a break" {
@@ -55,46 +53,7 @@ test "a modified residue counts, even if it comes just after a TER that marks a 
     HETATM    2  CA  MSE A   5      10.000   0.000   0.000
     ATOM      3  CA  GLY A   6      13.800   0.000   0.000
     """
-  expect listed(file) == "1 5 6"
-}
-
-// An UNK on the x axis, so only its kind of record and its bonds say whether it's a residue.
-fn atom(number: Int, x: F64) -> Record {
-  Record { ..record_at(number, (x, 0.0, 0.0)), name: "UNK", occupancy: none }
-}
-
-fn hetatm(number: Int, x: F64) -> Record { Record { ..atom(number, x), is_hetero: true } }
-
-const nameless_columns = "group_PDB label_atom_id label_seq_id auth_seq_id Cartn_x Cartn_y Cartn_z"
-
-type Link = plain | modified | modified_around_gap
-type Links = List<Link> where it.size <= 30
-
-// Each stretch between the gaps has an ATOM.
-fn linked_records(links: Links) -> List<Record> {
-  kinds = links.map(link => match link {
-    :plain => "ATOM"
-    :modified => "HETATM"
-    :modified_around_gap => "ATOM HETATM gap HETATM ATOM"
-  })
-
-  var records = List<Record>()
-  for at, kind in "{kinds.join(" ")} ATOM HETATM".words().list() {
-    if kind != "gap" {
-      records.push(Record { ..atom(at + 1, 3.8 * F64(at)), is_hetero: kind == "HETATM" })
-    }
-  }
-
-  records
-}
-
-// Programs disagree about where TER goes, and about which HETATMs have a label_seq_id.
-fn draw_dialect(records: [Record], edit rng: random.Rng) -> List<Record> {
-  records.map(record => Record {
-    ..record,
-    is_before_ter: rng.below(2) == 0,
-    has_serial: not record.is_hetero or rng.below(2) == 0,
-  })
+  expect labels_in(file) == "1 5 6"
 }
 
 test "a chain has its modified residues and no ligand, however the file sets them apart" (
@@ -111,8 +70,8 @@ test "a chain has its modified residues and no ligand, however the file sets the
   if is_shuffled { rng.shuffle(edit records) }
 
   expected = residues.map(record => "{record.label}").join(" ")
-  expect listed(mmcif_of(draw_dialect(records, edit rng), nameless_columns)) == expected
-  expect listed(pdb_of(draw_dialect(records, edit rng))) == expected
+  expect labels_in(mmcif_of(draw_dialect(records, edit rng), nameless_columns)) == expected
+  expect labels_in(pdb_of(draw_dialect(records, edit rng))) == expected
 }
 
 test "HETATMs count if they're within 4.3 Å of a plain residue, or three are linked" {
@@ -129,7 +88,7 @@ test "HETATMs count if they're within 4.3 Å of a plain residue, or three are li
     records.push(hetatm(records.size + 1, x))
   }
 
-  expect listed(pdb_of(draw_dialect(records, edit rng))) == expected
+  expect labels_in(pdb_of(draw_dialect(records, edit rng))) == expected
 }
 
 test "a ligand with a chain of its own isn't the file's first chain" {
@@ -137,7 +96,7 @@ test "a ligand with a chain of its own isn't the file's first chain" {
     HETATM    1  CA  GLU A   1       0.000   4.000   0.000
     ATOM      2  CA  GLY B   7       0.000   0.000   0.000
     """
-  expect listed(file) == "7"
+  expect labels_in(file) == "7"
 }
 
 test "a byte order mark doesn't cost the first residue" {
@@ -145,13 +104,13 @@ test "a byte order mark doesn't cost the first residue" {
     ATOM      1  CA  GLY A   1       0.000   0.000   0.000
     ATOM      2  CA  GLY A   2       3.800   0.000   0.000
     """
-  expect listed("\u{feff}{file}") == "1 2"
+  expect labels_in("\u{feff}{file}") == "1 2"
 }
 
 test "a comment after a column's name doesn't renumber the chain" {
   var rng = random.new(0)
   file = mmcif_of(draw_dialect(linked_records([]), edit rng), nameless_columns)
-  expect listed(file.replace("auth_seq_id", "auth_seq_id # as in the paper")) == "1 2"
+  expect labels_in(file.replace("auth_seq_id", "auth_seq_id # as in the paper")) == "1 2"
 }
 
 test "a file reads the same whichever way an editor saved it" {
@@ -201,123 +160,4 @@ test "a chain's numbers are listed where they first have an ATOM record in that 
     ATOM      1  CA  GLY A   5       0.000   0.000   0.000
     """
   expect read(file, :first, none).chain.listed == [9, 1, 2]
-}
-
-test "alternate places that are equally occupied give one residue, whichever is listed first" {
-  a = "ATOM      1  CA ASER A   1       0.000   0.000   0.000  0.50\n"
-  b = "ATOM      2  CA BSER A   1       0.400   0.000   0.000  0.50\n"
-  expect read(b + a, :first, none) == read(a + b, :first, none)
-}
-
-test "a modified residue counts, whichever of its neighbor's alternate places is listed first" {
-  a = "ATOM      1  CA ASER A   1       0.000   0.000   0.000  0.30\n"
-  b = "ATOM      2  CA BSER A   1       0.600   0.000   0.000  0.70\n"
-  modified = "HETATM    3  CA  MSE A   2       4.400   0.000   0.000\n"
-  expect listed(a + b + modified) == "1 2" and listed(b + a + modified) == "1 2"
-}
-
-// Eight residues in a line, about a bond apart. Some are modified or have alternate places, and
-// some share their number with a ligand.
-fn draw_records(edit rng: random.Rng) -> List<Record> {
-  var records = List<Record>()
-  for number in 1..=8 {
-    for alternate in (if rng.below(2) == 0 { " " } else { "ABC" }).chars {
-      place = Record {
-        ..record_at(number, (3.8 * F64(number) + rng.float(), 0.0, 0.0)),
-        name: "MET",
-        alternate,
-        occupancy: [0.3, 0.4][rng.below(2)],
-      }
-
-      records.push(if number > 1 and rng.below(2) == 0 { place.modified() } else { place })
-    }
-
-    if rng.below(4) == 0 {
-      records.push(ligand_at("SAH", number, (0.0, 10.0 * F64(number), 0.0)))
-    }
-  }
-
-  records
-}
-
-// Matching and contacts use nothing else of a file.
-test "a chain has the same residues in the same places, however its records are shuffled" (
-  seed: u64,
-) {
-  var rng = random.new(seed)
-  var records = draw_records(edit rng)
-  expected = read(pdb_of(records), :first, none).chain.residues
-  rng.shuffle(edit records)
-  expect read(pdb_of(records), :first, none).chain.residues == expected
-}
-
-test "swapping the letters of alternate places changes nothing, unless their occupancies tie" (
-  seed: u64,
-) {
-  var rng = random.new(seed)
-  var records = draw_records(edit rng)
-
-  // A residue has at most three places, listed together, so this breaks its ties.
-  for at, edit record in records {
-    record.occupancy = record.occupancy.map(share => share + 0.01 * F64(at % 3))
-  }
-
-  (one, other) = each(('A', 'B'), ('A', 'C'), ('B', 'C'))
-  swaps: Map<Char, Char> = Map.of_pairs([(one, other), (other, one)])
-  swapped = records.map(record => {
-    Record { ..record, alternate: swaps.get(record.alternate) else record.alternate }
-  })
-
-  expect read(pdb_of(swapped), :first, none) == read(pdb_of(records), :first, none)
-}
-
-// Returns the chain's labels, or none if it's refused for repeating one.
-fn outcome(records: [Record], edit rng: random.Rng) -> Text? {
-  written = draw_dialect(records, edit rng)
-  file = if rng.below(2) == 0 { pdb_of(written) } else { mmcif_of(written, nameless_columns) }
-  listed(file) catch BadLine { problem: :repeated_label, .. } { return none }
-}
-
-test "twin HETATMs are refused just if one would count alone, in any order" (seed: u64) {
-  var rng = random.new(seed)
-  var records: List<Record> = [atom(1, 3.8)]
-  var choices: List<List<Record>> = [records], repeated = List<Text>()
-  for number in 2..=6 {
-    twins = List.filled_by(if rng.below(3) == 0 { 2 } else { 1 }, _ => {
-      hetatm(number, 3.8 * F64(number + rng.below(3)))
-    })
-
-    records.extend(twins)
-    choices = choices.flat_map(chosen => twins.map(twin => chosen + [twin]))
-    if twins.size > 1 { repeated.push("{number}") }
-  }
-
-  alone = choices.map(chosen => listed(pdb_of(draw_dialect(chosen, edit rng))))
-  rng.shuffle(edit records)
-  found = outcome(records, edit rng)
-  if alone.any(labels => repeated.any(number => labels.contains(number))) {
-    expect found is none
-  } else {
-    expect alone.all(labels => found == labels)
-  }
-}
-
-test "twin ligands don't make a chain by being linked to each other" {
-  var records: List<Record> = [atom(1, 0.0)], rng = random.new(0)
-  for (number, x) in [(301, 20.0), (302, 23.8), (302, 27.6), (303, 31.4)] {
-    records.push(hetatm(number, x))
-  }
-
-  expect outcome(records, edit rng) == "1" and outcome(records.reversed(), edit rng) == "1"
-}
-
-test "twins in another chain don't get the chosen one refused" {
-  file = """
-    ATOM      1  CA  GLY A   7       0.000   0.000   0.000
-    ATOM      2  CA  GLY B   1       0.000   0.000   0.000
-    HETATM    3  CA  MSE B   2       3.800   0.000   0.000
-    HETATM    4  CA  MSE B   2      50.000   0.000   0.000
-    """
-  expect listed(file) == "7"
-  expect read(file, :named("B"), none) fails BadLine { line: 4, problem: :repeated_label }
 }
