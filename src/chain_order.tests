@@ -1,3 +1,20 @@
+import ./structure
+
+test "a chain's numbers are listed where they first have an ATOM record in that chain and model" {
+  file = """
+    HETATM    1  CA AMSE A   2       3.800   0.000   0.000  0.70
+    ATOM      2  CA  GLY B   1       0.000   0.000   0.000
+    ATOM      3  CA  GLY A   9A     30.000   0.000   0.000
+    ATOM      4  CA  GLY A   1       0.000   0.000   0.000
+    ATOM      5  CA BMET A   2       3.800   0.000   0.000  0.30
+    HETATM    6  CA  MSE A   3       7.600   0.000   0.000
+    ATOM      7  CA  GLY A   9      33.800   0.000   0.000
+    MODEL        2
+    ATOM      1  CA  GLY A   5       0.000   0.000   0.000
+    """
+  expect structure.read(file, :first, none).chain.listed == [9, 1, 2]
+}
+
 fn numbers_in(text: Str) -> List<i32> {
   text.words().map(word => i32(word.to_int() else panic("it's a number")))
 }

@@ -6,9 +6,12 @@ import ./chain { Label }
 import ./comparison { Comparison, Thresholds }
 import ./files { Record, fusion, in_either_format, mmcif_of, numbered, pdb_of, records_of }
 import ./geometry { Angstroms, Point }
+import ./main { made_up, screen_after }
 import ./ranges { Range, Ranges }
 import ./screens { app_of, listed_under, screen_of, sites_in }
 import ./shapes { Position, bent, straight }
+
+with main
 
 fn by_number(records: [Record]) -> List<Record> { records.sorted_by(record => record.label) }
 
@@ -68,6 +71,15 @@ test "a modified residue that's listed last doesn't end a run" {
   tenth = records.remove(9)
   records.push(tenth.modified())
   expect runs_and_hinges(records, records) == ("a  1–60", "")
+}
+
+test "an ATOM that counts gives the chain's order, whatever its name" {
+  var records = fusion(straight(60))
+  records[40].name = "HIE"
+  file = in_either_format(records)
+  screen = screen_after(made_up(file, file), "")
+  expect screen.contains(" 60 matched")
+  expect listed_under("Rigid runs", screen) == "a  1–20, a  21–40, a  1001–1020"
 }
 
 test "insertion codes that count down don't end a run" {

@@ -1,9 +1,114 @@
-// These draw a chain whose residues are known, write it as programs might, and read it back.
+// Which records are residues, and which are ligands or ions.
 import random
+import ./bare_files {
+  Links, atom, draw_dialect, hetatm, labels_in, linked_records, nameless_columns,
+}
 import ./chain { Chain, Label, Residue }
-import ./files { Record, mmcif_of, pdb_of }
+import ./files { Record, in_either_format, in_line, mmcif_of, numbered, pdb_of, usual_columns }
+import ./main { made_up, mark_both_ends, screen_after }
+import ./screens { expect_twenty_unchanged, listed_under }
 import ./shapes { Position }
 import ./structure
+
+with main
+
+test "a ligand isn't a residue, even if it comes before the chain's TER" {
+  file = """
+    ATOM      1  CA  GLY A   1       0.000   0.000   0.000
+    HETATM    2  CA  SAH A 301       0.000   6.000   0.000
+    TER
+    """
+  expect labels_in(file) == "1"
+}
+
+test "a modified residue counts, even if it comes just after a TER that marks a break" {
+  file = """
+    ATOM      1  CA  GLY A   1       0.000   0.000   0.000
+    TER
+    HETATM    2  CA  MSE A   5      10.000   0.000   0.000
+    ATOM      3  CA  GLY A   6      13.800   0.000   0.000
+    """
+  expect labels_in(file) == "1 5 6"
+}
+
+test "HETATMs count if they're within 4.3 Å of a sure residue, or three are linked" {
+  (positions, expected) = each(
+    ("4.3", "1 2"),
+    ("4.301", "1"),
+    ("4.3 8.6", "1 2 3"),
+    ("20 23.8", "1"),
+    ("20 23.8 27.6", "1 2 3 4"),
+  )
+  var records: List<Record> = [atom(1, 0.0)], rng = random.new(0)
+  for position in positions.words() {
+    x = position.to_float() else panic("it's a number")
+    records.push(hetatm(records.size + 1, x))
+  }
+
+  expect labels_in(pdb_of(draw_dialect(records, edit rng))) == expected
+}
+
+test "a ligand with a chain of its own isn't the file's first chain" {
+  file = """
+    HETATM    1  CA  GLU A   1       0.000   4.000   0.000
+    ATOM      2  CA  GLY B   7       0.000   0.000   0.000
+    """
+  expect labels_in(file) == "7"
+}
+
+test "a ligand or an ion in an ATOM record loses no contacts when it drifts away" {
+  (name, number, is_pdb) = each(("SAH", 21, true), ("CAL", 21, true), ("SAH", 301, false))
+  protein = in_line(numbered(1, 20))
+  both = [6.0, 40.0].map(y => {
+    ligand = Record { label: Label { number: i32(number) }, position: (19.0, y, 0.0), name }
+    if is_pdb {
+      "{pdb_of(protein)}TER\n{pdb_of([ligand])}"
+    } else {
+      // With no group_PDB column, every row reads as an ATOM.
+      mmcif_of(protein + [ligand], usual_columns.replace("group_PDB", ""))
+    }
+  })
+
+  expect_twenty_unchanged(screen_after(made_up(both[0], both[1]), ""))
+}
+
+test "an ATOM between two gaps counts only if it's a standard amino acid" {
+  var records = in_line(numbered(1, 20) + numbered(30, 30) + numbered(40, 40))
+  for (at, name) in [(9, "MSE"), (19, "HIE"), (20, "GLY"), (21, "HIE")] { records[at].name = name }
+  file = in_either_format(records)
+  screen = screen_after(made_up(file, file), mark_both_ends)
+  expect screen.contains(" 21 matched") and screen.contains("Marked 2: ALA 1, GLY 30\n")
+  expect listed_under("Rigid runs", screen) == "a  1–20"
+}
+
+test "a distant ligand that shares a number doesn't take a modified residue off the chain" {
+  var records = in_line(numbered(1, 20))
+  records[19] = records[19].modified()
+  label = Label { number: 19, insertion: each(' ', 'A') }
+  ligand = Record { label, position: (0.0, 50.0, 0.0), name: "SAH", is_hetero: each(true, false) }
+  both = made_up(pdb_of(records + [ligand]), pdb_of(records))
+  expect_twenty_unchanged(screen_after(both, ""))
+}
+
+test "a chain has its modified residues and no ligand, however the file sets them apart" (
+  links: Links,
+  is_shuffled: Bool,
+  seed: u64,
+) {
+  residues = linked_records(links)
+
+  // One amino acid, and a dipeptide.
+  ligands = [(301, -5.0), (302, -20.0), (303, -23.8)]
+  var records = residues + ligands.map(((number, x)) => hetatm(number, x))
+  var rng = random.new(seed)
+  if is_shuffled { rng.shuffle(edit records) }
+
+  expected = residues.map(record => "{record.label}").join(" ")
+  expect labels_in(mmcif_of(draw_dialect(records, edit rng), nameless_columns)) == expected
+  expect labels_in(pdb_of(draw_dialect(records, edit rng))) == expected
+}
+
+// The rest draw a chain whose residues are known, write it as programs might, and read it back.
 
 const standard_names =
   "GLY ALA VAL LEU ILE PRO PHE TRP MET SER THR CYS TYR ASN GLN ASP GLU LYS ARG HIS UNK"

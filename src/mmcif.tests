@@ -1,4 +1,8 @@
+import random
+import ./bare_files { draw_dialect, labels_in, linked_records, nameless_columns }
+import ./files { mmcif_of }
 import ./ligands
+import ./structure
 
 const sample = """
   # A comment may come first.
@@ -109,4 +113,36 @@ test "a residue whose author's chain is unknown doesn't move to another chain" {
     line: 25,
     problem: :mixed_labels,
   }
+}
+
+test "a comment after a column's name doesn't renumber the chain" {
+  var rng = random.new(0)
+  file = mmcif_of(draw_dialect(linked_records([]), edit rng), nameless_columns)
+  expect labels_in(file.replace("auth_seq_id", "auth_seq_id # as in the paper")) == "1 2"
+}
+
+// Each pair is some text of an mmCIF file, and another way to write it.
+const respellings: List<(Text, Text)> = [
+  ("data_made\n", "data_made\n_revision.item '_atom_site.occupancy'\n"),
+  ("loop_\n", "loop_ "),
+  ("\n_atom_site.auth", " _atom_site.auth"),
+  ("Cartn_z\n", "Cartn_z\t"),
+  (" CA ", "\n'CA' "),
+  ("\n", " # a comment\n"),
+  ("\n", "\n  "),
+  ("data_", "DATA_"),
+  ("loop_", "LOOP_"),
+  ("_atom_site.auth", "_ATOM_SITE.AUTH"),
+]
+
+test "an mmCIF file reads the same however it's laid out" (choices: [Bool; 10]) {
+  var rng = random.new(0)
+  file = mmcif_of(draw_dialect(linked_records([:modified_around_gap]), edit rng), nameless_columns)
+    + "loop_\n_next.id\n1\n"
+  var respelled = copy file
+  for at, (plain, other) in respellings {
+    if choices[at] { respelled = respelled.replace(plain, other) }
+  }
+
+  expect structure.read(respelled, :first, none) == structure.read(file, :first, none)
 }
