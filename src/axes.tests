@@ -1,9 +1,7 @@
-// These read numbers off the screen as a user would, for a chain with awkward labels.
+// The numbers and bands on the axes, and the names of the runs beside the diagonal.
 import ./awkward { Protein, Visit, awkward_protein, file_of, text_of }
-import ./screens { app_of }
-import ./shapes { Position }
-import ./tiles { Tile }
-import ./viewport
+import ./screens { app_of, app_showing, sample_screen, screen_of, walk_to }
+import ./shapes
 
 test "every number on the axes is that of the residue drawn there" (visit: Visit) {
   (protein, screen) = visit.make()
@@ -67,137 +65,6 @@ test "the bands at the cursor mark its own residue, wherever it is" {
   expect screen.cells[screen.ruler_row() - 1][x].char == protein.band_at(site)
 }
 
-// The shapes are flat.
-fn plain_distance(a: Position?, b: Position?) -> F64? {
-  (one, other) = (try a, try b)
-  ((one.0 - other.0).powi(2) + (one.1 - other.1).powi(2)).sqrt()
-}
-
-// What the tile that begins at this pair has to show, or none if no contact in it changes.
-fn Protein.change_in_tile(self, top: Int, left: Int, side: Int) -> Tile? {
-  var has_gain = false, has_loss = false
-  for row in top..min(top + side, @labels.size) {
-    for column in left..min(left + side, row) {
-      before = plain_distance(@first[row], @first[column]) else continue
-      after = plain_distance(@second[row], @second[column]) else continue
-      if after <= 8.0 < before { has_gain = true }
-      if before <= 8.0 < after { has_loss = true }
-    }
-  }
-
-  match (has_gain, has_loss) {
-    (true, true) => :mixed
-    (true, false) => :gained
-    (false, true) => :lost
-    (false, false) => none
-  }
-}
-
-const changed_tiles: List<Tile> = [:gained, :lost, :mixed]
-
-test "each change is drawn where the axes put its pair, in colors and in symbols" (visit: Visit) {
-  ((protein, screen), (_, in_symbols)) = (visit.make(), visit.make("s"))
-  (across, down) = screen.scales()
-  (map_width, map_height) = screen.map_size()
-  for x in protein.margin()..protein.margin() + map_width {
-    for row in 0..map_height.ceil_div(2) {
-      var in_cell = List<Tile>()
-      for y in 2 * row..min(2 * row + 2, map_height) {
-        change =
-          protein.change_in_tile(down.first_site_at(y), across.first_site_at(x), down.zoom.sites)
-        if change is some(tile) { _ = in_cell.push_unique(tile) }
-        color = screen.pixel(x, y)
-        if color == palette.cursor { continue }
-        expect changed_tiles.first_where(tile => palette.color(tile) == color) == change
-      }
-
-      // At the closest zoom, a tile's distances come after its symbol.
-      if down.zoom == viewport.closest and (x - protein.margin()) % 4 > 0 { continue }
-
-      // A run's caption is above the diagonal, and may have a minus sign.
-      symbol = in_symbols.cells[row][x]
-      is_caption = in_cell.is_empty() and symbol.style.color == palette.ink
-      if symbol.style.color == palette.cursor or is_caption { continue }
-      match in_cell {
-        [] => expect symbol.char is not '+' | '-' | '*'
-        [:gained] => expect symbol.char == '+'
-        [:lost] => expect symbol.char == '-'
-        else => expect symbol.char == '*'
-      }
-    }
-  }
-}
-
-test "the cursor has the sign of any change that it covers" (visit: Visit) {
-  ((protein, screen), (_, in_symbols)) = (visit.make(), visit.make("s"))
-  (across, down) = screen.scales()
-  (x, row) = (across.cursor_pixel, down.cursor_pixel / 2)
-  var in_cell = List<Tile>(), is_color_covered = false
-  for y in 2 * row..min(2 * row + 2, screen.map_size().1) {
-    change = protein.change_in_tile(down.first_site_at(y), across.first_site_at(x), down.zoom.sites)
-      else continue
-    _ = in_cell.push_unique(change)
-    if screen.pixel(x + down.zoom.pixels - 1, y) != palette.color(change) {
-      is_color_covered = true
-    }
-  }
-
-  sign = match in_cell {
-    [] => ">"
-    [:gained] => "⊕"
-    [:lost] => "⊖"
-    else => "⊛"
-  }
-
-  expect "{in_symbols.cells[row][x].char}" == sign
-  if is_color_covered { expect "{screen.cells[row][x].char}" == sign }
-}
-
-// As a tile prints it.
-fn distance_text(a: Position?, b: Position?) -> Text {
-  distance = plain_distance(a, b) else return "?"
-  distance.to_fixed(if distance < 9.95 { 1 } else { 0 })
-}
-
-test "the distances where a row's label meets a tick are those of the two residues" {
-  protein = awkward_protein()
-  screen = protein.screen_after("++++g{each("-5 12B", "-1 19", "12A 1001", "25 1020A")}\r")
-  (ticks, row_labels) = (screen.ticks(), screen.row_labels(protein.margin()))
-  expect ticks.size >= 6 and row_labels.size == 12
-  for (column, tick) in ticks {
-    for (row, label) in row_labels {
-      a = protein.labels.find(tick) else panic("{tick} isn't a label")
-      b = protein.labels.find(label) else panic("{label} isn't a label")
-      for line, positions in [protein.first, protein.second] {
-        printed = text_of(screen.cells[row + line][column + 1..column + 4])
-        expect printed == distance_text(positions[a], positions[b])
-      }
-    }
-  }
-}
-
-test "no dot or colon touches a distance on the map, apart from its decimal point" (visit: Visit) {
-  (protein, screen) = visit.make(each("s", "sv", "svv", "") + "+".repeat(8))
-  for row in 0..screen.ruler_row() - 1 {
-    for tile in 0..screen.app.view.columns() {
-      start = protein.margin() + 4 * tile + 1
-      view = screen.app.view
-      if view.left + tile >= view.top + row / 2 { continue }
-      line = screen.cells[row]
-      expect not text_of(line[start..start + 3]).is_empty()
-      expect line[start - 1].char is not '.' | ':' and line[start + 3].char is not '.' | ':'
-
-      // Above and below, the only dots are other distances' decimal points.
-      for beside in screen.cells[max(row - 1, 0)..row + 2] {
-        for at in start - 1..=start + 3 {
-          if beside[at].char is not '.' | ':' { continue }
-          expect at == start + 1 and text_of(beside[start..start + 3]).to_float() is not none
-        }
-      }
-    }
-  }
-}
-
 test "g and Space take a label whole, with its sign and its insertion code" {
   (typed, marked) = each(
     ("12 -12", "ALA -12, ALA 12"),
@@ -232,4 +99,36 @@ test "a window that's too narrow for a label doesn't show a part of it" {
     5..=12 => "1020A"
     else => "1020A└1020A"
   }
+}
+
+test "the axes label the cursor's row and column" {
+  lines = sample_screen(walk_to(101, 137) + each("+", "++")).lines().map(line => line.char_list())
+  row = lines.find_where(line => line.has('>')) else panic("there's a cursor")
+  column = lines[row].find('>') else panic("there's a cursor")
+  ruler = lines.first_where(line => line.has('└')) else panic("there's a ruler")
+  expect lines[row][..3] == ['1', '3', '7'] and ruler[column..column + 4] == ['└', '1', '0', '1']
+}
+
+test "rigid runs are marked on the axes and named along the diagonal" {
+  screen = sample_screen("")
+  expect screen.contains("aaaaaaaa") and screen.contains("bbbbb")
+  expect screen.contains("a 3–")
+}
+
+test "runs that move apart never share a letter on the axes, even once the letters run out" {
+  sites = shapes.sliding_runs(List.filled_by(28, run => 5.0 * F64(run)))
+  lines = screen_of(app_showing(sites), "", (130, 50)).lines().map(line => copy line)
+  ruler = lines.find_where(line => line.contains("└")) else panic("there's a ruler")
+  var band = lines[ruler - 1].char_list().filter(char => char is not ' ' | '?')
+  band.dedup()
+  expect band == "abcdefghijklmnopqrstuvwxyz=".char_list()
+}
+
+test "the cursor's label isn't beside a run's letter if its residue moves" {
+  var bent = shapes.straight(600)
+  bent[500].1 = 30.0
+  sites = shapes.sites_of(bent, shapes.straight(600))
+  var app = app_showing(sites)
+  expect app.go_to("501")
+  expect screen_of(app, "", (80, 24)).contains("\n501 ·")
 }

@@ -46,6 +46,11 @@ pub fn sample_screen(typed: Str, size: (Int, Int) = usual_size) -> Text {
   screen_of(sample_app(), typed, size)
 }
 
+// Goes to the top, zooms in until a step is one residue, and walks to the samples' pair.
+pub fn walk_to(column: Int, row: Int) -> Text {
+  "KKKK++" + "j".repeat(row - 1) + "l".repeat(column - 1)
+}
+
 // The items under a heading of the lists, which take the last 32 of the screen's 100 columns.
 pub fn listed_under(heading: Str, screen: Str) -> Text {
   lines = screen.lines().map(line => line.pad_end(100).char_list()[68..].map(c => "{c}").join(""))

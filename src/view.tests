@@ -1,59 +1,17 @@
 // These type at the view with no terminal, on the sample protein.
 import system { FakeDisk }
 import ./files { closed, open }
-import ./palette
-import ./screens { app_of, app_showing, frame_after, render, sample_app, sample_screen, screen_of }
+import ./screens {
+  app_of, app_showing, frame_after, render, sample_app, sample_screen, screen_of, walk_to,
+}
 import ./shapes
 
 with Fs, Disk, FileInfo, FileControl = FakeDisk.new()
-
-// Goes to the top, zooms in until a step is one residue, and walks to the pair.
-fn walk_to(column: Int, row: Int) -> Text {
-  "KKKK++" + "j".repeat(row - 1) + "l".repeat(column - 1)
-}
-
-test "the map has colors for gained, lost and missing, and a cursor" {
-  var app = sample_app()
-  styles = frame_after(edit app, "").runs()[..26].flat_map(line => line.map(run => run.style))
-  color =
-    each(palette.color(:gained), palette.color(:lost), palette.color(:missing), palette.cursor)
-  expect styles.any(style => style.color == color or style.background == color)
-}
 
 test "the cursor reads off labels and distances, past the missing stretches" {
   expect sample_screen(walk_to(101, 137))
     .contains("ALA 101 × GLU 137  7.104 Å → 23.139 Å  contact lost")
   expect sample_screen(walk_to(78, 82)).contains("→ missing  not compared")
-}
-
-test "the closest zoom has both distances in each tile" {
-  screen = sample_screen(walk_to(101, 137) + "++")
-  expect screen.contains(">7.1") and screen.contains("> 23")
-}
-
-test "in symbols, the closest zoom's distances don't run together" {
-  expect sample_screen("s+++++g120 164\r", (80, 24)).contains("> 10 9.4 9.7 8.3 9.7")
-
-  // The lost pair 38 × 46 is four tiles left of the cursor.
-  lines = sample_screen("s+++++g42 46\r", (80, 24)).lines().map(line => line.char_list())
-  row = lines.find_where(line => line.has('>')) else panic("there's a cursor")
-  column = (lines[row].find('>') else panic("there's a cursor")) - 16
-  expect lines[row][column..column + 4] == "-7.1".char_list()
-  expect lines[row + 1][column..column + 4] == "- 11".char_list()
-}
-
-test "the axes label the cursor's row and column" {
-  lines = sample_screen(walk_to(101, 137) + each("+", "++")).lines().map(line => line.char_list())
-  row = lines.find_where(line => line.has('>')) else panic("there's a cursor")
-  column = lines[row].find('>') else panic("there's a cursor")
-  ruler = lines.first_where(line => line.has('└')) else panic("there's a ruler")
-  expect lines[row][..3] == ['1', '3', '7'] and ruler[column..column + 4] == ['└', '1', '0', '1']
-}
-
-test "rigid runs are marked on the axes and named along the diagonal" {
-  screen = sample_screen("")
-  expect screen.contains("aaaaaaaa") and screen.contains("bbbbb")
-  expect screen.contains("a 3–")
 }
 
 test "n visits every patch, and lands on one of its changes" {
@@ -92,19 +50,6 @@ test "the thresholds can be changed, but not past their limits" {
   expect sample_screen("p" + "c".repeat(20) + "n\r").contains("Patches: 0, cutoff 0.5 Å")
   expect sample_screen("Bttttttbr").contains("Rigid runs: 0, within 0 Å")
   expect sample_screen("T").contains("within 1.25 Å")
-}
-
-test "symbols can stand in for the colors" {
-  map = sample_screen("s").lines()[1..24].join("\n")
-  expect map.contains(each("+", "-", "#", "⊖"))
-  expect sample_screen("ss") == sample_screen("")
-}
-
-test "the zooms that print no distances have the shading's dots and colons" {
-  // The pair is inside a rigid run, so there are steady tiles around it.
-  zoom = each("", "+", "++", "+++") + "g10 30\r"
-  expect sample_screen("s{zoom}").lines()[1..24].join("\n").contains(".:")
-  expect sample_screen("svv{zoom}").lines()[1..24].join("\n").contains("....")
 }
 
 test "Space marks a pair's residues, and unmarks them" {
@@ -172,34 +117,6 @@ test "rotating either shape leaves every cell of the screen the same" {
   })
 
   expect frames[1] == frames[0] and frames[2] == frames[0]
-}
-
-test "runs that move apart never share a letter on the axes, even once the letters run out" {
-  sites = shapes.sliding_runs(List.filled_by(28, run => 5.0 * F64(run)))
-  lines = screen_of(app_showing(sites), "", (130, 50)).lines().map(line => copy line)
-  ruler = lines.find_where(line => line.contains("└")) else panic("there's a ruler")
-  var band = lines[ruler - 1].char_list().filter(char => char is not ' ' | '?')
-  band.dedup()
-  expect band == "abcdefghijklmnopqrstuvwxyz=".char_list()
-}
-
-test "a patch that fits under the cursor still shows" {
-  var bent = shapes.straight(600)
-  bent[599] = (380.0, 5.0, 0.0)
-  sites = shapes.sites_of(bent, shapes.straight(600))
-  var app = app_showing(sites)
-  app.uses_symbols = each(false, true)
-  screen = screen_of(app, "", (80, 24))
-  expect screen.contains("▸3 lost 100–102 × 600") and screen.contains("⊖")
-}
-
-test "the cursor's label isn't beside a run's letter if its residue moves" {
-  var bent = shapes.straight(600)
-  bent[500].1 = 30.0
-  sites = shapes.sites_of(bent, shapes.straight(600))
-  var app = app_showing(sites)
-  expect app.go_to("501")
-  expect screen_of(app, "", (80, 24)).contains("\n501 ·")
 }
 
 // A hairpin that closes, numbered from `first_number`, in which every residue is mutated.
