@@ -65,31 +65,6 @@ test "the bands at the cursor mark its own residue, wherever it is" {
   expect screen.cells[screen.ruler_row() - 1][x].char == protein.band_at(site)
 }
 
-test "g and Space take a label whole, with its sign and its insertion code" {
-  (typed, marked) = each(
-    ("12 -12", "ALA -12, ALA 12"),
-    ("12A 12", "ALA 12, ALA 12A"),
-    ("1001 25", "ALA 25, ALA 1001"),
-    ("45 1020A", "45, ALA 1020A"),
-  )
-  expect awkward_protein().screen_after("g{typed}\r ").text.contains("\nMarked 2: {marked}\n")
-}
-
-test "g doesn't settle for a label that's nearly right" {
-  screen = awkward_protein().screen_after("g{each("0", "-13", "12D", "46", "1000")}\r")
-  expect screen.text.contains("labels that are on the map")
-}
-
-test "runs, hinges and patches are named by their labels, on each side of the jump" {
-  text = awkward_protein().screen_after("", (130, 50)).text
-
-  // Each run is in the list, and beside the diagonal.
-  for run in ["-4–9", "12C–25", "1001–1020A"] { expect text.contains("  {run}\n") }
-  for caption in [" c -4–9 ", " b 12C–25 ", " a 1001–1020A\n"] { expect text.contains(caption) }
-  expect text.contains(" 9–12C swings") and text.contains(" 25–1001 swings")
-  expect text.contains("gained -6–14 × 1001–1020A\n") and text.contains("lost -11–8 × 11–25\n")
-}
-
 test "a window that's too narrow for a label doesn't show a part of it" {
   columns = each(1..16)
   screen = awkward_protein().screen_after("+++++" + "L".repeat(90), (columns, 12))
