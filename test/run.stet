@@ -8,6 +8,8 @@ import extra/tui
 const closed: [u8] = embed "../samples/closed.pdb"
 const open: [u8] = embed "../samples/open.pdb"
 
+fn program() -> Setting { Env.get("PROGRAM") else panic("PROGRAM isn't set") }
+
 // Plays the program's output on `screen`, which is a terminal emulator, until that shows `text`.
 fn wait_for(terminal: net.Conn, edit screen: tui.Pane, text: Str) {
   while not screen.frame(0).text().contains(text) {
@@ -17,8 +19,7 @@ fn wait_for(terminal: net.Conn, edit screen: tui.Pane, text: Str) {
 }
 
 // Each step has keys to type, and text that has to appear after them.
-fn drive(first: [u8], second: [u8], steps: [(Str, Str)], skips_fusion: Bool = false) {
-  program = Env.get("PROGRAM") else panic("PROGRAM isn't set")
+fn drive(command: Command, steps: [(Str, Str)]) {
   options = exec.Start {
     input: :terminal,
     output: :terminal,
@@ -27,15 +28,7 @@ fn drive(first: [u8], second: [u8], steps: [(Str, Str)], skips_fusion: Bool = fa
     input_permit: exec.any_input(),
   }
 
-  io.save("first", first)
-  io.save("second", second)
-  started = if skips_fusion {
-    exec.start("{program} first second --skip 9001-10000", options)
-  } else {
-    exec.start("{program} first second", options)
-  }
-
-  :started(child) = started else panic("it didn't start")
+  :started(child) = exec.start(command, options) else panic("it didn't start")
   terminal = Exec.stream(child, :input) else panic("it has no terminal")
   var screen = tui.Pane.new(80, 24, 0)
   for (keys, text) in steps {
@@ -90,36 +83,48 @@ fn changes_saved(folder: Path) -> Int {
 
 // --help ends the program, which a test of main can't do.
 fn check_help() {
-  program = Env.get("PROGRAM") else panic("PROGRAM isn't set")
-  if not exec.output("{program} --help", timeout: 10s).contains("several act as one") {
+  if not exec.output("{program()} --help", timeout: 10s).contains("several act as one") {
     panic("the help says what a second --skip does")
+  }
+}
+
+fn check_samples() {
+  io.save("closed.pdb", closed)
+  io.save("open.pdb", open)
+  samples: Command = "{program()} closed.pdb open.pdb"
+  drive(samples, [("", "LEU 24 × ALA 57"), ("n\r", "LYS 116 × ALA 126")])
+  drive(samples, [("", "170 matched"), (" w", "Saved contactmap-out/1")])
+  if changes_saved("contactmap-out/1") != 92 { panic("the samples have 92 changes") }
+}
+
+fn check_long_chain() {
+  io.save("still", long_chain(5000))
+  io.save("bent", long_chain(2500))
+  io.save("turned", long_chain(0))
+  drive("{program()} still bent", [("", "5000 matched"), ("b", "ALA 2500 × ALA 2501")])
+  drive("{program()} still turned", [("", "Patches: 0,"), ("r", "a  1–5000")])
+  drive("{program()} still bent", [("", "5000 matched"), ("w", "Saved contactmap-out/2")])
+  if changes_saved("contactmap-out/2") == 0 { panic("the long chain has changes") }
+}
+
+fn check_long_fusion() {
+  io.save("fusion", long_chain(5000, is_fusion: true))
+  io.save("bent-fusion", long_chain(2500, is_fusion: true))
+  whole = [("", "10000–1501 swings"), ("b", "ALA 1501 × ALA 10000")]
+  drive("{program()} fusion bent-fusion", whole)
+
+  without = [("", "4000 matched  1000 skipped"), ("b", "ALA 1500 × ALA 1501"), ("w", "Saved")]
+  drive("{program()} fusion bent-fusion --skip 9001-10000", without)
+  if not io.read_text("contactmap-out/3/map.svg").contains("Skipped 9001–10000") {
+    panic("the caption says what was skipped")
   }
 }
 
 fn main() {
   check_help()
-  drive(closed, open, [("", "LEU 24 × ALA 57"), ("n\r", "LYS 116 × ALA 126")])
 
-  still = long_chain(5000)
-  drive(still, long_chain(2500), [("", "5000 matched"), ("b", "ALA 2500 × ALA 2501")])
-  drive(still, long_chain(0), [("", "Patches: 0,"), ("r", "a  1–5000")])
-
-  steps = [("", "10000–1501 swings"), ("b", "ALA 1501 × ALA 10000")]
-  drive(long_chain(5000, is_fusion: true), long_chain(2500, is_fusion: true), steps)
-
-  drive(closed, open, [("", "170 matched"), (" w", "Saved contactmap-out/1")])
-  if changes_saved("contactmap-out/1") != 92 { panic("the samples have 92 changes") }
-  drive(still, long_chain(2500), [("", "5000 matched"), ("w", "Saved contactmap-out/2")])
-  if changes_saved("contactmap-out/2") == 0 { panic("the long chain has changes") }
-
-  without = [("", "4000 matched  1000 skipped"), ("b", "ALA 1500 × ALA 1501"), ("w", "Saved")]
-  drive(
-    long_chain(5000, is_fusion: true),
-    long_chain(2500, is_fusion: true),
-    without,
-    skips_fusion: true,
-  )
-  if not io.read_text("contactmap-out/3/map.svg").contains("Skipped 9001–10000") {
-    panic("the caption says what was skipped")
-  }
+  // Each of these saves once, so their order decides the folders' numbers.
+  check_samples()
+  check_long_chain()
+  check_long_fusion()
 }
