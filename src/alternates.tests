@@ -9,7 +9,7 @@ import ./files {
 import ./geometry { Point }
 import ./main { made_up, run_command, screen_after }
 import ./pdb
-import ./screens { expect_twenty_unchanged }
+import ./screens { app_of, expect_twenty_unchanged, listed_under, screen_of }
 import ./shapes { Position, straight }
 import ./structure
 
@@ -24,6 +24,15 @@ test "a later alternate isn't used if it's less occupied, or ties" {
   text = pdb.sample.replace("0.70", each("0.29", "0.30"))
   residues = chain.select(pdb.alpha_carbons(text), 1, "A").residues
   expect residues.get(Label { number: 52, insertion: 'A' })?.position == Point.at(2.0, 0.0, 0.0)
+}
+
+test "a placeholder with occupancy 0 counts as a real position" {
+  first = in_line(numbered(1, 20))
+  var second = copy first
+  second[9] = Record { ..record_at(10, (38.0, 100.0, 0.0)), occupancy: 0.0 }
+  screen = screen_of(app_of(pdb_of(first), pdb_of(second)), "g9 10\r")
+  expect listed_under("Patches: 1,", screen) == "4 lost 8–10 × 10–12"
+  expect screen.contains("\nALA 9 × ALA 10  3.800 Å → 100.072 Å  contact lost\n")
 }
 
 test "alternate places that are equally occupied give one residue, whichever is listed first" {

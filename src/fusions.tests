@@ -50,6 +50,16 @@ test "hinges that swing equally are listed in the chain's order, even after the 
   expect listed_under("Hinges", screen) == "1020–21 swings 5.0 Å, 40–1 swings 5.0 Å"
 }
 
+test "patches of one size are listed in the axes' order, and not the chain's" {
+  var moved = fusion(straight(60))
+  for edit record in moved {
+    if record.label.number is 30 | 1010 { record.position.2 += 30.0 }
+  }
+
+  screen = screen_of(app_comparing(fusion(straight(60)), moved), "")
+  expect listed_under("Patches", screen) == "4 lost 28–30 × 30–32, 4 lost 1008–1010 × 1010–1012"
+}
+
 test "a run ends where the chain leaves for the fused part" {
   expect runs_and_hinges(fusion(straight(60)), fusion(straight(60)))
     == ("a  1–20, a  21–40, a  1001–1020", "")

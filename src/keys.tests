@@ -5,6 +5,12 @@ test "the arrows move and pan as the letters do" {
   expect sample_screen("++\x1b[B\x1b[C\x1b[1;2B") == sample_screen("++jlJ")
 }
 
+test "= zooms in as + does, and N goes back as p does" {
+  expect sample_screen("==") == sample_screen("++") and sample_screen("==") != sample_screen("")
+  expect sample_screen("N") == sample_screen("p")
+  expect sample_screen("N").contains("\nPRO 164 × VAL 169  7.820 Å → 8.891 Å  contact lost\n")
+}
+
 test "n visits every patch, and lands on one of its changes" {
   var app = sample_app(), session = ui.Session.new((100, 30)), gained = 0, lost = 0
   for at in 0..app.compared.patches.size {

@@ -4,9 +4,12 @@ import ./bare_files {
   Links, atom, draw_dialect, hetatm, labels_in, linked_records, nameless_columns,
 }
 import ./chain { Chain, Label, Residue }
-import ./files { Record, in_either_format, in_line, mmcif_of, numbered, pdb_of, usual_columns }
+import ./files {
+  Record, in_either_format, in_line, ligand_at, mmcif_of, numbered, pdb_of, record_at,
+  usual_columns,
+}
 import ./main { made_up, mark_both_ends, screen_after }
-import ./screens { expect_twenty_unchanged, listed_under }
+import ./screens { app_of, expect_twenty_unchanged, listed_under, screen_of }
 import ./shapes { Position }
 import ./structure
 
@@ -88,6 +91,33 @@ test "a distant ligand that shares a number doesn't take a modified residue off 
   ligand = Record { label, position: (0.0, 50.0, 0.0), name: "SAH", is_hetero: each(true, false) }
   both = made_up(pdb_of(records + [ligand]), pdb_of(records))
   expect_twenty_unchanged(screen_after(both, ""))
+}
+
+// The header, when both files have these records.
+fn header_for(records: [Record]) -> Text {
+  screen_of(app_of(pdb_of(records), pdb_of(records)), "").cut('\n').0
+}
+
+test "an ATOM with no name counts by itself, but one with an unusual name doesn't" {
+  (name, count) = each(("", " 21 matched"), ("HIE", " 20 matched"))
+  var records = in_line(numbered(1, 20) + numbered(30, 30))
+  records[20].name = name
+  expect header_for(records).contains(count)
+}
+
+test "an ion that looks bonded counts, unless its element or its name says that it's calcium" {
+  (name, element, count) =
+    each(("CAL", "", " 21 matched"), ("CAL", "CA", " 20 matched"), ("CA", "", " 20 matched"))
+  distant = ligand_at("SAH", 301, (0.0, 50.0, 0.0))
+  ion = Record { ..ligand_at(name, 302, (76.0, 4.0, 0.0)), element }
+  expect header_for(in_line(numbered(1, 20)) + [distant, ion]).contains(count)
+}
+
+test "a dipeptide that's numbered between two residues hides their bond, but lone ligands don't" {
+  (y, count) = each((53.8, " 19 matched"), (60.0, " 20 matched"))
+  protein = in_line(numbered(1, 19)) + [record_at(22, (76.0, 0.0, 0.0)).modified()]
+  glycines = [ligand_at("GLY", 20, (0.0, 50.0, 0.0)), ligand_at("GLY", 21, (0.0, y, 0.0))]
+  expect header_for(protein + glycines).contains(count)
 }
 
 test "a chain has its modified residues and no ligand, however the file sets them apart" (

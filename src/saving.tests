@@ -1,8 +1,9 @@
 // What w does, through the whole program.
 import io
 import ./chain { Label }
-import ./files { numbered, pdb_of, records_of }
-import ./main { samples, saved, saved_files, screen_after }
+import ./drawings { shapes_in }
+import ./files { in_line, numbered, pdb_of, records_of }
+import ./main { made_up, samples, saved, saved_files, saved_rows, screen_after }
 import ./shapes { straight }
 
 with main
@@ -13,6 +14,19 @@ test "w saves with the marks, and says where" {
   expect saved("contacts.tsv").lines().size == 93
   expect saved("map.svg").contains(">LEU 24</text>")
   expect saved("residues.tsv").contains("\n24\tLEU\tboth\ta\t\t0\t4\tyes\n")
+}
+
+test "a marked number that neither shape has is named and printed, but has no row" {
+  file = pdb_of(in_line(numbered(1, 10) + numbered(13, 22)))
+  _ = screen_after(made_up(file, file), "g5 11\r wq")
+  names =
+    shapes_in(saved("map.svg")).filter(shape => shape.group == "names" and shape.tag.name == "text")
+  expect names.map(shape => copy shape.words) == ["ALA 5", "11"]
+
+  rows = saved_rows("residues.tsv")
+  expect rows.size == 20 and not rows.any(row => row.starts_with("11\t"))
+  expect rows.filter(row => row.ends_with("yes")).map(row => copy row.cut('\t').0) == ["5"]
+  expect Stdout.out.ends_with("ALA 5\n11\n")
 }
 
 test "a save follows the thresholds, and not how the map is viewed" {

@@ -2,7 +2,7 @@
 import io
 import ./chain { Chain, Label }
 import ./comparison { Comparison, Thresholds }
-import ./files { in_line, mmcif_of, numbered, pdb_of, records_of }
+import ./files { fusion, in_line, mmcif_of, numbered, pdb_of, records_of }
 import ./main {
   app_loaded_by, made_up, mark_both_ends, run_command, samples, saved, saved_files, saved_rows,
   screen_after,
@@ -10,7 +10,7 @@ import ./main {
 import ./matching { Site }
 import ./ranges { Ranges }
 import ./screens { listed_under }
-import ./shapes { straight }
+import ./shapes { bent, straight }
 import ./structure
 
 with main
@@ -117,6 +117,14 @@ test "the cursor steps over a skipped domain, and a hinge spans it" {
   expect screen.contains("\nLEU 24 × ALA 161  29.008 Å → 28.992 Å  no contact\n")
   expect listed_under("Hinges", screen) == "43–45 swings 20.3 Å, 118–165 swings 15.2 Å"
   expect saved_rows("contacts.tsv").size == 36 and saved_rows("residues.tsv").size == 136
+}
+
+test "a bend inside a skipped fusion is listed between the residues on each side of it" {
+  both = made_up(pdb_of(fusion(straight(60))), pdb_of(fusion(bent(60, 30))))
+  screen = screen_after("{both} --skip 1001-1020", "")
+  expect screen.contains("40 matched  20 skipped")
+  expect listed_under("Rigid runs", screen) == "a  1–20, b  21–40"
+  expect listed_under("Hinges", screen) == "20–21 swings 65.6 Å"
 }
 
 fn both_straight(labels: [Label]) -> Text {
