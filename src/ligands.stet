@@ -1,17 +1,24 @@
 // Tells ligands from modified residues. Either may be an ATOM or a HETATM, and programs disagree
 // about how a file sets them apart, so this goes by what they're bonded to.
-import ./chain { Atom }
+import ./chain { Atom, Label }
 import ./geometry { Angstroms }
 
 // A peptide bond holds two alpha carbons 3.8 Å apart, give or take a model's errors.
 const longest_link: Angstroms = 4.3
 
 // Some atoms, by their indexes among the file's.
-type Places = List<Int>
+type Indexes = List<Int>
 
-// The atoms stay in the file's order, and a residue keeps all of its places. Twins, which have one
-// label and one alternate letter, are each tried alone. If one would count, they're all kept, so
-// that their chain is refused for repeating a label.
+// Something that's either one residue or one ligand. Its members are its alternate places, and any
+// twins. Candidates that share a label are rivals.
+data Candidate { label: Label, members: Indexes }
+
+// Atoms that agree in all of this belong to one candidate, however far apart they are.
+data Identity { label: Label, name: Text, is_hetero: Bool, has_letter: Bool }
+
+// The atoms stay in the file's order, and a residue keeps all of its alternate places. Twins, which
+// have one label and one alternate letter, are each tried alone. If one would count, they're all
+// kept, so that their chain is refused for repeating a label.
 pub fn leave_out(atoms: [Atom]) -> List<Atom> {
   // A sure residue is never taken for a ligand, and no atom is changed.
   claim every atom in atoms {
@@ -26,9 +33,11 @@ pub fn leave_out(atoms: [Atom]) -> List<Atom> {
 
   indexes = List.filled_by(atoms.size, at => Int(at))
   var is_in_stretch = List.filled(atoms.size, false)
-  for _, members in indexes.group_by(at => (atoms[at].model, copy atoms[at].chain)) {
-    if members.all(at => is_sure(atoms[at])) { continue }
-    for at in in_stretches(atoms, by_label(atoms, members)) { is_in_stretch[at] = true }
+  for _, in_chain in indexes.group_by(at => (atoms[at].model, copy atoms[at].chain)) {
+    if in_chain.all(at => is_sure(atoms[at])) { continue }
+    var candidates = find_candidates(atoms, in_chain)
+    drop_lone_ligands(atoms, edit candidates)
+    for at in in_stretches(atoms, candidates) { is_in_stretch[at] = true }
   }
 
   var residues = List<Atom>()
@@ -41,42 +50,37 @@ pub fn leave_out(atoms: [Atom]) -> List<Atom> {
 
 fn is_sure(atom: Atom) -> Bool { chain.is_surely_residue(atom.is_hetero, atom.residue.name) }
 
-// For each of a chain's labels in order, the places of each residue or ligand that has it. A ligand
-// that touches nothing is passed over, so that it can't come between two neighbors.
-fn by_label(atoms: [Atom], members: [Int]) -> List<List<Places>> {
-  by_name = members.group_by(at => {
-    atom = atoms[at]
-    (atom.label, copy atom.residue.name, atom.is_hetero, atom.alternate.is_empty())
-  })
-
-  in_order = by_name.values().sorted_by(places => atoms[places[0]].label)
-  var candidates = in_order
-    .chunks_by(places => atoms[places[0]].label)
-    .flat_map(sharing => join_variants(atoms, sharing))
-  lone = Set.of(lone_places(atoms, candidates))
-  candidates.retain(places => not places.all(at => lone.has(at)))
-  candidates.chunks_by(places => atoms[places[0]].label).map(sharing => copy sharing)
+// Returns them in label order.
+fn find_candidates(atoms: [Atom], in_chain: [Int]) -> List<Candidate> {
+  in_chain
+    .group_by(at => identity_of(atoms[at]))
+    .map((identity, members) => Candidate { label: identity.label, members })
+    .sorted_by(candidate => candidate.label)
+    .chunks_by(candidate => candidate.label)
+    .flat_map(rivals => join_variants(atoms, rivals))
 }
 
-// The places that aren't sure residues, and aren't within a bond of any other candidate.
-fn lone_places(atoms: [Atom], candidates: [Places]) -> Places {
-  if candidates.size <= 1 {
-    return candidates.flatten().filter(at => not is_sure(atoms[at]))
+fn identity_of(atom: Atom) -> Identity {
+  Identity {
+    label: atom.label,
+    name: atom.residue.name,
+    is_hetero: atom.is_hetero,
+    has_letter: not atom.alternate.is_empty(),
   }
-
-  (lower, upper) = (candidates[..candidates.size / 2], candidates[candidates.size / 2..])
-  unbonded(atoms, lone_places(atoms, lower), upper)
-    + unbonded(atoms, lone_places(atoms, upper), lower)
 }
 
-// A residue's places may have different names, as MET and MSE. Only being close together tells
-// those from a residue and a ligand that share a label.
-fn join_variants(atoms: [Atom], candidates: [Places]) -> List<Places> {
-  var joined = List<Places>()
-  for places in candidates {
-    var whole = copy places, apart = List<Places>()
+// A residue's alternate places may have different names, as MET and MSE. Only being close together
+// tells those from a residue and a ligand that share a label.
+fn join_variants(atoms: [Atom], rivals: [Candidate]) -> List<Candidate> {
+  var joined = List<Candidate>()
+  for rival in rivals {
+    var whole = copy rival, apart = List<Candidate>()
     for other in take joined {
-      if touches(atoms, places, other) { whole.append(other) } else { apart.push(other) }
+      if touches(atoms, rival.members, other.members) {
+        whole.members.extend(other.members)
+      } else {
+        apart.push(other)
+      }
     }
 
     apart.push(whole)
@@ -86,52 +90,88 @@ fn join_variants(atoms: [Atom], candidates: [Places]) -> List<Places> {
   joined
 }
 
+// A ligand that touches nothing mustn't come between two neighbors by label, and hide their bond.
+fn drop_lone_ligands(atoms: [Atom], edit candidates: List<Candidate>) {
+  lone = Set.of(lone_atoms(atoms, candidates))
+  candidates.retain(candidate => not candidate.members.all(at => lone.has(at)))
+}
+
+// The atoms that aren't sure residues, and aren't within a bond of any other candidate. Testing
+// each candidate against all the others would take quadratic time. So this halves the list, and
+// tests all that's lone in one half against the other half at once.
+fn lone_atoms(atoms: [Atom], candidates: [Candidate]) -> Indexes {
+  if candidates.size <= 1 {
+    return members_of(candidates).filter(at => not is_sure(atoms[at]))
+  }
+
+  (lower, upper) = (candidates[..candidates.size / 2], candidates[candidates.size / 2..])
+  lone_in_half(atoms, lower, upper) + lone_in_half(atoms, upper, lower)
+}
+
+fn lone_in_half(atoms: [Atom], half: [Candidate], other_half: [Candidate]) -> Indexes {
+  lone = lone_atoms(atoms, half)
+
+  // Usually nothing is lone, and then the other half needn't be gathered.
+  if lone.is_empty() { [] } else { unbonded(atoms, lone, members_of(other_half)) }
+}
+
+// Takes candidates in label order, and returns the atoms of those in a stretch that counts.
+//
 // A stretch counts if it has a core, which is a sure residue or the middle one of three. A chain
 // can be all HETATM, as one of D-amino acids is, but shorter peptides are listed as ligands. Each
 // residue of such a stretch is a core, or is bonded to one.
-fn in_stretches(atoms: [Atom], labels: [List<Places>]) -> Places {
-  everything = labels.map(candidates => candidates.flatten())
-  cores = List.filled_by(labels.size, rank => labels[rank].flat_map(places => {
-    if places.any(at => is_sure(atoms[at])) { return copy places }
-    if rank == 0 or rank + 1 == labels.size { return [] }
-    linking(atoms, places, everything[rank - 1], everything[rank + 1])
+fn in_stretches(atoms: [Atom], candidates: [Candidate]) -> Indexes {
+  // These three lists have an item for each label, so neighbors by label are side by side.
+  rivals = candidates.chunks_by(candidate => candidate.label).list()
+  members = rivals.map(sharing => members_of(sharing))
+  cores = List.filled_by(rivals.size, at => rivals[at].flat_map(candidate => {
+    if candidate.members.any(member => is_sure(atoms[member])) { return copy candidate.members }
+    if at == 0 or at + 1 == rivals.size { return [] }
+    bonded_on_both_sides(atoms, candidate.members, members[at - 1], members[at + 1])
   }))
 
   var counted = List<Int>()
-  for rank, candidates in labels {
-    nearby = cores[max(rank - 1, 0)..min(rank + 2, cores.size)]
-    for places in candidates {
-      if nearby.any(core => touches(atoms, places, core)) { counted.extend(places) }
+  for at, sharing in rivals {
+    nearby = cores[max(at - 1, 0)..min(at + 2, cores.size)]
+    for candidate in sharing {
+      if nearby.any(core => touches(atoms, candidate.members, core)) {
+        counted.extend(candidate.members)
+      }
     }
   }
 
   counted
 }
 
-// The places by which a residue is bonded on both sides. One place may make both bonds, or two
-// alternates one each, but two twins may not.
-fn linking(atoms: [Atom], places: [Int], before: [Int], after: [Int]) -> Places {
-  (behind, ahead) = (bonded(atoms, places, before), bonded(atoms, places, after))
+// The atoms by which a candidate is bonded to both its neighbors. One atom may make both bonds, or
+// two alternate places one each, but two twins may not.
+fn bonded_on_both_sides(atoms: [Atom], members: [Int], before: [Int], after: [Int]) -> Indexes {
+  (behind, ahead) = (bonded(atoms, members, before), bonded(atoms, members, after))
   with_partner(atoms, behind, ahead) + with_partner(atoms, ahead, behind)
 }
 
-// The places that are among `partners`, or have an alternate there.
-fn with_partner(atoms: [Atom], places: [Int], partners: [Int]) -> Places {
+// Those of `asked` that are among `partners`, or have an alternate place there.
+fn with_partner(atoms: [Atom], asked: [Int], partners: [Int]) -> Indexes {
   (same, letters) = (Set.of(partners), Set.of(partners.map(at => copy atoms[at].alternate)))
-  places.filter(at => same.has(at) or letters.any(letter => letter != atoms[at].alternate))
+  asked.filter(at => same.has(at) or letters.any(letter => letter != atoms[at].alternate))
 }
 
-fn touches(atoms: [Atom], places: [Int], others: [Int]) -> Bool {
-  not bonded(atoms, places, others).is_empty()
+fn members_of(candidates: [Candidate]) -> Indexes {
+  var members = List<Int>()
+  for candidate in candidates { members.extend(candidate.members) }
+  members
 }
 
-// The places that are within a bond of any of `others`.
-fn bonded(atoms: [Atom], places: [Int], others: [Int]) -> Places {
-  geometry.split_by_reach(places, others, longest_link, at => atoms[at].residue.position).0
+fn touches(atoms: [Atom], asked: [Int], others: [Int]) -> Bool {
+  not bonded(atoms, asked, others).is_empty()
 }
 
-fn unbonded(atoms: [Atom], places: [Int], candidates: [Places]) -> Places {
-  if places.is_empty() { return [] }
-  others = candidates.flatten()
-  geometry.split_by_reach(places, others, longest_link, at => atoms[at].residue.position).1
+// Those of `asked` that are within a bond of any of `others`.
+fn bonded(atoms: [Atom], asked: [Int], others: [Int]) -> Indexes {
+  geometry.split_by_reach(asked, others, longest_link, at => atoms[at].residue.position).0
+}
+
+// Those of `asked` that are within a bond of none of `others`.
+fn unbonded(atoms: [Atom], asked: [Int], others: [Int]) -> Indexes {
+  geometry.split_by_reach(asked, others, longest_link, at => atoms[at].residue.position).1
 }
