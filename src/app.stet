@@ -6,6 +6,7 @@ import ./ranges { Ranges }
 import ./rigid { Hinge }
 import ./tiles { Shading }
 import ./viewport { Viewport }
+import ./wording
 
 pub type Dialog = closed | help | go_to(typed: Text, is_refused: Bool)
 
@@ -133,6 +134,10 @@ pub fn App.toggle_marks(edit self) {
     for site in both { _ = @marks.push_unique(site) }
     @marks.sort()
   }
+}
+
+pub fn App.marked_names(self) -> List<Text> {
+  @marks.map(site => wording.site_name(@compared.sites[site]))
 }
 
 // Takes one label or two. Returns false, and stays put, unless they're on the map.

@@ -5,8 +5,8 @@
 import markup
 import ./comparison { Comparison }
 import ./plot { Plot }
-import ./readout
 import ./svg { Length, Point }
+import ./wording
 
 const narrowest_strip: Length = 36.0
 const stub: Length = 8.0  // A line ends with this level part, which points at its name.
@@ -17,11 +17,11 @@ pub data Name { words: Text, sites: List<Size> }
 
 pub fn names(compared: Comparison, marks: [Size]) -> List<Name> {
   hinges = compared.hinges.map(hinge => Name {
-    words: readout.hinge_text(compared, hinge),
+    words: wording.hinge_text(compared, hinge),
     sites: [hinge.first, hinge.last],
   })
 
-  hinges + marks.map(site => Name { words: readout.site_name(compared.sites[site]), sites: [site] })
+  hinges + marks.map(site => Name { words: wording.site_name(compared.sites[site]), sites: [site] })
 }
 
 // The side of the smallest triangle that has room for the names.

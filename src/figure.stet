@@ -7,8 +7,8 @@ import ./contacts { Change, Pair }
 import ./figure_axes
 import ./plot { Plot }
 import ./ranges { Ranges }
-import ./readout
 import ./svg { Length, Point }
+import ./wording
 
 const margin: Length = 24.0
 const usual_side: Length = 720.0
@@ -71,7 +71,7 @@ fn caption_for(
   skipped: Ranges,
   is_enlarged: Bool,
 ) -> Caption {
-  (cutoff, tolerance) = (readout.short(thresholds.cutoff), readout.short(thresholds.tolerance))
+  (cutoff, tolerance) = (wording.short(thresholds.cutoff), wording.short(thresholds.tolerance))
   settings = "Contact cutoff {cutoff}, rigid tolerance {tolerance}, minimum run {thresholds.min_run} residues"
   gained = Entry { words: "contact gained", swatch: [(blue, blue_opacity(is_enlarged))] }
   lost = Entry { words: "contact lost", swatch: [(orange, 1.0)] }
@@ -130,7 +130,7 @@ spec fn covers(start: Int, side: Length, site: Int, cell: Length) -> Bool {
 fn squares(compared: Comparison, plot: Plot, change: Change, side: Length) -> List<Html> {
   place_squares(compared, plot, change, side).map(square => {
     if change is :kept { return svg.rect(square.corner, side, side) }
-    tooltip = readout.pair_line(compared, square.pair).map(run => copy run.text).join("")
+    tooltip = wording.pair_line(compared, square.pair).text()
     svg.rect(square.corner, side, side, tooltip)
   })
 }

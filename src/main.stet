@@ -12,7 +12,6 @@ import ./comparison { Comparison, Cutoff, RunLength, Thresholds, Tolerance, defa
 import ./matching
 import ./numbered_folder
 import ./ranges { Ranges }
-import ./readout
 import ./structure { ChainChoice, Shape }
 import ./view
 
@@ -101,7 +100,7 @@ fn main() -> u8 {
   }
 
   // The screen is gone by now, so this is how the user keeps what she chose.
-  for name in readout.marked_names(app) { Console.print(printf.replace_control_chars(name)) }
+  for name in app.marked_names() { Console.print(printf.replace_control_chars(name)) }
 
   match ending {
     :quit => 0

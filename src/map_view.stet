@@ -4,9 +4,9 @@ import ./app { App }
 import ./geometry { Angstroms }
 import ./matching
 import ./palette
-import ./readout
 import ./tiles { Tile }
 import ./viewport
+import ./wording
 
 pub fn draw(app: App) -> Frame {
   view = app.view
@@ -73,7 +73,7 @@ fn draw_distances(edit frame: Frame, app: App, grid: [List<Tile>]) {
 // At most three characters.
 fn brief(distance: Angstroms?) -> Text {
   known = distance else return "?"
-  if known < 9.95 { return readout.tenths(known) }
+  if known < 9.95 { return wording.tenths(known) }
   if known < 999.5 { "{known.to_int(:half_up)}" } else { "far" }
 }
 

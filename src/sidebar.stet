@@ -5,8 +5,8 @@ import ./app { App }
 import ./comparison { Comparison }
 import ./palette
 import ./patches { Patch }
-import ./readout
 import ./rigid
+import ./wording
 
 const usual_width = 32
 
@@ -15,7 +15,7 @@ const heading = Style { bold: true }
 // The lists widen for long labels, since one that's cut short can't be read off.
 pub fn width(compared: Comparison) -> Int {
   lines = compared.patches.map(patch => patch_text(compared, patch))
-    + compared.hinges.map(hinge => readout.hinge_text(compared, hinge))
+    + compared.hinges.map(hinge => wording.hinge_text(compared, hinge))
   longest = lines.map(line => line.char_count()).max() else 0
   max(usual_width, longest + 1)  // The pointer takes a column.
 }
@@ -34,7 +34,7 @@ pub fn show(app: App, columns: Int, rows: Int) {
 fn patch_list(app: App, room: Int) {
   compared = app.compared
   ui.label(
-    "Patches: {compared.patches.size}, cutoff {readout.short(compared.thresholds.cutoff)}",
+    "Patches: {compared.patches.size}, cutoff {wording.short(compared.thresholds.cutoff)}",
     style: heading,
   )
   each_in_window(compared.patches.size, app.patch else 0, room, at => {
@@ -54,7 +54,7 @@ fn residue_list(app: App, patch: Size, columns: Int, room: Int) {
   chosen = app.compared.patches[patch]
   ui.label("Worth labeling (contacts {chosen.change})", style: heading)
   entries = chosen.busiest_sites().first_items(2 * room).map(((site, count)) => {
-    " {readout.site_name(app.compared.sites[site])} ({count})".pad_end(columns / 2)
+    " {wording.site_name(app.compared.sites[site])} ({count})".pad_end(columns / 2)
   })
 
   per_line = if entries.all(entry => 2 * entry.char_count() <= columns) { 2 } else { 1 }
@@ -65,7 +65,7 @@ fn hinge_list(app: App, room: Int) {
   hinges = app.compared.hinges
   ui.label("Hinges: {hinges.size}", style: heading)
   each_in_window(hinges.size, app.hinge else 0, room, at => {
-    item(readout.hinge_text(app.compared.value, hinges[at]), app.hinge == at, Style {})
+    item(wording.hinge_text(app.compared.value, hinges[at]), app.hinge == at, Style {})
   })
 }
 
@@ -73,7 +73,7 @@ fn run_list(app: App, room: Int) {
   runs = app.compared.runs
   row = app.view.cursor.row
   ui.label(
-    "Rigid runs: {runs.size}, within {readout.short(app.compared.thresholds.tolerance)}",
+    "Rigid runs: {runs.size}, within {wording.short(app.compared.thresholds.tolerance)}",
     style: heading,
   )
   each_in_window(runs.size, runs.count(run => run.span.end <= row), room, at => {

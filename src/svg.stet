@@ -1,6 +1,6 @@
 // The few SVG shapes that the figure is made of.
 import markup
-import ./readout
+import ./escaping
 
 // In the figure's own units, which are about a pixel unless it has had to grow.
 pub type Length = Decimal(3)
@@ -33,7 +33,7 @@ pub type Anchor = start | middle | end
 
 // `at` is halfway up the line.
 pub fn text(words: Str, at: Point, anchor: Anchor = :start) -> Html {
-  shown = readout.as_on_screen(words)
+  shown = escaping.as_on_screen(words)
   "<text x=\"{at.x}\" y=\"{at.y + baseline}\" text-anchor=\"{anchor.name}\">{shown}</text>\n"
 }
 
@@ -44,7 +44,7 @@ pub fn upward_text(words: Str, center: Point) -> Html {
 pub fn rect(corner: Point, width: Length, height: Length, tooltip: Str? = none) -> Html {
   Point { x, y } = corner
   words = tooltip else return "<rect x=\"{x}\" y=\"{y}\" width=\"{width}\" height=\"{height}\"/>\n"
-  title: Html = "<title>{readout.as_on_screen(words)}</title>"
+  title: Html = "<title>{escaping.as_on_screen(words)}</title>"
   "<rect x=\"{x}\" y=\"{y}\" width=\"{width}\" height=\"{height}\">{title}</rect>\n"
 }
 

@@ -1,10 +1,11 @@
 // The numbers behind the figure, as tab-separated tables.
 import ./comparison { Comparison }
 import ./contacts { Change, Contact, Pair }
+import ./escaping
 import ./matching { Distances }
 import ./patches { Patch }
-import ./readout
 import ./rigid
+import ./wording
 
 // `patch` is a position in the list of patches.
 data ContactRow { patch: Size, contact: Contact }
@@ -51,8 +52,8 @@ pub fn of_contacts(compared: Comparison) -> Text {
   for ContactRow { patch, contact } in contact_rows(compared) {
     (a, b) = (compared.sites[contact.pair.column], compared.sites[contact.pair.row])
     (some(a_name), some(b_name), Distances { first: some(first), second: some(second) }) = (
-      readout.residue_name(a),
-      readout.residue_name(b),
+      wording.residue_name(a),
+      wording.residue_name(b),
       matching.distances(a, b),
     ) else panic("both shapes have a contact's residues")
     text.add(line([
@@ -95,7 +96,7 @@ pub fn of_residues(compared: Comparison, marks: [Size]) -> Text {
   (gained, lost) = (counts(compared, :gained), counts(compared, :lost))
   var text = line(["label", "name", "in", "piece", "hinge", "gained", "lost", "marked"])
   for at, site in compared.sites {
-    name = readout.residue_name(site) else continue
+    name = wording.residue_name(site) else continue
     fields: List<Text> = [
       "{site.label}",
       name,
@@ -116,6 +117,6 @@ fn line(values: [Text]) -> Text { values.map(value => field(value)).join("\t") +
 
 // A spreadsheet takes a leading quote to open a field, which would swallow the rows after it.
 fn field(value: Str) -> Text {
-  shown = readout.as_on_screen(value)
+  shown = escaping.as_on_screen(value)
   if shown.starts_with(`"`) { `"` + shown.replace(`"`, `""`) + `"` } else { shown }
 }

@@ -26,9 +26,9 @@ pub fn show(edit app: App, out: Path) {
     if columns - lists_width >= narrowest_map { sidebar.show(app, lists_width, rows) }
   }))
 
-  ui.styled_text(readout.pair_line(app.compared.value, app.view.cursor), wraps: false)
+  ui.styled_text(readout.cursor_line(app), wraps: false)
   if not app.marks.is_empty() {
-    ui.label("Marked {app.marks.size}: {readout.marked_names(app).join(", ")}")
+    ui.label("Marked {app.marks.size}: {app.marked_names().join(", ")}")
   }
 
   ui.styled_text(readout.legend(app), wraps: false)
