@@ -11,7 +11,7 @@ import ./wording
 pub type Dialog = closed | help | go_to(typed: Text, is_refused: Bool)
 
 // What the user left out, and how many of either shape's labels that was.
-pub data Skipped { ranges: Ranges = Ranges {}, count: Size = 0 }
+pub data Skipped { ranges: Ranges, count: Size }
 
 pub type App {
   pub readonly titles: (Text, Text),
@@ -30,11 +30,7 @@ pub type App {
   pub readonly hinge: Size? = none,
 }
 
-pub fn App.new(
-  take titles: (Text, Text),
-  take compared: Comparison,
-  take skipped: Skipped = Skipped {},
-) -> App {
+pub fn App.new(take titles: (Text, Text), take compared: Comparison, take skipped: Skipped) -> App {
   var app = App {
     titles,
     skipped,

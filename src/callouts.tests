@@ -2,11 +2,12 @@ import random
 import ./drawings { Shape, cell_at, in_cells, shapes_in, spoiled_texts }
 import ./figure
 import ./files { fusion, pdb_of }
+import ./ranges { Ranges }
 import ./screens { app_of, sample_app }
 import ./shapes { bent, straight }
 
 fn drawn(compared: Comparison, marks: [Size]) -> List<Shape> {
-  shapes_in(figure.draw(("one", "other"), compared, marks))
+  shapes_in(figure.draw(("one", "other"), compared, marks, Ranges {}))
 }
 
 // Each name from the top down, with the labels of the sites that its lines come from.

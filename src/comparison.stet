@@ -163,8 +163,8 @@ pub proof fn skipping_changes_no_pair(
 ) {
   require matching.match_by_label(first, second, skipped).has(a)
   require matching.match_by_label(first, second, skipped).has(b)
-  claim every whole_a in matching.match_by_label(first, second) {
-    every whole_b in matching.match_by_label(first, second) {
+  claim every whole_a in matching.match_by_label(first, second, Ranges {}) {
+    every whole_b in matching.match_by_label(first, second, Ranges {}) {
       if whole_a.label == a.label and whole_b.label == b.label {
         matching.distances(a, b) == matching.distances(whole_a, whole_b)
           and contacts.change_between(a, b, cutoff)

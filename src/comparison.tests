@@ -1,7 +1,7 @@
-import ./shapes { chain_of, hairpin, rotated, sites_of, sliding_runs, straight }
+import ./shapes { chain_of, hairpin, matched, rotated, sites_of, sliding_runs, straight }
 
 test "a hinge is between two pieces, and a gap isn't one" {
-  sites = matching.match_by_label(chain_of(hairpin(40, 25), [12]), chain_of(straight(40)))
+  sites = matched(chain_of(hairpin(40, 25), [12]), chain_of(straight(40)))
   compared = Comparison(sites, defaults)
   expect compared.runs.size == 3 and compared.piece_at(11) is none
   [hinge] = compared.hinges else panic("expected one hinge")

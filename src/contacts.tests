@@ -1,4 +1,4 @@
-import ./shapes { chain_of, hairpin, rotated, sites_of, straight }
+import ./shapes { chain_of, hairpin, matched, rotated, sites_of, straight }
 
 fn listed(sites: [Site], change: Change) -> Text {
   pairs = find(sites, 8.0).filter(contact => contact.change == change).map(contact => contact.pair)
@@ -12,7 +12,7 @@ test "closing a hairpin gains the contacts that opening it loses" {
 }
 
 test "a missing residue's contacts aren't lost" {
-  sites = matching.match_by_label(chain_of(hairpin(6, 3)), chain_of(straight(6), [5]))
+  sites = matched(chain_of(hairpin(6, 3)), chain_of(straight(6), [5]))
   expect listed(sites, :lost) == "1-6 2-6"
 }
 

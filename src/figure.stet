@@ -26,12 +26,7 @@ fn blue_opacity(is_enlarged: Bool) -> F64 {
   if is_enlarged { 0.6 } else { 1.0 }
 }
 
-pub fn draw(
-  titles: (Text, Text),
-  compared: Comparison,
-  marks: [Size],
-  skipped: Ranges = Ranges {},
-) -> Text {
+pub fn draw(titles: (Text, Text), compared: Comparison, marks: [Size], skipped: Ranges) -> Text {
   sites = compared.sites
   names = callouts.names(compared, marks)
   side = max(usual_side, callouts.side_needed(names))

@@ -3,7 +3,7 @@ import ./files { fusion, pdb_of }
 import ./screens { app_of, sample_app }
 import ./shapes { bent, random_sites, sites_of, straight }
 
-fn source_of(compared: Comparison) -> Text { draw(("one", "other"), compared, []) }
+fn source_of(compared: Comparison) -> Text { draw(("one", "other"), compared, [], Ranges {}) }
 
 fn drawn(compared: Comparison) -> List<Shape> { shapes_in(source_of(compared)) }
 
@@ -132,7 +132,7 @@ test "an odd or long title reads back whole" {
     ("蛋", "蛋"),
   )
   times = each(1, 200)
-  source = draw((title.repeat(times), "b"), sample_app().compared.value, [])
+  source = draw((title.repeat(times), "b"), sample_app().compared.value, [], Ranges {})
   found = shapes_in(source)
   expect found.any(shape => shape.words == "{shown.repeat(times)} → b")
   expect spoiled_texts(found).is_empty() and not source.contains("]]>")

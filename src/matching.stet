@@ -19,7 +19,7 @@ pub data Site {
 const widest_gap = 20
 
 // Skipped numbers get no site, but still have their say in the chain's order.
-pub fn match_by_label(first: Chain, second: Chain, skipped: Ranges = Ranges {}) -> List<Site> {
+pub fn match_by_label(first: Chain, second: Chain, skipped: Ranges) -> List<Site> {
   claim every site in result {
     site.first == first.residues.get(site.label) and site.second == second.residues.get(site.label)
   }
@@ -182,7 +182,7 @@ spec fn hides_no_code(label: Label, next: Label) -> Bool {
 
 // Puts the labels in order, once each, and fills the gaps between them with numbers that aren't
 // skipped.
-fn axis(given: [Label], skipped: Ranges = Ranges {}) -> List<Label> {
+fn axis(given: [Label], skipped: Ranges) -> List<Label> {
   proved require every label in given { not skipped.has(label.number) }
   claim every label in given { result.has(label) }
   claim every label in result { not skipped.has(label.number) }

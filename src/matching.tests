@@ -1,9 +1,11 @@
-import ./shapes { chain_of, straight }
+import ./shapes { chain_of, matched, straight }
 
 fn listed(labels: [Label]) -> Text { labels.map(label => "{label}").join(" ") }
 
+fn whole_axis(given: [Label]) -> List<Label> { axis(given, Ranges {}) }
+
 test "a missing stretch doesn't shift the numbering" {
-  sites = match_by_label(chain_of(straight(7), [1, 4]), chain_of(straight(7), [3, 4, 5]))
+  sites = matched(chain_of(straight(7), [1, 4]), chain_of(straight(7), [3, 4, 5]))
   expect listed(sites.map(site => site.label)) == "1 2 3 4 5 6 7"
   expect listed(sites.filter(site => site.is_matched()).map(site => site.label)) == "2 6 7"
   expect distances(sites[1], sites[6]) == Distances { first: 19.0, second: 19.0 }
@@ -17,11 +19,14 @@ test "insertions follow their number, and no residue 0 is made up" {
     Label { number: -1 },
     Label { number: 1 },
   ]
-  expect listed(axis(given)) == "-1 1 1A 2"
+  expect listed(whole_axis(given)) == "-1 1 1A 2"
 }
 
 fn axis_between(number: i32, insertion: Char, next: i32, next_insertion: Char) -> Text {
-  listed(axis([Label { number, insertion }, Label { number: next, insertion: next_insertion }]))
+  listed(whole_axis([
+    Label { number, insertion },
+    Label { number: next, insertion: next_insertion },
+  ]))
 }
 
 // Insertion codes that are passed over leave one missing site.
@@ -35,17 +40,18 @@ test axis_between {
 }
 
 test "a huge jump in the numbers takes little room" {
-  expect axis([Label { number: 1 }, Label { number: 2_147_483_647 }]).size == 22
+  expect whole_axis([Label { number: 1 }, Label { number: 2_147_483_647 }]).size == 22
 }
 
 test "a gap has a site for each of its first 20 numbers" {
   (next, last_filled) = each((21, 20), (22, 21), (23, 21))
-  numbers = axis([Label { number: 1 }, Label { number: i32(next) }]).map(label => Int(label.number))
+  numbers =
+    whole_axis([Label { number: 1 }, Label { number: i32(next) }]).map(label => Int(label.number))
   expect numbers == List.filled_by(last_filled, at => at + 1) + [next]
 }
 
 test "every label is on the axis once, in order" (given: List<Label>) {
-  labels = axis(given)
+  labels = whole_axis(given)
   expect labels.is_sorted() and Set.of(labels).size == labels.size
   expect given.all(label => labels.has(label))
 }

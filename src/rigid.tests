@@ -1,5 +1,5 @@
 import ./chain { Label }
-import ./shapes { chain_of, hairpin, sites_of, straight }
+import ./shapes { chain_of, hairpin, matched, sites_of, straight }
 
 fn listed(sites: [Site], tolerance: Angstroms) -> Text {
   runs = find_runs(sites, tolerance, 3)
@@ -18,7 +18,7 @@ test "small stretches add up, though no neighbor moves much" {
 
 test "a run doesn't cross a residue that one shape lacks, or both do" {
   first = if each(false, true) { chain_of(straight(9), [5]) } else { chain_of(straight(9)) }
-  expect listed(matching.match_by_label(first, chain_of(straight(9), [5])), 1.0) == "1-4 6-9"
+  expect listed(matched(first, chain_of(straight(9), [5])), 1.0) == "1-4 6-9"
 }
 
 test "a run doesn't cross an inserted residue that both shapes lack" {
@@ -27,7 +27,7 @@ test "a run doesn't cross an inserted residue that both shapes lack" {
     both.residues[Label { number: 5, insertion }] = both.residues[Label { number: 5 }]
   }
 
-  expect listed(matching.match_by_label(both, both), 1.0) == "1-5A 5C-9"
+  expect listed(matched(both, both), 1.0) == "1-5A 5C-9"
 }
 
 // Tries every span, from the longest down.

@@ -1,7 +1,7 @@
 // Draws the viewer with no terminal, for the other tests.
 import extra/term_ui as ui
 import extra/tui
-import ./app { App }
+import ./app { App, Skipped }
 import ./comparison { Comparison }
 import ./files { closed, open }
 import ./matching { Site }
@@ -18,7 +18,8 @@ pub fn sites_in(one: [u8], other: [u8], skipped: Ranges) -> List<Site> {
 }
 
 pub fn app_showing(take sites: List<Site>) -> App {
-  App(("one", "other"), Comparison(sites, comparison.defaults))
+  nothing = Skipped { ranges: Ranges {}, count: 0 }
+  App(("one", "other"), Comparison(sites, comparison.defaults), nothing)
 }
 
 pub fn app_of(one: [u8], other: [u8]) -> App { app_showing(sites_in(one, other, Ranges {})) }

@@ -3,6 +3,7 @@ import random
 import ./chain { Chain, Label, Residue }
 import ./geometry { Point }
 import ./matching { Site }
+import ./ranges { Ranges }
 
 pub type Position = (F64, F64, F64)
 
@@ -45,8 +46,13 @@ pub fn rotated(positions: [Position], yaw: F64, roll: F64) -> List<Position> {
   })
 }
 
+// Skips nothing.
+pub fn matched(first: Chain, second: Chain) -> List<Site> {
+  matching.match_by_label(first, second, Ranges {})
+}
+
 pub fn sites_of(first: [Position], second: [Position]) -> List<Site> {
-  matching.match_by_label(chain_of(first), chain_of(second))
+  matched(chain_of(first), chain_of(second))
 }
 
 // Runs of eight residues along a line, with one missing after each. In the second shape, each run
@@ -55,7 +61,7 @@ pub fn sliding_runs(slides: [F64]) -> List<Site> {
   before = straight(9 * slides.size)
   after = List.filled_by(before.size, at => (before[at].0 + slides[at / 9], 0.0, 0.0))
   missing = List.filled_by(slides.size, run => 9 * run + 9)
-  matching.match_by_label(chain_of(before, missing), chain_of(after, missing))
+  matched(chain_of(before, missing), chain_of(after, missing))
 }
 
 // A random walk of up to 60 residues, and a copy that's bent at random. Each lacks a few residues.
@@ -70,7 +76,7 @@ pub fn random_sites(seed: u64) -> List<Site> {
   }
 
   missing = List.filled_by(4, _ => 2 + rng.below(80))
-  matching.match_by_label(chain_of(first, missing[..2]), chain_of(second, missing[1..]))
+  matched(chain_of(first, missing[..2]), chain_of(second, missing[1..]))
 }
 
 fn random_step(edit rng: random.Rng) -> Position {

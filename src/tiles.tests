@@ -1,7 +1,7 @@
-import ./shapes { chain_of, hairpin, straight }
+import ./shapes { chain_of, hairpin, matched, straight }
 
 test "each pair has a tile, and a missing residue's are neither gained nor lost" {
-  sites = matching.match_by_label(chain_of(hairpin(8, 4)), chain_of(straight(8), [2]))
+  sites = matched(chain_of(hairpin(8, 4)), chain_of(straight(8), [2]))
   compared = Comparison(sites, comparison.defaults)
   var view = Viewport(8)
   view.resize(8, 8)
