@@ -1,7 +1,8 @@
 // Works out which way the chain goes, from the order in which two files list it. That differs from
 // the labels' order where, say, a protein that's numbered from 1001 is fused in between 20 and 21.
 
-// A number that has a plain residue in both files, and its rank along the chain, counting from 1.
+// A number that has a residue in an ATOM record in both files, whatever its name, and its rank
+// along the chain, counting from 1.
 data Anchor { number: i32, rank: Size }
 
 // The anchors are in rising order of number.

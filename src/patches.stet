@@ -8,7 +8,7 @@ const reach = 3
 // The pairs are all gained or all lost.
 pub data Patch { change: Change, pairs: List<Pair> } where not pairs.is_empty()
 
-// The largest patch comes first. Ties stay in the chain's order.
+// The largest patch comes first. Ties are in the axes' order, by each patch's first pair.
 pub fn group(all_contacts: [Contact]) -> List<Patch> {
   claim has_every_change(result, all_contacts)
   claim has_only_changes(result, all_contacts)
