@@ -6,6 +6,10 @@ pub data Label { number: i32, insertion: Char = ' ' }
 
 pub Label is Ordered
 
+pub spec fn precedes(a: Label, b: Label) -> Bool {
+  a.number < b.number or (a.number == b.number and a.insertion < b.insertion)
+}
+
 pub Label is Shown {
   fn text(self) -> Text {
     if @insertion == ' ' { "{@number}" } else { "{@number}{@insertion}" }

@@ -1,6 +1,7 @@
 // Matches the residues of two shapes by label. The list of sites is both axes of the map.
-import ./chain { Chain, Label, Residue }
+import ./chain { Chain, Label, Residue, precedes }
 import ./chain_order { ChainOrder }
+import ./gaps
 import ./geometry { Angstroms, Motion, Point }
 import ./ranges { Ranges }
 
@@ -13,10 +14,6 @@ pub data Site {
   second: Residue?,
   is_after_cut: Bool,  // Something that has no site lies between this one and the one before it.
 }
-
-// Numbers that neither shape has get sites too, so that a gap shows on the map. Only this many of
-// them do, since a fused protein's numbers may jump by thousands.
-const widest_gap = 20
 
 // Skipped numbers get no site, but still have their say in the chain's order.
 pub fn match_by_label(first: Chain, second: Chain, skipped: Ranges) -> List<Site> {
@@ -33,7 +30,7 @@ pub fn match_by_label(first: Chain, second: Chain, skipped: Ranges) -> List<Site
     skipped.has(label.number) or any site in result { site.label == label }
   }
 
-  claim is_ascending(result.map(site => site.label))
+  claim gaps.is_ascending(result.map(site => site.label))
 
   // A skipped number takes no room, and nor does a gap that only led to one.
   claim every site in result { not skipped.has(site.label.number) }
@@ -44,13 +41,13 @@ pub fn match_by_label(first: Chain, second: Chain, skipped: Ranges) -> List<Site
   // Otherwise a rigid run could cross a stretch that both shapes lack.
   claim every at in 1..result.size {
     if result[at - 1].first is not none or result[at - 1].second is not none {
-      hides_no_number(result[at - 1].label.number, result[at].label.number, skipped)
+      gaps.hides_no_number(result[at - 1].label.number, result[at].label.number, skipped)
     }
   }
 
   claim every at in 1..result.size {
     if result[at].first is not none or result[at].second is not none {
-      hides_no_code(result[at - 1].label, result[at].label)
+      gaps.hides_no_code(result[at - 1].label, result[at].label)
     }
   }
 
@@ -67,7 +64,7 @@ pub fn match_by_label(first: Chain, second: Chain, skipped: Ranges) -> List<Site
 
   order = ChainOrder(first.listed, second.listed)
   (remaining, left_out) = split_labels(first, second, skipped)
-  labels = axis(remaining, skipped)
+  labels = gaps.axis(remaining, skipped)
   cuts = find_cuts(labels, left_out, first, second, order)
   sites = List.filled_by(labels.size, at => Site {
     label: labels[at],
@@ -153,102 +150,6 @@ spec fn separates(
 spec fn leads_to(a: Label, b: Label, order: ChainOrder) -> Bool {
   (from, to) = (order.rank_of(a.number), order.rank_of(b.number))
   from < to or (from == to and precedes(a, b))
-}
-
-// The order is strict, so no label comes twice.
-spec fn is_ascending(labels: [Label]) -> Bool {
-  every later in 0..labels.size {
-    every earlier in 0..later { precedes(labels[earlier], labels[later]) }
-  }
-}
-
-spec fn precedes(a: Label, b: Label) -> Bool {
-  a.number < b.number or (a.number == b.number and a.insertion < b.insertion)
-}
-
-spec fn hides_no_number(number: Int, next: Int, skipped: Ranges) -> Bool {
-  every passed in number + 1..next { passed == 0 or skipped.has(passed) }
-}
-
-// Insertions begin at A, right after their plain number, and go on through the alphabet.
-spec fn hides_no_code(label: Label, next: Label) -> Bool {
-  match next.insertion {
-    'A' | 'a' => label.number == next.number
-    'B'..='Z' | 'b'..='z' =>
-      label.number == next.number and Int(label.insertion) + 1 == Int(next.insertion)
-    else => true
-  }
-}
-
-// Puts the labels in order, once each, and fills the gaps between them with numbers that aren't
-// skipped.
-fn axis(given: [Label], skipped: Ranges) -> List<Label> {
-  proved require every label in given { not skipped.has(label.number) }
-  claim every label in given { result.has(label) }
-  claim every label in result { not skipped.has(label.number) }
-  claim result.is_empty() or (given.has(result[0]) and given.has(result[result.size - 1]))
-  claim is_ascending(result) and shows_gaps(result, given, skipped)
-
-  var labels = List<Label>()
-  sorted = given.sorted()
-  for at, label in sorted {
-    invariant labels.last() == sorted[..at].last()
-
-    if labels.last() is some(previous) {
-      if previous == label { continue }
-      labels += gap_between(previous.number, label.number, skipped)
-      if inserted_after(label) is some(missing) and previous < missing { labels.push(missing) }
-    }
-
-    labels.push(label)
-  }
-
-  labels
-}
-
-fn gap_between(previous: i32, next: i32, skipped: Ranges) -> List<Label> {
-  claim is_ascending(result)
-  claim every label in result {
-    previous < label.number < next and label.insertion == ' ' and not skipped.has(label.number)
-  }
-
-  claim every at in 1..result.size {
-    hides_no_number(result[at - 1].number, result[at].number, skipped)
-  }
-
-  claim hides_no_number(previous, result.first()?.number else next, skipped)
-
-  var gap = List<Label>(), number = Int(previous)
-  for tried in 0..widest_gap {
-    invariant previous <= number and every label in gap { label.number <= number }
-    invariant if gap.is_empty() { tried == 0 or (tried == 1 and number == 0) }
-    invariant hides_no_number(gap.last()?.number else previous, number + 1, skipped)
-    invariant if gap.first() is some(start) { hides_no_number(previous, start.number, skipped) }
-
-    number = skipped.first_outside(number + 1, next) else break
-
-    // Most files go straight from -1 to 1.
-    if number != 0 { gap.push(Label { number: i32(number) }) }
-  }
-
-  gap
-}
-
-// 52C comes after 52B, and 52A after 52.
-fn inserted_after(label: Label) -> Label? {
-  match label.insertion {
-    'A' | 'a' => Label { number: label.number }
-    'B'..='Z' | 'b'..='z' => Label { ..label, insertion: Char(u8(Int(label.insertion) - 1)) }
-    else => none
-  }
-}
-
-spec fn shows_gaps(labels: [Label], given: [Label], skipped: Ranges) -> Bool {
-  every at in 1..labels.size {
-    (label, next) = (labels[at - 1], labels[at])
-    (not given.has(label) or hides_no_number(label.number, next.number, skipped))
-      and (not given.has(next) or hides_no_code(label, next))
-  }
 }
 
 pub fn Site.is_matched(self) -> Bool { @first is not none and @second is not none }
