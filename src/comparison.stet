@@ -1,11 +1,13 @@
 // All that the viewer knows about two shapes, for one choice of thresholds.
 import ./chain { Chain }
 import ./contacts { Contact }
+import ./distances { Distances }
 import ./geometry { Angstroms, Motion }
-import ./matching { Site }
+import ./matching
 import ./patches { Patch }
 import ./ranges { Ranges }
 import ./rigid { Hinge, Run }
+import ./site { Site, comes_before, is_between }
 
 pub type Cutoff = Angstroms where it > 0, "has to be more than 0"
 pub type Tolerance = Angstroms where it >= 0, "can't be negative"
@@ -83,7 +85,7 @@ pub fn Comparison.hinge_at(self, site: Size) -> Size? {
     every hinge in @hinges { not covers(hinge, @sites, site) }
   }
 
-  prove every hinge in @hinges { matching.comes_before(@sites, hinge.first, hinge.last) } by {
+  prove every hinge in @hinges { comes_before(@sites, hinge.first, hinge.last) } by {
     a_hinge_skips_no_run(self, hinge, @runs[0], @runs[0].span.start)
   }
 
@@ -97,7 +99,7 @@ pub fn Comparison.hinge_at(self, site: Size) -> Size? {
 spec fn covers(hinge: Hinge, sites: [Site], site: Int) -> Bool {
   site == hinge.first
     or site == hinge.last
-    or (matching.is_between(sites, hinge.first, site, hinge.last) and sites[site].is_matched())
+    or (is_between(sites, hinge.first, site, hinge.last) and sites[site].is_matched())
 }
 
 // Names the sites from `first` to `last` by their labels.
@@ -120,9 +122,7 @@ pub proof fn no_movement_shows_no_change(compared: Comparison) {
 // it.
 pub proof fn a_run_is_one_stretch(compared: Comparison, run: Run, site: Size) {
   require compared.runs.has(run), site < compared.sites.size, compared.sites[site].is_matched()
-  claim if matching.is_between(compared.sites, run.span.start, site, run.span.end - 1) {
-    run.span.has(site)
-  }
+  claim if is_between(compared.sites, run.span.start, site, run.span.end - 1) { run.span.has(site) }
 
   rigid.nothing_interrupts(compared.sites, run.span, site)
 }
@@ -131,8 +131,8 @@ pub proof fn a_run_is_one_stretch(compared: Comparison, run: Run, site: Size) {
 // them.
 pub proof fn a_hinge_skips_no_run(compared: Comparison, hinge: Hinge, run: Run, site: Size) {
   require compared.hinges.has(hinge), compared.runs.has(run), run.span.has(site)
-  claim matching.comes_before(compared.sites, hinge.first, hinge.last)
-  claim not matching.is_between(compared.sites, hinge.first, site, hinge.last)
+  claim comes_before(compared.sites, hinge.first, hinge.last)
+  claim not is_between(compared.sites, hinge.first, site, hinge.last)
 
   (sites, runs) = (compared.sites, compared.runs)
   prove every later in 0..runs.size {
@@ -141,8 +141,8 @@ pub proof fn a_hinge_skips_no_run(compared: Comparison, hinge: Hinge, run: Run, 
 
   prove every one in runs {
     every other in runs {
-      if matching.comes_before(sites, one.span.start, other.span.start) {
-        matching.comes_before(sites, one.span.end - 1, other.span.start)
+      if comes_before(sites, one.span.start, other.span.start) {
+        comes_before(sites, one.span.end - 1, other.span.start)
       }
     }
   } by {
@@ -166,7 +166,7 @@ pub proof fn skipping_changes_no_pair(
   claim every whole_a in matching.match_by_label(first, second, Ranges {}) {
     every whole_b in matching.match_by_label(first, second, Ranges {}) {
       if whole_a.label == a.label and whole_b.label == b.label {
-        matching.distances(a, b) == matching.distances(whole_a, whole_b)
+        Distances(a, b) == Distances(whole_a, whole_b)
           and contacts.change_between(a, b, cutoff)
             == contacts.change_between(whole_a, whole_b, cutoff)
       }
@@ -182,7 +182,7 @@ pub proof fn rotation_keeps_contacts_and_rigidity(
 ) {
   require geometry.is_rotation(first), geometry.is_rotation(second)
   require after.thresholds == before.thresholds, after.sites.size == before.sites.size
-  require every at, site in before.sites { matching.moves(first, second, site, after.sites[at]) }
+  require every at, site in before.sites { distances.moves(first, second, site, after.sites[at]) }
   claim every contact in before.contacts { after.contacts.has(contact) }
   claim every contact in after.contacts { before.contacts.has(contact) }
   claim every span: rigid.Span {
@@ -192,11 +192,9 @@ pub proof fn rotation_keeps_contacts_and_rigidity(
 
   (from, to) = (before.sites, after.sites)
   prove every a in 0..from.size {
-    every b in 0..from.size {
-      matching.distances(from[a], from[b]) == matching.distances(to[a], to[b])
-    }
+    every b in 0..from.size { Distances(from[a], from[b]) == Distances(to[a], to[b]) }
   } by {
-    matching.rotation_keeps_distances(first, second, from[a], from[b], to[a], to[b])
+    distances.rotation_keeps_distances(first, second, from[a], from[b], to[a], to[b])
   }
 
   contacts_follow_distances(before, after)
@@ -205,9 +203,7 @@ pub proof fn rotation_keeps_contacts_and_rigidity(
 
 spec fn have_same_distances(one: [Site], other: [Site]) -> Bool {
   one.size == other.size and every a in 0..one.size {
-    every b in 0..one.size {
-      matching.distances(one[a], one[b]) == matching.distances(other[a], other[b])
-    }
+    every b in 0..one.size { Distances(one[a], one[b]) == Distances(other[a], other[b]) }
   }
 }
 

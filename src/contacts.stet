@@ -1,6 +1,7 @@
 // Which pairs touch, and which contacts are gained or lost from the first shape to the second.
+import ./distances { Distances }
 import ./geometry { Angstroms }
-import ./matching { Distances, Site }
+import ./site { Site }
 
 // Rounding two files' coordinates can change a distance by this much, so a pair that crosses the
 // cutoff by moving no more hasn't changed. Otherwise a rotated copy would seem to lose contacts.
@@ -15,9 +16,9 @@ pub data Contact { pair: Pair, change: Change }
 
 pub fn change_between(a: Site, b: Site, cutoff: Angstroms) -> Change {
   claim (result is :unknown) == [a.first, a.second, b.first, b.second].any(found => found is none)
-  claim follows_from(result, matching.distances(a, b), cutoff)
+  claim follows_from(result, Distances(a, b), cutoff)
 
-  classify(matching.distances(a, b), cutoff)
+  classify(Distances(a, b), cutoff)
 }
 
 spec fn follows_from(change: Change, distances: Distances, cutoff: Angstroms) -> Bool {

@@ -1,9 +1,9 @@
 // The figure's two axes: a band along each rigid run, and residue labels beyond those.
 import markup
 import ./comparison { Comparison }
-import ./matching { Site }
 import ./plot { Plot }
 import ./rigid { Run }
+import ./site { Site }
 import ./svg { Length }
 
 // These are measured outward from the triangle.

@@ -1,8 +1,8 @@
 // Draws the triangle and the cursor.
 import extra/tui { Frame, Style }
 import ./app { App }
+import ./distances { Distances }
 import ./geometry { Angstroms }
-import ./matching
 import ./palette
 import ./tiles { Tile }
 import ./viewport
@@ -60,7 +60,7 @@ fn draw_distances(edit frame: Frame, app: App, grid: [List<Tile>]) {
   for y, line in grid {
     for x, tile in line {
       if view.left + x >= view.top + y { break }
-      distances = matching.distances(sites[view.top + y], sites[view.left + x])
+      distances = Distances(sites[view.top + y], sites[view.left + x])
       colored = Style { color: palette.text_color(tile), background: palette.color(tile) }
       style = if app.uses_symbols { palette.symbol_style(tile) } else { colored }
       (column, row) = (view.cell_column(view.left + x) + 1, view.cell_row(view.top + y))

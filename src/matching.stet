@@ -1,19 +1,9 @@
 // Matches the residues of two shapes by label. The list of sites is both axes of the map.
-import ./chain { Chain, Label, Residue, precedes }
+import ./chain { Chain, Label, precedes }
 import ./chain_order { ChainOrder }
 import ./gaps
-import ./geometry { Angstroms, Motion, Point }
 import ./ranges { Ranges }
-
-// A label, and the residue that each shape has for it. The chain goes through the sites in order of
-// `rank`, and through those of one rank in label order.
-pub data Site {
-  label: Label,
-  rank: Size,
-  first: Residue?,
-  second: Residue?,
-  is_after_cut: Bool,  // Something that has no site lies between this one and the one before it.
-}
+import ./site { Site, comes_before, is_between, is_next }
 
 // Skipped numbers get no site, but still have their say in the chain's order.
 pub fn match_by_label(first: Chain, second: Chain, skipped: Ranges) -> List<Site> {
@@ -152,32 +142,6 @@ spec fn leads_to(a: Label, b: Label, order: ChainOrder) -> Bool {
   from < to or (from == to and precedes(a, b))
 }
 
-pub fn Site.is_matched(self) -> Bool { @first is not none and @second is not none }
-
-// Either a mutation, or a sign that the files are numbered differently.
-pub fn Site.names_differ(self) -> Bool { @is_matched() and @first?.name != @second?.name }
-
-// Whether the chain reaches the site at `a` before the one at `b`.
-pub spec fn comes_before(sites: [Site], a: Int, b: Int) -> Bool {
-  0 <= a < sites.size
-    and 0 <= b < sites.size
-    and (sites[a].rank < sites[b].rank or (sites[a].rank == sites[b].rank and a < b))
-}
-
-pub spec fn is_between(sites: [Site], a: Int, middle: Int, b: Int) -> Bool {
-  comes_before(sites, a, middle) and comes_before(sites, middle, b)
-}
-
-// Among the residues that both shapes have, `b` is the next after `a` along the chain.
-pub spec fn is_next(sites: [Site], a: Int, b: Int) -> Bool {
-  comes_before(sites, a, b)
-    and sites[a].is_matched()
-    and sites[b].is_matched()
-    and every other in 0..sites.size {
-      not (sites[other].is_matched() and is_between(sites, a, other, b))
-    }
-}
-
 // Says for each site whether the chain comes to it from the one before it on the axes.
 pub fn follows_previous(sites: [Site]) -> List<Bool> {
   claim result.size == sites.size
@@ -224,61 +188,4 @@ fn matched_along_chain(sites: [Site]) -> List<Int> {
     .filled_by(sites.size, at => at)
     .filter(at => sites[at].is_matched())
     .sorted_by(at => (sites[at].rank, at))
-}
-
-// How far apart two sites are in each shape that has both of them.
-pub data Distances { first: Angstroms?, second: Angstroms? }
-
-pub fn distances(a: Site, b: Site) -> Distances {
-  claim measures(result.first, a.first, b.first) and measures(result.second, a.second, b.second)
-
-  Distances {
-    first: between(a.first?.position, b.first?.position),
-    second: between(a.second?.position, b.second?.position),
-  }
-}
-
-spec fn measures(distance: Angstroms?, a: Residue?, b: Residue?) -> Bool {
-  (some(one), some(other)) = (a, b) else return distance is none
-  distance == geometry.distance(one.position, other.position)
-}
-
-fn between(a: Point?, b: Point?) -> Angstroms? { geometry.distance(try a, try b) }
-
-// How much farther apart the pair is in the second shape.
-pub fn Distances.shift(self) -> Angstroms? { (try @second) - (try @first) }
-
-// Each shape has its own motion.
-pub spec fn moves(first: Motion, second: Motion, from: Site, to: Site) -> Bool {
-  opaque
-
-  moves_residue(first, from.first, to.first) and moves_residue(second, from.second, to.second)
-}
-
-spec fn moves_residue(motion: Motion, from: Residue?, to: Residue?) -> Bool {
-  (some(before), some(after)) = (from, to) else return from is none and to is none
-  geometry.moves(motion, before.position, after.position)
-}
-
-pub proof fn rotation_keeps_distances(
-  first: Motion,
-  second: Motion,
-  a: Site,
-  b: Site,
-  new_a: Site,
-  new_b: Site,
-) {
-  require geometry.is_rotation(first), geometry.is_rotation(second)
-  require moves(first, second, a, new_a), moves(first, second, b, new_b)
-  claim distances(new_a, new_b) == distances(a, b)
-
-  if (a.first, b.first, new_a.first, new_b.first) is (some(p), some(q), some(new_p), some(new_q)) {
-    geometry.rotation_keeps_distance(first, p.position, q.position, new_p.position, new_q.position)
-  }
-
-  // The second shape goes the same way, by its own motion.
-  if (a.second, b.second, new_a.second, new_b.second)
-      is (some(p), some(q), some(new_p), some(new_q)) {
-    geometry.rotation_keeps_distance(second, p.position, q.position, new_p.position, new_q.position)
-  }
 }

@@ -1,6 +1,8 @@
 // Finds the runs of the chain that move as rigid pieces.
+import ./distances { Distances }
 import ./geometry { Angstroms }
-import ./matching { Site }
+import ./matching
+import ./site { Site, comes_before, is_between, is_next }
 
 // The sites from `start` up to `end`, without `end`.
 pub data Span { start: Size, end: Size }
@@ -20,9 +22,7 @@ pub spec fn is_rigid(sites: [Site], span: Span, tolerance: Angstroms) -> Bool {
 
 // The chain goes straight through the span, as the axes do, and nothing was cut out of it.
 pub spec fn is_unbroken(sites: [Site], span: Span) -> Bool {
-  every at in span.start + 1..span.end {
-    matching.is_next(sites, at - 1, at) and not sites[at].is_after_cut
-  }
+  every at in span.start + 1..span.end { is_next(sites, at - 1, at) and not sites[at].is_after_cut }
 }
 
 pub spec fn could_be_run(sites: [Site], span: Span, tolerance: Angstroms) -> Bool {
@@ -34,9 +34,8 @@ pub proof fn nothing_interrupts(sites: [Site], span: Span, other: Int) {
   require span.start < span.end <= sites.size, is_unbroken(sites, span)
   require 0 <= other < sites.size, sites[other].is_matched()
   claim span.has(other)
-    != (matching.comes_before(sites, other, span.start)
-      or matching.comes_before(sites, span.end - 1, other))
-  claim not matching.comes_before(sites, span.end - 1, span.start)
+    != (comes_before(sites, other, span.start) or comes_before(sites, span.end - 1, other))
+  claim not comes_before(sites, span.end - 1, span.start)
   decreases span.end
 
   if span.length() > 1 {
@@ -56,7 +55,7 @@ spec fn stays_within(a: Site, b: Site, limit: Int) -> Bool {
 fn keeps_distance(a: Site, b: Site, tolerance: Angstroms) -> Bool {
   claim result == stays_within(a, b, tolerance.units)
 
-  matching.distances(a, b).shift() is some(shift) and shift.abs() <= tolerance
+  Distances(a, b).shift() is some(shift) and shift.abs() <= tolerance
 }
 
 // Rigid spans overlap around a hinge, so this takes the longest, then the longest of what's left,
@@ -272,7 +271,7 @@ fn largest_shift(sites: [Site], one: Span, other: Span) -> Angstroms {
   var largest: Angstroms = 0.0
   for a in sites[one.start..one.end] {
     for b in sites[other.start..other.end] {
-      shift = matching.distances(a, b).shift() else panic("a run has no missing residue")
+      shift = Distances(a, b).shift() else panic("a run has no missing residue")
       largest = max(largest, shift.abs())
     }
   }
@@ -354,7 +353,7 @@ fn in_chain_order(sites: [Site], runs: [Run]) -> List<Run> {
 
   prove every later in 0..along.size {
     every earlier in 0..later {
-      matching.comes_before(sites, along[earlier].span.start, along[later].span.start)
+      comes_before(sites, along[earlier].span.start, along[later].span.start)
     }
   }
 
@@ -377,8 +376,8 @@ fn in_chain_order(sites: [Site], runs: [Run]) -> List<Run> {
 
 // Along the chain, no other run begins between these two.
 spec fn are_consecutive(sites: [Site], runs: [Run], before: Span, after: Span) -> Bool {
-  matching.comes_before(sites, before.start, after.start) and every run in runs {
-    not matching.is_between(sites, before.start, run.span.start, after.start)
+  comes_before(sites, before.start, after.start) and every run in runs {
+    not is_between(sites, before.start, run.span.start, after.start)
   }
 }
 

@@ -4,8 +4,9 @@ import extra/tui
 import ./app { App, Skipped }
 import ./comparison { Comparison }
 import ./files { closed, open }
-import ./matching { Site }
+import ./matching
 import ./ranges { Ranges }
+import ./site { Site }
 import ./structure
 import ./view
 

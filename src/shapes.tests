@@ -2,8 +2,9 @@
 import random
 import ./chain { Chain, Label, Residue }
 import ./geometry { Point }
-import ./matching { Site }
+import ./matching
 import ./ranges { Ranges }
+import ./site { Site }
 
 pub type Position = (F64, F64, F64)
 

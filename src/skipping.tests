@@ -7,10 +7,11 @@ import ./main {
   app_loaded_by, made_up, mark_both_ends, run_command, samples, saved, saved_files, saved_rows,
   screen_after,
 }
-import ./matching { Site }
+import ./matching
 import ./ranges { Ranges }
 import ./screens { listed_under }
 import ./shapes { bent, straight }
+import ./site { Site }
 import ./structure
 
 with main

@@ -1,8 +1,8 @@
 // The numbers behind the figure, as tab-separated tables.
 import ./comparison { Comparison }
 import ./contacts { Change, Contact, Pair }
+import ./distances { Distances }
 import ./escaping
-import ./matching { Distances }
 import ./patches { Patch }
 import ./rigid
 import ./wording
@@ -54,7 +54,7 @@ pub fn of_contacts(compared: Comparison) -> Text {
     (some(a_name), some(b_name), Distances { first: some(first), second: some(second) }) = (
       wording.residue_name(a),
       wording.residue_name(b),
-      matching.distances(a, b),
+      Distances(a, b),
     ) else panic("both shapes have a contact's residues")
     text.add(line([
       "{patch + 1}",

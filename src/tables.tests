@@ -28,7 +28,7 @@ test "each pair that changes has one row, by patch and then along the axes" (see
       patch = compared.patches.find_where(found => found.pairs.has(Pair { row, column }))
         else panic("it's in a patch")
       Distances { first: some(first), second: some(second) } =
-        matching.distances(a, sites[row]) else panic("it's compared")
+        Distances(a, sites[row]) else panic("it's compared")
       expected.push((patch, "{patch + 1} {change} {column + 1} ALA {row + 1} ALA {first} {second}"))
     }
   }

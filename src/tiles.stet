@@ -1,9 +1,10 @@
 // What each tile in view shows.
 import ./comparison { Comparison }
 import ./contacts { Change, Contact }
+import ./distances { Distances }
 import ./geometry { Angstroms }
-import ./matching { Site }
 import ./rigid { Span }
+import ./site { Site }
 import ./viewport { Viewport }
 
 // What's plotted behind the gained and lost contacts.
@@ -88,7 +89,7 @@ fn sample(sites: [Site], span: Span) -> Size? {
 }
 
 fn background(compared: Comparison, row: Size?, column: Size?, shading: Shading) -> Tile? {
-  distances = matching.distances(compared.sites[try row], compared.sites[try column])
+  distances = Distances(compared.sites[try row], compared.sites[try column])
   match shading {
     :first => by_distance(try distances.first, compared.thresholds.cutoff)
     :second => by_distance(try distances.second, compared.thresholds.cutoff)

@@ -1,9 +1,10 @@
 // The words for residues, lengths, hinges and pairs, which the screen and the saved files share.
 import ./comparison { Comparison }
 import ./contacts { Change, Pair }
+import ./distances { Distances }
 import ./geometry { Angstroms }
-import ./matching { Site }
 import ./rigid { Hinge }
+import ./site { Site }
 
 // As in "GLY", or "GLY/ALA" if the shapes disagree. Returns none if neither has the residue.
 pub fn residue_name(site: Site) -> Text? {
@@ -45,7 +46,7 @@ pub fn pair_line(compared: Comparison, pair: Pair) -> PairLine {
     return PairLine { names: site_name(a), measures: "", verdict: "", change }
   }
 
-  distances = matching.distances(a, b)
+  distances = Distances(a, b)
   PairLine {
     names: "{site_name(a)} × {site_name(b)}",
     measures: "  {measure(distances.first)} → {measure(distances.second)}  ",
