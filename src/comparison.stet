@@ -7,7 +7,7 @@ import ./matching
 import ./patches { Patch }
 import ./ranges { Ranges }
 import ./rigid { Hinge, Run }
-import ./site { Site, comes_before, is_between }
+import ./site { Site, are_in_label_order, comes_before, is_between }
 
 pub type Cutoff = Angstroms where it > 0, "has to be more than 0"
 pub type Tolerance = Angstroms where it >= 0, "can't be negative"
@@ -25,6 +25,8 @@ pub type Comparison {
   pub readonly runs: List<Run>,
   pub readonly hinges: List<Hinge>,
 }
+  claim are_in_label_order(@sites)
+
   // The contacts are all of those at this cutoff, each once, and no others.
   claim contacts.has_all(@contacts, @sites, @thresholds.cutoff)
   claim every contact in @contacts { contacts.is_real(contact, @sites, @thresholds.cutoff) }
@@ -56,6 +58,7 @@ pub type Comparison {
   claim every hinge in @hinges { rigid.is_hinge(hinge, @sites, @runs, @thresholds.tolerance) }
 
 pub fn Comparison.new(take sites: List<Site>, thresholds: Thresholds) -> Comparison {
+  proved require are_in_label_order(sites)
   claim result.sites == sites and result.thresholds == thresholds
 
   touching = contacts.find(sites, thresholds.cutoff)
@@ -90,9 +93,9 @@ pub fn Comparison.hinge_at(self, site: Size) -> Size? {
   }
 
   if not @sites[site].is_matched() { return none }
-  here = (@sites[site].rank, site)
+  here = @sites[site].chain_key()
   @hinges.find_where(hinge => {
-    (@sites[hinge.first].rank, hinge.first) <= here <= (@sites[hinge.last].rank, hinge.last)
+    @sites[hinge.first].chain_key() <= here <= @sites[hinge.last].chain_key()
   })
 }
 

@@ -72,7 +72,7 @@ fn label_before_insertion(label: Label) -> Label? {
 }
 
 // The order is strict, so no label comes twice.
-pub spec fn is_ascending(labels: [Label]) -> Bool {
+spec fn is_ascending(labels: [Label]) -> Bool {
   every later in 0..labels.size {
     every earlier in 0..later { precedes(labels[earlier], labels[later]) }
   }

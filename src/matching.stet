@@ -3,7 +3,7 @@ import ./chain { Chain, Label, precedes }
 import ./chain_order { ChainOrder }
 import ./gaps
 import ./ranges { Ranges }
-import ./site { Site, comes_before, is_between, is_next }
+import ./site { Site, are_in_label_order, comes_before, is_between, is_next }
 
 // Skipped numbers get no site, but still have their say in the chain's order.
 pub fn match_by_label(first: Chain, second: Chain, skipped: Ranges) -> List<Site> {
@@ -20,7 +20,7 @@ pub fn match_by_label(first: Chain, second: Chain, skipped: Ranges) -> List<Site
     skipped.has(label.number) or any site in result { site.label == label }
   }
 
-  claim gaps.is_ascending(result.map(site => site.label))
+  claim are_in_label_order(result)
 
   // A skipped number takes no room, and nor does a gap that only led to one.
   claim every site in result { not skipped.has(site.label.number) }
@@ -103,12 +103,11 @@ fn find_cuts(
 
   along_chain = left_out
     .filter(gone => first.residues.has(gone) and second.residues.has(gone))
-    .map(gone => (order.rank_of(gone.number), gone))
+    .map(gone => order.key_of(gone))
   List.filled_by(labels.size, at => {
     if at == 0 { return false }
     (before, after) = (labels[at - 1], labels[at])
-    from = (order.rank_of(before.number), before)
-    to = (order.rank_of(after.number), after)
+    (from, to) = (order.key_of(before), order.key_of(after))
     (after.number > Int(before.number) + 1 and (before.number, after.number) != (-1, 1))
       or left_out.any(gone => before < gone < after)
       or along_chain.any(gone => from < gone < to)
@@ -144,6 +143,7 @@ spec fn leads_to(a: Label, b: Label, order: ChainOrder) -> Bool {
 
 // Says for each site whether the chain comes to it from the one before it on the axes.
 pub fn follows_previous(sites: [Site]) -> List<Bool> {
+  proved require are_in_label_order(sites)
   claim result.size == sites.size
   claim every at in 0..sites.size { result[at] == is_next(sites, at - 1, at) }
 
@@ -175,6 +175,7 @@ pub fn follows_previous(sites: [Site]) -> List<Bool> {
 }
 
 fn matched_along_chain(sites: [Site]) -> List<Int> {
+  proved require are_in_label_order(sites)
   claim every at in result { 0 <= at < sites.size and sites[at].is_matched() }
   claim every at in 0..sites.size {
     if sites[at].is_matched() { result.has(at) }
@@ -187,5 +188,5 @@ fn matched_along_chain(sites: [Site]) -> List<Int> {
   List
     .filled_by(sites.size, at => at)
     .filter(at => sites[at].is_matched())
-    .sorted_by(at => (sites[at].rank, at))
+    .sorted_by(at => sites[at].chain_key())
 }

@@ -2,7 +2,7 @@
 import ./distances { Distances }
 import ./geometry { Angstroms }
 import ./matching
-import ./site { Site, comes_before, is_between, is_next }
+import ./site { Site, are_in_label_order, comes_before, is_between, is_next }
 
 // The sites from `start` up to `end`, without `end`.
 pub data Span { start: Size, end: Size }
@@ -62,6 +62,7 @@ fn keeps_distance(a: Site, b: Site, tolerance: Angstroms) -> Bool {
 // and so on. They're returned in that order.
 pub fn find_runs(sites: [Site], tolerance: Angstroms, min_length: Int) -> List<Span> {
   require min_length > 0
+  proved require are_in_label_order(sites)
   claim every run in result { could_be_run(sites, run, tolerance) }
   claim every run in result { run.length() >= min_length }
   claim are_apart(result)
@@ -109,6 +110,7 @@ pub spec fn overlap(one: Span, other: Span) -> Bool {
 
 // Returns the longest rigid, unbroken span that ends at each site. At a missing site, that's empty.
 fn longest_spans(sites: [Site], tolerance: Angstroms) -> List<Span> {
+  proved require are_in_label_order(sites)
   claim every span in result { could_be_run(sites, span, tolerance) }
   claim result.size == sites.size
   claim every span: Span {
@@ -305,6 +307,7 @@ pub data Hinge { first: Size, last: Size, swing: Angstroms }
 // equal ones are in the chain's order.
 pub fn find_hinges(sites: [Site], runs: [Run], tolerance: Angstroms) -> List<Hinge> {
   require tolerance >= 0
+  proved require are_in_label_order(sites)
   proved require is_in_order(runs),
     every run in runs { run.span.start < run.span.end <= sites.size }
   claim has_all_hinges(result, sites, runs, tolerance)
@@ -331,6 +334,7 @@ pub fn find_hinges(sites: [Site], runs: [Run], tolerance: Angstroms) -> List<Hin
 }
 
 fn in_chain_order(sites: [Site], runs: [Run]) -> List<Run> {
+  proved require are_in_label_order(sites)
   proved require is_in_order(runs),
     every run in runs { run.span.start < run.span.end <= sites.size }
   claim is_permutation(result, runs)
@@ -346,7 +350,7 @@ fn in_chain_order(sites: [Site], runs: [Run]) -> List<Run> {
     }
   }
 
-  along = runs.sorted_by(run => (sites[run.span.start].rank, run.span.start))
+  along = runs.sorted_by(run => sites[run.span.start].chain_key())
   prove every later in 0..runs.size {
     every earlier in 0..later { runs[earlier].span.start < runs[later].span.start }
   }

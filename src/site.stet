@@ -1,5 +1,6 @@
 // One row and column of the map.
 import ./chain { Label, Residue }
+import ./chain_order { ChainKey }
 
 // A label, and the residue that each shape has for it. The chain goes through the sites in order of
 // `rank`, and through those of one rank in label order.
@@ -15,6 +16,14 @@ pub fn Site.is_matched(self) -> Bool { @first is not none and @second is not non
 
 // Either a mutation, or a sign that the files are numbered differently.
 pub fn Site.names_differ(self) -> Bool { @is_matched() and @first?.name != @second?.name }
+
+pub fn Site.chain_key(self) -> ChainKey { ChainKey { rank: @rank, label: @label } }
+
+pub spec fn are_in_label_order(sites: [Site]) -> Bool {
+  every later in 0..sites.size {
+    every earlier in 0..later { chain.precedes(sites[earlier].label, sites[later].label) }
+  }
+}
 
 // Whether the chain reaches the site at `a` before the one at `b`.
 pub spec fn comes_before(sites: [Site], a: Int, b: Int) -> Bool {
