@@ -7,7 +7,7 @@ import ./matching
 import ./patches { Patch }
 import ./ranges { Ranges }
 import ./rigid { Hinge, Run }
-import ./site { Site, are_in_label_order, comes_before, is_between }
+import ./site { Site, are_in_label_order, comes_before, follow_the_chain, is_between }
 
 pub type Cutoff = Angstroms where it > 0, "has to be more than 0"
 pub type Tolerance = Angstroms where it >= 0, "can't be negative"
@@ -25,7 +25,7 @@ pub type Comparison {
   pub readonly runs: List<Run>,
   pub readonly hinges: List<Hinge>,
 }
-  claim are_in_label_order(@sites)
+  claim are_in_label_order(@sites) and follow_the_chain(@sites)
 
   // The contacts are all of those at this cutoff, each once, and no others.
   claim contacts.has_all(@contacts, @sites, @thresholds.cutoff)
@@ -58,7 +58,7 @@ pub type Comparison {
   claim every hinge in @hinges { rigid.is_hinge(hinge, @sites, @runs, @thresholds.tolerance) }
 
 pub fn Comparison.new(take sites: List<Site>, thresholds: Thresholds) -> Comparison {
-  proved require are_in_label_order(sites)
+  proved require are_in_label_order(sites), follow_the_chain(sites)
   claim result.sites == sites and result.thresholds == thresholds
 
   touching = contacts.find(sites, thresholds.cutoff)

@@ -1,8 +1,7 @@
 // Finds the runs of the chain that move as rigid pieces.
 import ./distances { Distances }
 import ./geometry { Angstroms }
-import ./matching
-import ./site { Site, are_in_label_order, comes_before, is_between, is_next }
+import ./site { Site, are_in_label_order, comes_before, follow_the_chain, is_between, is_next }
 
 // The sites from `start` up to `end`, without `end`.
 pub data Span { start: Size, end: Size }
@@ -20,9 +19,11 @@ pub spec fn is_rigid(sites: [Site], span: Span, tolerance: Angstroms) -> Bool {
   }
 }
 
-// The chain goes straight through the span, as the axes do, and nothing was cut out of it.
+// The chain goes straight through the span, as the axes do, and it has no break.
 pub spec fn is_unbroken(sites: [Site], span: Span) -> Bool {
-  every at in span.start + 1..span.end { is_next(sites, at - 1, at) and not sites[at].is_after_cut }
+  every at in span.start + 1..span.end {
+    is_next(sites, at - 1, at) and not sites[at].is_after_break
+  }
 }
 
 pub spec fn could_be_run(sites: [Site], span: Span, tolerance: Angstroms) -> Bool {
@@ -62,7 +63,7 @@ fn keeps_distance(a: Site, b: Site, tolerance: Angstroms) -> Bool {
 // and so on. They're returned in that order.
 pub fn find_runs(sites: [Site], tolerance: Angstroms, min_length: Int) -> List<Span> {
   require min_length > 0
-  proved require are_in_label_order(sites)
+  proved require follow_the_chain(sites)
   claim every run in result { could_be_run(sites, run, tolerance) }
   claim every run in result { run.length() >= min_length }
   claim are_apart(result)
@@ -110,7 +111,7 @@ pub spec fn overlap(one: Span, other: Span) -> Bool {
 
 // Returns the longest rigid, unbroken span that ends at each site. At a missing site, that's empty.
 fn longest_spans(sites: [Site], tolerance: Angstroms) -> List<Span> {
-  proved require are_in_label_order(sites)
+  proved require follow_the_chain(sites)
   claim every span in result { could_be_run(sites, span, tolerance) }
   claim result.size == sites.size
   claim every span: Span {
@@ -119,7 +120,6 @@ fn longest_spans(sites: [Site], tolerance: Angstroms) -> List<Span> {
     }
   }
 
-  follows = matching.follows_previous(sites)
   var spans = List<Span>(), start: Size = 0
   for last, site in sites {
     invariant could_be_run(sites, Span { start, end: last }, tolerance)
@@ -129,7 +129,7 @@ fn longest_spans(sites: [Site], tolerance: Angstroms) -> List<Span> {
       }
     }
 
-    if site.is_after_cut or not follows[last] { start = last }
+    if site.is_after_break { start = last }
     if sites[start..last + 1].find_last_where(other => not keeps_distance(site, other, tolerance))
         is some(offset) {
       start += offset + 1

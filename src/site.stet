@@ -9,7 +9,7 @@ pub data Site {
   rank: Size,
   first: Residue?,
   second: Residue?,
-  is_after_cut: Bool,  // Something that has no site lies between this one and the one before it.
+  is_after_break: Bool,  // No run may have both this site and the one before it.
 }
 
 pub fn Site.is_matched(self) -> Bool { @first is not none and @second is not none }
@@ -44,4 +44,9 @@ pub spec fn is_next(sites: [Site], a: Int, b: Int) -> Bool {
     and every other in 0..sites.size {
       not (sites[other].is_matched() and is_between(sites, a, other, b))
     }
+}
+
+// Wherever there's no break, the chain goes the same way as the axes.
+pub spec fn follow_the_chain(sites: [Site]) -> Bool {
+  every at in 1..sites.size { sites[at].is_after_break or is_next(sites, at - 1, at) }
 }
