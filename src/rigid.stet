@@ -370,7 +370,6 @@ fn in_chain_order(sites: [Site], runs: [Run]) -> List<Run> {
   } by {
     if are_consecutive(sites, runs, before.span, after.span) {
       (from, to) = (along.find(before) else 0, along.find(after) else 0)
-      prove runs.has(along[from + 1])
       prove from + 1 == to
     }
   }
