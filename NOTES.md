@@ -40,11 +40,10 @@
 - The files are read whole before anything is skipped. So `--skip` changes neither the chain's order, nor which records are ligands, nor whether a file is refused. It's blamed for leaving no label in common only if there was one.
 
 ### Contacts, patches, runs and hinges
-- A pair exactly at the cutoff touches. Neighbors along the chain count like any other pair.
-- A patch is all gained or all lost, and each of its pairs is within 3 steps of another on both axes.
+- Neighbors along the chain can be a contact, like any other pair.
+- Each pair of a patch is within 3 steps of another on both axes.
 - A run ends at a skipped residue, and at a missing stretch, even one that's skipped. It also ends wherever the next residue on the axes isn't the next along the chain, among the residues that both shapes have, skipped or not.
-- Runs don't overlap. The longest is taken first, and one needs 8 residues unless `--min-run` says otherwise.
-- Runs share a letter only if all the distances between them stay within tolerance too. So two halves of a domain can have different letters until the tolerance is raised.
+- The longest run is taken first, and then the longest of what's left.
 - A hinge names the earlier run's last residue and then the later run's first, and `b` and `B` go to that pair. The widest is listed first, and equal ones in the chain's order.
 
 ### The screen

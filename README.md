@@ -1,13 +1,66 @@
 # Protein contact map
 
-A full-screen terminal viewer for two shapes of one protein chain. It plots every pair of residues by distance in a zoomable triangle, colors the contacts that the second shape gains (blue) or loses (orange), and marks the runs that move as rigid pieces and the hinges between them.
+This program shows where a protein opens like a hinge, and which residues are worth labeling in a figure. You give it two shapes of the same chain, each in a PDB or mmCIF file. It fills the terminal with a zoomable triangle that has a square for every pair of residues, colors what changes between the shapes, and saves that map as a figure.
+
+## What the map shows
+Residues are matched between the shapes by their *label*, which is their number and any insertion code, as in 52A. So a stretch that one file lacks never shifts the numbering, and never counts as a change. All distances are between alpha carbons.
+
+- A **contact** is a pair of residues that are no farther apart than the *cutoff*, which starts at 8 Å. It's *gained* (blue) if only the second shape has it, *lost* (orange) if only the first does, and *kept* if both do.
+- A **patch** is a group of gained contacts, or of lost ones, that lie close together on the map. The residues that are in the most of its contacts are the ones worth labeling.
+- A **run** is an unbroken stretch of the chain that stays rigid. No distance inside it changes by more than the *tolerance*, which starts at 1 Å.
+- A **piece** is one or more runs that move together, so that the distances between them stay within the tolerance too. Each piece has a letter, which its runs share. Two halves of a domain can have different letters until you raise the tolerance.
+- A **hinge** is where the chain goes from one run to the next, if some distance between the two changes by more than twice the tolerance. The largest such change is its *swing*.
+
+## Finding a hinge in the samples
+The samples are a made-up protein with a lid that opens and a tail that folds in. From this folder, build the program and open them:
 
     stet build
     tmp/main samples/closed.pdb samples/open.pdb
-    tmp/main samples/closed.pdb samples/open.pdb --chain A --cutoff 10 --tolerance 1.5
-    tmp/main samples/closed.pdb samples/open.pdb --skip 161-177
 
-Each file is PDB or mmCIF, and `--help` lists the options. The samples are a made-up protein with a lid that opens and a tail that folds in.
+The map appears with 15 patches, 3 hinges and 5 runs listed beside it. The cursor starts in the largest patch, on `LEU 24 × ALA 57`.
+
+**1. Press `b` to go to the widest hinge, and then Space to mark its two residues.** In a window of 80 by 24, you'll see this. It's drawn here in symbols, and if your terminal shows colors instead, `s` switches between them.
+
+    closed.pdb:A → open.pdb:A                            170 matched  shading: first
+      1 ?##                                         Patches: 15, cutoff 8 Å
+        a.###   a 3–43                              ▸21 lost 24–40 × 43–61
+     25 a#+####                                      21 lost 101–117 × 122–140
+        a#.  .-*+                                    17 gained 125–136 × 162–177
+     49 c ..---.###
+        c   -.   ####  c 45–79                      Worth labeling (contacts lost)
+     73 c    ...###.###                              LEU 24 (4)      GLU 28 (3)
+        c    . ....###:##                            MET 31 (3)      ALA 35 (3)
+     97 c  ...   ##*#. .#+#  c 85–118                GLN 39 (3)      LEU 46 (3)
+    120 b......#+##..#.##.##⊕
+    121 b##. ##-:..  ...  .-*##                     Hinges: 3
+        b.####+ ..:... ..--- .###  b 120–160        ▸118–120 swings 21.0 Å
+    145 b.##...   .      ... .#####                  43–45 swings 20.3 Å
+        b##   ..           ..+#. .#*+                160–165 swings 15.2 Å
+    169 d                    +++ +++-##  d 165–177
+         ?aaaaaaaccccccccccccbbbbbbb·dd             Rigid runs: 5, within 1 Å
+         └1      └49        └118 └145                 c  85–118
+                                                    ▸ b  120–160
+                                                      d  165–177
+    PRO 118 × GLY 120  6.033 Å → 5.500 Å  contact kept
+    Marked 2: PRO 118, GLY 120
+    + gained  - lost  * both  # kept  :.   near to far  ? missing
+    arrows move  + - zoom  n p patches  Enter close-up  b hinges  ? keys  q quit
+
+The hinge `118–120` lies between the runs 85–118 and 120–160, and swings by 21.0 Å. Below the map are the cursor's pair, with its distance in each shape, and your marks.
+
+**2. Press `w` to save.** The last line says `Saved contactmap-out/1`.
+
+**3. Press `q` to leave.** The program prints the residues that you marked:
+
+    PRO 118
+    GLY 120
+
+**4. Open contactmap-out/1/map.svg** in a browser or a drawing program. It has the whole triangle, with 46 gained contacts in blue and 46 lost ones in orange. The three hinges, `PRO 118` and `GLY 120` are named beside its diagonal. The two tables in that folder have the numbers behind it.
+
+## Options and keys
+For your own protein, name its two files in place of the samples. Options choose the chain, the model and the thresholds, and `--help` lists them all. A run needs 8 residues unless `--min-run` says otherwise.
+
+    tmp/main samples/closed.pdb samples/open.pdb --chain A --cutoff 10 --tolerance 1.5
 
 | Key | What it does |
 |-|-|
@@ -19,16 +72,16 @@ Each file is PDB or mmCIF, and `--help` lists the options. The samples are a mad
 | `g` | Go to a residue or a pair by label, such as `116` or `24 57` |
 | Space | Mark the pair's residues. They're printed when you leave |
 | `v` | Shade by the first shape, the second, or the change between them, in which rigid pieces show as blocks |
-| `c` `C`, `t` `T` | Lower or raise the contact cutoff (8 Å between alpha carbons), or the rigid tolerance (1 Å) |
+| `c` `C`, `t` `T` | Lower or raise the cutoff, or the tolerance |
 | `s` | Switch between colors and symbols |
 | `w` | Save the figure and its two tables |
 | `?`, `q` | List the keys, quit |
 
 Where the cursor would hide a change, it's drawn as `⊕` for a gain, `⊖` for a loss or `⊛` for both.
 
-Each axis has a band with a letter along each rigid run, `·` outside the runs, and `?` where a shape lacks the residue. Runs with the same letter move together. Pieces after `z` have longer names, such as `aa`, which are in the list of runs, and the band shows `=` for all of them.
+Each axis has a band with the piece's letter along each run, `·` outside the runs, and `?` where a shape lacks the residue. Pieces after `z` have longer names, such as `aa`, which are in the list of runs, and the band shows `=` for all of them.
 
-The axes are in label order, but runs and hinges follow the chain. So with a fused protein listed as 2–208, 1001–1106, 219–305, the hinges may read `208–1001` and `1106–219`.
+The axes are in label order, but runs and hinges follow the chain. The two differ in a *fusion*, where another protein is spliced into the chain. If that's listed as 2–208, 1001–1106, 219–305, the hinges may read `208–1001` and `1106–219`.
 
 A chain of 5,000 residues takes about half a second to load or to change a threshold. That grows with the square of the length, to about 25 seconds for 35,000. A trajectory needs MODEL records. Without them it's refused for repeating a label, in a time that grows in step with the file's size.
 
@@ -80,7 +133,11 @@ Saving 5,000 residues takes under a quarter of a second at the usual cutoff. It 
 - An input can't be read through a link that's inside DIR and leads out of it, as may happen with `--out .`. Give its real path, or another DIR.
 
 ## What's proved
-The proofs cover the comparison itself, for the residues that aren't skipped and at the thresholds in use, even after a key has changed them. Coordinates are rounded to nine decimals, and distances to 0.001 Å.
+In short, the comparison of the two shapes is proved, and the work before and after it is mostly only tested.
+
+It's proved that residues are paired only by equal labels, and that a missing residue never counts as a gained or lost contact. Every contact that changes is found, and is in a patch. Every distance inside a run stays within the tolerance, and there's a hinge exactly where two consecutive runs swing by more than twice that. Rotating a shape changes no distance or contact, if its new coordinates need no rounding. Saving never changes or removes a file that was already there.
+
+The proofs hold for the residues that aren't skipped and at the thresholds in use, even after a key has changed them. Coordinates are rounded to nine decimals, and distances to 0.001 Å.
 
 Every rule below relies on three jobs that are only tested:
 
@@ -102,7 +159,7 @@ Every rule below relies on three jobs that are only tested:
 | In a run that's called rigid, both shapes have every residue, and every pair's distance stays within the tolerance. It's one unbroken stretch of the chain, among the residues that both shapes have. Runs are at least the minimum length and don't overlap. No stretch outside them could have been a run by these rules. | That the longest runs are the ones chosen, which is tested against a full search. |
 | Runs are in one piece only if every distance between them stays within the tolerance. A run is in a later piece only if that fails for some run of each earlier piece. No two pieces have the same letter for the band. | The pieces' full names, and where the letters are drawn. |
 | There's a hinge between runs that are consecutive along the chain exactly when some distance between them changes by more than twice the tolerance, and nowhere else. Its swing is the largest such change. It goes from the earlier run's last residue to the later run's first, and the chain passes through no run in between. | That no hinge is listed twice, the order of hinges that swing equally, and how hinges are listed and jumped to. |
-| If the residues that both shapes have are in the same places, nothing is gained or lost, there's no hinge, and all runs are in one piece. | |
+| If the residues that both shapes have are in the same positions, nothing is gained or lost, there's no hinge, and all runs are in one piece. | |
 | Each gained or lost contact gets exactly one row of contacts.tsv, under a patch that has it, and no other pair gets one. | The rows' order, and writing their labels, names and distances. |
 | In the figure, each gained, lost or kept contact gets one square of its kind, and no other pair gets one. Each square covers its own pair's place, however it's enlarged. | Their colors, sizes and tooltips, and writing them into the figure. |
 | A residue's `gained` and `lost` count exactly its contacts of that kind. Its `hinge` is one that covers it, and is empty only if none does. | Writing those into residues.tsv, leaving them empty, and its other columns. |
@@ -110,6 +167,6 @@ Every rule below relies on three jobs that are only tested:
 | No file that was already there is changed or removed. The program only makes folders, saves under names that are free, and removes an empty folder or the one that the same save made. | Which number is chosen, and that a failed save is removed. |
 
 ## What's only tested
-Besides the right-hand column: parsing files, and all of the screen and its keys. Each option is tested through the whole program. Every number on the axes, both bands and every change, even under the cursor, are checked on generated screens, for a chain with negative numbers, insertion codes and a wide gap. Runs and hinges are checked against a full search on generated chains, whose stretches are numbered in any order, with and without some skipped. That shuffling a file's records leaves its residues and their places the same is tested too. So are swapping the letters of alternate places and adding distant ligands, on generated chains, and how long it takes to refuse a trajectory. Saving is tested with each of the disk's calls failing in turn, and with several saves at once. The tests use made-up structures, and none from the Protein Data Bank.
+All that's in the right-hand column is only tested, and so are the parsing of files, the screen and its keys. The example above is a test too. Each option is tested through the whole program. Every number on the axes, both bands and every change, even under the cursor, are checked on generated screens, for a chain with negative numbers, insertion codes and a wide gap. Runs and hinges are checked against a full search on generated chains, whose stretches are numbered in any order, with and without some skipped. That shuffling a file's records leaves its residues and their positions the same is tested too. So are swapping the letters of alternate places and adding distant ligands, on generated chains, and how long it takes to refuse a trajectory. Saving is tested with each of the disk's calls failing in turn, and with several saves at once. The tests use made-up structures, and none from the Protein Data Bank.
 
 Indexes and arithmetic that aren't proved safe are checked at run time. It isn't proved that the program never panics.

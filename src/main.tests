@@ -62,3 +62,17 @@ test "marked residues are printed however the viewer ends" {
   _ = main()
   expect Stdout.out.ends_with("LEU 24\nALA 57\n")
 }
+
+const readme: [u8] = embed "../README.md"
+
+test "the README's example shows the screen that's printed there" {
+  screen = screen_after(samples, "b ", (80, 24))
+  expect screen.contains("\nMarked 2: PRO 118, GLY 120\n")
+  expect readme.contains(screen.lines().map(line => "    {line.trim_end()}\n").join(""))
+}
+
+test "the README's example saves a figure with the hinge and its marks, and prints them" {
+  _ = screen_after(samples, "b wq", (80, 24))
+  expect saved("map.svg").contains(">{each("118–120 swings 21.0 Å", "PRO 118", "GLY 120")}</text>")
+  expect Stdout.out.ends_with("PRO 118\nGLY 120\n")
+}
