@@ -133,9 +133,9 @@ Saving 5,000 residues takes under a quarter of a second at the usual cutoff. It 
 - An input can't be read through a link that's inside DIR and leads out of it, as may happen with `--out .`. Give its real path, or another DIR.
 
 ## What's proved
-In short, the comparison of the two shapes is proved, and the work before and after it is mostly only tested.
+In short, the main rules of the comparison are proved. Reading the files and showing the results are only tested, and so are which contacts share a patch and that the longest runs are chosen.
 
-It's proved that residues are paired only by equal labels, and that a missing residue never counts as a gained or lost contact. Every contact that changes is found, and is in a patch. Every distance inside a run stays within the tolerance, and there's a hinge exactly where two consecutive runs swing by more than twice that. Rotating a shape changes no distance or contact, if its new coordinates need no rounding. Saving never changes or removes a file that was already there.
+It's proved that residues are paired only by equal labels, and that a missing residue never counts as a gained or lost contact. Every gained or lost contact is found, and is in a patch. Every distance inside a run stays within the tolerance, and there's a hinge exactly where two consecutive runs swing by more than twice the tolerance. Rotating a shape changes no distance or contact, if its new coordinates need no rounding. Saving never changes or removes a file that was already there.
 
 The proofs hold for the residues that aren't skipped and at the thresholds in use, even after a key has changed them. Coordinates are rounded to nine decimals, and distances to 0.001 Å.
 
